@@ -1,0 +1,31 @@
+// The stored data, and the rules that every change to it follows.
+import server/saved_state { Tx }
+import server/store
+
+// A contractor's account has role 0.
+pub const steward_role = 1
+
+pub data Contractor { name: Text }
+
+pub type State {
+  pub contractors: store.Table<Text, Contractor> = store.Table(),  // by the id of their account
+}
+
+pub State is store.Tables
+
+pub const database = saved_state.Database<State>.new()
+
+pub State is saved_state.Stored {
+  keeps_members = true
+
+  fn rules(before: State, after: State, edit tx: Tx) {
+    // A new table won't compile until it's listed here.
+    State { contractors } = after
+    is_steward = tx.role >= steward_role
+
+    tx.guard_rule(
+      "only a steward changes the contractors",
+      contractors.all_changes(before.contractors, (_, _, _) => is_steward),
+    )
+  }
+}
