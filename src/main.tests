@@ -34,3 +34,36 @@ test "only a steward adds a contractor, whose account survives a crash" with sce
     expect log_in("acme").post("/logout", "").status() == 204
   })
 }
+
+test "a steward disables a contractor, and only the head steward disables a steward"
+    with scenarios {
+  with_server(() => {
+    head = log_in("head")
+    deniz_id = head.post("/stewards", credentials("deniz")).text_at("id")
+    _ = head.post("/stewards", credentials("emre"))
+    (deniz, emre) = (log_in("deniz"), log_in("emre"))
+    acme = add_firm(deniz, "acme")
+    expect deniz.get("/accounts").int_at("accounts.size") == 4
+
+    expect deniz.put("/accounts/{acme.id}/disabled", `{"disabled":true}`).status() == 204
+    expect acme.client.post("/logout", "").status() == 401
+    expect anonymous().post("/login", credentials("acme")).status() == 403
+    expect deniz.put("/accounts/{acme.id}/disabled", `{"disabled":false}`).status() == 204
+    expect anonymous().post("/login", credentials("acme")).status() == 200
+
+    expect emre.put("/accounts/{deniz_id}/disabled", `{"disabled":true}`).status() == 403
+    expect head.put("/accounts/{deniz_id}/disabled", `{"disabled":true}`).status() == 204
+    expect deniz.get("/accounts").status() == 401
+  })
+}
+
+test "a contractor replaces the password that the steward chose" with scenarios {
+  with_server(() => {
+    acme = add_firm(log_in("head"), "acme").client
+    change = `{"old_password":"acme password","new_password":"only we know it"}`
+    expect acme.post("/password", change).status() == 200
+    expect anonymous().post("/login", credentials("acme")).status() == 401
+    expect anonymous().post("/login", `{"name":"acme","password":"only we know it"}`).status()
+      == 200
+  })
+}
