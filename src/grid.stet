@@ -1,0 +1,72 @@
+// Points, rectangles and straight edges on the whole-number grid. Nothing here divides or rounds.
+import json { Json }
+
+// This range keeps the products in `turn` within 64 bits.
+pub type Coordinate = Int where -1_000_000_000 <= it <= 1_000_000_000
+
+pub data Point is Json { x: Coordinate, y: Coordinate }
+
+// An upright rectangle, which includes its sides.
+pub data Rectangle is Json {
+  min_x: Coordinate,
+  min_y: Coordinate,
+  max_x: Coordinate,
+  max_y: Coordinate,
+} where min_x <= max_x and min_y <= max_y, "can't have a minimum above its maximum"
+
+pub fn Rectangle.contains(self, point: Point) -> Bool {
+  @min_y <= point.y <= @max_y and @min_x <= point.x <= @max_x
+}
+
+pub fn Rectangle.overlaps(self, other: Rectangle) -> Bool {
+  @min_x <= other.max_x
+    and other.min_x <= @max_x
+    and @min_y <= other.max_y
+    and other.min_y <= @max_y
+}
+
+// Returns the smallest rectangle that holds this one and the point.
+pub fn Rectangle.including(self, point: Point) -> Rectangle {
+  Rectangle {
+    min_x: min(@min_x, point.x),
+    min_y: min(@min_y, point.y),
+    max_x: max(@max_x, point.x),
+    max_y: max(@max_y, point.y),
+  }
+}
+
+pub fn Point.bounds(self) -> Rectangle { Rectangle { min_x: @x, min_y: @y, max_x: @x, max_y: @y } }
+
+pub data Edge { start: Point, end: Point }
+
+// Positive if the point is to the left of the edge's line, negative to its right, and 0 on it.
+fn Edge.turn(self, point: Point) -> Int {
+  (@end.x - @start.x) * (point.y - @start.y) - (@end.y - @start.y) * (point.x - @start.x)
+}
+
+pub fn Edge.contains(self, point: Point) -> Bool {
+  min(@start.y, @end.y) <= point.y <= max(@start.y, @end.y)
+    and min(@start.x, @end.x) <= point.x <= max(@start.x, @end.x)
+    and @turn(point) == 0
+}
+
+// Whether the edge crosses the ray that runs east from the point. An end that's level with the ray
+// counts as below it, so a corner on the ray isn't counted twice.
+pub fn Edge.passes_east_of(self, point: Point) -> Bool {
+  if @start.y <= point.y < @end.y { return @turn(point) > 0 }
+  @end.y <= point.y < @start.y and @turn(point) < 0
+}
+
+// Whether the two edges have any point in common, even one between the grid's.
+pub fn Edge.meets(self, other: Edge) -> Bool {
+  (@separates(other) and other.separates(self))
+    or @contains(other.start)
+    or @contains(other.end)
+    or other.contains(@start)
+    or other.contains(@end)
+}
+
+// Whether the other edge's ends are on opposite sides of this edge's line.
+fn Edge.separates(self, other: Edge) -> Bool {
+  @turn(other.start).sign() * @turn(other.end).sign() < 0
+}
