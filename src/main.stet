@@ -11,12 +11,14 @@ import server/members
 import server/saved_state
 import ./accounts
 import ./state { database, steward_role }
+import ./survey_routes
 
 // The first steward outranks the others, and so can disable them.
 const head_steward_role = steward_role + 1
 
 fn add_routes(edit router: http.Router<Text>) {
   accounts.add_routes(edit router)
+  survey_routes.add_routes(edit router)
   router.health("/healthz", () => true)
 }
 

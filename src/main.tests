@@ -67,3 +67,33 @@ test "a contractor replaces the password that the steward chose" with scenarios 
       == 200
   })
 }
+
+// The outline of a rectangle, as JSON.
+fn rectangle(min_x: Int, min_y: Int, max_x: Int, max_y: Int) -> Text {
+  json.encode([(min_x, min_y), (max_x, min_y), (max_x, max_y), (min_x, max_y)])
+}
+
+fn district(name: Str, boundary: Str) -> Text { "\{\"name\":\"{name}\",\"boundary\":{boundary}}" }
+
+test "a steward draws districts, which everyone with an account can see" with scenarios {
+  with_server(() => {
+    head = log_in("head")
+    acme = add_firm(head, "acme").client
+    sisli = district("Şişli", rectangle(0, 0, 9, 9))
+    expect acme.put("/districts/sisli", sisli).status() == 403
+    expect head.put("/districts/sisli", sisli).status() == 204
+    expect acme.get("/districts").json_at("districts")
+      == `[{"id":"sisli","name":"Şişli","boundary":[[0,0],[9,0],[9,9],[0,9]]}]`
+    expect anonymous().get("/districts").status() == 401
+  })
+}
+
+test "a corner that's off the grid is refused, and never rounded" with scenarios {
+  with_server(() => {
+    head = log_in("head")
+    for corner in ["[0,9.5]", "[0,1000000001]", "[0]", "[0,9,9]", "[5,0]"] {
+      reply = head.put("/districts/sisli", district("Şişli", "[[0,0],[9,0],{corner}]"))
+      expect reply.status() == 400
+    }
+  })
+}

@@ -1,6 +1,7 @@
 // The stored data, and the rules that every change to it follows.
 import server/saved_state { Tx }
 import server/store
+import ./survey { Survey }
 
 // A contractor's account has role 0.
 pub const steward_role = 1
@@ -9,6 +10,7 @@ pub data Contractor { name: Text }
 
 pub type State {
   pub contractors: store.Table<Text, Contractor> = store.Table(),  // by the id of their account
+  pub survey: Survey = Survey(),
 }
 
 pub State is store.Tables
@@ -20,12 +22,17 @@ pub State is saved_state.Stored {
 
   fn rules(before: State, after: State, edit tx: Tx) {
     // A new table won't compile until it's listed here.
-    State { contractors } = after
+    State { contractors, survey } = after
     is_steward = tx.role >= steward_role
 
     tx.guard_rule(
       "only a steward changes the contractors",
       contractors.all_changes(before.contractors, (_, _, _) => is_steward),
+    )
+
+    tx.guard_rule(
+      "only a steward changes the survey",
+      is_steward or not survey.has_changed(before.survey),
     )
   }
 }

@@ -1,5 +1,7 @@
 // These tests break each rule in `State.rules` on purpose. The routes never do, so nothing else
 // would notice if a rule were weakened or removed.
+import ./polygon { Polygon }
+import ./survey { District }
 
 fn is_allowed(user_id: Str, role: Int, make_edit: fn(edit State)) -> Bool {
   before = State {}
@@ -12,5 +14,12 @@ fn is_allowed(user_id: Str, role: Int, make_edit: fn(edit State)) -> Bool {
 test "only a steward changes the contractors" {
   role = each(0, steward_role)
   allowed = is_allowed("ann", role, state => state.contractors.put("bo", Contractor { name: "bo" }))
+  expect allowed == (role == steward_role)
+}
+
+test "only a steward changes the survey" {
+  role = each(0, steward_role)
+  district = District { name: "Fatih", boundary: Polygon([(0, 0), (9, 0), (0, 9)]) }
+  allowed = is_allowed("ann", role, state => state.survey.put_district("fatih", district))
   expect allowed == (role == steward_role)
 }
