@@ -1,6 +1,6 @@
 // These tests run the real server on a simulated network, disk and clock.
 import json
-import server/scenarios { TestClient, anonymous, as_user, kill, start }
+import server/scenarios { Reply, TestClient, anonymous, as_user, kill, start }
 
 fn with_server(scene: fn()) {
   scenarios.run(main, settings: ["STEWARD_NAME=head", "STEWARD_PASSWORD=head password"], scene)
@@ -95,5 +95,83 @@ test "a corner that's off the grid is refused, and never rounded" with scenarios
       reply = head.put("/districts/sisli", district("Şişli", "[[0,0],[9,0],{corner}]"))
       expect reply.status() == 400
     }
+  })
+}
+
+// A borehole's fields as JSON, without the braces.
+fn borehole_fields(district_id: Str, x: Int, y: Int) -> Text {
+  `"district":"`
+    + district_id
+    + `","position":`
+    + json.object().put("x", x).put("y", y).finish()
+    + `,"drilled_on":"2026-05-04","groundwater_cm":420,"layers":[`
+    + `{"soil":"fill","bottom_cm":150},{"soil":"clay","bottom_cm":1200,"description":"stiff"}]`
+}
+
+fn record(id: Str, district_id: Str, x: Int, y: Int) -> Text {
+  "\{\"id\":\"{id}\",{borehole_fields(district_id, x, y)}}"
+}
+
+fn add_boreholes(steward: TestClient, records: [Text]) -> Reply {
+  steward.post("/boreholes", "\{\"boreholes\":[{records.join(",")}]}")
+}
+
+// Draws two districts, which meet along x = 100, and returns the head steward.
+fn draw_city() -> TestClient {
+  head = log_in("head")
+  expect head.put("/districts/west", district("Fatih", rectangle(0, 0, 100, 100))).status() == 204
+  expect head.put("/districts/east", district("Üsküdar", rectangle(100, 0, 200, 100))).status()
+    == 204
+  head
+}
+
+test "a steward adds, lists and corrects boreholes, and a contractor can do none of that"
+    with scenarios {
+  with_server(() => {
+    head = draw_city()
+    records = [record("a", "west", 100, 5), record("b", "east", 100, 5)]
+    expect add_boreholes(head, records).int_at("added") == 2
+    expect head.get("/boreholes/a").body == records[0]
+
+    next = head.get("/boreholes?limit=1").text_at("next")
+    expect head.get("/boreholes?from={next}").json_at("boreholes") == "[{records[1]}]"
+
+    moved = "\{{borehole_fields("east", 150, 7)}}"
+    expect head.put("/boreholes/a", moved).status() == 204
+    expect head.put("/boreholes/c", moved).status() == 404
+    expect head.get("/boreholes/a").body == record("a", "east", 150, 7)
+
+    acme = add_firm(head, "acme").client
+    expect acme.get("/boreholes").status() == 403 and acme.get("/boreholes/a").status() == 403
+    expect acme.put("/boreholes/a", moved).status() == 403
+    expect add_boreholes(acme, [record("c", "west", 1, 1)]).status() == 403
+  })
+}
+
+test "a batch with one bad borehole adds none, and says which it was" with scenarios {
+  with_server(() => {
+    head = draw_city()
+    good = record("a", "west", 1, 1)
+    for (bad, code) in [
+      (record("a", "west", 2, 2), "id_taken"),
+      (record("b", "north", 2, 2), "unknown_district"),
+      (record("b", "west", 101, 2), "outside_district"),
+    ] {
+      reply = add_boreholes(head, [good, bad])
+      expect reply.text_at("error") == code and reply.text_at("field") == "boreholes[1]"
+    }
+
+    upside_down = record("b", "west", 2, 2).replace("1200", "150")
+    expect add_boreholes(head, [good, upside_down]).text_at("field") == "boreholes[1].layers"
+    expect head.get("/boreholes").int_at("boreholes.size") == 0
+  })
+}
+
+test "a district can't be redrawn to leave out one of its boreholes" with scenarios {
+  with_server(() => {
+    head = draw_city()
+    _ = add_boreholes(head, [record("0", "west", 50, 50), record("b", "east", 150, 50)])
+    expect head.put("/districts/west", district("Fatih", rectangle(0, 0, 49, 99))).status() == 409
+    expect head.put("/districts/west", district("Fatih", rectangle(0, 0, 50, 99))).status() == 204
   })
 }

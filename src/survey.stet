@@ -1,5 +1,8 @@
-// The survey's districts.
+// The survey's districts and boreholes. Every borehole lies inside the district that it names.
+import error
+import format
 import server/store
+import ./borehole { Borehole, Record }
 import ./id { Id }
 import ./polygon { Polygon }
 
@@ -7,16 +10,51 @@ pub type Name = Text where 1 <= it.size <= 200
 
 pub data District { name: Name, boundary: Polygon }
 
-pub type Survey { pub readonly districts: store.Table<Text, District> = store.Table() }
+pub type Survey {
+  pub readonly districts: store.Table<Id, District> = store.Table(),
+  boreholes: store.Table<Id, Borehole> = store.Table(),
+}
+
 pub Survey is store.Tables
 
 pub fn Survey.new() -> Survey { Survey {} }
 
+// Adds a district, or redraws one.
 pub fn Survey.put_district(edit self, id: Id, take district: District) {
+  is_stranded = @boreholes.all().any(row => {
+    row.read(it => it.district == id and not district.boundary.contains(it.position))
+  })
+
+  if is_stranded {
+    fail error.conflict("that would leave a borehole outside its district", code: "stranded")
+  }
+
   @districts.put(id, district)
+}
+
+// Adds a borehole, or corrects one.
+pub fn Survey.put_borehole(edit self, id: Id, take borehole: Borehole) {
+  is_inside = @districts.read(borehole.district, it => it.boundary.contains(borehole.position))
+    else fail error.bad_request("there's no such district", code: "unknown_district")
+  error.check(is_inside, "the borehole is outside its district", code: "outside_district")
+
+  @boreholes.put(id, borehole)
+}
+
+pub fn Survey.has_borehole(self, id: Id) -> Bool { @boreholes.has(id) }
+
+pub fn Survey.record(self, id: Id) -> Record? {
+  Record { id, borehole: format.Flat(try @boreholes.get(id)) }
+}
+
+pub fn Survey.page_of_records(self, cursor: Str, limit: Int) -> store.Page<Record> {
+  @boreholes.all()
+    .page(cursor, limit, (id, borehole) => { Record { id, borehole: format.Flat(borehole) } })
 }
 
 // Whether any row differs from `before`.
 pub fn Survey.has_changed(self, before: Survey) -> Bool {
-  not @districts.all_changes(before.districts, (_, _, _) => false)
+  Survey { districts, boreholes } = self
+  not (districts.all_changes(before.districts, (_, _, _) => false)
+    and boreholes.all_changes(before.boreholes, (_, _, _) => false))
 }

@@ -1,7 +1,9 @@
 // The routes by which stewards keep the survey.
+import error
 import json { Json }
-import server/http { Request, Response, SignedIn, Staff }
+import server/http { Created, Request, Response, SignedIn, Staff }
 import server/verbs { Verbs }
+import ./borehole { Borehole, Record }
 import ./id { Id }
 import ./polygon { Outline, Polygon }
 import ./state { database }
@@ -10,6 +12,15 @@ import ./survey { District, Name }
 pub fn add_routes(edit router: http.Router<Text>) {
   router.read("GET /districts", list_districts)
   router.write("PUT /districts/:id", put_district)
+  router.read("GET /boreholes", list_boreholes)
+  router.read("GET /boreholes/:id", show_borehole)
+  router.with(http.Options { max_body: 4 << 20, cpu: 2s }, group => {
+    // allow(mass-assignment): a steward sets every field of a borehole
+    group.write("POST /boreholes", add_boreholes)
+
+    // allow(mass-assignment): a steward sets every field of a borehole
+    group.write("PUT /boreholes/:id", correct_borehole)
+  })
 }
 
 data DistrictReply { id: Text, name: Text, boundary: Outline }
@@ -31,6 +42,53 @@ fn put_district(steward: Staff<Text>, request: Request, id: Id, new: NewDistrict
   district = District { name: new.name, boundary: Polygon(new.boundary) }
   database.write(request, steward, (state, _) => {
     state.survey.put_district(id, district)
+    http.empty(204)
+  })
+}
+
+type PageSize = Int where 1 <= it <= 500
+data Wanted is http.Query { from: Text = "", limit: PageSize = 100 }
+
+data RecordList { boreholes: List<Record>, next: Text? }
+RecordList is Json { writes_null = true }
+
+fn list_boreholes(_: Staff<Text>, request: Request, wanted: Wanted) -> RecordList {
+  database.read(request, state => {
+    page = state.survey.page_of_records(wanted.from, wanted.limit)
+    RecordList { boreholes: page.items, next: page.next }
+  })
+}
+
+fn show_borehole(_: Staff<Text>, id: Id) -> Record {
+  error.found(database.state().survey.record(id))
+}
+
+type Batch = List<Record> where 1 <= it.size <= 1_000
+data NewBoreholes is Json { boreholes: Batch }
+data Added is Json { added: Int }
+
+// Adds all of the boreholes, or none. A refusal names the first one that's at fault.
+fn add_boreholes(steward: Staff<Text>, request: Request, new: NewBoreholes) -> Response {
+  database.write(request, steward, (state, _) => {
+    for i, record in new.boreholes {
+      field = "boreholes[{i}]"
+      if state.survey.has_borehole(record.id) {
+        fail error.with_field(error.conflict("that id is in use", code: "id_taken"), field)
+      }
+
+      state.survey.put_borehole(record.id, record.borehole.value) catch refusal {
+        fail error.with_field(refusal, field)
+      }
+    }
+
+    Created(Added { added: new.boreholes.size }).respond()
+  })
+}
+
+fn correct_borehole(steward: Staff<Text>, request: Request, id: Id, new: Borehole) -> Response {
+  database.write(request, steward, (state, _) => {
+    if not state.survey.has_borehole(id) { fail error.not_found() }
+    state.survey.put_borehole(id, new)
     http.empty(204)
   })
 }

@@ -1,0 +1,41 @@
+// A borehole's record, which describes the soil beneath one point.
+import format
+import json { Json }
+import time
+import ./grid { Point }
+import ./id { Id }
+
+pub type Soil = fill | topsoil | peat | clay | silt | sand | gravel | rock
+
+// Centimeters below the surface, down to 20 km.
+pub type Depth = Int where 0 <= it <= 2_000_000
+
+pub type Description = Text where it.size <= 1_000
+
+// A layer begins where the one above it ends, or at the surface.
+pub data Layer { soil: Soil, bottom_cm: Depth, description: Description? = none }
+
+pub type Layers = List<Layer>
+  where 1 <= it.size <= 500 and go_down(it),
+    "must be 1 to 500 layers, each deeper than the one before"
+
+fn go_down(layers: [Layer]) -> Bool {
+  var top = 0
+  for layer in layers {
+    if layer.bottom_cm <= top { return false }
+    top = layer.bottom_cm
+  }
+
+  true
+}
+
+pub data Borehole is Json {
+  district: Id,
+  position: Point,
+  drilled_on: time.Date,
+  groundwater_cm: Depth? = none,
+  layers: Layers,
+}
+
+// A borehole with its id, as clients send and receive it.
+pub data Record is Json { id: Id, borehole: format.Flat<Borehole> }
