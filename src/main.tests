@@ -175,3 +175,37 @@ test "a district can't be redrawn to leave out one of its boreholes" with scenar
     expect head.put("/districts/west", district("Fatih", rectangle(0, 0, 50, 99))).status() == 204
   })
 }
+
+fn window(min_x: Int, min_y: Int, max_x: Int, max_y: Int) -> Text {
+  json.object()
+    .put("min_x", min_x)
+    .put("min_y", min_y)
+    .put("max_x", max_x)
+    .put("max_y", max_y)
+    .finish()
+}
+
+fn search_in(client: TestClient, area: Str) -> Reply {
+  client.post("/search", "\{\"window\":{area}}")
+}
+
+test "a search summarizes whole districts, wherever its window falls in them" with scenarios {
+  with_server(() => {
+    head = draw_city()
+    acme = add_firm(head, "acme").client
+    _ = add_boreholes(head, [record("a", "west", 5, 5), record("b", "west", 90, 90)])
+
+    fatih = `{"id":"west","name":"Fatih","boreholes":2,"mean_depth_m":12,"main_soil":"clay"}`
+    uskudar = `{"id":"east","name":"Üsküdar","boreholes":0,"mean_depth_m":null,"main_soil":null}`
+    expect search_in(acme, window(5, 5, 5, 5)).json_at("districts") == "[{fatih}]"
+    expect search_in(acme, window(6, 6, 6, 6)).json_at("districts") == "[{fatih}]"
+    expect search_in(acme, window(100, 0, 100, 0)).json_at("districts") == "[{uskudar},{fatih}]"
+    expect search_in(acme, window(201, 0, 300, 0)).json_at("districts") == "[]"
+    expect search_in(acme, window(6, 6, 5, 6)).status() == 400
+
+    // A correction moves the borehole from one summary to the other.
+    _ = head.put("/boreholes/a", "\{{borehole_fields("east", 150, 7)}}")
+    both = search_in(acme, window(0, 0, 200, 100))
+    expect both.int_at("districts.0.boreholes") == 1 and both.int_at("districts.1.boreholes") == 1
+  })
+}

@@ -3,8 +3,10 @@ import error
 import format
 import server/store
 import ./borehole { Borehole, Record }
+import ./grid { Rectangle }
 import ./id { Id }
 import ./polygon { Polygon }
+import ./tally { Summary, Tally }
 
 pub type Name = Text where 1 <= it.size <= 200
 
@@ -13,6 +15,7 @@ pub data District { name: Name, boundary: Polygon }
 pub type Survey {
   pub readonly districts: store.Table<Id, District> = store.Table(),
   boreholes: store.Table<Id, Borehole> = store.Table(),
+  tallies: store.Table<Id, Tally> = store.Table(),  // by district
 }
 
 pub Survey is store.Tables
@@ -38,7 +41,32 @@ pub fn Survey.put_borehole(edit self, id: Id, take borehole: Borehole) {
     else fail error.bad_request("there's no such district", code: "unknown_district")
   error.check(is_inside, "the borehole is outside its district", code: "outside_district")
 
+  if @boreholes.get(id) is some(earlier) {
+    @update_tally(earlier.district, tally => tally.remove(earlier.layers))
+  }
+
+  @update_tally(borehole.district, tally => tally.add(borehole.layers))
   @boreholes.put(id, borehole)
+}
+
+fn Survey.update_tally(edit self, district: Id, update: fn(edit Tally)) {
+  var tally = @tallies.get(district) else Tally {}
+  update(edit tally)
+  @tallies.put(district, tally)
+}
+
+// Summarizes each district whose bounding rectangle meets the window. A summary is always of the
+// whole district. If it counted only what's in the window, a searcher could shrink the window
+// until it had closed in on a borehole.
+pub fn Survey.summaries(self, window: Rectangle) -> List<Summary> {
+  var summaries = List<Summary>()
+  for row in @districts.all() {
+    (name, bounds) = row.read(district => (district.name, district.boundary.bounds))
+    if not window.overlaps(bounds) { continue }
+    summaries.push((@tallies.get(row.key()) else Tally {}).summary(row.key(), name))
+  }
+
+  summaries
 }
 
 pub fn Survey.has_borehole(self, id: Id) -> Bool { @boreholes.has(id) }
@@ -54,7 +82,8 @@ pub fn Survey.page_of_records(self, cursor: Str, limit: Int) -> store.Page<Recor
 
 // Whether any row differs from `before`.
 pub fn Survey.has_changed(self, before: Survey) -> Bool {
-  Survey { districts, boreholes } = self
+  Survey { districts, boreholes, tallies } = self
   not (districts.all_changes(before.districts, (_, _, _) => false)
-    and boreholes.all_changes(before.boreholes, (_, _, _) => false))
+    and boreholes.all_changes(before.boreholes, (_, _, _) => false)
+    and tallies.all_changes(before.tallies, (_, _, _) => false))
 }
