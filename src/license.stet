@@ -1,0 +1,25 @@
+// Which ground a contractor is licensed for.
+import ./grid { Point }
+import ./polygon { Polygon }
+
+// An area that's granted under a contract. Each trim keeps only the part that's inside it. The
+// trims are kept as they were drawn, since the corners of the overlap may lie off the grid.
+pub data Grant { contractor: Text, area: Polygon, trims: List<Polygon> = [], expires_at: Moment }
+
+pub fn Grant.is_live(self, now: Moment) -> Bool { now < @expires_at }
+
+pub fn Grant.covers(self, point: Point, now: Moment) -> Bool {
+  @is_live(now) and @area.contains(point) and @trims.all(trim => trim.contains(point))
+}
+
+// Ground that's withdrawn from one contractor, or from all of them if `contractor` is none.
+pub data Patch { contractor: Text?, area: Polygon }
+
+// One contractor's grants, and the patches that are withdrawn from them.
+pub data License { grants: List<Grant>, patches: List<Patch> }
+
+// Polygons include their boundaries, so a grant's boundary is inside and a patch's is excluded.
+pub fn License.covers(self, point: Point, now: Moment) -> Bool {
+  @grants.any(grant => grant.covers(point, now))
+    and not @patches.any(patch => patch.area.contains(point))
+}
