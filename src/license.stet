@@ -15,6 +15,10 @@ pub fn Grant.covers(self, point: Point, now: Moment) -> Bool {
 // Ground that's withdrawn from one contractor, or from all of them if `contractor` is none.
 pub data Patch { contractor: Text?, area: Polygon }
 
+pub fn Patch.applies_to(self, contractor: Str) -> Bool {
+  if @contractor is some(only) { only == contractor } else { true }
+}
+
 // One contractor's grants, and the patches that are withdrawn from them.
 pub data License { grants: List<Grant>, patches: List<Patch> }
 

@@ -1,6 +1,7 @@
 // The stored data, and the rules that every change to it follows.
 import server/saved_state { Tx }
 import server/store
+import ./boundaries { Boundaries }
 import ./survey { Survey }
 
 // A contractor's account has role 0.
@@ -11,6 +12,7 @@ pub data Contractor { name: Text }
 pub type State {
   pub contractors: store.Table<Text, Contractor> = store.Table(),  // by the id of their account
   pub survey: Survey = Survey(),
+  pub boundaries: Boundaries = Boundaries(),
 }
 
 pub State is store.Tables
@@ -22,7 +24,7 @@ pub State is saved_state.Stored {
 
   fn rules(before: State, after: State, edit tx: Tx) {
     // A new table won't compile until it's listed here.
-    State { contractors, survey } = after
+    State { contractors, survey, boundaries } = after
     is_steward = tx.role >= steward_role
 
     tx.guard_rule(
@@ -33,6 +35,11 @@ pub State is saved_state.Stored {
     tx.guard_rule(
       "only a steward changes the survey",
       is_steward or not survey.has_changed(before.survey),
+    )
+
+    tx.guard_rule(
+      "only a steward changes the boundaries",
+      is_steward or not boundaries.has_changed(before.boundaries),
     )
   }
 }

@@ -1,0 +1,97 @@
+// Every contractor's grants and patches, and the changes that stewards make to them.
+import error
+import json { Json }
+import server/store
+import ./id { Id }
+import ./license { Grant, License, Patch }
+import ./polygon { Outline, Polygon }
+
+pub data NewGrant { id: Id, contractor: Text, area: Outline, expires_at: Moment }
+pub data Trim { grant: Id, keep: Outline }
+pub data NewExpiry { grant: Id, expires_at: Moment }
+pub data Revocation { grant: Id }
+pub data NewPatch { id: Id, contractor: Text? = none, area: Outline }
+pub data Restoration { patch: Id }
+
+pub type Change =
+  | grant(NewGrant)
+  | trim(Trim)
+  | set_expiry(NewExpiry)
+  | revoke(Revocation)
+  | withdraw(NewPatch)
+  | restore(Restoration)
+
+pub Change is Json { tag = :member("type") }
+
+data GrantIndexes { contractor: store.Index<Text> }
+
+GrantIndexes is store.Indexes<Id, Grant> {
+  fn add_keys(edit self, _id: Id, grant: Grant) { @contractor.add(grant.contractor) }
+}
+
+pub type Boundaries {
+  pub readonly grants: store.Table<Id, Grant, store.InMemory, GrantIndexes> = store.Table(),
+  pub readonly patches: store.Table<Id, Patch> = store.Table(),
+}
+
+pub Boundaries is store.Tables
+
+pub fn Boundaries.new() -> Boundaries { Boundaries {} }
+
+pub fn Boundaries.grants_of(self, contractor: Str) -> List<(Id, Grant)> {
+  @grants.all_with_key(it => it.contractor, contractor).to_list()
+}
+
+pub fn Boundaries.license(self, contractor: Str) -> License {
+  grants = @grants.all_with_key(it => it.contractor, contractor).values()
+  patches = @patches.all().values().filter(patch => patch.applies_to(contractor))
+  License { grants, patches }
+}
+
+pub fn Boundaries.apply(edit self, change: Change, now: Moment) {
+  match change {
+    :grant(NewGrant { id, contractor, area, expires_at }) => {
+      if @grants.has(id) { fail id_taken() }
+      check_expiry(expires_at, now)
+      @grants.insert(id, Grant { contractor, area: Polygon(area), expires_at })
+    }
+    :trim(Trim { grant: id, keep }) => {
+      var grant = @grant(id)
+      grant.trims.push(Polygon(keep))
+      @grants.put(id, grant)
+    }
+    :set_expiry(NewExpiry { grant: id, expires_at }) => {
+      check_expiry(expires_at, now)
+      @grants.put(id, Grant { ..@grant(id), expires_at })
+    }
+    :revoke(Revocation { grant: id }) => {
+      _ = @grant(id)
+      @grants.remove(id)
+    }
+    :withdraw(NewPatch { id, contractor, area }) => {
+      if @patches.has(id) { fail id_taken() }
+      @patches.insert(id, Patch { contractor, area: Polygon(area) })
+    }
+    :restore(Restoration { patch: id }) => {
+      error.check(@patches.has(id), "there's no such patch", code: "unknown_patch")
+      @patches.remove(id)
+    }
+  }
+}
+
+fn Boundaries.grant(self, id: Id) -> Grant {
+  @grants.get(id) else fail error.bad_request("there's no such grant", code: "unknown_grant")
+}
+
+fn id_taken() -> error.Error { error.conflict("that id is in use", code: "id_taken") }
+
+fn check_expiry(expires_at: Moment, now: Moment) {
+  error.check(now < expires_at, "the expiry has to be in the future", code: "already_expired")
+}
+
+// Whether any row differs from `before`.
+pub fn Boundaries.has_changed(self, before: Boundaries) -> Bool {
+  Boundaries { grants, patches } = self
+  not (grants.all_changes(before.grants, (_, _, _) => false)
+    and patches.all_changes(before.patches, (_, _, _) => false))
+}
