@@ -23,6 +23,15 @@ pub type Change =
 
 pub Change is Json { tag = :member("type") }
 
+// The contractor that the change names, if it names one.
+pub fn Change.contractor(self) -> Text? {
+  match self {
+    :grant(new) => new.contractor
+    :withdraw(new) => new.contractor
+    :trim(_) | :set_expiry(_) | :revoke(_) | :restore(_) => none
+  }
+}
+
 data GrantIndexes { contractor: store.Index<Text> }
 
 GrantIndexes is store.Indexes<Id, Grant> {

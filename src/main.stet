@@ -10,6 +10,7 @@ import server/http
 import server/members
 import server/saved_state
 import ./accounts
+import ./boundary_routes
 import ./search
 import ./state { database, steward_role }
 import ./survey_routes
@@ -20,6 +21,7 @@ const head_steward_role = steward_role + 1
 fn add_routes(edit router: http.Router<Text>) {
   accounts.add_routes(edit router)
   survey_routes.add_routes(edit router)
+  boundary_routes.add_routes(edit router)
   search.add_routes(edit router)
   router.health("/healthz", () => true)
 }

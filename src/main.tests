@@ -1,6 +1,7 @@
 // These tests run the real server on a simulated network, disk and clock.
 import json
 import server/scenarios { Reply, TestClient, anonymous, as_user, kill, start }
+import ./preview { Preview }
 
 fn with_server(scene: fn()) {
   scenarios.run(main, settings: ["STEWARD_NAME=head", "STEWARD_PASSWORD=head password"], scene)
@@ -207,5 +208,64 @@ test "a search summarizes whole districts, wherever its window falls in them" wi
     _ = head.put("/boreholes/a", "\{{borehole_fields("east", 150, 7)}}")
     both = search_in(acme, window(0, 0, 200, 100))
     expect both.int_at("districts.0.boreholes") == 1 and both.int_at("districts.1.boreholes") == 1
+  })
+}
+
+// A scene begins on 2027-03-01, so this is a month later.
+const april = "2027-04-01T00:00:00Z"
+
+fn change_of(kind: Str, fields: [(Text, Text)], shape: Str = "") -> Text {
+  members = fields.map(((name, value)) => ",{json.quote(name)}:{json.quote(value)}").join("")
+  "\{\"type\":\"{kind}\"{members}{shape}}"
+}
+
+fn grant(id: Str, firm: Firm, area: Str, expiry: Str = april) -> Text {
+  change_of(
+    "grant",
+    [("id", id), ("contractor", firm.id), ("expires_at", expiry)],
+    ",\"area\":{area}",
+  )
+}
+
+fn preview_of(steward: TestClient, change: Str) -> Reply {
+  steward.post("/changes/preview", "\{\"change\":{change}}")
+}
+
+// Adds the boreholes "a" to "e", at x = 10, 20, 30, 40 and 50 along y = 10.
+fn drill_a_row(steward: TestClient) {
+  ids: List<Text> = ["a", "b", "c", "d", "e"]
+  records = List.filled_by(5, i => record(ids[i], "west", 10 * (i + 1), 10))
+  expect add_boreholes(steward, records).status() == 201
+}
+
+// Writes a preview as in "acme +a -b".
+fn listed(reply: Reply) -> Text {
+  var words = List<Text>()
+  for impact in json.decode<Preview>(reply.body).contractors {
+    words.push(impact.name)
+    for entry in impact.gains { words.push("+{entry.borehole}") }
+    for entry in impact.losses { words.push("-{entry.borehole}") }
+  }
+
+  words.join(" ")
+}
+
+test "a preview lists what a grant would give, and changes nothing" with scenarios {
+  with_server(() => {
+    head = draw_city()
+    drill_a_row(head)
+    acme = add_firm(head, "acme")
+    change = grant("g", acme, rectangle(20, 10, 39, 20))
+    for _ in 0..2 { expect listed(preview_of(head, change)) == "acme +b +c" }
+
+    expect listed(preview_of(head, grant("g", acme, rectangle(0, 11, 99, 20)))) == ""
+    expect preview_of(acme.client, change).status() == 403
+    expect preview_of(head, change.replace(acme.id, "nobody")).text_at("error")
+      == "unknown_contractor"
+
+    // A misspelled field mustn't turn one contractor's patch into everyone's.
+    misspelled =
+      change_of("withdraw", [("id", "p"), ("contracter", acme.id)], `,"area":[[0,0],[1,0],[0,1]]`)
+    expect preview_of(head, misspelled).status() == 400
   })
 }

@@ -3,7 +3,7 @@ import error
 import format
 import server/store
 import ./borehole { Borehole, Record }
-import ./grid { Rectangle }
+import ./grid { Point, Rectangle }
 import ./id { Id }
 import ./polygon { Polygon }
 import ./tally { Summary, Tally }
@@ -70,6 +70,13 @@ pub fn Survey.summaries(self, window: Rectangle) -> List<Summary> {
 }
 
 pub fn Survey.has_borehole(self, id: Id) -> Bool { @boreholes.has(id) }
+
+pub data Site { id: Id, position: Point }
+
+// Where every borehole is, in the order of their ids.
+pub fn Survey.sites(self) -> List<Site> {
+  @boreholes.all().map(row => Site { id: row.key(), position: row.read(it => it.position) })
+}
 
 pub fn Survey.record(self, id: Id) -> Record? {
   Record { id, borehole: format.Flat(try @boreholes.get(id)) }
