@@ -57,6 +57,11 @@ pub fn Boundaries.license(self, contractor: Str) -> License {
   License { grants, patches }
 }
 
+// Whether any grant is live at just one of these moments.
+pub fn Boundaries.has_expiry_between(self, one: Moment, other: Moment) -> Bool {
+  @grants.all().any(row => row.read(grant => grant.is_live(one) != grant.is_live(other)))
+}
+
 pub fn Boundaries.apply(edit self, change: Change, now: Moment) {
   match change {
     :grant(NewGrant { id, contractor, area, expires_at }) => {

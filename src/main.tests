@@ -1,6 +1,7 @@
 // These tests run the real server on a simulated network, disk and clock.
 import json
-import server/scenarios { Reply, TestClient, anonymous, as_user, kill, start }
+import tasks
+import server/scenarios { Reply, TestClient, anonymous, as_user, day, kill, start, wait }
 import ./preview { Preview }
 
 fn with_server(scene: fn()) {
@@ -267,5 +268,118 @@ test "a preview lists what a grant would give, and changes nothing" with scenari
     misspelled =
       change_of("withdraw", [("id", "p"), ("contracter", acme.id)], `,"area":[[0,0],[1,0],[0,1]]`)
     expect preview_of(head, misspelled).status() == 400
+  })
+}
+
+fn trim(id: Str, keep: Str) -> Text { change_of("trim", [("grant", id)], ",\"keep\":{keep}") }
+
+fn revoke(id: Str) -> Text { change_of("revoke", [("grant", id)]) }
+
+fn withdraw(id: Str, firm: Firm?, area: Str) -> Text {
+  var fields: List<(Text, Text)> = [("id", id)]
+  if firm is some(only) { fields.push(("contractor", only.id)) }
+  change_of("withdraw", fields, ",\"area\":{area}")
+}
+
+fn approve(steward: TestClient, change: Str, previewed: Reply) -> Reply {
+  steward.post(
+    "/changes",
+    "\{\"change\":{change},\"fingerprint\":{previewed.json_at("fingerprint")}}",
+  )
+}
+
+// Previews the change and makes it, and returns what was listed.
+fn make(steward: TestClient, change: Str) -> Text {
+  previewed = preview_of(steward, change)
+  expect approve(steward, change, previewed).status() == 204
+  listed(previewed)
+}
+
+test "each kind of change lists what every contractor gains or loses, allowing for overlaps"
+    with scenarios {
+  with_server(() => {
+    head = draw_city()
+    drill_a_row(head)
+    (acme, bora) = (add_firm(head, "acme"), add_firm(head, "bora"))
+    expect make(head, grant("a1", acme, rectangle(0, 0, 30, 20))) == "acme +a +b +c"
+    expect make(head, grant("a2", acme, rectangle(30, 0, 40, 20))) == "acme +d"
+    expect make(head, grant("b1", bora, rectangle(30, 0, 50, 20))) == "bora +c +d +e"
+    expect make(head, trim("a1", rectangle(0, 0, 10, 10))) == "acme -b"
+    expect make(head, withdraw("p", none, rectangle(40, 10, 50, 20))) == "acme -d bora -d -e"
+    expect make(head, withdraw("q", bora, rectangle(0, 0, 40, 10))) == "bora -c"
+    expect make(head, change_of("restore", [("patch", "p")])) == "acme +d bora +e"
+    expect make(head, revoke("a2")) == "acme -c -d"
+
+    wait(31 * day)
+    renewal = change_of("set_expiry", [("grant", "a1"), ("expires_at", "2028-01-01T00:00:00Z")])
+    expect make(log_in("head"), renewal) == "acme +a"
+  })
+}
+
+test "a change is refused unless its own list was previewed, and is still right" with scenarios {
+  with_server(() => {
+    head = draw_city()
+    drill_a_row(head)
+    acme = add_firm(head, "acme")
+    change = grant("g", acme, rectangle(0, 0, 20, 20))
+    previewed = preview_of(head, change)
+    expect head.post("/changes", "\{\"change\":{change}}").status() == 400
+    expect approve(acme.client, change, previewed).status() == 403
+    expect approve(head, grant("g", acme, rectangle(0, 0, 21, 20)), previewed).status() == 409
+
+    _ = add_boreholes(head, [record("f", "west", 1, 1)])
+    expect approve(head, change, previewed).text_at("error") == "stale_preview"
+
+    // A borehole that isn't on the list makes no difference.
+    again = preview_of(head, change)
+    _ = add_boreholes(head, [record("g", "west", 90, 90)])
+    expect approve(head, change, again).status() == 204
+  })
+}
+
+test "a preview is out of date once an overlapping grant has expired" with scenarios {
+  with_server(() => {
+    head = draw_city()
+    drill_a_row(head)
+    acme = add_firm(head, "acme")
+    _ = make(head, grant("long", acme, rectangle(0, 0, 20, 20)))
+    _ = make(head, grant("short", acme, rectangle(0, 0, 20, 20), "2027-03-02T00:00:00Z"))
+    previewed = preview_of(head, revoke("long"))
+    expect listed(previewed) == ""
+
+    wait(day)
+    expect approve(head, revoke("long"), previewed).text_at("error") == "stale_preview"
+  })
+}
+
+test "when two stewards each revoke one of two overlapping grants, only one succeeds"
+    with scenarios {
+  with_server(() => {
+    head = draw_city()
+    drill_a_row(head)
+    acme = add_firm(head, "acme")
+    for i in 0..2 { _ = make(head, grant("g{i}", acme, rectangle(0, 0, 20, 20))) }
+
+    // Each is told that nothing would be lost.
+    previews = List.filled_by(2, i => preview_of(head, revoke("g{i}")))
+    statuses = simulate(only: [], () => {
+      tasks.map_index(2, i => approve(head, revoke("g{i}"), previews[i]).status())
+    })
+
+    expect statuses.sorted() == [204, 409]
+  })
+}
+
+test "whatever fails, an acknowledged change is kept and a retry succeeds" with scenarios {
+  with_server(() => {
+    head = draw_city()
+    drill_a_row(head)
+    change = grant("g", add_firm(head, "acme"), rectangle(0, 0, 20, 20))
+    (previewed, retrier) = (preview_of(head, change), head.with_header("idempotency-key", "k"))
+    reply = simulate(() => approve(retrier, change, previewed))
+    if reply.end is :status(204) { expect preview_of(head, change).status() == 409 }
+
+    expect approve(retrier, change, previewed).status() == 204
+    expect listed(preview_of(head, revoke("g"))) == "acme -a -b"
   })
 }

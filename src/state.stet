@@ -13,18 +13,29 @@ pub type State {
   pub contractors: store.Table<Text, Contractor> = store.Table(),  // by the id of their account
   pub survey: Survey = Survey(),
   pub boundaries: Boundaries = Boundaries(),
+  pub readonly revision: Int = 0,  // It goes up whenever the survey or the boundaries change.
 }
 
 pub State is store.Tables
+
+pub fn State.new() -> State { State {} }
+
+pub fn State.count_revision(edit self, before: State) {
+  if @survey.has_changed(before.survey) or @boundaries.has_changed(before.boundaries) {
+    @revision += 1
+  }
+}
 
 pub const database = saved_state.Database<State>.new()
 
 pub State is saved_state.Stored {
   keeps_members = true
 
+  fn add_to_change(before: State, edit after: State, edit _tx: Tx) { after.count_revision(before) }
+
   fn rules(before: State, after: State, edit tx: Tx) {
     // A new table won't compile until it's listed here.
-    State { contractors, survey, boundaries } = after
+    State { contractors, survey, boundaries, revision: _ } = after
     is_steward = tx.role >= steward_role
 
     tx.guard_rule(
