@@ -8,3 +8,9 @@ limits src/main.stet
   may edit ($DATA or data) including $MORE_DATA
   // No boundary changes without a preview.
   only src/preview may use src/boundaries.Boundaries.apply
+  // A contractor's routes reach boreholes only through src/access. The others here serve stewards.
+  only src/access, src/survey_routes may use src/survey.Survey.record
+  only src/survey_routes may use src/survey.Survey.page_of_records, src/survey.Survey.has_borehole
+  only src/access may use src/survey.Survey.find
+  only src/preview may use src/survey.Survey.sites
+  only src/state may use src/survey.Survey.position

@@ -10,14 +10,14 @@ pub type Soil = fill | topsoil | peat | clay | silt | sand | gravel | rock
 // Centimeters below the surface, down to 20 km.
 pub type Depth = Int where 0 <= it <= 2_000_000
 
-pub type Description = Text where it.size <= 1_000
+pub type Description = Text where it.size <= 500
 
 // A layer begins where the one above it ends, or at the surface.
 pub data Layer { soil: Soil, bottom_cm: Depth, description: Description? = none }
 
 pub type Layers = List<Layer>
-  where 1 <= it.size <= 500 and go_down(it),
-    "must be 1 to 500 layers, each deeper than the one before"
+  where 1 <= it.size <= 200 and go_down(it),
+    "must be 1 to 200 layers, each deeper than the one before"
 
 fn go_down(layers: [Layer]) -> Bool {
   var top = 0

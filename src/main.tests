@@ -383,3 +383,74 @@ test "whatever fails, an acknowledged change is kept and a retry succeeds" with 
     expect listed(preview_of(head, revoke("g"))) == "acme -a -b"
   })
 }
+
+fn ids_in(reply: Reply) -> Text {
+  List.filled_by(reply.int_at("boreholes.size"), i => reply.text_at("boreholes.{i}.id")).join(" ")
+}
+
+// The ids of all the records that a search of the whole city returns.
+fn visible_to(firm: Firm) -> Text { ids_in(search_in(firm.client, window(0, 0, 200, 100))) }
+
+test "a search returns each licensed record in its window once, in full" with scenarios {
+  with_server(() => {
+    head = draw_city()
+    drill_a_row(head)
+    (acme, bora) = (add_firm(head, "acme"), add_firm(head, "bora"))
+    _ = make(head, grant("g1", acme, rectangle(10, 10, 30, 20)))
+    _ = make(head, grant("g2", acme, "[[0,0],[60,0],[20,20]]"))  // "d" is on its slanted edge.
+    expect visible_to(acme) == "a b c d"
+    expect visible_to(bora) == ""
+
+    reply = search_in(acme.client, window(40, 10, 50, 10))
+    expect reply.json_at("boreholes") == "[{record("d", "west", 40, 10)}]"
+    expect reply.int_at("districts.0.boreholes") == 5
+
+    _ = make(head, withdraw("p", acme, "[[10,0],[30,20],[30,0]]"))  // "b" and "c" are on its edges.
+    expect visible_to(acme) == "a d"
+  })
+}
+
+test "a search comes in pages, and the last licensed record ends them" with scenarios {
+  with_server(() => {
+    head = draw_city()
+    drill_a_row(head)
+    acme = add_firm(head, "acme")
+    _ = make(head, grant("g", acme, rectangle(0, 0, 40, 20)))
+    first = acme.client.post("/search", "\{\"window\":{window(0, 0, 99, 99)},\"limit\":2}")
+    expect ids_in(first) == "a b" and first.text_at("next") == "b"
+
+    rest = "\{\"window\":{window(0, 0, 99, 99)},\"limit\":2,\"after\":\"b\"}"
+    second = acme.client.post("/search", rest)
+    expect ids_in(second) == "c d" and second.json_at("next") == "null"
+  })
+}
+
+test "a download by id can't tell an unlicensed borehole from a missing one" with scenarios {
+  with_server(() => {
+    head = draw_city()
+    drill_a_row(head)
+    acme = add_firm(head, "acme")
+    _ = make(head, grant("g", acme, rectangle(0, 0, 10, 10)))
+    expect acme.client.post("/boreholes/a/download", "").body == record("a", "west", 10, 10)
+
+    hidden = acme.client.post("/boreholes/b/download", "")
+    expect hidden.status() == 404
+    expect hidden.body == acme.client.post("/boreholes/z/download", "").body
+  })
+}
+
+test "access ends when a contract expires, even for a repeated request" with scenarios {
+  with_server(() => {
+    head = draw_city()
+    drill_a_row(head)
+    acme = add_firm(head, "acme")
+    repeater = Firm { ..acme, client: acme.client.with_header("idempotency-key", "k") }
+    _ = make(head, grant("g", acme, rectangle(0, 0, 20, 20), "2027-03-01T13:00:00+03:00"))
+    wait(50m)
+    expect visible_to(repeater) == "a b"
+
+    wait(10m)
+    expect visible_to(repeater) == ""
+    expect acme.client.post("/boreholes/a/download", "").status() == 404
+  })
+}

@@ -2,6 +2,7 @@
 import server/saved_state { Tx }
 import server/store
 import ./boundaries { Boundaries }
+import ./id { Id }
 import ./survey { Survey }
 
 // A contractor's account has role 0.
@@ -13,6 +14,10 @@ pub type State {
   pub contractors: store.Table<Text, Contractor> = store.Table(),  // by the id of their account
   pub survey: Survey = Survey(),
   pub boundaries: Boundaries = Boundaries(),
+
+  // When each contractor was first sent each record.
+  pub downloads: store.Table<(Text, Id), Moment> = store.Table(),
+
   pub readonly revision: Int = 0,  // It goes up whenever the survey or the boundaries change.
 }
 
@@ -35,7 +40,7 @@ pub State is saved_state.Stored {
 
   fn rules(before: State, after: State, edit tx: Tx) {
     // A new table won't compile until it's listed here.
-    State { contractors, survey, boundaries, revision: _ } = after
+    State { contractors, survey, boundaries, downloads, revision: _ } = after
     is_steward = tx.role >= steward_role
 
     tx.guard_rule(
@@ -51,6 +56,19 @@ pub State is saved_state.Stored {
     tx.guard_rule(
       "only a steward changes the boundaries",
       is_steward or not boundaries.has_changed(before.boundaries),
+    )
+
+    license = boundaries.license(tx.user_id)
+    is_licensed = downloads.all_changes(before.downloads, ((contractor, id), _, _) => {
+      contractor == tx.user_id
+        and survey.position(id) is some(position)
+        and license.covers(position, tx.now)
+    })
+
+    tx.guard_rule("a contractor downloads only what they're licensed for", is_licensed)
+    tx.guard_rule(
+      "a download is never forgotten",
+      downloads.all_old_rows(before.downloads, _ => false),
     )
   }
 }

@@ -1,12 +1,38 @@
 // These tests break each rule in `State.rules` on purpose. The routes never do, so nothing else
 // would notice if a rule were weakened or removed.
+import time
+import ./borehole { Borehole, Layer }
+import ./grid { Coordinate, Point }
 import ./boundaries { Change, NewGrant, NewPatch }
 import ./polygon { Outline, Polygon }
 import ./survey { District }
 
-fn is_allowed(user_id: Str, role: Int, make_edit: fn(edit State)) -> Bool {
-  before = State {}
-  var after = copy before, tx = saved_state.fake_tx(user_id, Moment.epoch(), role)
+const start = Moment.epoch()
+
+// Ann is licensed for "near" and "seen" for an hour, and has downloaded "seen".
+fn example() -> State {
+  var state = State {}
+  boundary = Polygon([(0, 0), (99, 0), (0, 99)])
+  state.survey.put_district("fatih", District { name: "Fatih", boundary })
+  state.survey.put_borehole("near", borehole_at(1))
+  state.survey.put_borehole("seen", borehole_at(2))
+  state.survey.put_borehole("far", borehole_at(20))
+
+  area: Outline = [(0, 0), (9, 0), (0, 9)]
+  grant = NewGrant { id: "first", contractor: "ann", area, expires_at: start + 1h }
+  state.boundaries.apply(:grant(grant), start)
+  state.downloads.put(("ann", "seen"), start - 1h)
+  state
+}
+
+fn borehole_at(x: Coordinate) -> Borehole {
+  layers: List<Layer> = [Layer { soil: :clay, bottom_cm: 100 }]
+  Borehole { district: "fatih", position: Point { x, y: 0 }, drilled_on: time.date(start), layers }
+}
+
+fn is_allowed(user_id: Str, role: Int, make_edit: fn(edit State), now: Moment = start) -> Bool {
+  before = example()
+  var after = copy before, tx = saved_state.fake_tx(user_id, now, role)
   make_edit(edit after)
   saved_state.run_rules(before, after, edit tx)
   tx.broken_rule is none
@@ -20,9 +46,11 @@ test "only a steward changes the contractors" {
 
 test "only a steward changes the survey" {
   role = each(0, steward_role)
-  district = District { name: "Fatih", boundary: Polygon([(0, 0), (9, 0), (0, 9)]) }
+  district = District { name: "Fatih", boundary: Polygon([(0, 0), (50, 0), (0, 50)]) }
   allowed = is_allowed("ann", role, state => state.survey.put_district("fatih", district))
   expect allowed == (role == steward_role)
+  expect is_allowed("ann", role, state => state.survey.put_borehole("far", borehole_at(3)))
+    == allowed
 }
 
 test "only a steward changes the boundaries" {
@@ -35,4 +63,17 @@ test "only a steward changes the boundaries" {
 
   allowed = is_allowed("ann", role, state => state.boundaries.apply(change, now))
   expect allowed == (role == steward_role)
+}
+
+test "a contractor downloads only what they're licensed for" {
+  expect is_allowed("ann", 0, state => state.downloads.put(("ann", "near"), start))
+  expect not is_allowed("ann", 0, state => state.downloads.put(("ann", "far"), start))
+  expect not is_allowed("ann", 0, state => state.downloads.put(("bo", "near"), start))
+  expect not is_allowed("bo", 0, state => state.downloads.put(("bo", "near"), start))
+  expect not is_allowed("ann", 0, state => state.downloads.put(("ann", "near"), start), start + 1h)
+}
+
+test "a download is never forgotten" {
+  expect not is_allowed("ann", 0, state => state.downloads.remove(("ann", "seen")))
+  expect not is_allowed("ann", 0, state => state.downloads.put(("ann", "seen"), start))
 }

@@ -78,6 +78,19 @@ pub fn Survey.sites(self) -> List<Site> {
   @boreholes.all().map(row => Site { id: row.key(), position: row.read(it => it.position) })
 }
 
+// Returns the first `limit` ids past `after` of the boreholes whose positions are wanted.
+pub fn Survey.find(self, after: Id?, limit: Size, is_wanted: fn(Point) -> Bool) -> List<Id> {
+  var ids = List<Id>()
+  for row in @boreholes.all().after(after) {
+    if ids.size == limit { break }
+    if is_wanted(row.read(it => it.position)) { ids.push(row.key()) }
+  }
+
+  ids
+}
+
+pub fn Survey.position(self, id: Id) -> Point? { @boreholes.read(id, it => it.position) }
+
 pub fn Survey.record(self, id: Id) -> Record? {
   Record { id, borehole: format.Flat(try @boreholes.get(id)) }
 }
