@@ -13,4 +13,4 @@ limits src/main.stet
   only src/survey_routes may use src/survey.Survey.page_of_records, src/survey.Survey.has_borehole
   only src/access may use src/survey.Survey.find
   only src/preview may use src/survey.Survey.sites
-  only src/state may use src/survey.Survey.position
+  only src/state, src/boundary_routes may use src/survey.Survey.position

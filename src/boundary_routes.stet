@@ -1,14 +1,17 @@
-// The routes by which stewards change boundaries.
+// The routes by which stewards change boundaries, and see what has been downloaded.
+import error
 import json { Json }
 import server/http { Request, Response, Staff }
 import server/verbs { Verbs }
 import ./boundaries { Change }
+import ./id { Id }
 import ./preview { Preview }
 import ./state { database }
 
 pub fn add_routes(edit router: http.Router<Text>) {
   router.read("POST /changes/preview", preview_change)
   router.write("POST /changes", make_change)
+  router.read("GET /contractors/:id/downloads", list_downloads)
 }
 
 data Proposal is Json { change: Change }
@@ -29,5 +32,28 @@ fn make_change(steward: Staff<Text>, request: Request, approval: Approval) -> Re
   database.write(request, steward, (state, tx) => {
     preview.commit(edit state, reviewed, tx.now)
     http.empty(204)
+  })
+}
+
+type PageSize = Int where 1 <= it <= 1_000
+data Wanted is http.Query { from: Text = "", limit: PageSize = 1_000 }
+
+data Download { borehole: Id, first_at: Moment, still_licensed: Bool }
+data DownloadList { downloads: List<Download>, next: Text? }
+DownloadList is Json { writes_null = true }
+
+fn list_downloads(_: Staff<Text>, request: Request, id: Str, wanted: Wanted) -> DownloadList {
+  now = Clock.now()
+  database.read(request, state => {
+    if not state.contractors.has(id) { fail error.not_found() }
+
+    license = state.boundaries.license(id)
+    rows = state.downloads.all().under(id)
+    page = rows.page(wanted.from, wanted.limit, ((_, borehole), first_at) => {
+      position = state.survey.position(borehole) else panic("boreholes are never removed")
+      Download { borehole, first_at, still_licensed: license.covers(position, now) }
+    })
+
+    DownloadList { downloads: page.items, next: page.next }
   })
 }

@@ -2,7 +2,7 @@
 import json
 import tasks
 import server/scenarios { Reply, TestClient, anonymous, as_user, day, kill, start, wait }
-import ./preview { Preview }
+import ./preview { Entry, Preview }
 
 fn with_server(scene: fn()) {
   scenarios.run(main, settings: ["STEWARD_NAME=head", "STEWARD_PASSWORD=head password"], scene)
@@ -239,13 +239,15 @@ fn drill_a_row(steward: TestClient) {
   expect add_boreholes(steward, records).status() == 201
 }
 
-// Writes a preview as in "acme +a -b".
+fn starred(entry: Entry) -> Text { "{entry.borehole}{if entry.downloaded { "*" } else { "" }}" }
+
+// Writes a preview as in "acme +a -b*", where a star marks a record that was downloaded.
 fn listed(reply: Reply) -> Text {
   var words = List<Text>()
   for impact in json.decode<Preview>(reply.body).contractors {
     words.push(impact.name)
-    for entry in impact.gains { words.push("+{entry.borehole}") }
-    for entry in impact.losses { words.push("-{entry.borehole}") }
+    for entry in impact.gains { words.push("+{starred(entry)}") }
+    for entry in impact.losses { words.push("-{starred(entry)}") }
   }
 
   words.join(" ")
@@ -452,5 +454,62 @@ test "access ends when a contract expires, even for a repeated request" with sce
     wait(10m)
     expect visible_to(repeater) == ""
     expect acme.client.post("/boreholes/a/download", "").status() == 404
+  })
+}
+
+test "a preview marks what that contractor has downloaded, by a search or by id" with scenarios {
+  with_server(() => {
+    head = draw_city()
+    drill_a_row(head)
+    (acme, bora) = (add_firm(head, "acme"), add_firm(head, "bora"))
+    _ = make(head, grant("a1", acme, rectangle(0, 0, 30, 20)))
+    _ = make(head, grant("b1", bora, rectangle(0, 0, 30, 20)))
+
+    // This search looks ahead to "b", to see if there's another page, but doesn't send it.
+    _ = acme.client.post("/search", "\{\"window\":{window(0, 0, 99, 99)},\"limit\":1}")
+    _ = bora.client.post("/boreholes/c/download", "")
+    expect make(head, withdraw("p", none, rectangle(0, 0, 99, 99)))
+      == "acme -a* -b -c bora -a -b -c*"
+    expect make(head, change_of("restore", [("patch", "p")])) == "acme +a* +b +c bora +a +b +c*"
+  })
+}
+
+test "a download that races with a revocation doesn't stop it, and is on record if it was sent"
+    with scenarios {
+  with_server(() => {
+    head = draw_city()
+    drill_a_row(head)
+    acme = add_firm(head, "acme")
+    _ = make(head, grant("g", acme, rectangle(0, 0, 10, 10)))
+    previewed = preview_of(head, revoke("g"))
+    replies = simulate(only: [], () => tasks.map_index(3, i => {
+      if i == 1 {
+        approve(head, revoke("g"), previewed)
+      } else {
+        search_in(acme.client, window(0, 0, 99, 99))
+      }
+    }))
+
+    expect replies[1].status() == 204 and visible_to(acme) == ""
+    was_sent = ids_in(replies[0]) == "a" or ids_in(replies[2]) == "a"
+    on_record = head.get("/contractors/{acme.id}/downloads")
+    expect on_record.int_at("downloads.size") == if was_sent { 1 } else { 0 }
+    if was_sent {
+      expect on_record.json_at("downloads.0.still_licensed") == "false"
+    }
+  })
+}
+
+test "whatever fails, a record that was sent is on record" with scenarios {
+  with_server(() => {
+    head = draw_city()
+    drill_a_row(head)
+    acme = add_firm(head, "acme")
+    _ = make(head, grant("g", acme, rectangle(0, 0, 20, 20)))
+    reply = simulate(() => search_in(acme.client, window(0, 0, 99, 99)))
+    if reply.end is :status(200) {
+      expect ids_in(reply) == "a b"
+      expect listed(preview_of(head, revoke("g"))) == "acme -a* -b*"
+    }
   })
 }

@@ -10,7 +10,7 @@ import ./license { License }
 import ./state { State }
 import ./survey { Site }
 
-pub data Entry { borehole: Id }
+pub data Entry { borehole: Id, downloaded: Bool }
 
 // What one contractor would gain and lose, in the order of the boreholes' ids.
 pub data Impact { contractor: Text, name: Text, gains: List<Entry>, losses: List<Entry> }
@@ -36,8 +36,8 @@ pub fn preview(state: State, change: Change, now: Moment) -> Preview {
     (before, after) = (state.boundaries.license(contractor), changed.license(contractor))
     if before == after { continue }
 
-    gains = only_in(after, before, sites, now).map(site => Entry { borehole: site.id })
-    losses = only_in(before, after, sites, now).map(site => Entry { borehole: site.id })
+    gains = entries(state, contractor, only_in(after, before, sites, now))
+    losses = entries(state, contractor, only_in(before, after, sites, now))
     if gains.is_empty() and losses.is_empty() { continue }
     contractors.push(Impact { contractor, name: account.name, gains, losses })
   }
@@ -45,6 +45,15 @@ pub fn preview(state: State, change: Change, now: Moment) -> Preview {
   Preview { contractors, fingerprint: fingerprint_of(change, contractors) }
 }
 
+fn entries(state: State, contractor: Str, sites: [Site]) -> List<Entry> {
+  sites.map(site => Entry {
+    borehole: site.id,
+    downloaded: state.downloads.has((contractor, site.id)),
+  })
+}
+
+// This leaves out what's been downloaded, or a contractor could hold off a change by downloading
+// one more record after each preview.
 fn fingerprint_of(change: Change, contractors: [Impact]) -> Text {
   var hash = sha256.Sha256()
   hash.add(json.encode(change))
