@@ -11,6 +11,7 @@ import server/members
 import server/saved_state
 import ./accounts
 import ./boundary_routes
+import ./license_routes
 import ./search
 import ./state { database, steward_role }
 import ./survey_routes
@@ -22,6 +23,7 @@ fn add_routes(edit router: http.Router<Text>) {
   accounts.add_routes(edit router)
   survey_routes.add_routes(edit router)
   boundary_routes.add_routes(edit router)
+  license_routes.add_routes(edit router)
   search.add_routes(edit router)
   router.health("/healthz", () => true)
 }

@@ -513,3 +513,27 @@ test "whatever fails, a record that was sent is on record" with scenarios {
     }
   })
 }
+
+test "a contractor sees their own grants, and only stewards see patches" with scenarios {
+  with_server(() => {
+    head = draw_city()
+    (acme, bora) = (add_firm(head, "acme"), add_firm(head, "bora"))
+    _ = make(head, grant("g", acme, "[[0,0],[9,0],[0,9]]", "2027-03-02T00:00:00Z"))
+    _ = make(head, trim("g", "[[0,0],[5,0],[0,5]]"))
+    _ = make(head, withdraw("p", none, "[[0,0],[1,0],[0,1]]"))
+
+    own = acme.client.get("/me/grants")
+    expect own.json_at("grants")
+      == `[{"id":"g","area":[[0,0],[9,0],[0,9]],`
+        + `"trims":[[[0,0],[5,0],[0,5]]],"expires_at":"2027-03-02T00:00:00.000Z","expired":false}]`
+    expect head.get("/contractors/{acme.id}/grants").body == own.body
+    expect bora.client.get("/me/grants").json_at("grants") == "[]"
+    expect bora.client.get("/contractors/{acme.id}/grants").status() == 403
+
+    expect head.get("/patches").json_at("patches") == `[{"id":"p","area":[[0,0],[1,0],[0,1]]}]`
+    expect acme.client.get("/patches").status() == 403
+
+    wait(day)
+    expect acme.client.get("/me/grants").json_at("grants.0.expired") == "true"
+  })
+}
