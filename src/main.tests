@@ -1,7 +1,10 @@
 // These tests run the real server on a simulated network, disk and clock.
 import json
+import random
 import tasks
+import time
 import server/scenarios { Reply, TestClient, anonymous, as_user, day, kill, start, wait }
+import ./model { Deal, Hole, Model }
 import ./preview { Entry, Preview }
 
 fn with_server(scene: fn()) {
@@ -535,5 +538,93 @@ test "a contractor sees their own grants, and only stewards see patches" with sc
 
     wait(day)
     expect acme.client.get("/me/grants").json_at("grants.0.expired") == "true"
+  })
+}
+
+// The last moment of a day, counted from the scene's first.
+fn end_of_day(number: Int) -> Text {
+  "{(time.parse("2027-03-01T23:59:59Z") else panic("a time")) + day * number}"
+}
+
+// Draws a change and makes it in the model. Returns its JSON, or none if it had nothing to act on.
+fn draw_change(edit rng: random.Rng, edit plain: Model, firms: [Firm], new_id: Str) -> Text? {
+  (firm, shape) = (rng.below(firms.size), model.draw_shape(edit rng))
+  (area, last_day) = (json.encode(shape.corners), plain.today + rng.below(3))
+  match rng.below(9) {
+    0..=2 => {
+      plain.deals[new_id] = Deal { firm, spots: shape.spots, last_day }
+      grant(new_id, firms[firm], area, end_of_day(last_day))
+    }
+    3 => {
+      id = copy try rng.choice(plain.deals.keys())
+      edit deal = try plain.deals.get(id)
+      deal.spots = deal.spots.intersection(shape.spots)
+      trim(id, area)
+    }
+    4 => {
+      id = copy try rng.choice(plain.deals.keys())
+      edit deal = try plain.deals.get(id)
+      deal.last_day = last_day
+      change_of("set_expiry", [("grant", id), ("expires_at", end_of_day(last_day))])
+    }
+    5 => {
+      id = copy try rng.choice(plain.deals.keys())
+      _ = plain.deals.swap_remove(id)
+      revoke(id)
+    }
+    6 => {
+      only: Int? = if rng.below(2) == 0 { firm } else { none }
+      plain.holes[new_id] = Hole { firm: only, spots: shape.spots }
+      withdraw(new_id, only.map(i => firms[i]), area)
+    }
+    else => {
+      id = copy try rng.choice(plain.holes.keys())
+      _ = plain.holes.swap_remove(id)
+      change_of("restore", [("patch", id)])
+    }
+  }
+}
+
+// Follows a search through all of its pages.
+fn search_pages(firm: Firm, area: Str) -> Text {
+  var pages = List<Text>(), after = "null"
+  loop {
+    reply = firm.client.post("/search", "\{\"window\":{area},\"limit\":4,\"after\":{after}}")
+    pages.push(ids_in(reply))
+    after = reply.json_at("next")
+    if after == "null" { return pages.join(" ") }
+  }
+}
+
+test "previews and searches match a plain model" (seed: u64) with scenarios {
+  set_time_limit(120s)
+  with_server(() => {
+    head = draw_city()
+    names: List<Text> = ["acme", "bora"]
+    firms = names.map(name => add_firm(head, name))
+    _ = add_boreholes(
+      head,
+      model.all_spots().map(at => record(model.id_at(at), "west", at.0, at.1)),
+    )
+
+    var rng = random.new(seed), plain = Model {}
+    for step in 0..20 {
+      before = copy plain
+      if draw_change(edit rng, edit plain, firms, "n{step}") is some(change) {
+        expect make(head, change) == plain.listing(before, names)
+      }
+
+      if rng.below(6) == 0 {
+        wait(day)
+        plain.today += 1
+      }
+
+      (firm, x, y) = (rng.below(2), rng.below(model.side), rng.below(model.side))
+      spots =
+        plain.licensed(firm).keys().filter(at => x <= at.0 <= x + 2 and y - 2 <= at.1 <= y).sorted()
+      expect search_pages(firms[firm], window(x, y - 2, x + 2, y))
+        == spots.map(at => model.id_at(at)).join(" ")
+      for spot in spots { plain.downloaded.add((firm, spot)) }
+    }
   })
 }
