@@ -3,7 +3,10 @@ import json
 import random
 import tasks
 import time
+import server/access_test { Customer }
+import server/request_search
 import server/scenarios { Reply, TestClient, anonymous, as_user, day, kill, start, wait }
+import server/two_worlds
 import ./model { Deal, Hole, Model }
 import ./preview { Entry, Preview }
 
@@ -247,7 +250,8 @@ fn starred(entry: Entry) -> Text { "{entry.borehole}{if entry.downloaded { "*" }
 // Writes a preview as in "acme +a -b*", where a star marks a record that was downloaded.
 fn listed(reply: Reply) -> Text {
   var words = List<Text>()
-  for impact in json.decode<Preview>(reply.body).contractors {
+  previewed = json.try_decode<Preview>(reply.body) else panic("that is no preview")
+  for impact in previewed.contractors {
     words.push(impact.name)
     for entry in impact.gains { words.push("+{starred(entry)}") }
     for entry in impact.losses { words.push("-{starred(entry)}") }
@@ -627,4 +631,79 @@ test "previews and searches match a plain model" (seed: u64) with scenarios {
       for spot in spots { plain.downloaded.add((firm, spot)) }
     }
   })
+}
+
+// Acme is licensed for "a" to "c" apart from a patch, and "secret" is at one of two hidden places.
+test "a contractor can't tell where in its district an unlicensed borehole is" with scenarios {
+  set_time_limit(2m)
+  two_worlds.run(with_server, worlds => {
+    head = draw_city()
+    drill_a_row(head)
+    acme = add_firm(head, "acme")
+    _ = make(head, grant("g", acme, rectangle(0, 0, 30, 30)))
+    _ = make(head, withdraw("p", acme, rectangle(0, 20, 10, 30)))
+    _ = worlds.secretly_either(
+      owner: head,
+      outsiders: [acme.client, anonymous()],
+      () => add_boreholes(head, [record("secret", "west", 10, 20)]),  // on the patch's corner
+      () => add_boreholes(head, [record("secret", "west", 77, 88)]),  // outside the grant
+    )
+
+    for area in [window(10, 20, 10, 20), window(77, 88, 77, 88), window(0, 0, 50, 50)] {
+      _ = search_in(acme.client, area)
+      _ = acme.client.post("/search", "\{\"window\":{area},\"limit\":1,\"after\":\"b\"}")
+    }
+
+    _ = acme.client.post("/boreholes/secret/download", "")
+  })
+}
+
+// Makes a contractor with ground of their own, for the next two tests. Those find every route by
+// themselves, and this sends one working request to each that they couldn't guess.
+fn set_up_customer(name: Str) -> Customer {
+  head = draw_city()
+  (firm, other) = (add_firm(head, name), add_firm(head, "{name}2"))
+  y = if name == access_test.names[0] { 10 } else { 50 }
+  _ = add_boreholes(head, [record("{name}-hole", "west", 10, y)])
+  _ = head.put("/boreholes/{name}-hole", "\{{borehole_fields("west", 11, y)}}")
+  _ = make(head, grant("{name}-grant", firm, rectangle(0, y, 20, y + 10)))
+  _ = make(head, withdraw("{name}-patch", firm, rectangle(0, y, 5, y + 5)))
+  _ = make(head, trim("{name}-grant", rectangle(0, y, 15, y + 10)))
+  _ = make(head, change_of("set_expiry", [("grant", "{name}-grant"), ("expires_at", april)]))
+  _ = make(head, change_of("restore", [("patch", "{name}-patch")]))
+  _ = make(head, grant("{name}-spare", firm, rectangle(0, y, 5, y + 5)))
+  _ = make(head, revoke("{name}-spare"))
+  for state in [true, false] {
+    _ = head.put("/accounts/{other.id}/disabled", json.object().put("disabled", state).finish())
+  }
+
+  _ = visible_to(firm)
+  _ = firm.client.post("/boreholes/{name}-hole/download", "")
+
+  spare = log_in(name)
+  Customer {
+    people: [firm.client],
+    staff: [head],
+    staff_only: [
+      "/accounts/*",
+      "/contractors/*",
+      "/stewards",
+      "/changes/*",
+      "/patches",
+      "PUT /districts/:id",
+      "/boreholes",
+      "/boreholes/:id",
+    ],
+    leavers: [(spare, spare.new_request("POST", "/logout", ""))],
+  }
+}
+
+test "each route keeps contractors apart" with scenarios {
+  set_time_limit(5m)
+  access_test.run(with_server, set_up_customer, [:shared_reply("GET /districts")])
+}
+
+test "no sequence of requests breaks a rule" (seed: request_search.Seed) with scenarios {
+  set_time_limit(5m)
+  request_search.run(with_server, seed, set_up_customer)
 }
