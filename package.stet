@@ -12,5 +12,5 @@ limits src/main.stet
   only src/access, src/survey_routes may use src/survey.Survey.record
   only src/survey_routes may use src/survey.Survey.page_of_records, src/survey.Survey.has_borehole
   only src/access may use src/survey.Survey.find
-  only src/preview may use src/survey.Survey.sites
+  only src/preview may use src/survey.Survey.sites_in
   only src/state, src/boundary_routes may use src/survey.Survey.position

@@ -2,6 +2,7 @@
 import error
 import json { Json }
 import server/store
+import ./grid { Rectangle }
 import ./id { Id }
 import ./license { Grant, License, Patch }
 import ./polygon { Outline, Polygon }
@@ -62,35 +63,46 @@ pub fn Boundaries.has_expiry_between(self, one: Moment, other: Moment) -> Bool {
   @grants.all().any(row => row.read(grant => grant.is_live(one) != grant.is_live(other)))
 }
 
-pub fn Boundaries.apply(edit self, change: Change, now: Moment) {
+// Returns a rectangle outside which the change makes no difference to anyone.
+pub fn Boundaries.apply(edit self, change: Change, now: Moment) -> Rectangle {
   match change {
     :grant(NewGrant { id, contractor, area, expires_at }) => {
       if @grants.has(id) { fail id_taken() }
       check_expiry(expires_at, now)
-      @grants.insert(id, Grant { contractor, area: Polygon(area), expires_at })
+      @put_grant(id, Grant { contractor, area: Polygon(area), expires_at })
     }
     :trim(Trim { grant: id, keep }) => {
       var grant = @grant(id)
       grant.trims.push(Polygon(keep))
-      @grants.put(id, grant)
+      @put_grant(id, grant)
     }
     :set_expiry(NewExpiry { grant: id, expires_at }) => {
       check_expiry(expires_at, now)
-      @grants.put(id, Grant { ..@grant(id), expires_at })
+      @put_grant(id, Grant { ..@grant(id), expires_at })
     }
     :revoke(Revocation { grant: id }) => {
-      _ = @grant(id)
+      grant = @grant(id)
       @grants.remove(id)
+      grant.area.bounds
     }
     :withdraw(NewPatch { id, contractor, area }) => {
       if @patches.has(id) { fail id_taken() }
-      @patches.insert(id, Patch { contractor, area: Polygon(area) })
+      patch = Patch { contractor, area: Polygon(area) }
+      @patches.insert(id, patch)
+      patch.area.bounds
     }
     :restore(Restoration { patch: id }) => {
-      error.check(@patches.has(id), "there's no such patch", code: "unknown_patch")
+      patch =
+        @patches.get(id) else fail error.bad_request("there's no such patch", code: "unknown_patch")
       @patches.remove(id)
+      patch.area.bounds
     }
   }
+}
+
+fn Boundaries.put_grant(edit self, id: Id, grant: Grant) -> Rectangle {
+  @grants.put(id, grant)
+  grant.area.bounds
 }
 
 fn Boundaries.grant(self, id: Id) -> Grant {

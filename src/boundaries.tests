@@ -13,8 +13,8 @@ fn grant_to(contractor: Str, id: Id, take area: Outline) -> Change {
 // Acme has the grant "a" and Bora has "b", over the same ground.
 fn two_grants() -> Boundaries {
   var boundaries = Boundaries()
-  boundaries.apply(grant_to("acme", "a", square(1, 8)), start)
-  boundaries.apply(grant_to("bora", "b", square(1, 8)), start)
+  _ = boundaries.apply(grant_to("acme", "a", square(1, 8)), start)
+  _ = boundaries.apply(grant_to("bora", "b", square(1, 8)), start)
   boundaries
 }
 
@@ -28,40 +28,43 @@ fn Boundaries.diagonal(self, contractor: Str, now: Moment = start) -> Text {
 
 test "trims add up, and a trim or a revocation touches only its own grant" {
   var boundaries = two_grants()
-  boundaries.apply(:trim(Trim { grant: "a", keep: square(3, 9) }), start)
-  boundaries.apply(:trim(Trim { grant: "a", keep: square(0, 6) }), start)
+  _ = boundaries.apply(:trim(Trim { grant: "a", keep: square(3, 9) }), start)
+  _ = boundaries.apply(:trim(Trim { grant: "a", keep: square(0, 6) }), start)
   expect boundaries.diagonal("acme") == "...####..."
 
-  boundaries.apply(:revoke(Revocation { grant: "a" }), start)
+  _ = boundaries.apply(:revoke(Revocation { grant: "a" }), start)
   expect boundaries.diagonal("acme") == ".........."
   expect boundaries.diagonal("bora") == ".########."
 }
 
 test "a patch holds against later grants until it's restored" {
   var boundaries = two_grants()
-  boundaries.apply(:withdraw(NewPatch { id: "p", contractor: "acme", area: square(2, 3) }), start)
-  boundaries.apply(:withdraw(NewPatch { id: "q", area: square(6, 7) }), start)
-  boundaries.apply(grant_to("acme", "c", square(0, 9)), start)
+  _ = boundaries.apply(
+    :withdraw(NewPatch { id: "p", contractor: "acme", area: square(2, 3) }),
+    start,
+  )
+  _ = boundaries.apply(:withdraw(NewPatch { id: "q", area: square(6, 7) }), start)
+  _ = boundaries.apply(grant_to("acme", "c", square(0, 9)), start)
   expect boundaries.diagonal("acme") == "##..##..##"
   expect boundaries.diagonal("bora") == ".#####..#."
 
-  boundaries.apply(:restore(Restoration { patch: "q" }), start)
+  _ = boundaries.apply(:restore(Restoration { patch: "q" }), start)
   expect boundaries.diagonal("acme") == "##..######"
 }
 
 test "an expired grant can be renewed, and keeps its trims" {
   var boundaries = two_grants()
-  boundaries.apply(:trim(Trim { grant: "a", keep: square(3, 9) }), start)
+  _ = boundaries.apply(:trim(Trim { grant: "a", keep: square(3, 9) }), start)
   later = start + 2h
-  boundaries.apply(:set_expiry(NewExpiry { grant: "a", expires_at: later + 1h }), later)
+  _ = boundaries.apply(:set_expiry(NewExpiry { grant: "a", expires_at: later + 1h }), later)
   expect boundaries.diagonal("acme", later) == "...######."
   expect boundaries.diagonal("bora", later) == ".........."
 }
 
 fn refusal(change: Change, now: Moment = start) -> Text {
   var boundaries = two_grants()
-  boundaries.apply(:withdraw(NewPatch { id: "p", area: square(2, 3) }), start)
-  boundaries.apply(change, now) catch failure { return copy failure.client_code() }
+  _ = boundaries.apply(:withdraw(NewPatch { id: "p", area: square(2, 3) }), start)
+  _ = boundaries.apply(change, now) catch failure { return copy failure.client_code() }
   "accepted"
 }
 

@@ -28,9 +28,9 @@ pub fn preview(state: State, change: Change, now: Moment) -> Preview {
   var changed = copy state.boundaries
 
   // allow(lost-edit): this is a dry run
-  changed.apply(change, now)
+  reach = changed.apply(change, now)
 
-  sites = state.survey.sites()
+  sites = state.survey.sites_in(reach)
   var contractors = List<Impact>()
   for (contractor, account) in state.contractors.all().to_list() {
     (before, after) = (state.boundaries.license(contractor), changed.license(contractor))
@@ -98,5 +98,5 @@ pub fn commit(edit state: State, reviewed: Review, now: Moment) {
     fail error.conflict("that preview is out of date, so get a new one", code: "stale_preview")
   }
 
-  state.boundaries.apply(reviewed.change, now)
+  _ = state.boundaries.apply(reviewed.change, now)
 }

@@ -20,7 +20,7 @@ fn example() -> State {
 
   area: Outline = [(0, 0), (9, 0), (0, 9)]
   grant = NewGrant { id: "first", contractor: "ann", area, expires_at: start + 1h }
-  state.boundaries.apply(:grant(grant), start)
+  _ = state.boundaries.apply(:grant(grant), start)
   state.downloads.put(("ann", "seen"), start - 1h)
   state
 }
@@ -61,7 +61,7 @@ test "only a steward changes the boundaries" {
     Change.withdraw(NewPatch { id: "p", area }),
   )
 
-  allowed = is_allowed("ann", role, state => state.boundaries.apply(change, now))
+  allowed = is_allowed("ann", role, state => { _ = state.boundaries.apply(change, now) })
   expect allowed == (role == steward_role)
 }
 

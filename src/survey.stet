@@ -73,9 +73,15 @@ pub fn Survey.has_borehole(self, id: Id) -> Bool { @boreholes.has(id) }
 
 pub data Site { id: Id, position: Point }
 
-// Where every borehole is, in the order of their ids.
-pub fn Survey.sites(self) -> List<Site> {
-  @boreholes.all().map(row => Site { id: row.key(), position: row.read(it => it.position) })
+// Where each borehole in the rectangle is, in the order of their ids.
+pub fn Survey.sites_in(self, rectangle: Rectangle) -> List<Site> {
+  var sites = List<Site>()
+  for row in @boreholes.all() {
+    position = row.read(it => it.position)
+    if rectangle.contains(position) { sites.push(Site { id: row.key(), position }) }
+  }
+
+  sites
 }
 
 // Returns the first `limit` ids past `after` of the boreholes whose positions are wanted.
