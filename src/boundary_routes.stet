@@ -9,8 +9,12 @@ import ./preview { Preview }
 import ./state { database }
 
 pub fn add_routes(edit router: http.Router<Text>) {
-  router.read("POST /changes/preview", preview_change)
-  router.write("POST /changes", make_change)
+  // A change for every contractor in the whole city takes seconds to list, or longer under load.
+  router.with(http.Options { time_limit: 5m, cpu: 60s }, group => {
+    group.read("POST /changes/preview", preview_change)
+    group.write("POST /changes", make_change)
+  })
+
   router.read("GET /contractors/:id/downloads", list_downloads)
 }
 

@@ -2,7 +2,7 @@
 // saved as downloaded.
 import error
 import json { Json }
-import server/http { Request, Response, SignedIn }
+import server/http { Request, SignedIn }
 import server/rules
 import server/verbs { Verbs }
 import ./access
@@ -13,7 +13,8 @@ import ./state { database }
 import ./tally { Summary }
 
 pub fn add_routes(edit router: http.Router<Text>) {
-  router.write("POST /search", search)
+  // A page of the largest records takes longer to encode than the usual limit allows.
+  router.with(http.Options { cpu: 10s }, group => group.write("POST /search", search))
   router.write("POST /boreholes/:id/download", download)
 }
 
@@ -23,7 +24,7 @@ data Search is Json { window: Rectangle, after: Id? = none, limit: PageSize = 10
 data Results { boreholes: List<Record>, next: Id?, districts: List<Summary> }
 Results is Json { writes_null = true }
 
-fn search(caller: SignedIn<Text>, request: Request, wanted: Search) -> Response {
+fn search(caller: SignedIn<Text>, request: Request, wanted: Search) -> Results {
   Search { window, after, limit } = wanted
   now = Clock.now()
 
@@ -33,21 +34,16 @@ fn search(caller: SignedIn<Text>, request: Request, wanted: Search) -> Response 
   })
 
   next: Id? = if found.size > limit { found[limit - 1] } else { none }
-  database.write(request, as_contractor(caller), (state, tx) => {
-    boreholes = access.hand_over(edit state, tx, found.first_items(limit))
-    http.json_of(200, Results { boreholes, next, districts })
-  })
+  Results { boreholes: hand_over(caller, found.first_items(limit)), next, districts }
 }
 
 // An unlicensed borehole gets the same 404 as one that doesn't exist.
-fn download(caller: SignedIn<Text>, request: Request, id: Id) -> Response {
-  database.write(request, as_contractor(caller), (state, tx) => {
-    records = access.hand_over(edit state, tx, [id])
-    http.json_of(200, error.found(records.first()))
-  })
+fn download(caller: SignedIn<Text>, id: Id) -> Record {
+  error.found(hand_over(caller, [id]).first())
 }
 
-// This ignores any idempotency key, since a stored reply would outlast the license for it.
-fn as_contractor(caller: SignedIn<Text>) -> rules.Actor<Text> {
-  rules.caller(caller).ignore_idempotency_key()
+// This isn't a `database.write`, which would store the reply for a repeated idempotency key and so
+// let it outlast the license.
+fn hand_over(caller: SignedIn<Text>, ids: [Id]) -> List<Record> {
+  database.change(rules.caller(caller), (state, tx) => access.hand_over(edit state, tx, ids))
 }

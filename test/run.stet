@@ -1,4 +1,5 @@
-// Runs the built server, for what a simulation can't show: real sockets, files and sizes.
+// Runs the built server, for what a simulation can't show: real sockets and files, a city's worth
+// of boreholes, and the largest polygons, batches and pages.
 import exec
 import json { Json }
 import settings
@@ -36,14 +37,109 @@ fn log_in(name: Str) -> web.Client {
 }
 
 data Account is Json { id: Text }
+data Added is Json { added: Int }
+data Entry { downloaded: Bool }
+data Impact { gains: List<Entry>, losses: List<Entry> }
+data Preview is Json { contractors: List<Impact>, fingerprint: Text }
+data Record { id: Text }
+data Summary { boreholes: Int }
+data Results is Json { boreholes: List<Record>, districts: List<Summary> }
+
+type Outline = List<(Int, Int)>
+data District is Json { name: Text, boundary: Outline }
+data Point { x: Int, y: Int }
+data Layer { soil: Text, bottom_cm: Int, description: Text }
+data Borehole { id: Text, district: Text, position: Point, drilled_on: Text, layers: List<Layer> }
+data Batch is Json { boreholes: List<Borehole> }
+
+data Change {
+  kind: Text,
+  id: Text,
+  area: Outline,
+  contractor: Text? = none,
+  expires_at: Text? = none,
+}
+
+Change is Json { kind as "type" }
+data Proposal is Json { change: Change, fingerprint: Text? = none }
+
+const city_size = 100_000
+
+// A parabola with the most corners allowed, which is closed along the top of the grid.
+fn bowl() -> Outline {
+  var corners = List.filled_by(998, i => ((i - 499) * 1_000_000, (i - 499) * (i - 499) * 1_000))
+  corners.extend([(1_000_000_000, 1_000_000_000), (-1_000_000_000, 1_000_000_000)])
+  corners
+}
+
+// The boreholes are in a line inside the bowl.
+fn add_boreholes(steward: web.Client, first: Int, count: Size, layers: List<Layer>) {
+  boreholes = List.filled_by(count, i => Borehole {
+    id: (first + i).zero_pad(6),
+    district: "all",
+    position: Point { x: (first + i) * 1_000, y: 200_000_000 },
+    drilled_on: "2026-05-04",
+    layers,
+  })
+
+  _ = steward.post_json<Added>("/boreholes", json.encode(Batch { boreholes }))
+}
+
+fn layers_of(count: Size, description: Str) -> List<Layer> {
+  List.filled_by(count, i => Layer { soil: "clay", bottom_cm: i + 1, description })
+}
+
+fn make_change(steward: web.Client, change: Change) -> Impact {
+  listed = steward.post_json<Preview>("/changes/preview", json.encode(Proposal { change }))
+  approval = Proposal { change, fingerprint: listed.fingerprint }
+  _ = steward.post("/changes", :json(json.encode(approval)))
+  listed.contractors[0]
+}
+
+fn largest_page(contractor: web.Client) -> Results {
+  search = `{"window":{"min_x":0,"min_y":0,"max_x":1000000000,"max_y":1000000000},"limit":200}`
+  request = web.Request { method: "POST", body: :json(search), max_body: 200 << 20 }
+  json.decode<Results>(contractor.request("/search", request).body)
+}
 
 fn main() {
   var server = start()
-  _ = log_in("head").post_json<Account>("/contractors", credentials("acme"))
+  steward = log_in("head")
+  district = json.encode(District { name: "Istanbul", boundary: bowl() })
+  _ = steward.request("/districts/all", web.Request { method: "PUT", body: :json(district) })
 
-  // The account is really on the disk.
+  // The first page's records are as large as they can be, since JSON needs six bytes for each of
+  // these characters.
+  largest = layers_of(200, "\u{1}".repeat(500))
+  for first in 0..200 by 5 { add_boreholes(steward, first, 5, largest) }
+  for first in 200..city_size by 1_000 {
+    add_boreholes(steward, first, min(1_000, city_size - first), layers_of(8, "stiff brown clay"))
+  }
+
+  listing = steward.request("/boreholes?limit=500", web.Request { max_body: 200 << 20 })
+  if json.decode<Batch>(listing.body).boreholes[0].layers != largest { panic("a record changed") }
+
+  contractor = steward.post_json<Account>("/contractors", credentials("acme")).id
+  grant = Change {
+    kind: "grant",
+    id: "g",
+    area: bowl(),
+    contractor,
+    expires_at: "9999-01-01T00:00:00Z",
+  }
+
+  if make_change(steward, grant).gains.size != city_size { panic("the grant misses a borehole") }
+  if largest_page(log_in("acme")).boreholes.size != 200 { panic("the page isn't full") }
+
+  // The grant and the downloads are really on the disk.
   _ = exec.stop(server, :kill, 0s)
   server = start()
-  _ = log_in("acme")
+  losses = make_change(steward, Change { kind: "withdraw", id: "p", area: bowl() }).losses
+  if losses.size != city_size { panic("the patch misses a borehole") }
+  if losses.count(entry => entry.downloaded) != 200 { panic("a download was forgotten") }
+
+  left = largest_page(log_in("acme"))
+  if not left.boreholes.is_empty() { panic("a withdrawn record was sent") }
+  if left.districts != [Summary { boreholes: city_size }] { panic("the summary is wrong") }
   if exec.stop(server, :term, 10s) is not :exited(0) { panic("the server didn't stop cleanly") }
 }
