@@ -1,4 +1,6 @@
 // Points, rectangles and straight edges on the whole-number grid. Nothing here divides or rounds.
+must not panic
+
 import json { Json }
 
 // This range keeps the products in `turn` within 64 bits.
@@ -44,7 +46,25 @@ fn Edge.turn(self, point: Point) -> Int {
   (@end.x - @start.x) * (point.y - @start.y) - (@end.y - @start.y) * (point.x - @start.x)
 }
 
+// Whether the point is exactly the fraction `part / whole` of the way along the edge.
+pub spec fn Edge.reaches(self, point: Point, part: Int, whole: Int) -> Bool {
+  0 <= part <= whole
+    and whole > 0
+    and (point.x - @start.x) * whole == (@end.x - @start.x) * part
+    and (point.y - @start.y) * whole == (@end.y - @start.y) * part
+}
+
 pub fn Edge.contains(self, point: Point) -> Bool {
+  claim every part: Int, whole: Int {
+    if @reaches(point, part, whole) { result }
+  }
+
+  claim if result {
+    @reaches(point, (point.x - @start.x).abs(), (@end.x - @start.x).abs())
+      or @reaches(point, (point.y - @start.y).abs(), (@end.y - @start.y).abs())
+      or @reaches(point, 0, 1)
+  }
+
   min(@start.y, @end.y) <= point.y <= max(@start.y, @end.y)
     and min(@start.x, @end.x) <= point.x <= max(@start.x, @end.x)
     and @turn(point) == 0

@@ -10,6 +10,8 @@ pub type Outline = List<(Coordinate, Coordinate)>
 
 // `ring` has the corners in order, and then the first one again.
 pub type Polygon { ring: List<Point>, pub readonly bounds: Rectangle }
+  claim @ring.size >= 1 and @ring[0] == @ring[@ring.size - 1]
+  claim every corner in @ring { @bounds.contains(corner) }
 
 pub Polygon is store.Row
 pub Polygon is Equal
@@ -18,13 +20,12 @@ pub Polygon is Equal
 // touches itself is refused, since people disagree about what's inside one.
 pub fn Polygon.new(outline: Outline) -> Polygon {
   var ring = outline.map(((x, y)) => Point { x, y })
-  first = ring.first() else fail bad_polygon("a polygon needs 3 to 1,000 corners")
-  ring.push(first)
   ring.dedup()
-  if not 3 <= ring.size - 1 <= max_corners {
-    fail bad_polygon("a polygon needs 3 to 1,000 corners")
-  }
+  if ring.first() == ring.last() { _ = ring.pop() }
+  if not 3 <= ring.size <= max_corners { fail bad_polygon("a polygon needs 3 to 1,000 corners") }
 
+  first = ring[0]
+  ring.push(first)
   if touches_itself(ring) { fail bad_polygon("a polygon can't cross or touch itself") }
 
   var bounds = first.bounds()
@@ -57,16 +58,51 @@ pub fn Polygon.outline(self) -> Outline {
   @ring[..@ring.size - 1].map(corner => (corner.x, corner.y))
 }
 
+pub spec fn Polygon.edge(self, i: Int) -> Edge {
+  require 1 <= i < @ring.size
+
+  Edge { start: @ring[i - 1], end: @ring[i] }
+}
+
+pub spec fn Polygon.has_on_boundary(self, point: Point) -> Bool {
+  any i in 1..@ring.size { @edge(i).contains(point) }
+}
+
+// Whether an odd number of the edges before `end` pass east of the point.
+spec fn Polygon.has_odd_crossings(self, point: Point, end: Int) -> Bool {
+  if end <= 1 or end > @ring.size { return false }
+  @has_odd_crossings(point, end - 1) != @edge(end - 1).passes_east_of(point)
+}
+
 // A point is inside if it's on an edge, or if a ray from it crosses an odd number of edges.
 pub fn Polygon.contains(self, point: Point) -> Bool {
-  if not @bounds.contains(point) { return false }
+  claim result == (@has_on_boundary(point) or @has_odd_crossings(point, @ring.size))
+
+  if not @bounds.contains(point) {
+    proof crossings_outside_bounds(self, point, @ring.size)
+    return false
+  }
 
   var is_inside = false
   for i in 1..@ring.size {
+    invariant is_inside == @has_odd_crossings(point, i)
+    invariant every j in 1..i { not @edge(j).contains(point) }
+
     edge = Edge { start: @ring[i - 1], end: @ring[i] }
     if edge.contains(point) { return true }
     if edge.passes_east_of(point) { is_inside = not is_inside }
   }
 
   is_inside
+}
+
+// Only a ray from the west of the bounds meets any edge, and it meets each one that passes its
+// level. So the count is even once the ring is back where it began.
+proof fn crossings_outside_bounds(polygon: Polygon, point: Point, end: Int) {
+  require not polygon.bounds.contains(point), 1 <= end <= polygon.ring.size
+  claim polygon.has_odd_crossings(point, end)
+    == (point.x < polygon.bounds.min_x
+      and (polygon.ring[0].y > point.y) != (polygon.ring[end - 1].y > point.y))
+
+  if end > 1 { crossings_outside_bounds(polygon, point, end - 1) }
 }
