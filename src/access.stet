@@ -26,6 +26,11 @@ pub fn find(
 // Returns the records that the caller is licensed for, and saves them as downloaded. Both happen in
 // one change, so no boundary can move in between.
 pub fn hand_over(edit state: State, tx: Tx, ids: [Id]) -> List<Record> {
+  claim every record in result {
+    state.boundaries.allow(tx.user_id, record.borehole.value.position, tx.now)
+      and state.downloads.row((tx.user_id, record.id)) is not none
+  }
+
   license = state.boundaries.license(tx.user_id)
   var records = List<Record>()
   for id in ids {

@@ -2,7 +2,7 @@
 import error
 import json { Json }
 import server/store
-import ./grid { Rectangle }
+import ./grid { Point, Rectangle }
 import ./id { Id }
 import ./license { Grant, License, Patch }
 import ./polygon { Outline, Polygon }
@@ -52,10 +52,61 @@ pub fn Boundaries.grants_of(self, contractor: Str) -> List<(Id, Grant)> {
   @grants.all_with_key(it => it.contractor, contractor).to_list()
 }
 
+// Who may see what, in terms of the stored rows. These are written from the spec, and share only
+// `Polygon.contains` with the code that they judge.
+pub spec fn Boundaries.allow(self, contractor: Str, point: Point, now: Moment) -> Bool {
+  @have_granted(contractor, point, now) and not @have_withdrawn(contractor, point)
+}
+
+spec fn Boundaries.have_granted(self, contractor: Str, point: Point, now: Moment) -> Bool {
+  any id: Id {
+    @grants.row(id) is some(grant)
+      and grant.contractor == contractor
+      and now < grant.expires_at
+      and grant.area.contains(point)
+      and every trim in grant.trims { trim.contains(point) }
+  }
+}
+
+spec fn Boundaries.have_withdrawn(self, contractor: Str, point: Point) -> Bool {
+  any id: Id {
+    @patches.row(id) is some(patch)
+      and (patch.contractor else contractor) == contractor
+      and patch.area.contains(point)
+  }
+}
+
 pub fn Boundaries.license(self, contractor: Str) -> License {
-  grants = @grants.all_with_key(it => it.contractor, contractor).values()
-  patches = @patches.all().values().filter(patch => patch.applies_to(contractor))
-  License { grants, patches }
+  claim every point: Point, now: Moment {
+    result.covers(point, now) == @allow(contractor, point, now)
+  }
+
+  License { grants: @grants_to(contractor), patches: @patches_from(contractor) }
+}
+
+fn Boundaries.grants_to(self, contractor: Str) -> List<Grant> {
+  claim every point: Point, now: Moment {
+    result.any(grant => grant.covers(point, now)) == @have_granted(contractor, point, now)
+  }
+
+  rows = @grants_of(contractor)
+  prove every row in rows {
+    @grants.row(row.0) == some(row.1) and row.1.contractor == contractor
+  }
+
+  prove every id: Id {
+    if @grants.row(id) is some(grant) and grant.contractor == contractor { rows.has((id, grant)) }
+  }
+
+  rows.map(((_, grant)) => grant)
+}
+
+fn Boundaries.patches_from(self, contractor: Str) -> List<Patch> {
+  claim every point: Point {
+    result.any(patch => patch.area.contains(point)) == @have_withdrawn(contractor, point)
+  }
+
+  @patches.all().values().filter(patch => patch.applies_to(contractor))
 }
 
 // Whether any grant is live at just one of these moments.
@@ -65,6 +116,21 @@ pub fn Boundaries.has_expiry_between(self, one: Moment, other: Moment) -> Bool {
 
 // Returns a rectangle outside which the change makes no difference to anyone.
 pub fn Boundaries.apply(edit self, change: Change, now: Moment) -> Rectangle {
+  claim if succeeds {
+    every contractor: Text, point: Point {
+      if not result.contains(point) {
+        @allow(contractor, point, now) == (old self).allow(contractor, point, now)
+      }
+    }
+  }
+
+  // Taking ground away never gives anyone anything.
+  claim if succeeds and change is :trim(_) | :revoke(_) | :withdraw(_) {
+    every contractor: Text, point: Point, at: Moment {
+      if @allow(contractor, point, at) { (old self).allow(contractor, point, at) }
+    }
+  }
+
   match change {
     :grant(NewGrant { id, contractor, area, expires_at }) => {
       if @grants.has(id) { fail id_taken() }

@@ -24,6 +24,16 @@ pub data License { grants: List<Grant>, patches: List<Patch> }
 
 // Polygons include their boundaries, so a grant's boundary is inside and a patch's is excluded.
 pub fn License.covers(self, point: Point, now: Moment) -> Bool {
+  // No grant can open any part of a patch, not even its boundary.
+  claim if any patch in @patches { patch.area.has_on_boundary(point) } { not result }
+
+  // Nobody is shut out of their own boundary.
+  claim if @patches.is_empty() and any grant in @grants {
+    now < grant.expires_at and grant.trims.is_empty() and grant.area.has_on_boundary(point)
+  } {
+    result
+  }
+
   @grants.any(grant => grant.covers(point, now))
     and not @patches.any(patch => patch.area.contains(point))
 }

@@ -77,6 +77,7 @@ spec fn Polygon.has_odd_crossings(self, point: Point, end: Int) -> Bool {
 // A point is inside if it's on an edge, or if a ray from it crosses an odd number of edges.
 pub fn Polygon.contains(self, point: Point) -> Bool {
   claim result == (@has_on_boundary(point) or @has_odd_crossings(point, @ring.size))
+  claim if result { @bounds.contains(point) }
 
   if not @bounds.contains(point) {
     proof crossings_outside_bounds(self, point, @ring.size)
