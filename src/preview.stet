@@ -4,11 +4,11 @@ import codec
 import error
 import json { Json }
 import sha256
-import ./boundaries { Change }
+import ./boundaries { Boundaries, Change }
+import ./grid { Point, Rectangle }
 import ./id { Id }
-import ./license { License }
-import ./state { State }
-import ./survey { Site }
+import ./state { may_see, State }
+import ./survey { Site, Survey }
 
 pub data Entry { borehole: Id, downloaded: Bool }
 
@@ -30,26 +30,106 @@ pub fn preview(state: State, change: Change, now: Moment) -> Preview {
   // allow(lost-edit): this is a dry run
   reach = changed.apply(change, now)
 
-  sites = state.survey.sites_in(reach)
-  var contractors = List<Impact>()
-  for (contractor, account) in state.contractors.all().to_list() {
-    (before, after) = (state.boundaries.license(contractor), changed.license(contractor))
-    if before == after { continue }
-
-    gains = entries(state, contractor, only_in(after, before, sites, now))
-    losses = entries(state, contractor, only_in(before, after, sites, now))
-    if gains.is_empty() and losses.is_empty() { continue }
-    contractors.push(Impact { contractor, name: account.name, gains, losses })
-  }
-
+  contractors = impacts(state, changed, reach, now)
   Preview { contractors, fingerprint: fingerprint_of(change, contractors) }
 }
 
-fn entries(state: State, contractor: Str, sites: [Site]) -> List<Entry> {
-  sites.map(site => Entry {
-    borehole: site.id,
-    downloaded: state.downloads.has((contractor, site.id)),
+// Compares the boundaries with `changed`, which differ from them only within `reach`.
+fn impacts(state: State, changed: Boundaries, reach: Rectangle, now: Moment) -> List<Impact> {
+  proved require every contractor: Text, point: Point {
+    if not reach.contains(point) {
+      changed.allow(contractor, point, now) == state.boundaries.allow(contractor, point, now)
+    }
+  }
+
+  claim every impact in result {
+    lists(impact.gains, state, changed, state.boundaries, impact.contractor, now)
+      and lists(impact.losses, state, state.boundaries, changed, impact.contractor, now)
+  }
+
+  claim every contractor: Text {
+    if state.contractors.row(contractor) is not none {
+      (any impact in result { impact.contractor == contractor })
+        or (lists([], state, changed, state.boundaries, contractor, now)
+          and lists([], state, state.boundaries, changed, contractor, now))
+    }
+  }
+
+  sites = state.survey.sites_in(reach)
+  prove every contractor: Text {
+    has_every_difference(sites, state.survey, changed, state.boundaries, contractor, now)
+      and has_every_difference(sites, state.survey, state.boundaries, changed, contractor, now)
+  }
+
+  all = state.contractors.all().to_list().map(((contractor, account)) => Impact {
+    contractor,
+    name: account.name,
+    gains: only_under(changed, state.boundaries, state, contractor, sites, now),
+    losses: only_under(state.boundaries, changed, state, contractor, sites, now),
   })
+
+  all.filter(impact => not impact.gains.is_empty() or not impact.losses.is_empty())
+}
+
+// Lists the boreholes that the contractor may see under `these` boundaries and not under `those`.
+fn only_under(
+  these: Boundaries,
+  those: Boundaries,
+  state: State,
+  contractor: Str,
+  sites: [Site],
+  now: Moment,
+) -> List<Entry> {
+  proved require has_every_difference(sites, state.survey, these, those, contractor, now)
+  claim lists(result, state, these, those, contractor, now)
+
+  (license, other) = (these.license(contractor), those.license(contractor))
+  if license == other { return [] }
+
+  sites
+    .filter(site => license.covers(site.position, now) and not other.covers(site.position, now))
+    .map(site => Entry {
+      borehole: site.id,
+      downloaded: state.downloads.has((contractor, site.id)),
+    })
+}
+
+// Whether the sites are real, and include each borehole that `only_under` has to list.
+spec fn has_every_difference(
+  sites: [Site],
+  survey: Survey,
+  these: Boundaries,
+  those: Boundaries,
+  contractor: Str,
+  now: Moment,
+) -> Bool {
+  (every site in sites { survey.place_of(site.id) == some(site.position) }) and every id: Id {
+    if may_see(survey, these, contractor, id, now)
+        and not may_see(survey, those, contractor, id, now) {
+      any site in sites { site.id == id }
+    }
+  }
+}
+
+// Whether the entries are exactly the boreholes that the contractor may see under `these`
+// boundaries and not under `those`, each marked if they've downloaded it.
+spec fn lists(
+  listed: [Entry],
+  state: State,
+  these: Boundaries,
+  those: Boundaries,
+  contractor: Str,
+  now: Moment,
+) -> Bool {
+  is_exact = every id: Id {
+    (any entry in listed { entry.borehole == id })
+      == (may_see(state.survey, these, contractor, id, now)
+        and not may_see(state.survey, those, contractor, id, now))
+  }
+
+  is_exact and every entry in listed {
+    entry.downloaded == (state.downloads.row((contractor, entry.borehole)) is not none)
+  }
 }
 
 // This leaves out what's been downloaded, or a contractor could hold off a change by downloading
@@ -64,11 +144,6 @@ fn fingerprint_of(change: Change, contractors: [Impact]) -> Text {
   }
 
   codec.hex(hash.digest())
-}
-
-// Returns the sites that one license covers and the other doesn't.
-fn only_in(license: License, other: License, sites: [Site], now: Moment) -> List<Site> {
-  sites.filter(site => license.covers(site.position, now) and not other.covers(site.position, now))
 }
 
 // Whether a steward's fingerprint was still right at one revision and time. Finding that out can

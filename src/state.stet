@@ -25,6 +25,17 @@ pub State is store.Tables
 
 pub fn State.new() -> State { State {} }
 
+// Whether there's such a borehole, and the contractor is licensed for it.
+pub spec fn may_see(
+  survey: Survey,
+  boundaries: Boundaries,
+  contractor: Str,
+  id: Id,
+  now: Moment,
+) -> Bool {
+  survey.place_of(id) is some(position) and boundaries.allow(contractor, position, now)
+}
+
 pub fn State.count_revision(edit self, before: State) {
   if @survey.has_changed(before.survey) or @boundaries.has_changed(before.boundaries) {
     @revision += 1

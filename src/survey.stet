@@ -71,10 +71,20 @@ pub fn Survey.summaries(self, window: Rectangle) -> List<Summary> {
 
 pub fn Survey.has_borehole(self, id: Id) -> Bool { @boreholes.has(id) }
 
+// Where a borehole is stored as being, for claims.
+pub spec fn Survey.place_of(self, id: Id) -> Point? { @boreholes.row(id)?.position }
+
 pub data Site { id: Id, position: Point }
 
 // Where each borehole in the rectangle is, in the order of their ids.
 pub fn Survey.sites_in(self, rectangle: Rectangle) -> List<Site> {
+  claim every site in result { @place_of(site.id) == some(site.position) }
+  claim every id: Id {
+    if @place_of(id) is some(position) and rectangle.contains(position) {
+      any site in result { site.id == id }
+    }
+  }
+
   var sites = List<Site>()
   for row in @boreholes.all() {
     position = row.read(it => it.position)
@@ -85,9 +95,28 @@ pub fn Survey.sites_in(self, rectangle: Rectangle) -> List<Site> {
 }
 
 // Returns the first `limit` ids past `after` of the boreholes whose positions are wanted.
-pub fn Survey.find(self, after: Id?, limit: Size, is_wanted: fn(Point) -> Bool) -> List<Id> {
+pub fn Survey.find(self, after: Id?, limit: Size, is_wanted: pure fn(Point) -> Bool) -> List<Id> {
+  claim every id: Id {
+    if @place_of(id) is some(position) and is_wanted(position) and not result.has(id) {
+      (after is some(last) and id <= last)
+        or (result.size == limit and every listed in result { listed < id })
+    }
+  }
+
   var ids = List<Id>()
   for row in @boreholes.all().after(after) {
+    invariant every id: Id {
+      if _rest.rows_left().get(id) is not none {
+        every listed in ids { listed < id }
+      }
+    }
+
+    invariant every id: Id {
+      if @place_of(id) is some(position) and is_wanted(position) and not ids.has(id) {
+        (after is some(last) and id <= last) or _rest.rows_left().get(id) is not none
+      }
+    }
+
     if ids.size == limit { break }
     if is_wanted(row.read(it => it.position)) { ids.push(row.key()) }
   }
