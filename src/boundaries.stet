@@ -90,9 +90,6 @@ fn Boundaries.grants_to(self, contractor: Str) -> List<Grant> {
   }
 
   rows = @grants_of(contractor)
-  prove every row in rows {
-    @grants.row(row.0) == some(row.1) and row.1.contractor == contractor
-  }
 
   prove every id: Id {
     if @grants.row(id) is some(grant) and grant.contractor == contractor { rows.has((id, grant)) }

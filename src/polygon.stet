@@ -86,6 +86,7 @@ pub fn Polygon.contains(self, point: Point) -> Bool {
 
   var is_inside = false
   for i in 1..@ring.size {
+    // `is_inside` is the parity of the edges so far, and none of them holds the point.
     invariant is_inside == @has_odd_crossings(point, i)
     invariant every j in 1..i { not @edge(j).contains(point) }
 
