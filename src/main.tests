@@ -513,10 +513,14 @@ test "whatever fails, a record that was sent is on record" with scenarios {
     drill_a_row(head)
     acme = add_firm(head, "acme")
     _ = make(head, grant("g", acme, rectangle(0, 0, 20, 20)))
-    reply = simulate(() => search_in(acme.client, window(0, 0, 99, 99)))
-    if reply.end is :status(200) {
-      expect ids_in(reply) == "a b"
-      expect listed(preview_of(head, revoke("g"))) == "acme -a* -b*"
+
+    // The later search has nothing to save, but still mustn't answer until the earlier one's saved.
+    replies = simulate(() => tasks.map_index(2, _ => search_in(acme.client, window(0, 0, 99, 99))))
+    for reply in replies {
+      if reply.end is :status(200) {
+        expect ids_in(reply) == "a b"
+        expect listed(preview_of(head, revoke("g"))) == "acme -a* -b*"
+      }
     }
   })
 }
