@@ -7,7 +7,8 @@
   drawn tightly around a borehole would give away its position.
 - **What counts as downloaded?** Here, every full record that a contractor is sent, even by a search.
 - **Does a download between a preview and its change cancel the preview?** Here it doesn't, or a
-  contractor could hold off a withdrawal by downloading one more record each time.
+  contractor could hold off a withdrawal by downloading one more record each time. So a
+  preview's marks are as of that moment, and a contractor's list of downloads has any later ones.
 - **Who is the "anyone" with a coarse view?** Here, anyone with an account, which a steward makes.
 
 ## Rules that must always hold
@@ -21,3 +22,28 @@
    contractor would gain or lose, with those already downloaded marked.
 6. Every record that a contractor is sent is remembered as downloaded, for good.
 7. Only stewards change boreholes, districts and boundaries.
+
+## Other rules
+- A grant ends at `expires_at` itself, by the machine's clock. It starts when it's made, and its
+  expiry has to be in the future. Expiring needs no preview.
+- A preview compares access at that moment. It doesn't list a borehole that another grant still
+  covers, even if that grant is about to expire.
+- A change may also get `stale_preview` if the survey or a boundary changes, or any grant expires,
+  while its list is being checked.
+- A trim's boundary is a granted boundary, so it counts as inside. To enlarge an area, add a grant.
+- A polygon's corners may go either way around, and the first may be repeated at the end. One that's
+  flat, or crosses or touches itself, is refused.
+- A summary is of a whole district, including the searcher's licensed boreholes, and is the same for
+  everyone. It has the count, the mean depth to the nearest meter and the soil with the greatest
+  total thickness. So it does tell that a district has boreholes that the searcher can't see.
+- A search summarizes each district whose bounding rectangle meets its window, on every page.
+- A borehole names its district, and has to be inside it or on its boundary. Districts may overlap,
+  and one can't be redrawn to leave out its own borehole.
+- Boreholes, districts and accounts are never deleted. Correcting a borehole needs no preview, even
+  if that moves it across a boundary, and it stays downloaded by whoever had it.
+- An id is 1 to 64 ASCII letters, digits, dots, dashes or underscores, and begins with a letter or a
+  digit. Case matters. A revoked grant's or a restored patch's id may be used again.
+- A steward holds no license, so their searches return only summaries. What they read through their
+  own routes isn't a download.
+- Any steward can disable a contractor, but only the head steward can disable a steward. A disabled
+  contractor keeps their grants, and still appears in previews.

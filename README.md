@@ -1,3 +1,117 @@
 # Borehole Access by Area
 
-An HTTP service that licenses soil survey records by map polygon. SPEC.md has the brief.
+An HTTP service that licenses soil survey records by map polygon. Stewards keep the boreholes, and
+grant areas to contractors until a date. A contractor's search returns full records inside their
+areas, and only district summaries elsewhere. Before a boundary changes, the steward is given the
+boreholes that each contractor would gain or lose, with those already downloaded marked.
+
+SPEC.md has the brief, and NOTES.md has the rules and the open questions.
+
+## Running it
+
+    stet build
+    STEWARD_NAME=head STEWARD_PASSWORD='a long password' tmp/main
+
+That makes the head steward's account, and listens on 127.0.0.1:8080. `HOST` and `PORT` change the
+address, `HOSTS` lists the names that it answers to, and `DATA` is its folder (`data` by default).
+
+In another shell, draw a district, and add two boreholes and a contractor:
+
+    api() { curl -s -X "$2" "127.0.0.1:8080$3" -H "Authorization: Bearer $1" --json "$4"; }
+    field() { python3 -c "import json, sys; print(json.load(sys.stdin)['$1'])"; }
+    log_in() { curl -s 127.0.0.1:8080/login --json "$1" | field token; }
+
+    STEWARD=$(log_in '{"name": "head", "password": "a long password"}')
+    api $STEWARD PUT /districts/fatih '{"name": "Fatih", "boundary": [[0,0],[900,0],[900,900],[0,900]]}'
+    api $STEWARD POST /boreholes '{"boreholes": [
+      {"id": "F-1", "district": "fatih", "position": {"x": 50, "y": 50}, "drilled_on": "2026-05-04",
+       "groundwater_cm": 420, "layers": [{"soil": "fill", "bottom_cm": 150},
+                                         {"soil": "clay", "bottom_cm": 1200, "description": "stiff"}]},
+      {"id": "F-2", "district": "fatih", "position": {"x": 51, "y": 50}, "drilled_on": "2026-05-05",
+       "layers": [{"soil": "sand", "bottom_cm": 800}]}]}'
+    LOGIN='{"name": "acme", "password": "another password"}'
+    ACME=$(api $STEWARD POST /contractors "$LOGIN" | field id)
+
+Preview a grant, and then make it by sending back the preview's fingerprint:
+
+    CHANGE='"change": {"type": "grant", "id": "metro-7", "contractor": "'$ACME'",
+      "area": [[0,0],[100,0],[0,100]], "expires_at": "2040-01-01T00:00:00Z"}'
+    SEEN=$(api $STEWARD POST /changes/preview "{$CHANGE}" | field fingerprint)
+    api $STEWARD POST /changes "{$CHANGE, \"fingerprint\": \"$SEEN\"}"
+
+F-1 is on the grant's slanted edge, so the contractor gets it. F-2 is only in Fatih's summary. A
+preview of a revocation then lists F-1 as a loss that's already downloaded:
+
+    api $(log_in "$LOGIN") POST /search '{"window": {"min_x": 0, "min_y": 0, "max_x": 99, "max_y": 99}}'
+    api $STEWARD POST /changes/preview '{"change": {"type": "revoke", "grant": "metro-7"}}'
+
+## Routes
+
+Bodies are JSON. A refusal is `{"error": code, "message": text}`, with the `field` if one's at fault.
+
+| Anyone with an account | |
+|-|-|
+| `POST /login`, `POST /logout` | Logging in takes `name` and `password`, and returns a bearer `token` |
+| `POST /password` | Takes `old_password` and `new_password` |
+| `GET /districts` | Every district's name and boundary |
+| `GET /me/grants` | The caller's own grants |
+| `POST /search` | Takes a `window`, and optionally `limit` and `after`. Returns the licensed `boreholes` in the window, summaries of its `districts`, and `next`, which is the following page's `after` |
+| `POST /boreholes/:id/download` | One licensed record, or 404 |
+
+| Stewards | |
+|-|-|
+| `POST /contractors`, `POST /stewards` | Makes an account from `name` and `password` |
+| `GET /accounts`, `PUT /accounts/:id/disabled` | The second takes `{"disabled": true}` or `false` |
+| `PUT /districts/:id` | Draws or redraws a district |
+| `POST /boreholes`, `PUT /boreholes/:id` | Adds a batch, all or none, or corrects one (sent without its `id`) |
+| `GET /boreholes`, `GET /boreholes/:id` | Any record |
+| `POST /changes/preview` | Takes a `change`. Returns each contractor's `gains` and `losses`, and a `fingerprint` |
+| `POST /changes` | Takes the `change` and its `fingerprint`. It's refused with 409 `stale_preview` if the gains or losses now differ |
+| `GET /contractors/:id/grants`, `GET /patches` | The boundaries as they stand |
+| `GET /contractors/:id/downloads` | What they've been sent, when, and whether it's still licensed |
+
+The lists of boreholes and downloads take `?limit=`, and `?from=` with the last page's `next`.
+
+| A change's `type` | Its fields | What it does |
+|-|-|-|
+| `grant` | `id`, `contractor`, `area`, `expires_at` | Licenses an area until that moment |
+| `trim` | `grant`, `keep` | Keeps only the part of the grant that's inside `keep` |
+| `set_expiry` | `grant`, `expires_at` | Shortens or renews a grant, even an expired one |
+| `revoke` | `grant` | Removes a grant |
+| `withdraw` | `id`, `area`, optionally `contractor` | Excludes a patch for that contractor, or for all |
+| `restore` | `patch` | Removes a patch |
+
+A soil is `fill`, `topsoil`, `peat`, `clay`, `silt`, `sand`, `gravel` or `rock`.
+
+**Sizes.** Coordinates are whole numbers within ±1,000,000,000, and a polygon has 3 to 1,000
+corners. A record has up to 200 layers, each with up to 500 bytes of description, down to 20 km. A
+batch has up to 1,000 records and 4 MiB, and a search's page has up to 200 records.
+
+**Speed.** A search scans the boreholes. With 100,000 of them it took up to 35 ms, or 0.2 s under a
+1,000-corner grant of the whole city. Previewing a city-wide patch for 100 contractors took 4 s.
+
+## What's checked
+
+**Proved,** taking the store's word for how its tables work:
+- A polygon holds every grid point that lies exactly on one of its edges, and the arithmetic on
+  edges never overflows. No grant opens a point on a patch's boundary.
+- A contractor's license covers a point exactly when one of their unexpired grants holds it, with
+  all of its trims, and no patch that's withdrawn from them does.
+- A page of a search finds exactly the next licensed boreholes in its window, each once. The step
+  that hands over records gives out only licensed ones, and saves each as downloaded.
+- A preview lists exactly the boreholes that each contractor would gain and lose between the
+  boundaries before the change and after it, and marks exactly those that they've downloaded.
+- A trim, a revocation or a withdrawal never gives anyone ground.
+
+**Checked at every save:** only stewards change contractors, districts, boreholes and boundaries. A
+download is saved only for a licensed caller, and is never forgotten.
+
+**Only tested:**
+- That counting a ray's crossings finds a polygon's interior (against Pick's theorem), and that an
+  outline is read as it was sent, or refused if it touches itself.
+- That each change edits the grant or patch as the table above says, and that the routes put the
+  proved steps together rightly (against a plain model).
+- That a change is refused without a current preview, even when stewards race.
+- That a contractor's replies are the same wherever in its district an unlicensed borehole lies.
+  How long they take isn't tested.
+- The summaries' figures, who may call each route, and what survives a crash or a failing disk.
