@@ -525,6 +525,152 @@ test "whatever fails, a record that was sent is on record" with scenarios {
   })
 }
 
+// Corrects a borehole in the west district to this position.
+fn move(steward: TestClient, id: Str, x: Int, y: Int) {
+  expect steward.put("/boreholes/{id}", "\{{borehole_fields("west", x, y)}}").status() == 204
+}
+
+// Follows a contractor's list of downloads through its pages, and writes it as in "+a -b", where a
+// plus marks a record that's still licensed.
+fn downloads_of(steward: TestClient, firm: Firm, page_size: Int = 2) -> Text {
+  var words = List<Text>(), from = ""
+  loop {
+    page = steward.get("/contractors/{firm.id}/downloads?limit={page_size}&from={from}")
+    for i in 0..page.int_at("downloads.size") {
+      sign = if page.json_at("downloads.{i}.still_licensed") == "true" { "+" } else { "-" }
+      words.push("{sign}{page.text_at("downloads.{i}.borehole")}")
+    }
+
+    if page.json_at("next") == "null" { return words.join(" ") }
+    from = page.text_at("next")
+  }
+}
+
+test "a list of downloads has one contractor's records, and says which are still licensed"
+    with scenarios {
+  with_server(() => {
+    head = draw_city()
+    drill_a_row(head)
+    (acme, bora) = (add_firm(head, "acme"), add_firm(head, "bora"))
+    _ = make(head, grant("a1", acme, rectangle(0, 0, 30, 20), "2027-03-02T00:00:00Z"))
+    _ = make(head, grant("b1", bora, rectangle(0, 0, 50, 20)))
+    expect downloads_of(head, acme) == ""
+
+    _ = visible_to(acme)
+    _ = bora.client.post("/boreholes/e/download", "")
+    expect downloads_of(head, acme) == "+a +b +c" and downloads_of(head, bora) == "+e"
+
+    _ = make(head, withdraw("p", acme, rectangle(20, 10, 25, 20)))
+    expect downloads_of(head, acme) == "+a -b +c"
+
+    wait(day)
+    expect downloads_of(head, acme) == "-a -b -c" and downloads_of(head, bora) == "+e"
+    expect head.get("/contractors/nobody/downloads").status() == 404
+  })
+}
+
+test "a download keeps the time when its record was first sent" with scenarios {
+  with_server(() => {
+    head = draw_city()
+    drill_a_row(head)
+    acme = add_firm(head, "acme")
+    _ = make(head, grant("g", acme, rectangle(0, 0, 20, 20)))
+
+    // "a" is sent twice, and "b" only the second time.
+    var spans = List<(Moment, Moment)>()
+    for max_x in [10, 20] {
+      wait(1h)
+      asked_at = Clock.now()
+      _ = search_in(acme.client, window(0, 0, max_x, 20))
+      spans.push((asked_at, Clock.now()))
+    }
+
+    move(head, "a", 11, 11)
+    kill()
+    start([])
+    on_record = head.get("/contractors/{acme.id}/downloads")
+    for i, (asked_at, answered_at) in spans {
+      first_at = time.parse(on_record.text_at("downloads.{i}.first_at")) else panic("a time")
+      expect asked_at.ms() <= first_at.ms() <= answered_at.ms()
+    }
+  })
+}
+
+test "searches, previews and downloads follow a borehole that's corrected across a boundary"
+    with scenarios {
+  with_server(() => {
+    head = draw_city()
+    drill_a_row(head)
+    acme = add_firm(head, "acme")
+    _ = make(head, grant("g", acme, rectangle(0, 0, 30, 30)))
+    _ = make(head, withdraw("p", acme, rectangle(0, 20, 10, 30)))
+    restoration = change_of("restore", [("patch", "p")])
+    expect visible_to(acme) == "a b c"
+
+    move(head, "a", 10, 20)  // onto the patch's corner
+    move(head, "c", 31, 10)  // just off the grant
+    move(head, "d", 30, 30)  // onto the grant's corner
+    expect downloads_of(head, acme) == "-a +b -c"
+    expect listed(preview_of(head, revoke("g"))) == "acme -b* -d"
+    expect listed(preview_of(head, restoration)) == "acme +a*"
+    expect visible_to(acme) == "b d"
+    expect ids_in(search_in(acme.client, window(30, 30, 30, 30))) == "d"
+    for id in ["a", "c"] {
+      expect acme.client.post("/boreholes/{id}/download", "").status() == 404
+    }
+
+    move(head, "a", 11, 20)  // just off the patch
+    move(head, "c", 30, 10)  // back onto the grant's edge
+    expect downloads_of(head, acme) == "+a +b +c +d"
+    expect listed(preview_of(head, revoke("g"))) == "acme -a* -b* -c* -d*"
+    expect listed(preview_of(head, restoration)) == ""
+    expect visible_to(acme) == "a b c d"
+    expect acme.client.post("/boreholes/a/download", "").body == record("a", "west", 11, 20)
+  })
+}
+
+test "a correction cancels a preview only if it alters the list" with scenarios {
+  with_server(() => {
+    head = draw_city()
+    drill_a_row(head)
+    _ = make(head, grant("g", add_firm(head, "acme"), rectangle(0, 0, 20, 20)))
+    previewed = preview_of(head, revoke("g"))
+
+    move(head, "b", 21, 10)
+    expect approve(head, revoke("g"), previewed).text_at("error") == "stale_preview"
+
+    // The list is as long as it was, but has another borehole.
+    move(head, "c", 20, 10)
+    expect approve(head, revoke("g"), previewed).text_at("error") == "stale_preview"
+
+    move(head, "b", 5, 5)
+    move(head, "c", 30, 10)
+    expect approve(head, revoke("g"), previewed).status() == 204
+  })
+}
+
+test "a search that races with a correction never sends the position that's out of bounds"
+    with scenarios {
+  with_server(() => {
+    head = draw_city()
+    drill_a_row(head)
+    acme = add_firm(head, "acme")
+    _ = make(head, grant("g", acme, rectangle(0, 0, 10, 10)))
+    replies = simulate(only: [], () => tasks.map_index(3, i => {
+      if i == 1 {
+        head.put("/boreholes/a", "\{{borehole_fields("west", 77, 88)}}")
+      } else {
+        search_in(acme.client, window(0, 0, 99, 99))
+      }
+    }))
+
+    expect replies[1].status() == 204
+    sent = [replies[0].json_at("boreholes"), replies[2].json_at("boreholes")]
+    expect sent.all(it => it == "[]" or it == "[{record("a", "west", 10, 10)}]")
+    expect downloads_of(head, acme) == if sent.all(it => it == "[]") { "" } else { "-a" }
+  })
+}
+
 test "a contractor sees their own grants, and only stewards see patches" with scenarios {
   with_server(() => {
     head = draw_city()

@@ -1,6 +1,11 @@
 // What can happen between a review and its commit, which is too brief for a scene to aim at.
-import ./boundaries { NewGrant, NewPatch }
-import ./state { Contractor, steward_role }
+import time
+import ./borehole { Borehole, Layer }
+import ./boundaries { NewGrant, NewPatch, Revocation }
+import ./grid { Coordinate }
+import ./polygon { Polygon }
+import ./state { Contractor }
+import ./survey { District }
 
 const start = Moment.epoch()
 
@@ -10,11 +15,47 @@ fn reviewed_at_start(state: State, change: Change) -> Review {
   review(state, change, preview(state, change, start).fingerprint, start)
 }
 
-// Commits as the store would, which counts the revision.
-fn save(edit state: State, reviewed: Review, now: Moment) {
+// Edits the state as the store would, which counts the revision.
+fn change_state<E>(edit state: State, make_edit: fn(edit State) fails E) {
   before = copy state
-  commit(edit state, reviewed, now)
+  make_edit(edit state)
   state.count_revision(before)
+}
+
+fn save(edit state: State, reviewed: Review, now: Moment) {
+  change_state(edit state, draft => commit(edit draft, reviewed, now))
+}
+
+fn drill(edit state: State, id: Id, x: Coordinate) {
+  layers: List<Layer> = [Layer { soil: :clay, bottom_cm: 100 }]
+  borehole = Borehole {
+    district: "fatih",
+    position: Point { x, y: 0 },
+    drilled_on: time.date(start),
+    layers,
+  }
+
+  change_state(edit state, draft => draft.survey.put_borehole(id, borehole))
+}
+
+// For one second, Acme's grant "g" reaches to x = 9. It holds the borehole "near", and not "far".
+fn example() -> State {
+  var state = State()
+  state.contractors.put("acme", Contractor { name: "acme" })
+  boundary = Polygon([(0, 0), (99, 0), (0, 99)])
+  state.survey.put_district("fatih", District { name: "Fatih", boundary })
+  drill(edit state, "near", 9)
+  drill(edit state, "far", 10)
+
+  grant = NewGrant {
+    id: "g",
+    contractor: "acme",
+    area: [(0, 0), (9, 0), (0, 9)],
+    expires_at: start + 1s,
+  }
+
+  save(edit state, reviewed_at_start(state, :grant(grant)), start)
+  state
 }
 
 test "a review lapses when another change gets in first" {
@@ -25,18 +66,64 @@ test "a review lapses when another change gets in first" {
 }
 
 test "a review lapses when a grant expires" {
-  var state = State()
-  state.contractors.put("acme", Contractor { name: "acme" })
-  grant = NewGrant {
-    id: "g",
-    contractor: "acme",
-    area: [(0, 0), (9, 0), (0, 9)],
-    expires_at: start + 1s,
-  }
-
-  save(edit state, reviewed_at_start(state, :grant(grant)), start)
-
+  var state = example()
   reviewed = reviewed_at_start(state, patch("p"))
   expect save(edit state, reviewed, start + 1s) fails error.Error { status: 409, .. }
   save(edit state, reviewed, start + 999ms)
+}
+
+const revocation = Change.revoke(Revocation { grant: "g" })
+
+test "a review lapses when a borehole is added, or corrected into or out of its list" {
+  var state = example()
+  reviewed = reviewed_at_start(state, revocation)
+  match each(0..3) {
+    0 => drill(edit state, "new", 9)
+    1 => drill(edit state, "far", 9)
+    else => drill(edit state, "near", 10)
+  }
+
+  expect save(edit state, reviewed, start) fails error.Error { status: 409, .. }
+  expect state.boundaries.grants.has("g")
+
+  save(edit state, reviewed_at_start(state, revocation), start)
+  expect not state.boundaries.grants.has("g")
+}
+
+test "a review outlasts a download, and a new contractor" {
+  var state = example()
+  reviewed = reviewed_at_start(state, revocation)
+  change_state(edit state, draft => draft.downloads.put(("acme", "near"), start))
+  change_state(edit state, draft => draft.contractors.put("bora", Contractor { name: "bora" }))
+  save(edit state, reviewed, start)
+  expect not state.boundaries.grants.has("g")
+}
+
+// Each bit says whether one of two contractors gains, or loses, one of two boreholes.
+fn impacts_from(bits: Int) -> List<Impact> {
+  names: List<Text> = ["acme", "bora"]
+  all = List.filled_by(2, i => Impact {
+    contractor: names[i],
+    name: names[i],
+    gains: entries_from(bits >> (4 * i)),
+    losses: entries_from(bits >> (4 * i + 2)),
+  })
+
+  all.filter(impact => not impact.gains.is_empty() or not impact.losses.is_empty())
+}
+
+fn entries_from(bits: Int) -> List<Entry> {
+  var entries = List<Entry>()
+  if (bits & 1) != 0 { entries.push(Entry { borehole: "a", downloaded: false }) }
+  if (bits & 2) != 0 { entries.push(Entry { borehole: "b", downloaded: false }) }
+  entries
+}
+
+test "a fingerprint differs with the change, and with who gains or loses which borehole" {
+  var fingerprints = Set<Text>()
+  for change in [patch("p"), patch("q")] {
+    for bits in 0..256 { fingerprints.add(fingerprint_of(change, impacts_from(bits))) }
+  }
+
+  expect fingerprints.size == 2 * 256
 }
