@@ -750,18 +750,15 @@ fn search_pages(firm: Firm, area: Str) -> Text {
   }
 }
 
-test "previews and searches match a plain model" (seed: u64) with scenarios {
+test "previews, searches and downloads match a plain model" (seed: u64) with scenarios {
   set_time_limit(120s)
   with_server(() => {
     head = draw_city()
     names: List<Text> = ["acme", "bora"]
     firms = names.map(name => add_firm(head, name))
-    _ = add_boreholes(
-      head,
-      model.all_spots().map(at => record(model.id_at(at), "west", at.0, at.1)),
-    )
+    var rng = random.new(seed), plain = Model()
+    _ = add_boreholes(head, plain.boreholes.map((id, at) => record(id, "west", at.0, at.1)))
 
-    var rng = random.new(seed), plain = Model {}
     for step in 0..20 {
       before = copy plain
       if draw_change(edit rng, edit plain, firms, "n{step}") is some(change) {
@@ -773,12 +770,22 @@ test "previews and searches match a plain model" (seed: u64) with scenarios {
         plain.today += 1
       }
 
+      if rng.below(2) == 0 {
+        id = plain.boreholes.keys()[rng.below(plain.boreholes.size)]
+        to = (rng.below(model.side), rng.below(model.side))
+        move(head, id, to.0, to.1)
+        plain.boreholes[id] = to
+      }
+
       (firm, x, y) = (rng.below(2), rng.below(model.side), rng.below(model.side))
-      spots =
-        plain.licensed(firm).keys().filter(at => x <= at.0 <= x + 2 and y - 2 <= at.1 <= y).sorted()
-      expect search_pages(firms[firm], window(x, y - 2, x + 2, y))
-        == spots.map(at => model.id_at(at)).join(" ")
-      for spot in spots { plain.downloaded.add((firm, spot)) }
+      in_window = plain.licensed(firm).keys().sorted().filter(id => {
+        at = plain.boreholes[id]
+        x <= at.0 <= x + 2 and y - 2 <= at.1 <= y
+      })
+
+      expect search_pages(firms[firm], window(x, y - 2, x + 2, y)) == in_window.join(" ")
+      for id in in_window { plain.downloaded.add((firm, id)) }
+      expect downloads_of(head, firms[firm], page_size: 20) == plain.downloads(firm)
     }
   })
 }

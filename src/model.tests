@@ -39,10 +39,12 @@ pub data Model {
   today: Int = 0,
   deals: Map<Text, Deal> = Map(),
   holes: Map<Text, Hole> = Map(),
-  downloaded: Set<(Int, Spot)> = Set(),
+  boreholes: Map<Text, Spot> = Map(),
+  downloaded: Set<(Int, Text)> = Set(),
 }
 
-pub fn Model.licensed(self, firm: Int) -> Set<Spot> {
+// The ids of the boreholes that the firm may see.
+pub fn Model.licensed(self, firm: Int) -> Set<Text> {
   var spots = Set<Spot>()
   for _, deal in @deals {
     if deal.firm == firm and @today <= deal.last_day { spots.add_all(deal.spots) }
@@ -52,11 +54,13 @@ pub fn Model.licensed(self, firm: Int) -> Set<Spot> {
     if (hole.firm else firm) == firm { spots = spots.difference(hole.spots) }
   }
 
-  spots
+  Set.of(@boreholes.keys().filter(id => spots.has(@boreholes[id])))
 }
 
-// Every spot has a borehole with this id.
-pub fn id_at(spot: Spot) -> Text { "{spot.0}_{spot.1}" }
+// At first every spot has one borehole, which is named after it.
+pub fn Model.new() -> Model {
+  Model { boreholes: Map.of(all_spots(), spot => ("{spot.0}_{spot.1}", spot)) }
+}
 
 // What the step from `before` gives and takes, written as in "acme +0_1 -2_2*".
 pub fn Model.listing(self, before: Model, names: [Text]) -> Text {
@@ -64,12 +68,19 @@ pub fn Model.listing(self, before: Model, names: [Text]) -> Text {
   for firm, name in names {
     (had, has) = (before.licensed(firm), @licensed(firm))
     if had != has { words.push(name) }
-    for (sign, spots) in [("+", has.difference(had)), ("-", had.difference(has))] {
-      for spot in spots.keys().sorted() {
-        words.push("{sign}{id_at(spot)}{if @downloaded.has((firm, spot)) { "*" } else { "" }}")
+    for (sign, ids) in [("+", has.difference(had)), ("-", had.difference(has))] {
+      for id in ids.keys().sorted() {
+        words.push("{sign}{id}{if @downloaded.has((firm, id)) { "*" } else { "" }}")
       }
     }
   }
 
   words.join(" ")
+}
+
+// What the firm has been sent, written as in "+0_1 -2_2", where a plus is still licensed.
+pub fn Model.downloads(self, firm: Int) -> Text {
+  licensed = @licensed(firm)
+  ids = @boreholes.keys().filter(id => @downloaded.has((firm, id))).sorted()
+  ids.map(id => "{if licensed.has(id) { "+" } else { "-" }}{id}").join(" ")
 }
