@@ -5,7 +5,7 @@ import server/store
 import ./grid { Point, Rectangle }
 import ./id { Id }
 import ./license { Grant, License, Patch }
-import ./polygon { Outline, Polygon }
+import ./polygon { encloses, is_polygon, Outline, Polygon }
 
 pub data NewGrant { id: Id, contractor: Text, area: Outline, expires_at: Moment }
 pub data Trim { grant: Id, keep: Outline }
@@ -60,20 +60,24 @@ pub spec fn Boundaries.allow(self, contractor: Str, point: Point, now: Moment) -
 
 spec fn Boundaries.have_granted(self, contractor: Str, point: Point, now: Moment) -> Bool {
   any id: Id {
-    @grants.row(id) is some(grant)
-      and grant.contractor == contractor
-      and now < grant.expires_at
-      and grant.area.contains(point)
-      and every trim in grant.trims { trim.contains(point) }
+    @grants.row(id) is some(grant) and holds(grant, contractor, point) and now < grant.expires_at
   }
 }
 
 spec fn Boundaries.have_withdrawn(self, contractor: Str, point: Point) -> Bool {
   any id: Id {
-    @patches.row(id) is some(patch)
-      and (patch.contractor else contractor) == contractor
-      and patch.area.contains(point)
+    @patches.row(id) is some(patch) and excludes(patch, contractor, point)
   }
+}
+
+spec fn holds(grant: Grant, contractor: Str, point: Point) -> Bool {
+  grant.contractor == contractor
+    and grant.area.contains(point)
+    and every trim in grant.trims { trim.contains(point) }
+}
+
+spec fn excludes(patch: Patch, contractor: Str, point: Point) -> Bool {
+  (patch.contractor else contractor) == contractor and patch.area.contains(point)
 }
 
 pub fn Boundaries.license(self, contractor: Str) -> License {
@@ -111,8 +115,73 @@ pub fn Boundaries.has_expiry_between(self, one: Moment, other: Moment) -> Bool {
   @grants.all().any(row => row.read(grant => grant.is_live(one) != grant.is_live(other)))
 }
 
+// What `allow` would say once the change had been made. This is README.md's table of changes.
+pub spec fn Boundaries.would_allow(
+  self,
+  change: Change,
+  contractor: Str,
+  point: Point,
+  at: Moment,
+) -> Bool {
+  @would_grant(change, contractor, point, at) and not @would_withdraw(change, contractor, point)
+}
+
+spec fn Boundaries.would_grant(
+  self,
+  change: Change,
+  contractor: Str,
+  point: Point,
+  at: Moment,
+) -> Bool {
+  is_added = change is :grant(new)
+    and new.contractor == contractor
+    and at < new.expires_at
+    and encloses(new.area, point)
+
+  is_added or any id: Id {
+    @grants.row(id) is some(grant) and holds(grant, contractor, point) and match change {
+      :trim(trim) if trim.grant == id => at < grant.expires_at and encloses(trim.keep, point)
+      :set_expiry(new) if new.grant == id => at < new.expires_at
+      :revoke(revocation) if revocation.grant == id => false
+      else => at < grant.expires_at
+    }
+  }
+}
+
+spec fn Boundaries.would_withdraw(self, change: Change, contractor: Str, point: Point) -> Bool {
+  is_added = change is :withdraw(new)
+    and (new.contractor else contractor) == contractor
+    and encloses(new.area, point)
+
+  is_added or any id: Id {
+    @patches.row(id) is some(patch)
+      and excludes(patch, contractor, point)
+      and not (change is :restore(restoration) and restoration.patch == id)
+  }
+}
+
+// Whether the change's ids, outline and expiry are all fit for it to be made.
+pub spec fn Boundaries.accept(self, change: Change, now: Moment) -> Bool {
+  match change {
+    :grant(new) => @grants.row(new.id) is none and now < new.expires_at and is_polygon(new.area)
+    :trim(trim) => @grants.row(trim.grant) is not none and is_polygon(trim.keep)
+    :set_expiry(new) => @grants.row(new.grant) is not none and now < new.expires_at
+    :revoke(revocation) => @grants.row(revocation.grant) is not none
+    :withdraw(new) => @patches.row(new.id) is none and is_polygon(new.area)
+    :restore(restoration) => @patches.row(restoration.patch) is not none
+  }
+}
+
 // Returns a rectangle outside which the change makes no difference to anyone.
 pub fn Boundaries.apply(edit self, change: Change, now: Moment) -> Rectangle {
+  claim succeeds == (old self).accept(change, now)
+  claim if fails { identical(self, old self) }
+  claim if succeeds {
+    every contractor: Text, point: Point, at: Moment {
+      @allow(contractor, point, at) == (old self).would_allow(change, contractor, point, at)
+    }
+  }
+
   claim if succeeds {
     every contractor: Text, point: Point {
       if not result.contains(point) {
@@ -125,6 +194,24 @@ pub fn Boundaries.apply(edit self, change: Change, now: Moment) -> Rectangle {
   claim if succeeds and change is :trim(_) | :revoke(_) | :withdraw(_) {
     every contractor: Text, point: Point, at: Moment {
       if @allow(contractor, point, at) { (old self).allow(contractor, point, at) }
+    }
+  }
+
+  // Nobody gets ground from another contractor's grant.
+  claim if succeeds and change is :grant(new) {
+    every contractor: Text, point: Point, at: Moment {
+      if contractor != new.contractor {
+        @allow(contractor, point, at) == (old self).allow(contractor, point, at)
+      }
+    }
+  }
+
+  // Withdrawn ground is closed, whatever grants cover it.
+  claim if succeeds and change is :withdraw(new) {
+    every contractor: Text, point: Point, at: Moment {
+      if @allow(contractor, point, at) and encloses(new.area, point) {
+        new.contractor is some(named) and named != contractor
+      }
     }
   }
 

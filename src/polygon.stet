@@ -34,6 +34,13 @@ pub fn Polygon.new(outline: Outline) -> Polygon {
   Polygon { ring, bounds }
 }
 
+pub spec fn is_polygon(outline: Outline) -> Bool { Polygon.new(outline) succeeds }
+
+// Whether the outline makes a polygon that holds the point.
+pub spec fn encloses(outline: Outline, point: Point) -> Bool {
+  Polygon.new(outline) returns polygon and polygon.contains(point)
+}
+
 fn bad_polygon(take reason: error.Sentence) -> error.Error {
   error.bad_request(reason, code: "bad_polygon")
 }
