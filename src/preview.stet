@@ -8,7 +8,7 @@ import ./boundaries { Boundaries, Change }
 import ./grid { Point, Rectangle }
 import ./id { Id }
 import ./state { may_see, State }
-import ./survey { Site, Survey }
+import ./survey { are_in_order, Site, Survey }
 
 pub data Entry { borehole: Id, downloaded: Bool }
 
@@ -21,6 +21,24 @@ pub data Preview is Json { contractors: List<Impact>, fingerprint: Text }
 
 // Makes the change to a copy of the boundaries, so that a preview can't disagree with the real one.
 pub fn preview(state: State, change: Change, now: Moment) -> Preview {
+  claim succeeds == (state.boundaries.accept(change, now) and names_no_stranger(state, change))
+  claim if succeeds { is_well_formed(result.contractors, state) }
+  claim if succeeds {
+    result.fingerprint == fingerprint_of(change, result.contractors)
+  }
+
+  claim if succeeds {
+    every contractor: Text, id: Id {
+      if state.contractors.row(contractor) is not none {
+        sees = may_see(state.survey, state.boundaries, contractor, id, now)
+        would_see = state.survey.place_of(id) is some(position)
+          and state.boundaries.would_allow(change, contractor, position, now)
+        has_gain(result.contractors, contractor, id) == (would_see and not sees)
+          and has_loss(result.contractors, contractor, id) == (sees and not would_see)
+      }
+    }
+  }
+
   if change.contractor() is some(contractor) and not state.contractors.has(contractor) {
     fail error.bad_request("there's no such contractor", code: "unknown_contractor")
   }
@@ -34,6 +52,47 @@ pub fn preview(state: State, change: Change, now: Moment) -> Preview {
   Preview { contractors, fingerprint: fingerprint_of(change, contractors) }
 }
 
+spec fn names_no_stranger(state: State, change: Change) -> Bool {
+  if change.contractor() is some(named) { state.contractors.row(named) is not none } else { true }
+}
+
+spec fn has_gain(listed: [Impact], contractor: Str, id: Id) -> Bool {
+  any impact in listed {
+    impact.contractor == contractor and any entry in impact.gains { entry.borehole == id }
+  }
+}
+
+spec fn has_loss(listed: [Impact], contractor: Str, id: Id) -> Bool {
+  any impact in listed {
+    impact.contractor == contractor and any entry in impact.losses { entry.borehole == id }
+  }
+}
+
+// Whether each contractor comes once, in order and by their own name, with something to list.
+spec fn is_well_formed(listed: [Impact], state: State) -> Bool {
+  is_in_order = every j in 0..listed.size {
+    every i in 0..j { listed[i].contractor < listed[j].contractor }
+  }
+
+  is_in_order and every impact in listed {
+    state.contractors.row(impact.contractor)?.name == impact.name
+      and impact.gains.size + impact.losses.size > 0
+      and are_well_formed(impact.gains, state, impact.contractor)
+      and are_well_formed(impact.losses, state, impact.contractor)
+  }
+}
+
+// Whether each borehole comes once and in order, and is marked if the contractor has downloaded it.
+spec fn are_well_formed(entries: [Entry], state: State, contractor: Str) -> Bool {
+  is_in_order = every j in 0..entries.size {
+    every i in 0..j { entries[i].borehole < entries[j].borehole }
+  }
+
+  is_in_order and every entry in entries {
+    entry.downloaded == (state.downloads.row((contractor, entry.borehole)) is not none)
+  }
+}
+
 // Compares the boundaries with `changed`, which differ from them only within `reach`.
 fn impacts(state: State, changed: Boundaries, reach: Rectangle, now: Moment) -> List<Impact> {
   proved require every contractor: Text, point: Point {
@@ -42,6 +101,7 @@ fn impacts(state: State, changed: Boundaries, reach: Rectangle, now: Moment) -> 
     }
   }
 
+  claim is_well_formed(result, state)
   claim every impact in result {
     lists(impact.gains, state, changed, state.boundaries, impact.contractor, now)
       and lists(impact.losses, state, state.boundaries, changed, impact.contractor, now)
@@ -81,7 +141,9 @@ fn only_under(
   now: Moment,
 ) -> List<Entry> {
   proved require has_every_difference(sites, state.survey, these, those, contractor, now)
+  proved require are_in_order(sites)
   claim lists(result, state, these, those, contractor, now)
+  claim are_well_formed(result, state, contractor)
 
   (license, other) = (these.license(contractor), those.license(contractor))
   if license == other { return [] }
@@ -112,7 +174,7 @@ spec fn has_every_difference(
 }
 
 // Whether the entries are exactly the boreholes that the contractor may see under `these`
-// boundaries and not under `those`, each marked if they've downloaded it.
+// boundaries and not under `those`.
 spec fn lists(
   listed: [Entry],
   state: State,
@@ -121,14 +183,10 @@ spec fn lists(
   contractor: Str,
   now: Moment,
 ) -> Bool {
-  is_exact = every id: Id {
+  every id: Id {
     (any entry in listed { entry.borehole == id })
       == (may_see(state.survey, these, contractor, id, now)
         and not may_see(state.survey, those, contractor, id, now))
-  }
-
-  is_exact and every entry in listed {
-    entry.downloaded == (state.downloads.row((contractor, entry.borehole)) is not none)
   }
 }
 

@@ -76,8 +76,15 @@ pub spec fn Survey.place_of(self, id: Id) -> Point? { @boreholes.row(id)?.positi
 
 pub data Site { id: Id, position: Point }
 
+pub spec fn are_in_order(sites: [Site]) -> Bool {
+  every j in 0..sites.size {
+    every i in 0..j { sites[i].id < sites[j].id }
+  }
+}
+
 // Where each borehole in the rectangle is, in the order of their ids.
 pub fn Survey.sites_in(self, rectangle: Rectangle) -> List<Site> {
+  claim are_in_order(result)
   claim every site in result { @place_of(site.id) == some(site.position) }
   claim every id: Id {
     if @place_of(id) is some(position) and rectangle.contains(position) {
@@ -87,6 +94,12 @@ pub fn Survey.sites_in(self, rectangle: Rectangle) -> List<Site> {
 
   var sites = List<Site>()
   for row in @boreholes.all() {
+    invariant every id: Id {
+      if _rest.rows_left().get(id) is not none {
+        every site in sites { site.id < id }
+      }
+    }
+
     position = row.read(it => it.position)
     if rectangle.contains(position) { sites.push(Site { id: row.key(), position }) }
   }
