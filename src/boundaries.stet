@@ -110,8 +110,16 @@ fn Boundaries.patches_from(self, contractor: Str) -> List<Patch> {
   @patches.all().values().filter(patch => patch.applies_to(contractor))
 }
 
+pub spec fn Boundaries.have_same_live_grants(self, one: Moment, other: Moment) -> Bool {
+  every id: Id {
+    if @grants.row(id) is some(grant) { (one < grant.expires_at) == (other < grant.expires_at) }
+  }
+}
+
 // Whether any grant is live at just one of these moments.
 pub fn Boundaries.has_expiry_between(self, one: Moment, other: Moment) -> Bool {
+  claim result == not @have_same_live_grants(one, other)
+
   @grants.all().any(row => row.read(grant => grant.is_live(one) != grant.is_live(other)))
 }
 
@@ -263,6 +271,13 @@ fn id_taken() -> error.Error { error.conflict("that id is in use", code: "id_tak
 
 fn check_expiry(expires_at: Moment, now: Moment) {
   error.check(now < expires_at, "the expiry has to be in the future", code: "already_expired")
+}
+
+pub spec fn Boundaries.have_same_rows(self, other: Boundaries) -> Bool {
+  every id: Id {
+    identical(@grants.row(id), other.grants.row(id))
+      and identical(@patches.row(id), other.patches.row(id))
+  }
 }
 
 // Whether any row differs from `before`.

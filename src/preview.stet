@@ -1,5 +1,7 @@
 // What a boundary change would do to each contractor. A change is made only through `commit`, for a
 // steward who shows that they were given that list.
+part preview_promise
+
 import codec
 import error
 import json { Json }
@@ -210,6 +212,10 @@ pub type Review { change: Change, revision: Int, at: Moment, verdict: Verdict }
 type Verdict = as_listed | different | refused(error.Error)
 
 pub fn review(state: State, change: Change, fingerprint: Str, now: Moment) -> Review {
+  claim result.change == change and result.revision == state.revision and result.at == now
+  claim (result.verdict is :as_listed)
+    == (preview(state, change, now) returns listed and listed.fingerprint == fingerprint)
+
   // A refusal is put off until `commit`. A retry of a change that was already made would otherwise
   // be refused here, before its idempotency key had been looked at.
   verdict: Verdict = {
@@ -223,6 +229,20 @@ pub fn review(state: State, change: Change, fingerprint: Str, now: Moment) -> Re
 
 // Makes the change, unless its list may differ from the one that the steward was given.
 pub fn commit(edit state: State, reviewed: Review, now: Moment) {
+  claim succeeds
+    == (reviewed.verdict is :as_listed
+      and reviewed.revision == old state.revision
+      and (old state.boundaries).have_same_live_grants(reviewed.at, now)
+      and (old state.boundaries).accept(reviewed.change, now))
+  claim if fails { identical(state, old state) }
+  claim identical(state.survey, old state.survey)
+  claim if succeeds {
+    every contractor: Text, point: Point, at: Moment {
+      state.boundaries.allow(contractor, point, at)
+        == (old state.boundaries).would_allow(reviewed.change, contractor, point, at)
+    }
+  }
+
   if reviewed.verdict is :refused(refusal) { fail refusal }
 
   is_current = reviewed.revision == state.revision

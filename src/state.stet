@@ -36,6 +36,19 @@ pub spec fn may_see(
   survey.place_of(id) is some(position) and boundaries.allow(contractor, position, now)
 }
 
+// Whether every borehole, grant and patch is where it is in the other state.
+pub spec fn State.has_same_map(self, other: State) -> Bool {
+  @boundaries.have_same_rows(other.boundaries)
+    and every id: Id { @survey.place_of(id) == other.survey.place_of(id) }
+}
+
+// Whether every grant is to one of the contractors, so that a preview can't overlook its holder.
+pub spec fn State.knows_every_grantee(self) -> Bool {
+  every id: Id {
+    if @boundaries.grants.row(id) is some(grant) { @contractors.row(grant.contractor) is not none }
+  }
+}
+
 pub fn State.count_revision(edit self, before: State) {
   if @survey.has_changed(before.survey) or @boundaries.has_changed(before.boundaries) {
     @revision += 1
@@ -69,6 +82,19 @@ pub State is saved_state.Stored {
       is_steward or not boundaries.has_changed(before.boundaries),
     )
 
+    // A preview goes through the contractors, so it would overlook a grant to anyone else.
+    grantees_exist = boundaries.grants.all_new_values(
+      before.boundaries.grants,
+      grant => grant.contractor,
+      id => contractors.has(id),
+    )
+
+    tx.guard_rule("a grant is made only to a contractor", grantees_exist)
+    tx.guard_rule(
+      "a contractor is never removed",
+      contractors.all_changes(before.contractors, (_, _, contractor) => contractor is not none),
+    )
+
     license = boundaries.license(tx.user_id)
     is_licensed = downloads.all_changes(before.downloads, ((contractor, id), _, _) => {
       contractor == tx.user_id
@@ -81,5 +107,11 @@ pub State is saved_state.Stored {
       "a download is never forgotten",
       downloads.all_old_rows(before.downloads, _ => false),
     )
+
+    // A review is good for as long as the revision stays the same.
+    if not tx.skips_proof {
+      proved require after.revision > before.revision
+        or (after.revision == before.revision and after.has_same_map(before))
+    }
   }
 }

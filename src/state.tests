@@ -12,6 +12,7 @@ const start = Moment.epoch()
 // Ann is licensed for "near" and "seen" for an hour, and has downloaded "seen".
 fn example() -> State {
   var state = State {}
+  state.contractors.put("ann", Contractor { name: "ann" })
   boundary = Polygon([(0, 0), (99, 0), (0, 99)])
   state.survey.put_district("fatih", District { name: "Fatih", boundary })
   state.survey.put_borehole("near", borehole_at(1))
@@ -63,6 +64,18 @@ test "only a steward changes the boundaries" {
 
   allowed = is_allowed("ann", role, state => { _ = state.boundaries.apply(change, now) })
   expect allowed == (role == steward_role)
+}
+
+test "a grant is made only to a contractor" {
+  contractor = each("ann", "bo")
+  area: Outline = [(0, 0), (9, 0), (0, 9)]
+  change = Change.grant(NewGrant { id: "g", contractor, area, expires_at: start + 1h })
+  allowed = is_allowed("head", steward_role, state => { _ = state.boundaries.apply(change, start) })
+  expect allowed == (contractor == "ann")
+}
+
+test "a contractor is never removed" {
+  expect not is_allowed("head", steward_role, state => state.contractors.remove("ann"))
 }
 
 test "a contractor downloads only what they're licensed for" {

@@ -148,6 +148,11 @@ pub fn Survey.page_of_records(self, cursor: Str, limit: Int) -> store.Page<Recor
     .page(cursor, limit, (id, borehole) => { Record { id, borehole: format.Flat(borehole) } })
 }
 
+// Whether this was made by editing `before`, which is what `has_changed` relies on.
+pub spec fn Survey.comes_from(self, before: Survey) -> Bool {
+  @boreholes.has_same_origin(before.boreholes)
+}
+
 // Whether any row differs from `before`.
 pub fn Survey.has_changed(self, before: Survey) -> Bool {
   Survey { districts, boreholes, tallies } = self

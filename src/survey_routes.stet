@@ -70,7 +70,10 @@ data Added is Json { added: Int }
 // Adds all of the boreholes, or none. A refusal names the first one that's at fault.
 fn add_boreholes(steward: Staff<Text>, request: Request, new: NewBoreholes) -> Response {
   database.write(request, steward, (state, _) => {
+    spec before = state.survey
     for i, record in new.boreholes {
+      invariant state.survey.comes_from(before)
+
       field = "boreholes[{i}]"
       if state.survey.has_borehole(record.id) {
         fail error.with_field(error.conflict("that id is in use", code: "id_taken"), field)
