@@ -1,9 +1,49 @@
 // The one way by which a contractor gets a borehole's record.
+import json { Json }
 import server/saved_state { Tx }
 import ./borehole { Record }
 import ./grid { Rectangle }
 import ./id { Id }
 import ./state { may_see, State }
+import ./tally { Summary }
+
+pub type PageSize = Int where 1 <= it <= 200
+pub data Search is Json { window: Rectangle, after: Id? = none, limit: PageSize = 100 }
+
+// All of a search's reply, except that it has ids in place of records.
+pub data Page { ids: List<Id>, next: Id?, districts: List<Summary> }
+
+pub fn look_up(state: State, contractor: Str, wanted: Search, now: Moment) -> Page {
+  claim every id in result.ids { is_wanted(state, contractor, wanted, id, now) }
+  claim every i in 1..result.ids.size { result.ids[i - 1] < result.ids[i] }
+
+  // A match is left out only if it comes after `next`.
+  claim every id: Id {
+    if is_wanted(state, contractor, wanted, id, now) and not result.ids.has(id) {
+      result.next is some(last) and last < id
+    }
+  }
+
+  // Only a full page has a `next`, which is its last id, and then there's more to come.
+  claim result.ids.size <= wanted.limit
+  claim if result.next is some(last) {
+    result.ids.size == wanted.limit
+      and result.ids.last() == some(last)
+      and any id: Id { last < id and is_wanted(state, contractor, wanted, id, now) }
+  }
+
+  Search { window, after, limit } = wanted
+  var ids = find(state, contractor, window, after, limit + 1, now)
+  next: Id? = if ids.size > limit { ids[limit - 1] } else { none }
+  ids.truncate(limit)
+  Page { ids, next, districts: state.survey.summaries(window) }
+}
+
+// Whether the borehole is a match that belongs on this page or a later one.
+spec fn is_wanted(state: State, contractor: Str, wanted: Search, id: Id, now: Moment) -> Bool {
+  is_match(state, contractor, wanted.window, id, now)
+    and if wanted.after is some(last) { last < id } else { true }
+}
 
 spec fn is_match(state: State, contractor: Str, window: Rectangle, id: Id, now: Moment) -> Bool {
   may_see(state.survey, state.boundaries, contractor, id, now)
@@ -13,7 +53,7 @@ spec fn is_match(state: State, contractor: Str, window: Rectangle, id: Id, now: 
 }
 
 // Returns the first `limit` ids past `after` of the contractor's licensed boreholes in the window.
-pub fn find(
+fn find(
   state: State,
   contractor: Str,
   window: Rectangle,
@@ -57,6 +97,18 @@ pub fn hand_over(edit state: State, tx: Tx, ids: [Id]) -> List<Record> {
 
   claim result.map(record => record.id)
     == ids.filter(id => may_see(state.survey, state.boundaries, tx.user_id, id, tx.now))
+
+  claim every record in result {
+    state.survey.stored(record.id) == some(record.borehole.value)
+  }
+
+  // Nothing else is saved as downloaded, and a download keeps the time that it first had.
+  claim every contractor: Text, id: Id {
+    earlier = (old state).downloads.row((contractor, id))
+    is_sent = contractor == tx.user_id and any record in result { record.id == id }
+    state.downloads.row((contractor, id))
+      == if is_sent { some(earlier else tx.now) } else { earlier }
+  }
 
   license = state.boundaries.license(tx.user_id)
   var records = List<Record>()

@@ -5,9 +5,8 @@ import json { Json }
 import server/http { Request, SignedIn }
 import server/rules
 import server/verbs { Verbs }
-import ./access
+import ./access { Search }
 import ./borehole { Record }
-import ./grid { Rectangle }
 import ./id { Id }
 import ./state { database }
 import ./tally { Summary }
@@ -18,23 +17,15 @@ pub fn add_routes(edit router: http.Router<Text>) {
   router.write("POST /boreholes/:id/download", download)
 }
 
-type PageSize = Int where 1 <= it <= 200
-data Search is Json { window: Rectangle, after: Id? = none, limit: PageSize = 100 }
-
 data Results { boreholes: List<Record>, next: Id?, districts: List<Summary> }
 Results is Json { writes_null = true }
 
 fn search(caller: SignedIn<Text>, request: Request, wanted: Search) -> Results {
-  Search { window, after, limit } = wanted
   now = Clock.now()
 
   // The scan is done as a read, so that it doesn't hold up other writers.
-  (found, districts) = database.read(request, state => {
-    (access.find(state, caller.id, window, after, limit + 1, now), state.survey.summaries(window))
-  })
-
-  next: Id? = if found.size > limit { found[limit - 1] } else { none }
-  Results { boreholes: hand_over(caller, found.first_items(limit)), next, districts }
+  page = database.read(request, state => access.look_up(state, caller.id, wanted, now))
+  Results { boreholes: hand_over(caller, page.ids), next: page.next, districts: page.districts }
 }
 
 // An unlicensed borehole gets the same 404 as one that doesn't exist.

@@ -71,7 +71,8 @@ pub fn Survey.summaries(self, window: Rectangle) -> List<Summary> {
 
 pub fn Survey.has_borehole(self, id: Id) -> Bool { @boreholes.has(id) }
 
-// Where a borehole is stored as being, for claims.
+// What's stored of a borehole, and where it is, for claims.
+pub spec fn Survey.stored(self, id: Id) -> Borehole? { @boreholes.row(id) }
 pub spec fn Survey.place_of(self, id: Id) -> Point? { @boreholes.row(id)?.position }
 
 pub data Site { id: Id, position: Point }
