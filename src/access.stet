@@ -15,7 +15,7 @@ pub data Page { ids: List<Id>, next: Id?, districts: List<Summary> }
 
 pub fn look_up(state: State, contractor: Str, wanted: Search, now: Moment) -> Page {
   claim every id in result.ids { is_wanted(state, contractor, wanted, id, now) }
-  claim every i in 1..result.ids.size { result.ids[i - 1] < result.ids[i] }
+  claim are_rising(result.ids)
 
   // A match is left out only if it comes after `next`.
   claim every id: Id {
@@ -39,8 +39,14 @@ pub fn look_up(state: State, contractor: Str, wanted: Search, now: Moment) -> Pa
   Page { ids, next, districts: state.survey.summaries(window) }
 }
 
+pub spec fn are_rising(ids: [Id]) -> Bool {
+  every j in 0..ids.size {
+    every i in 0..j { ids[i] < ids[j] }
+  }
+}
+
 // Whether the borehole is a match that belongs on this page or a later one.
-spec fn is_wanted(state: State, contractor: Str, wanted: Search, id: Id, now: Moment) -> Bool {
+pub spec fn is_wanted(state: State, contractor: Str, wanted: Search, id: Id, now: Moment) -> Bool {
   is_match(state, contractor, wanted.window, id, now)
     and if wanted.after is some(last) { last < id } else { true }
 }

@@ -12,6 +12,7 @@ import server/saved_state
 import ./accounts
 import ./boundary_routes
 import ./license_routes
+import ./privacy
 import ./search
 import ./state { database, steward_role }
 import ./survey_routes

@@ -59,11 +59,20 @@ fn Survey.update_tally(edit self, district: Id, update: fn(edit Tally)) {
 // whole district. If it counted only what's in the window, a searcher could shrink the window
 // until it had closed in on a borehole.
 pub fn Survey.summaries(self, window: Rectangle) -> List<Summary> {
+  summarize(@districts, @tallies, window)
+}
+
+// This isn't given the boreholes, so it can't depend on where they are.
+fn summarize(
+  districts: store.Table<Id, District>,
+  tallies: store.Table<Id, Tally>,
+  window: Rectangle,
+) -> List<Summary> {
   var summaries = List<Summary>()
-  for row in @districts.all() {
+  for row in districts.all() {
     (name, bounds) = row.read(district => (district.name, district.boundary.bounds))
     if not window.overlaps(bounds) { continue }
-    summaries.push((@tallies.get(row.key()) else Tally {}).summary(row.key(), name))
+    summaries.push((tallies.get(row.key()) else Tally {}).summary(row.key(), name))
   }
 
   summaries
@@ -74,6 +83,17 @@ pub fn Survey.has_borehole(self, id: Id) -> Bool { @boreholes.has(id) }
 // What's stored of a borehole, and where it is, for claims.
 pub spec fn Survey.stored(self, id: Id) -> Borehole? { @boreholes.row(id) }
 pub spec fn Survey.place_of(self, id: Id) -> Point? { @boreholes.row(id)?.position }
+
+// Whether the two surveys are the same in everything but where their boreholes are.
+pub spec fn Survey.differs_only_in_positions(self, other: Survey) -> Bool {
+  identical(@districts, other.districts) and identical(@tallies, other.tallies) and every id: Id {
+    match (@stored(id), other.stored(id)) {
+      (some(here), some(there)) => identical(Borehole { ..here, position: there.position }, there)
+      (none, none) => true
+      else => false
+    }
+  }
+}
 
 pub data Site { id: Id, position: Point }
 

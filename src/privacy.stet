@@ -1,0 +1,103 @@
+// Proves that what a contractor is sent doesn't depend on where in its district an unlicensed
+// borehole is. Nothing calls this code. README.md says where the proof stops.
+import server/saved_state { Tx }
+import ./access { are_rising, is_wanted, Search }
+import ./borehole { Borehole }
+import ./grid { Point }
+import ./id { Id }
+import ./state { may_see, State }
+
+// Whether the surveys differ only in the positions of boreholes that the contractor isn't licensed
+// for in either state. Any number of them may be in different places.
+pub spec fn look_alike(one: State, other: State, contractor: Str, now: Moment) -> Bool {
+  identical(one.boundaries, other.boundaries)
+    and one.survey.differs_only_in_positions(other.survey)
+    and every id: Id {
+      if one.survey.place_of(id) != other.survey.place_of(id) {
+        not may_see(one.survey, one.boundaries, contractor, id, now)
+          and not may_see(other.survey, other.boundaries, contractor, id, now)
+      }
+    }
+}
+
+// Adding or correcting a borehole leaves two states alike, wherever it's hidden in each. So its
+// position doesn't find its way into the districts' totals.
+pub fn hiding_a_borehole_keeps_states_alike(
+  edit one: State,
+  edit other: State,
+  contractor: Str,
+  now: Moment,
+  id: Id,
+  borehole: Borehole,
+  elsewhere: Point,
+) -> ProofOnly<Bool> fails nothing {
+  proved require look_alike(one, other, contractor, now)
+  proved require elsewhere == borehole.position
+    or not (one.boundaries.allow(contractor, borehole.position, now)
+      or one.boundaries.allow(contractor, elsewhere, now))
+  claim result
+
+  // A refusal goes to the steward, and not to the contractor.
+  one.survey.put_borehole(id, borehole) catch _ { return proof_only(true) }
+  other.survey.put_borehole(id, Borehole { ..borehole, position: elsewhere }) catch _ {
+    return proof_only(true)
+  }
+
+  proof_only(look_alike(one, other, contractor, now))
+}
+
+// Any search finds the same ids, with the same `next` and the same summaries.
+pub fn search_finds_the_same(
+  one: State,
+  other: State,
+  contractor: Str,
+  wanted: Search,
+  now: Moment,
+) -> Bool fails nothing {
+  proved require look_alike(one, other, contractor, now)
+  claim result
+
+  page = access.look_up(one, contractor, wanted, now)
+  other_page = access.look_up(other, contractor, wanted, now)
+  prove every id: Id {
+    is_wanted(one, contractor, wanted, id, now) == is_wanted(other, contractor, wanted, id, now)
+  }
+
+  prove continues(page.ids, other_page.ids)
+  prove continues(other_page.ids, page.ids)
+  proof lists_start_alike(page.ids, other_page.ids, min(page.ids.size, other_page.ids.size))
+  prove if page.ids.size < other_page.ids.size { not page.ids.has(other_page.ids[page.ids.size]) }
+  prove if other_page.ids.size < page.ids.size {
+    not other_page.ids.has(page.ids[other_page.ids.size])
+  }
+
+  prove page.ids.size == other_page.ids.size
+  prove page.ids == other_page.ids
+  prove page.next == other_page.next
+  prove page.districts == other_page.districts
+  page == other_page
+}
+
+// Whether each of `others` is in `ids`, or comes after all of them.
+spec fn continues(ids: [Id], others: [Id]) -> Bool {
+  every other in others {
+    ids.has(other) or every id in ids { id < other }
+  }
+}
+
+proof fn lists_start_alike(one: [Id], other: [Id], count: Int) {
+  require are_rising(one), are_rising(other), continues(one, other), continues(other, one)
+  require 0 <= count <= min(one.size, other.size)
+  claim every i in 0..count { one[i] == other[i] }
+
+  if count > 0 { lists_start_alike(one, other, count - 1) }
+}
+
+// Any ids, from a search or a download, are answered with the same records.
+pub fn hand_over_sends_the_same(edit one: State, edit other: State, tx: Tx, ids: [Id]) -> Bool
+    fails nothing {
+  proved require look_alike(one, other, tx.user_id, tx.now)
+  claim result
+
+  access.hand_over(edit one, tx, ids) == access.hand_over(edit other, tx, ids)
+}
