@@ -740,10 +740,10 @@ fn draw_change(edit rng: random.Rng, edit plain: Model, firms: [Firm], new_id: S
 }
 
 // Follows a search through all of its pages.
-fn search_pages(firm: Firm, area: Str) -> Text {
+fn search_pages(firm: Firm, area: Str, limit: Int = 4) -> Text {
   var pages = List<Text>(), after = "null"
   loop {
-    reply = firm.client.post("/search", "\{\"window\":{area},\"limit\":4,\"after\":{after}}")
+    reply = firm.client.post("/search", "\{\"window\":{area},\"limit\":{limit},\"after\":{after}}")
     pages.push(ids_in(reply))
     after = reply.json_at("next")
     if after == "null" { return pages.join(" ") }
@@ -813,6 +813,42 @@ test "a contractor can't tell where in its district an unlicensed borehole is" w
 
     _ = acme.client.post("/boreholes/secret/download", "")
   })
+}
+
+// The hidden ids sort among the licensed ones, where they could alter a page or its `next`.
+test "nor can they tell which way hidden boreholes were moved, whatever hides them" with scenarios {
+  set_time_limit(2m)
+  two_worlds.run(with_server, worlds => {
+    head = draw_city()
+    drill_a_row(head)
+    (acme, bora) = (add_firm(head, "acme"), add_firm(head, "bora"))
+    _ = make(head, grant("g", acme, rectangle(0, 0, 30, 30)))
+    _ = make(head, trim("g", rectangle(0, 0, 30, 20)))
+    _ = make(head, grant("brief", acme, rectangle(60, 60, 70, 70), "2027-03-01T10:00:00Z"))
+    _ = make(head, grant("theirs", bora, rectangle(80, 80, 90, 90)))
+    _ = make(head, withdraw("p", none, rectangle(0, 0, 5, 5)))
+    wait(1h)
+
+    // They're trimmed off, expired, Bora's, withdrawn from all, and on the border with the east.
+    hidden: List<(Int, Int)> = [(30, 21), (60, 60), (85, 85), (5, 5), (100, 50)]
+    ids: List<Text> = ["a1", "b1", "c1", "c2", "z"]
+    _ = add_boreholes(head, ids.map(id => record(id, "west", 99, 99)))
+    _ = worlds.secretly_either(
+      owner: head,
+      outsiders: [acme.client],
+      () => move_all(head, ids, hidden),
+      () => move_all(head, ids, hidden[1..] + hidden[..1]),
+    )
+
+    for (x, y) in hidden { _ = search_in(acme.client, window(x, y, x, y)) }
+    expect search_pages(acme, window(0, 0, 30, 21), limit: 1) == "a b c"
+    for id in ids { _ = acme.client.post("/boreholes/{id}/download", "") }
+  })
+}
+
+fn move_all(steward: TestClient, ids: [Text], places: [(Int, Int)]) -> Reply {
+  for i, (x, y) in places { move(steward, ids[i], x, y) }
+  steward.get("/boreholes")
 }
 
 // Makes a contractor with ground of their own, for the next two tests. Those find every route by
