@@ -6,6 +6,8 @@ limits src/main.stet
   may read $BACKUP_SENT
   // `including` lets an operator link a subfolder to another disk, which they name in MORE_DATA.
   may edit ($DATA or data) including $MORE_DATA
+  // The rules in src/state.stet are proved for every change.
+  nobody may use saved_state.Tx.skip_proof
   // No boundary changes without a preview.
   only src/preview may use src/boundaries.Boundaries.apply
   // A contractor's routes reach boreholes only through src/access. The others here serve stewards.

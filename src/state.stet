@@ -67,22 +67,26 @@ pub State is saved_state.Stored {
     State { contractors, survey, boundaries, downloads, revision: _ } = after
     is_steward = tx.role >= steward_role
 
-    tx.guard_rule(
+    kept_contractors = tx.keeps_rule(
       "only a steward changes the contractors",
       contractors.all_changes(before.contractors, (_, _, _) => is_steward),
     )
+    proved require kept_contractors
 
-    tx.guard_rule(
+    kept_survey = tx.keeps_rule(
       "only a steward changes the survey",
       is_steward or not survey.has_changed(before.survey),
     )
+    proved require kept_survey
 
-    tx.guard_rule(
+    kept_boundaries = tx.keeps_rule(
       "only a steward changes the boundaries",
       is_steward or not boundaries.has_changed(before.boundaries),
     )
+    proved require kept_boundaries
 
-    // A preview goes through the contractors, so it would overlook a grant to anyone else.
+    // A preview goes through the contractors, so it would overlook a grant to anyone else. This is
+    // only guarded, since the route looks the contractor up before its change begins.
     grantees_exist = boundaries.grants.all_new_values(
       before.boundaries.grants,
       grant => grant.contractor,
@@ -90,10 +94,11 @@ pub State is saved_state.Stored {
     )
 
     tx.guard_rule("a grant is made only to a contractor", grantees_exist)
-    tx.guard_rule(
+    kept_every_contractor = tx.keeps_rule(
       "a contractor is never removed",
       contractors.all_changes(before.contractors, (_, _, contractor) => contractor is not none),
     )
+    proved require kept_every_contractor
 
     license = boundaries.license(tx.user_id)
     is_licensed = downloads.all_changes(before.downloads, ((contractor, id), _, _) => {
@@ -102,16 +107,25 @@ pub State is saved_state.Stored {
         and license.covers(position, tx.now)
     })
 
-    tx.guard_rule("a contractor downloads only what they're licensed for", is_licensed)
-    tx.guard_rule(
+    kept_is_licensed =
+      tx.keeps_rule("a contractor downloads only what they're licensed for", is_licensed)
+    proved require kept_is_licensed
+
+    kept_every_download = tx.keeps_rule(
       "a download is never forgotten",
       downloads.all_old_rows(before.downloads, _ => false),
     )
+    proved require kept_every_download
 
-    // A review is good for as long as the revision stays the same.
     if not tx.skips_proof {
+      // A review is good for as long as the revision stays the same.
       proved require after.revision > before.revision
         or (after.revision == before.revision and after.has_same_map(before))
+
+      // A list of downloads looks up each of its boreholes.
+      proved require every id: Id {
+        if before.survey.stored(id) is not none { survey.stored(id) is not none }
+      }
     }
   }
 }
