@@ -464,6 +464,22 @@ test "access ends when a contract expires, even for a repeated request" with sce
   })
 }
 
+test "an expiry that's as late as a client can write is kept, and can be read back" with scenarios {
+  with_server(() => {
+    head = draw_city()
+    drill_a_row(head)
+    acme = add_firm(head, "acme")
+    expiry = each("9999-12-31T23:59:59.999999Z", "9999-12-31T23:59:59-23:59")
+    expect make(head, grant("g", acme, rectangle(0, 0, 10, 10), expiry)) == "acme +a"
+
+    kill()
+    start([])
+    expect visible_to(acme) == "a"
+    expect time.parse(acme.client.get("/me/grants").text_at("grants.0.expires_at"))
+      == time.parse(expiry)
+  })
+}
+
 test "a preview marks what that contractor has downloaded, by a search or by id" with scenarios {
   with_server(() => {
     head = draw_city()

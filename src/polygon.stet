@@ -19,6 +19,12 @@ pub Polygon is Equal
 // The corners may go either way around, and the first may be repeated at the end. An outline that
 // touches itself is refused, since people disagree about what's inside one.
 pub fn Polygon.new(outline: Outline) -> Polygon {
+  // The corners are exactly those that were sent, in order, without any that's repeated at once.
+  claim if succeeds {
+    sent = outline.map(((x, y)) => Point { x, y }).deduped()
+    result.ring == if sent.first() == sent.last() { sent } else { sent + sent[..1] }
+  }
+
   var ring = outline.map(((x, y)) => Point { x, y })
   ring.dedup()
   if ring.first() == ring.last() { _ = ring.pop() }
