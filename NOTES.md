@@ -1,6 +1,10 @@
 # Notes
 
 ## Open questions about the spec
+- **Should a summary be withheld when it could place a borehole?** Here it isn't, so rule 3 has a
+  hole. A summary tells that a district has a borehole that the searcher can't see, and if their
+  grants leave only one of the district's grid points uncovered, that's where it is. Successive
+  grants or redrawn districts can narrow it down in the same way. Nothing warns the steward.
 - **Does a withdrawn patch beat an overlapping grant?** Here it does. A patch is withdrawn from one
   contractor or from all of them, and no grant, old or new, opens it until a steward restores it.
 - **May contractors see the outline of a withdrawn patch?** Here they may not, since a patch that's
@@ -22,6 +26,7 @@
    contractor would gain or lose, with those already downloaded marked.
 6. Every record that a contractor is sent is remembered as downloaded, for good.
 7. Only stewards change boreholes, districts and boundaries.
+8. Every grant is to a contractor, and no contractor or borehole is ever removed.
 
 ## Other rules
 - A grant ends at `expires_at` itself, by the machine's clock. It starts when it's made, and its

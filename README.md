@@ -93,25 +93,46 @@ batch has up to 1,000 records and 4 MiB, and a search's page has up to 200 recor
 ## What's checked
 
 **Proved,** taking the store's word for how its tables work:
-- A polygon holds every grid point that lies exactly on one of its edges, and the arithmetic on
-  edges never overflows. No grant opens a point on a patch's boundary.
-- A contractor's license covers a point exactly when one of their unexpired grants holds it, with
-  all of its trims, and no patch that's withdrawn from them does.
-- A page of a search finds exactly the next licensed boreholes in its window, each once. The step
-  that hands over records gives out only licensed ones, and saves each as downloaded.
-- A preview lists exactly the boreholes that each contractor would gain and lose between the
-  boundaries before the change and after it, and marks exactly those that they've downloaded.
-- A trim, a revocation or a withdrawal never gives anyone ground.
+- *Polygons.* A polygon has the corners that were sent, and holds every grid point that lies exactly
+  on one of its edges. The arithmetic on edges never overflows.
+- *Licenses.* A license covers a point exactly when one of the contractor's unexpired grants holds
+  it, with all of its trims, and no patch that's withdrawn from them does. No grant opens a point on
+  a patch's boundary.
+- *Changes.* Each of the six gives and takes exactly the ground that the table above says, for the
+  contractor that it says. One is refused only for its id, outline or expiry, an unknown contractor
+  or a stale preview, and then changes nothing.
+- *Searches.* A page finds exactly the next licensed boreholes in its window, each once, and has a
+  `next` just when there are more. Of those, it hands over the stored records that are still
+  licensed, saves each as downloaded, and saves no others. A download keeps its first time.
+- *Hidden positions.* The records, `next` and summaries of a search, and the record of a download,
+  are the same wherever in their districts the unlicensed boreholes were put (src/privacy.stet).
+- *Previews.* A preview lists exactly the boreholes that each contractor would gain and lose, once
+  each and in order, and marks exactly those that they've downloaded.
+- *Approvals.* A change is made only if the steward's fingerprint is that of a fresh preview, and it
+  then has exactly that preview's gains and losses, whatever is saved or expires in between. If
+  nothing has happened since a preview, its fingerprint is accepted (src/preview_promise.stet).
+- *Every route.* Only stewards change contractors, districts, boreholes and boundaries. A download
+  is saved only for a licensed caller. No download, contractor or borehole is ever removed.
 
-**Checked at every save:** only stewards change contractors, districts, boreholes and boundaries. A
-download is saved only for a licensed caller, and is never forgotten.
+**Where the proofs stop:**
+- **A hidden borehole is hidden only among the unlicensed grid points of its district.** If a
+  contractor's grants cover all of a district but one point, its summary's count tells them whether
+  there's a borehole at that point. Nothing prevents that (see NOTES.md).
+- The proof about hidden positions says nothing of how long a reply takes, and nor does any test.
+- Apart from the rules for every route, the proofs are of the functions that the handlers call. That
+  a handler passes them the real caller and time, and sends what they return, is only tested.
+- That the same fingerprint means the same list rests on SHA-256, and on a test of what's hashed. It
+  leaves out the download marks, so those may be out of date when the change is made.
+
+**Checked at every save, but not proved:** a grant is made only to a contractor. The proof about
+approvals relies on that.
 
 **Only tested:**
-- That counting a ray's crossings finds a polygon's interior (against Pick's theorem), and that an
-  outline is read as it was sent, or refused if it touches itself.
-- That each change edits the grant or patch as the table above says, and that the routes put the
-  proved steps together rightly (against a plain model).
-- That a change is refused without a current preview, even when stewards race.
-- That a contractor's replies are the same wherever in its district an unlicensed borehole lies.
-  How long they take isn't tested.
-- The summaries' figures, who may call each route, and what survives a crash or a failing disk.
+- That counting a ray's crossings finds a polygon's interior (against Pick's theorem), and which
+  outlines are refused.
+- That the routes put the proved steps together rightly: against a plain model, in races between
+  stewards and contractors, and by comparing a contractor's replies with hidden boreholes in two
+  different places.
+- A contractor's list of downloads, with its `first_at` and `still_licensed`.
+- The summaries' figures (against a plain model), and that each borehole is inside its district.
+- Who may call each route, and what survives a crash or a failing disk.

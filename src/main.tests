@@ -867,6 +867,20 @@ fn move_all(steward: TestClient, ids: [Text], places: [(Int, Int)]) -> Reply {
   steward.get("/boreholes")
 }
 
+// This is where rule 3's checks stop, and it's an open question in NOTES.md.
+test "a summary counts a borehole even at the one point of its district that's unlicensed"
+    with scenarios {
+  with_server(() => {
+    head = draw_city()
+    _ = add_boreholes(head, [record("corner", "west", 100, 100)])
+    acme = add_firm(head, "acme")
+    _ = make(head, grant("g", acme, "[[0,0],[100,0],[100,99],[99,100],[0,100]]"))
+
+    reply = search_in(acme.client, window(0, 0, 99, 99))
+    expect reply.int_at("districts.0.boreholes") == 1 and visible_to(acme) == ""
+  })
+}
+
 // Makes a contractor with ground of their own, for the next two tests. Those find every route by
 // themselves, and this sends one working request to each that they couldn't guess.
 fn set_up_customer(name: Str) -> Customer {
