@@ -59,22 +59,14 @@ pub fn search_finds_the_same(
 
   page = access.look_up(one, contractor, wanted, now)
   other_page = access.look_up(other, contractor, wanted, now)
+
+  // Both states have the same matches, and each page is the first of them in order.
   prove every id: Id {
     is_wanted(one, contractor, wanted, id, now) == is_wanted(other, contractor, wanted, id, now)
   }
 
-  prove continues(page.ids, other_page.ids)
-  prove continues(other_page.ids, page.ids)
   proof lists_start_alike(page.ids, other_page.ids, min(page.ids.size, other_page.ids.size))
-  prove if page.ids.size < other_page.ids.size { not page.ids.has(other_page.ids[page.ids.size]) }
-  prove if other_page.ids.size < page.ids.size {
-    not other_page.ids.has(page.ids[other_page.ids.size])
-  }
-
   prove page.ids.size == other_page.ids.size
-  prove page.ids == other_page.ids
-  prove page.next == other_page.next
-  prove page.districts == other_page.districts
   page == other_page
 }
 

@@ -115,12 +115,6 @@ pub fn Survey.sites_in(self, rectangle: Rectangle) -> List<Site> {
 
   var sites = List<Site>()
   for row in @boreholes.all() {
-    invariant every id: Id {
-      if _rest.rows_left().get(id) is not none {
-        every site in sites { site.id < id }
-      }
-    }
-
     position = row.read(it => it.position)
     if rectangle.contains(position) { sites.push(Site { id: row.key(), position }) }
   }
