@@ -6,6 +6,7 @@ import ./borehole { Borehole }
 import ./grid { Point }
 import ./id { Id }
 import ./state { may_see, State }
+import ./survey { District }
 
 // Whether the surveys differ only in the positions of boreholes that the contractor isn't licensed
 // for in either state. Any number of them may be in different places.
@@ -43,6 +44,24 @@ pub fn hiding_a_borehole_keeps_states_alike(
     return proof_only(true)
   }
 
+  proof_only(look_alike(one, other, contractor, now))
+}
+
+// Redrawing a district looks at its boreholes' positions, but saves nothing about them.
+pub fn redrawing_a_district_keeps_states_alike(
+  edit one: State,
+  edit other: State,
+  contractor: Str,
+  now: Moment,
+  id: Id,
+  district: District,
+) -> ProofOnly<Bool> fails nothing {
+  proved require look_alike(one, other, contractor, now)
+  claim result
+
+  // It's refused if it leaves out a borehole, so this supposes that both places are still inside.
+  one.survey.put_district(id, district) catch _ { return proof_only(true) }
+  other.survey.put_district(id, district) catch _ { return proof_only(true) }
   proof_only(look_alike(one, other, contractor, now))
 }
 
