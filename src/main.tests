@@ -687,6 +687,28 @@ test "a search that races with a correction never sends the position that's out 
   })
 }
 
+test "a search that races with a correction never sends a record that's outside its window"
+    with scenarios {
+  with_server(() => {
+    head = draw_city()
+    drill_a_row(head)
+    acme = add_firm(head, "acme")
+    _ = make(head, grant("g", acme, rectangle(0, 0, 99, 99)))
+    replies = simulate(only: [], () => tasks.map_index(3, i => {
+      if i == 1 {
+        head.put("/boreholes/a", "\{{borehole_fields("west", 77, 88)}}")
+      } else {
+        search_in(acme.client, window(0, 0, 10, 10))
+      }
+    }))
+
+    expect replies[1].status() == 204
+    sent = [replies[0].json_at("boreholes"), replies[2].json_at("boreholes")]
+    expect sent.all(it => it == "[]" or it == "[{record("a", "west", 10, 10)}]")
+    expect downloads_of(head, acme) == if sent.all(it => it == "[]") { "" } else { "+a" }
+  })
+}
+
 test "a contractor sees their own grants, and only stewards see patches" with scenarios {
   with_server(() => {
     head = draw_city()
