@@ -93,16 +93,18 @@ fn find(
   })
 }
 
-// Returns the records that the caller is licensed for, and saves them as downloaded. Both happen in
-// one change, so no boundary can move in between.
-pub fn hand_over(edit state: State, tx: Tx, ids: [Id]) -> List<Record> {
+// Returns the records that the caller is licensed for in the window, and saves them as downloaded.
+// Both happen in one change, so no boundary can move in between. The ids may have been found in an
+// earlier state, so nothing about them is taken on trust.
+pub fn hand_over(edit state: State, tx: Tx, ids: [Id], window: Rectangle) -> List<Record> {
   claim every record in result {
     state.boundaries.allow(tx.user_id, record.borehole.value.position, tx.now)
+      and window.contains(record.borehole.value.position)
       and state.downloads.row((tx.user_id, record.id)) is not none
   }
 
   claim result.map(record => record.id)
-    == ids.filter(id => may_see(state.survey, state.boundaries, tx.user_id, id, tx.now))
+    == ids.filter(id => is_match(state, tx.user_id, window, id, tx.now))
 
   claim every record in result {
     state.survey.stored(record.id) == some(record.borehole.value)

@@ -20,6 +20,15 @@ pub fn Rectangle.contains(self, point: Point) -> Bool {
   @min_y <= point.y <= @max_y and @min_x <= point.x <= @max_x
 }
 
+pub const whole_grid = Rectangle {
+  min_x: -1_000_000_000,
+  min_y: -1_000_000_000,
+  max_x: 1_000_000_000,
+  max_y: 1_000_000_000,
+}
+
+claim every point: Point { whole_grid.contains(point) }
+
 pub fn Rectangle.overlaps(self, other: Rectangle) -> Bool {
   @min_x <= other.max_x
     and other.min_x <= @max_x

@@ -3,7 +3,7 @@
 import server/saved_state { Tx }
 import ./access { are_rising, is_wanted, Search }
 import ./borehole { Borehole }
-import ./grid { Point }
+import ./grid { Point, Rectangle }
 import ./id { Id }
 import ./state { may_see, State }
 import ./survey { District }
@@ -105,10 +105,15 @@ proof fn lists_start_alike(one: [Id], other: [Id], count: Int) {
 }
 
 // Any ids, from a search or a download, are answered with the same records.
-pub fn hand_over_sends_the_same(edit one: State, edit other: State, tx: Tx, ids: [Id]) -> Bool
-    fails nothing {
+pub fn hand_over_sends_the_same(
+  edit one: State,
+  edit other: State,
+  tx: Tx,
+  ids: [Id],
+  window: Rectangle,
+) -> Bool fails nothing {
   proved require look_alike(one, other, tx.user_id, tx.now)
   claim result
 
-  access.hand_over(edit one, tx, ids) == access.hand_over(edit other, tx, ids)
+  access.hand_over(edit one, tx, ids, window) == access.hand_over(edit other, tx, ids, window)
 }

@@ -7,6 +7,7 @@ import server/rules
 import server/verbs { Verbs }
 import ./access { Search }
 import ./borehole { Record }
+import ./grid { Rectangle, whole_grid }
 import ./id { Id }
 import ./state { database }
 import ./tally { Summary }
@@ -25,16 +26,20 @@ fn search(caller: SignedIn<Text>, request: Request, wanted: Search) -> Results {
 
   // The scan is done as a read, so that it doesn't hold up other writers.
   page = database.read(request, state => access.look_up(state, caller.id, wanted, now))
-  Results { boreholes: hand_over(caller, page.ids), next: page.next, districts: page.districts }
+  boreholes = hand_over(caller, page.ids, wanted.window)
+  Results { boreholes, next: page.next, districts: page.districts }
 }
 
 // An unlicensed borehole gets the same 404 as one that doesn't exist.
 fn download(caller: SignedIn<Text>, id: Id) -> Record {
-  error.found(hand_over(caller, [id]).first())
+  error.found(hand_over(caller, [id], whole_grid).first())
 }
 
 // This isn't a `database.write`, which would store the reply for a repeated idempotency key and so
 // let it outlast the license.
-fn hand_over(caller: SignedIn<Text>, ids: [Id]) -> List<Record> {
-  database.change(rules.caller(caller), (state, tx) => access.hand_over(edit state, tx, ids))
+fn hand_over(caller: SignedIn<Text>, ids: [Id], window: Rectangle) -> List<Record> {
+  database.change(
+    rules.caller(caller),
+    (state, tx) => access.hand_over(edit state, tx, ids, window),
+  )
 }
