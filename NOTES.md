@@ -41,6 +41,8 @@
 - A summary is of a whole district, including the searcher's licensed boreholes, and is the same for
   everyone. It has the count, the mean depth to the nearest meter and the soil with the greatest
   total thickness. So it does tell that a district has boreholes that the searcher can't see.
+- A page leaves out a borehole that leaves the license or the window during the search. So a page
+  may be short, or empty, and still have a `next`.
 - A search summarizes each district whose bounding rectangle meets its window, on every page.
 - A borehole names its district, and has to be inside it or on its boundary. Districts may overlap,
   and one can't be redrawn to leave out its own borehole.

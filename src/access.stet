@@ -122,7 +122,8 @@ pub fn hand_over(edit state: State, tx: Tx, ids: [Id], window: Rectangle) -> Lis
   var records = List<Record>()
   for id in ids {
     record = state.survey.record(id) else continue
-    if not license.covers(record.borehole.value.position, tx.now) { continue }
+    position = record.borehole.value.position
+    if not (license.covers(position, tx.now) and window.contains(position)) { continue }
 
     if not state.downloads.has((tx.user_id, id)) {
       state.downloads.insert((tx.user_id, id), tx.now)
