@@ -2,66 +2,18 @@
 // of boreholes, and the largest polygons, batches and pages.
 import exec
 import json { Json }
-import settings
 import web
-
-data Login is Json { name: Text, password: Text }
-data Session is Json { token: Text }
-
-// Starts the server, and waits until it says that it's ready.
-fn start() -> exec.Child {
-  program = settings.program("PROGRAM") else panic("PROGRAM isn't set")
-  options = exec.Start {
-    output: :pipe,
-    error: :inherit,
-    overrides: exec.any_environment(),
-    settings: [
-      exec.EnvVar { name: "STEWARD_NAME", value: "head" },
-      exec.EnvVar { name: "STEWARD_PASSWORD", value: "head password" },
-    ],
-  }
-
-  :started(server) = exec.start(program, options) else panic("the server didn't start")
-  if Exec.stream(server, :output)?.next() is none { panic("the server didn't start") }
-  server
+import ./client {
+  Account, Added, Batch, Borehole, Change, credentials, District, Layer, log_in, Outline, Point,
+  Proposal, start,
 }
 
-fn credentials(name: Str) -> Text { json.encode(Login { name, password: "{name} password" }) }
-
-fn log_in(name: Str) -> web.Client {
-  url = settings.url("URL") else panic("URL isn't set")
-  var api = web.Client { site: web.site(url) }
-  token = api.post_json<Session>("/login", credentials(name)).token
-  api.auth = web.bearer_from_secret(copy token, url)
-  api
-}
-
-data Account is Json { id: Text }
-data Added is Json { added: Int }
 data Entry { downloaded: Bool }
 data Impact { gains: List<Entry>, losses: List<Entry> }
 data Preview is Json { contractors: List<Impact>, fingerprint: Text }
 data Record { id: Text }
 data Summary { boreholes: Int }
 data Results is Json { boreholes: List<Record>, districts: List<Summary> }
-
-type Outline = List<(Int, Int)>
-data District is Json { name: Text, boundary: Outline }
-data Point { x: Int, y: Int }
-data Layer { soil: Text, bottom_cm: Int, description: Text }
-data Borehole { id: Text, district: Text, position: Point, drilled_on: Text, layers: List<Layer> }
-data Batch is Json { boreholes: List<Borehole> }
-
-data Change {
-  kind: Text,
-  id: Text,
-  area: Outline,
-  contractor: Text? = none,
-  expires_at: Text? = none,
-}
-
-Change is Json { kind as "type" }
-data Proposal is Json { change: Change, fingerprint: Text? = none }
 
 const city_size = 100_000
 
