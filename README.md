@@ -88,7 +88,8 @@ corners. A record has up to 200 layers, each with up to 500 bytes of description
 batch has up to 1,000 records and 4 MiB, and a search's page has up to 200 records.
 
 **Speed.** A search scans the boreholes. With 100,000 of them it took up to 35 ms, or 0.2 s under a
-1,000-corner grant of the whole city. Previewing a city-wide patch for 100 contractors took 4 s.
+1,000-corner grant of the whole city. Previewing a patch that takes them all from 100 contractors
+took 5 s and 1.2 GB, or 50 s if it had 1,000 corners. A preview may use 60 s of CPU time and 4 GiB.
 
 ## What's checked
 
