@@ -65,6 +65,17 @@ test "a steward disables a contractor, and only the head steward disables a stew
   })
 }
 
+test "the list of accounts says which are disabled" with scenarios {
+  with_server(() => {
+    head = log_in("head")
+    acme = add_firm(head, "acme")
+    _ = head.put("/accounts/{acme.id}/disabled", `{"disabled":true}`)
+    listing = head.get("/accounts")
+    expect listing.json_at("accounts.0.disabled") == "false"
+    expect listing.json_at("accounts.1.disabled") == "true"
+  })
+}
+
 test "a contractor replaces the password that the steward chose" with scenarios {
   with_server(() => {
     acme = add_firm(log_in("head"), "acme").client
