@@ -76,6 +76,18 @@ test "the list of accounts says which are disabled" with scenarios {
   })
 }
 
+test "an account reads the same when it's made, listed or logged in to" with scenarios {
+  with_server(() => {
+    head = log_in("head")
+    made = head.post(each("/contractors", "/stewards"), credentials("deniz"))
+    expect made.status() == 201
+    expect head.get("/accounts").json_at("accounts.1") == made.body
+
+    session = anonymous().post("/login", credentials("deniz"))
+    expect session.body.replace(`,"token":` + session.json_at("token"), "") == made.body
+  })
+}
+
 test "a contractor replaces the password that the steward chose" with scenarios {
   with_server(() => {
     acme = add_firm(log_in("head"), "acme").client
