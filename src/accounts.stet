@@ -1,7 +1,7 @@
 // The routes for accounts. Nobody signs up by themselves: a steward makes each account.
 import json { Json }
 import server/account { Password }
-import server/http { Anyone, Created, NoLimit, Request, Response, SignedIn, Staff }
+import server/http { Anyone, NoLimit, Request, Response, SignedIn, Staff }
 import server/members
 import server/verbs { Verbs }
 import ./state { Contractor, database, steward_role }
@@ -36,7 +36,7 @@ fn add_contractor(steward: Staff<Text>, request: Request, new: NewAccount) -> Re
   database.write(request, steward, (state, tx) => {
     member = members.add_account(edit tx, new.name, password, database)
     state.contractors.insert(member.id, Contractor { name: member.name })
-    Created(member.to_member()).respond()
+    member.to_member().to_response(201)
   })
 }
 
@@ -45,13 +45,31 @@ fn add_steward(steward: Staff<Text>, request: Request, new: NewAccount) -> Respo
   database.write(request, steward, (_, tx) => {
     member = members.add_account(edit tx, new.name, password, database)
     members.set_role(edit tx, member.id, steward_role, members.as_staff(steward), database)
-    Created(members.Member { ..member.to_member(), role: steward_role }).respond()
+    members.Member { ..member.to_member(), role: steward_role }.to_response(201)
   })
 }
 
-data Accounts is Json { accounts: List<members.Member> }
+// A member as `to_response` sends one. A Member's own JSON is its saved form, with other names.
+data Account {
+  id: Text,
+  name: Text,
+  role: Int,
+  disabled: Bool,
+  invited: Bool,
+  guest: Bool,
+  unconfirmed: Bool,
+}
 
-fn list(_: Staff<Text>) -> Accounts { Accounts { accounts: database.members().list().items } }
+data Accounts is Json { accounts: List<Account> }
+
+fn list(_: Staff<Text>) -> Accounts {
+  accounts = database.members().list().items.map(member => {
+    members.Member { id, name, role, disabled, invited, guest, unconfirmed } = member
+    Account { id, name, role, disabled, invited, guest, unconfirmed }
+  })
+
+  Accounts { accounts }
+}
 
 data Switch is Json { disabled: Bool }
 
