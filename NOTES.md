@@ -4,11 +4,24 @@
 - **Should a summary be withheld when it could place a borehole?** Here it isn't, so rule 3 has a
   hole. A summary tells that a district has a borehole that the searcher can't see, and if their
   grants leave only one of the district's grid points uncovered, that's where it is. Successive
-  grants or redrawn districts can narrow it down in the same way. Nothing warns the steward.
+  grants can narrow it down in the same way, and a district that's redrawn to share one point with
+  its old outline shows its boreholes' position to someone with no grant at all. Nothing warns the
+  steward. Withholding the summary where little of a district is hidden would stop only the first
+  case, and needs the owner to say how little.
+- **Should shortening a grant list what will be lost when it ends?** Here it lists nothing, even if
+  the new expiry is a second away, so it can act as a revocation without rule 5's list.
+- **Should an approval work only once?** Here a fingerprint is good whenever its list is right. So
+  if a grant's request is sent again after a revocation, with no idempotency key, the grant is back.
+- **Should a correction that moves a borehole across a boundary need a preview?** Here it doesn't,
+  so a mistyped position opens the record at once to whoever holds that ground.
+- **Should a change wait for other stewards' edits, or hold them up?** Here any edit to the survey
+  or the boundaries during its check makes it stale. So a large change can't be made while an import
+  is running, even one that doesn't touch its list.
 - **Does a withdrawn patch beat an overlapping grant?** Here it does. A patch is withdrawn from one
   contractor or from all of them, and no grant, old or new, opens it until a steward restores it.
 - **May contractors see the outline of a withdrawn patch?** Here they may not, since a patch that's
-  drawn tightly around a borehole would give away its position.
+  drawn tightly around a borehole would give away its position. They do see their own grants and
+  trims, so a steward has to hide a borehole with a patch, and not by drawing those around it.
 - **What counts as downloaded?** Here, every full record that a contractor is sent, even by a search.
 - **Does a download between a preview and its change cancel the preview?** Here it doesn't, or a
   contractor could hold off a withdrawal by downloading one more record each time. So a

@@ -101,29 +101,36 @@ took 5 s and 1.2 GB, or 50 s if it had 1,000 corners. A preview may use 60 s of 
   a patch's boundary.
 - *Changes.* Each of the six gives and takes exactly the ground that the table above says, for the
   contractor that it says. One is refused only for its id, outline or expiry, an unknown contractor
-  or a stale preview, and then changes nothing.
+  or a stale preview, and then changes nothing. Any change to the survey or the boundaries during
+  its check counts as making the preview stale.
 - *Searches.* A page finds exactly the next licensed boreholes in its window, each once, and has a
   `next` just when there are more. Of those, it hands over the stored records that are still
-  licensed, saves each as downloaded, and saves no others. A download keeps its first time.
+  licensed and in the window, saves each as downloaded, and saves no others. A download keeps its
+  first time.
 - *Hidden positions.* The records, `next` and summaries of a search, and the record of a download,
   are the same wherever in their districts the unlicensed boreholes were put (src/privacy.stet).
-- *Previews.* A preview lists exactly the boreholes that each contractor would gain and lose, once
-  each and in order, and marks exactly those that they've downloaded.
-- *Approvals.* A change is made only if the steward's fingerprint is that of a fresh preview, and it
-  then has exactly that preview's gains and losses, whatever is saved or expires in between. If
+- *Previews.* A preview lists exactly the boreholes that each contractor would gain and lose at that
+  moment, once each and in order, and marks exactly those that they've downloaded. So shortening a
+  grant lists no losses, however soon it would then end.
+- *Approvals.* A change is made only if previewing it again gives the fingerprint that the steward
+  sent, and it then has exactly those gains and losses, whatever is saved or expires in between. If
   nothing has happened since a preview, its fingerprint is accepted (src/preview_promise.stet).
-- *Every route.* Only stewards change contractors, districts, boreholes and boundaries. A download
-  is saved only for a licensed caller. No download, contractor or borehole is ever removed.
+- *Every route.* Only stewards add contractors, or change districts, boreholes and boundaries. A
+  download is saved only for a licensed caller. No download, contractor or borehole is ever removed.
 
 **Where the proofs stop:**
 - **A hidden borehole is hidden only among the unlicensed grid points of its district.** If a
   contractor's grants cover all of a district but one point, its summary's count tells them whether
-  there's a borehole at that point. Nothing prevents that (see NOTES.md).
+  there's a borehole at that point. They can also combine what they learn under successive grants,
+  or as a district is redrawn. Nothing prevents either (see NOTES.md).
 - The proof about hidden positions says nothing of how long a reply takes, and nor does any test.
 - Apart from the rules for every route, the proofs are of the functions that the handlers call. That
-  a handler passes them the real caller and time, and sends what they return, is only tested.
+  a handler passes them the real caller, window and time, and sends what they return, is only
+  tested.
+- The proofs suppose that a request doesn't run out of time or memory (see Speed, above).
 - That the same fingerprint means the same list rests on SHA-256, and on a test of what's hashed. It
-  leaves out the download marks, so those may be out of date when the change is made.
+  leaves out the download marks, so those may be out of date when the change is made. A fingerprint
+  never expires, and works again whenever the same change would have the same list.
 
 **Checked at every save, but not proved:** a grant is made only to a contractor. The proof about
 approvals relies on that.
@@ -136,4 +143,5 @@ approvals relies on that.
   different places.
 - A contractor's list of downloads, with its `first_at` and `still_licensed`.
 - The summaries' figures (against a plain model), and that each borehole is inside its district.
-- Who may call each route, and what survives a crash or a failing disk.
+- Who may call each route, including who may make a steward or disable an account.
+- What survives a crash or a failing disk.
