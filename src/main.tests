@@ -926,6 +926,163 @@ test "a summary counts a borehole even at the one point of its district that's u
   })
 }
 
+// The district "E" is the square from (0, 0) to (100, 100). Returns the head steward.
+fn draw_e() -> TestClient {
+  head = log_in("head")
+  expect redraw_e(head, rectangle(0, 0, 100, 100)).status() == 204
+  head
+}
+
+fn redraw_e(steward: TestClient, boundary: Str, name: Str = "E") -> Reply {
+  steward.put("/districts/E", district(name, boundary))
+}
+
+fn drill(steward: TestClient, id: Str, x: Int, y: Int) {
+  expect add_boreholes(steward, [record(id, "E", x, y)]).status() == 201
+}
+
+fn correct(steward: TestClient, id: Str, district_id: Str, x: Int, y: Int) -> Reply {
+  steward.put("/boreholes/{id}", "\{{borehole_fields(district_id, x, y)}}")
+}
+
+fn set_expiry(id: Str, expiry: Str) -> Text {
+  change_of("set_expiry", [("grant", id), ("expires_at", expiry)])
+}
+
+// All of E but the point (100, 100).
+const nicked = "[[0,0],[100,0],[100,99],[99,100],[0,100]]"
+
+// The districts, the boreholes and every account's grants, as a steward sees them.
+fn whole_map(steward: TestClient) -> List<Text> {
+  var paths: List<Text> = ["/districts", "/boreholes", "/patches"]
+  accounts = steward.get("/accounts")
+  for i in 1..accounts.int_at("accounts.size") {
+    paths.push("/contractors/{accounts.text_at("accounts.{i}.id")}/grants")
+  }
+
+  paths.map(path => steward.get(path).body)
+}
+
+// Expects the request to be refused for pinning a borehole, with these names in its message, and to
+// change nothing.
+fn expect_would_reveal(steward: TestClient, names: [Str], send: fn() -> Reply) {
+  before = whole_map(steward)
+  reply = send()
+  expect reply.status() == 409 and reply.text_at("error") == "would_reveal"
+  for name in names { expect reply.text_at("message").contains(name) }
+
+  expect whole_map(steward) == before
+}
+
+test "a grant has to leave a hidden borehole somewhere else to be" with scenarios {
+  with_server(() => {
+    head = draw_e()
+    acme = add_firm(head, "Acme")
+    drill(head, "E1", 100, 100)
+    expect_would_reveal(head, ["E1", "Acme"], () => preview_of(head, grant("g", acme, nicked)))
+
+    expect make(head, grant("g", acme, "[[0,0],[100,0],[100,98],[98,100],[0,100]]")) == ""
+    reply = search_in(acme.client, window(0, 0, 100, 100))
+    expect ids_in(reply) == "" and reply.int_at("districts.0.boreholes") == 1
+  })
+}
+
+test "several grants can't close in on a borehole" with scenarios {
+  with_server(() => {
+    head = draw_e()
+    acme = add_firm(head, "Acme")
+    drill(head, "E1", 50, 50)
+    _ = make(head, grant("west", acme, rectangle(0, 0, 49, 100)))
+    _ = make(head, grant("east", acme, rectangle(51, 0, 100, 100)))
+    _ = make(head, grant("south", acme, rectangle(0, 0, 100, 49)))
+    closing = grant("north", acme, rectangle(0, 51, 100, 100))
+    expect_would_reveal(head, ["E1", "Acme"], () => preview_of(head, closing))
+    _ = make(head, grant("north", acme, rectangle(0, 52, 100, 100)))
+  })
+}
+
+test "a grant can't take a borehole's last alternative, even at a distant corner" with scenarios {
+  with_server(() => {
+    head = draw_e()
+    acme = add_firm(head, "Acme")
+    drill(head, "E1", 100, 100)
+    _ = make(head, grant("most", acme, "[[5,0],[100,0],[100,99],[99,100],[0,100],[0,5]]"))
+    closing = grant("corner", acme, rectangle(0, 0, 1, 1))
+    expect_would_reveal(head, ["E1", "Acme"], () => preview_of(head, closing))
+  })
+}
+
+test "a grant is refused for a borehole that was added after its preview" with scenarios {
+  with_server(() => {
+    head = draw_e()
+    change = grant("g", add_firm(head, "Acme"), nicked)
+    previewed = preview_of(head, change)
+    drill(head, "E1", 100, 100)
+    expect_would_reveal(head, ["E1", "Acme"], () => approve(head, change, previewed))
+  })
+}
+
+test "a renewal is refused for a borehole that was added while it had expired" with scenarios {
+  with_server(() => {
+    head = draw_e()
+    _ = make(head, grant("g", add_firm(head, "Acme"), nicked, "2027-03-01T10:00:00Z"))
+    wait(1h)
+    renewal = set_expiry("g", april)
+    previewed = preview_of(head, renewal)
+    drill(head, "E1", 100, 100)
+    expect_would_reveal(head, ["E1", "Acme"], () => preview_of(head, renewal))
+    expect_would_reveal(head, ["E1", "Acme"], () => approve(head, renewal, previewed))
+  })
+}
+
+test "a borehole can't be added or moved to where it's pinned, even for a disabled contractor"
+    with scenarios {
+  with_server(() => {
+    head = draw_e()
+    (acme, bora) = (add_firm(head, "Acme"), add_firm(head, "Bora"))
+    _ = make(head, grant("a", acme, nicked))
+    _ = make(head, grant("b", bora, nicked))
+    expect head.put("/accounts/{bora.id}/disabled", `{"disabled":true}`).status() == 204
+
+    batch = [record("E1", "E", 10, 10), record("E2", "E", 100, 100)]
+    expect_would_reveal(head, ["E2", "Acme", "Bora"], () => add_boreholes(head, batch))
+    expect add_boreholes(head, batch).text_at("field") == "boreholes[1]"
+
+    drill(head, "E1", 10, 10)
+    expect_would_reveal(head, ["E1", "Acme", "Bora"], () => correct(head, "E1", "E", 100, 100))
+  })
+}
+
+test "a redrawn district has to share more than a borehole's point with its old outline"
+    with scenarios {
+  with_server(() => {
+    head = draw_e()
+    drill(head, "E1", 100, 100)
+    expect_would_reveal(head, ["E1"], () => redraw_e(head, rectangle(100, 100, 200, 200)))
+    expect redraw_e(head, rectangle(99, 99, 200, 200)).status() == 204
+  })
+}
+
+test "taking ground away may pin a borehole, and that holds up nothing else" with scenarios {
+  with_server(() => {
+    head = draw_e()
+    acme = add_firm(head, "Acme")
+    drill(head, "E1", 100, 100)
+    _ = make(head, grant("g", acme, rectangle(0, 0, 100, 100)))
+    expect make(head, trim("g", nicked)) == "Acme -E1"
+
+    kill()
+    start([])
+    deeper = "\{{borehole_fields("E", 100, 100).replace("1200", "1300")}}"
+    expect head.put("/boreholes/E1", deeper).status() == 204
+    expect redraw_e(head, rectangle(0, 0, 100, 100), name: "Eyüp").status() == 204
+    _ = make(head, grant("h", acme, rectangle(0, 0, 10, 10)))
+
+    // Another borehole isn't pinned there already.
+    expect_would_reveal(head, ["E2"], () => add_boreholes(head, [record("E2", "E", 100, 100)]))
+  })
+}
+
 // Makes a contractor with ground of their own, for the next two tests. Those find every route by
 // themselves, and this sends one working request to each that they couldn't guess.
 fn set_up_customer(name: Str) -> Customer {
