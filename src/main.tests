@@ -1083,6 +1083,110 @@ test "taking ground away may pin a borehole, and that holds up nothing else" wit
   })
 }
 
+// A steward's request, and the model as it would be afterward.
+data Attempt { request: StewardRequest, outcome: Model }
+type StewardRequest = change(Text) | batch(List<Text>) | correction(Text) | redraw(Text)
+
+// Draws a request that nothing but pinning could refuse, or none if the draw was no good.
+fn draw_attempt(edit rng: random.Rng, plain: Model, firms: [Firm], new_id: Str) -> Attempt? {
+  var outcome = copy plain
+  request: StewardRequest = match rng.below(8) {
+    0 => {
+      ids = List.filled_by(2, i => "{new_id}.{i}")
+      for id in ids { try place_anywhere(edit rng, edit outcome, id) }
+      :batch(ids)
+    }
+    1 => {
+      id = copy try rng.choice(plain.boreholes.keys())
+      try place_anywhere(edit rng, edit outcome, id)
+      :correction(id)
+    }
+    2 => {
+      (id, shape) = (copy try rng.choice(plain.districts.keys()), model.draw_district(edit rng))
+      is_stranded =
+        plain.boreholes.any((hole, at) => { plain.homes[hole] == id and not shape.spots.has(at) })
+
+      if is_stranded { return none }
+      outcome.districts[id] = shape
+      :redraw(id)
+    }
+    else => :change(try draw_change(edit rng, edit outcome, firms, new_id))
+  }
+
+  Attempt { request, outcome }
+}
+
+fn place_anywhere(edit rng: random.Rng, edit plain: Model, id: Str) -> ()? {
+  home = copy try rng.choice(plain.districts.keys())
+  plain.boreholes[id] = try rng.choice(plain.districts[home].spots.keys())
+  plain.homes[id] = home
+  ()
+}
+
+fn Attempt.send(self, steward: TestClient) -> Reply {
+  Model { boreholes, homes, districts, .. } = @outcome
+  match @request {
+    :change(change) => {
+      previewed = preview_of(steward, change)
+      if previewed.status() == 200 { approve(steward, change, previewed) } else { previewed }
+    }
+    :batch(ids) => {
+      add_boreholes(steward, ids.map(id => record(id, homes[id], boreholes[id].0, boreholes[id].1)))
+    }
+    :correction(id) => correct(steward, id, homes[id], boreholes[id].0, boreholes[id].1)
+    :redraw(id) => steward.put("/districts/{id}", district(id, json.encode(districts[id].corners)))
+  }
+}
+
+// The boreholes that it would pin for each of two firms, and then for one with no grants.
+fn Attempt.pins(self, before: Model) -> List<List<Text>> {
+  List.filled_by(3, firm => @outcome.newly_pinned(before, firm))
+}
+
+fn Attempt.takes_ground_away(self) -> Bool {
+  @request is :change(change) and (change.contains(`"trim"`) or change.contains(`"revoke"`))
+}
+
+test "a request is refused just when a plain model says that it would pin a borehole" (seed: u64)
+    with scenarios {
+  set_time_limit(120s)
+  with_server(() => {
+    head = log_in("head")
+    names: List<Text> = ["acme", "bora"]
+    firms = names.map(name => add_firm(head, name))
+    var rng = random.new(seed), plain = Model {}
+    for id in ["north", "south"] {
+      plain.districts[id] = model.draw_district(edit rng)
+      expect Attempt { request: :redraw(id), outcome: plain }.send(head).status() == 204
+    }
+
+    for step in 0..40 {
+      // Few requests pin anything, so every other step looks for one that does.
+      var attempts = List<Attempt>()
+      for _ in 0..if step % 2 == 0 { 1 } else { 12 } {
+        if draw_attempt(edit rng, plain, firms, "n{step}") is some(it) { attempts.push(it) }
+      }
+
+      attempt = attempts.max_by(it => it.pins(plain).join([]).size) else continue
+      (pins, reply) = (attempt.pins(plain), attempt.send(head))
+      if pins.join([]).is_empty() or attempt.takes_ground_away() {
+        expect reply.status() == if attempt.request is :batch(_) { 201 } else { 204 }
+        plain = copy attempt.outcome
+      } else {
+        expect reply.status() == 409 and reply.text_at("error") == "would_reveal"
+        message = reply.text_at("message")
+        named = pins.join([]).first_where(id => message.contains(id)) else panic("no id is named")
+        for firm, name in names { expect message.contains(name) == pins[firm].has(named) }
+      }
+
+      if rng.below(12) == 0 {
+        wait(day)
+        plain.today += 1
+      }
+    }
+  })
+}
+
 // Makes a contractor with ground of their own, for the next two tests. Those find every route by
 // themselves, and this sends one working request to each that they couldn't guess.
 fn set_up_customer(name: Str) -> Customer {

@@ -31,6 +31,14 @@ pub fn draw_shape(edit rng: random.Rng) -> Shape {
   }
 }
 
+// A shape whose points are all on the small grid.
+pub fn draw_district(edit rng: random.Rng) -> Shape {
+  loop {
+    shape = draw_shape(edit rng)
+    if shape.corners.all(corner => shape.spots.has(corner)) { return shape }
+  }
+}
+
 // Firms are numbered, and time is counted in whole days.
 pub data Deal { firm: Int, spots: Set<Spot>, last_day: Int }
 pub data Hole { firm: Int?, spots: Set<Spot> }
@@ -41,15 +49,22 @@ pub data Model {
   holes: Map<Text, Hole> = Map(),
   boreholes: Map<Text, Spot> = Map(),
   downloaded: Set<(Int, Text)> = Set(),
+  districts: Map<Text, Shape> = Map(),
+  homes: Map<Text, Text> = Map(),  // each borehole's district
 }
 
-// The ids of the boreholes that the firm may see.
-pub fn Model.licensed(self, firm: Int) -> Set<Text> {
+fn Model.granted(self, firm: Int) -> Set<Spot> {
   var spots = Set<Spot>()
   for _, deal in @deals {
     if deal.firm == firm and @today <= deal.last_day { spots.add_all(deal.spots) }
   }
 
+  spots
+}
+
+// The ids of the boreholes that the firm may see.
+pub fn Model.licensed(self, firm: Int) -> Set<Text> {
+  var spots = @granted(firm)
   for _, hole in @holes {
     if (hole.firm else firm) == firm { spots = spots.difference(hole.spots) }
   }
@@ -83,4 +98,23 @@ pub fn Model.downloads(self, firm: Int) -> Text {
   licensed = @licensed(firm)
   ids = @boreholes.keys().filter(id => @downloaded.has((firm, id))).sorted()
   ids.map(id => "{if licensed.has(id) { "+" } else { "-" }}{id}").join(" ")
+}
+
+// Whether the borehole is outside the firm's grants, and has no alternative among `places`.
+fn Model.is_pinned(self, firm: Int, id: Str, places: Set<Spot>) -> Bool {
+  (at, district, granted) = (@boreholes[id], @districts[@homes[id]], @granted(firm))
+  free = district.spots.intersection(places).difference(granted)
+  not granted.has(at) and not free.any(spot => {
+    distance = max((spot.0 - at.0).abs(), (spot.1 - at.1).abs())
+    distance == 1 or (distance > 1 and district.corners.has(spot))
+  })
+}
+
+// The boreholes that the step from `before` pins for the firm, unless they were pinned there.
+pub fn Model.newly_pinned(self, before: Model, firm: Int) -> List<Text> {
+  @boreholes.keys().filter(id => {
+    was_pinned = before.boreholes.get(id) == @boreholes[id]
+      and before.is_pinned(firm, id, Set.of(all_spots()))
+    @is_pinned(firm, id, before.districts[@homes[id]].spots) and not was_pinned
+  })
 }
