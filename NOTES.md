@@ -1,13 +1,6 @@
 # Notes
 
 ## Open questions about the spec
-- **Should a summary be withheld when it could place a borehole?** Here it isn't, so rule 3 has a
-  hole. A summary tells that a district has a borehole that the searcher can't see, and if their
-  grants leave only one of the district's grid points uncovered, that's where it is. Successive
-  grants can narrow it down in the same way, and a district that's redrawn to share one point with
-  its old outline shows its boreholes' position to someone with no grant at all. Nothing warns the
-  steward. Withholding the summary where little of a district is hidden would stop only the first
-  case, and needs the owner to say how little.
 - **Should shortening a grant list what will be lost when it ends?** Here it lists nothing, even if
   the new expiry is a second away, so it can act as a revocation without rule 5's list.
 - **Should an approval work only once?** Here a fingerprint is good whenever its list is right. So
@@ -33,13 +26,15 @@
    grants, and outside every patch that's withdrawn from them.
 2. A point on a granted boundary is inside, and a point on an excluded boundary is excluded, with no
    rounding.
-3. No search reveals the exact position of a borehole that the searcher isn't licensed for.
+3. No search reveals the exact position of a borehole that the searcher isn't licensed for, within
+   the limit that README.md gives under "Pinned boreholes".
 4. A search returns each record once, however many grants cover it.
 5. No boundary changes until a steward has been given the exact list of the boreholes that each
    contractor would gain or lose, with those already downloaded marked.
 6. Every record that a contractor is sent is remembered as downloaded, for good.
 7. Only stewards change boreholes, districts and boundaries.
 8. Every grant is to a contractor, and no contractor or borehole is ever removed.
+9. Only ground that's taken away or expires can newly pin a borehole.
 
 ## Other rules
 - A grant ends at `expires_at` itself, by the machine's clock. It starts when it's made, and its
@@ -61,6 +56,11 @@
   and one can't be redrawn to leave out its own borehole.
 - Boreholes, districts and accounts are never deleted. Correcting a borehole needs no preview, even
   if that moves it across a boundary, and it stays downloaded by whoever had it.
+- A borehole is "already pinned there" if it keeps its id and position, even in another district. A
+  second borehole at the same point is refused.
+- `would_reveal` names every contractor for whom its borehole would be newly pinned, or "anyone" if
+  that's only the imagined one. It comes after the other refusals of that change, record or
+  outline, but before `stale_preview`.
 - An id is 1 to 64 ASCII letters, digits, dots, dashes or underscores, and begins with a letter or a
   digit. Case matters. A revoked grant's or a restored patch's id may be used again.
 - A steward holds no license, so their searches return only summaries. What they read through their

@@ -91,6 +91,23 @@ batch has up to 1,000 records and 4 MiB, and a search's page has up to 200 recor
 1,000-corner grant of the whole city. Previewing a patch that takes them all from 100 contractors
 took 5 s and 1.2 GB, or 50 s if it had 1,000 corners. A preview may use 60 s of CPU time and 4 GiB.
 
+## Pinned boreholes
+
+A summary counts hidden boreholes, so it would place one that had nowhere else to be. A borehole is
+*pinned* for a contractor, disabled or not, when it's outside their unexpired grants and has no
+alternative. An alternative is another grid point that's in its district, outside those grants, and
+either one of its eight neighbors or a corner of the district. Trims count here, and patches don't.
+
+A grant, renewal, batch, correction or redraw gets 409 `would_reveal` if it would pin a borehole for
+a contractor, unless it's already pinned there for them. So does the preview of such a grant or
+renewal. In a redraw, the alternative must also be in the old outline, and the redraw must also pass
+for an imagined contractor with no grants. Taking ground away and restoring a patch are never
+refused for this.
+
+**The limit:** a borehole can still be placed after ground is taken away or expires, or by combining
+successive grants, corrections or redraws. **Stewards should hide a borehole by a patch, and not by
+a tight trim,** since contractors see their own trims, and never see a patch.
+
 ## What's checked
 
 **Proved,** taking the store's word for how its tables work:
@@ -121,8 +138,7 @@ took 5 s and 1.2 GB, or 50 s if it had 1,000 corners. A preview may use 60 s of 
 **Where the proofs stop:**
 - **A hidden borehole is hidden only among the unlicensed grid points of its district.** If a
   contractor's grants cover all of a district but one point, its summary's count tells them whether
-  there's a borehole at that point. They can also combine what they learn under successive grants,
-  or as a district is redrawn. Nothing prevents either (see NOTES.md).
+  there's a borehole at that point. "Pinned boreholes", above, says how that can still come about.
 - The proof about hidden positions says nothing of how long a reply takes, and nor does any test.
 - Apart from the rules for every route, the proofs are of the functions that the handlers call. That
   a handler passes them the real caller, window and time, and sends what they return, is only

@@ -10,9 +10,13 @@ limits src/main.stet
   nobody may use saved_state.Tx.skip_proof
   // No boundary changes without a preview.
   only src/preview may use src/boundaries.Boundaries.apply
+  // No edit to the survey skips the check for pinned boreholes. src/privacy is never run.
+  only src/survey_edits, src/privacy may use src/survey.Survey.put_borehole
+  only src/survey_edits, src/privacy may use src/survey.Survey.put_district
   // A contractor's routes reach boreholes only through src/access. The others here serve stewards.
   only src/access, src/survey_routes may use src/survey.Survey.record
   only src/survey_routes may use src/survey.Survey.page_of_records, src/survey.Survey.has_borehole
   only src/access may use src/survey.Survey.find
-  only src/preview may use src/survey.Survey.sites_in
+  only src/preview, src/pins, src/survey_edits may use src/survey.Survey.sites_in
+  only src/pins may use src/survey.Survey.site
   only src/state, src/boundary_routes may use src/survey.Survey.position

@@ -58,7 +58,7 @@ pub spec fn Boundaries.allow(self, contractor: Str, point: Point, now: Moment) -
   @have_granted(contractor, point, now) and not @have_withdrawn(contractor, point)
 }
 
-spec fn Boundaries.have_granted(self, contractor: Str, point: Point, now: Moment) -> Bool {
+pub spec fn Boundaries.have_granted(self, contractor: Str, point: Point, now: Moment) -> Bool {
   any id: Id {
     @grants.row(id) is some(grant) and holds(grant, contractor, point) and now < grant.expires_at
   }
@@ -88,7 +88,7 @@ pub fn Boundaries.license(self, contractor: Str) -> License {
   License { grants: @grants_to(contractor), patches: @patches_from(contractor) }
 }
 
-fn Boundaries.grants_to(self, contractor: Str) -> List<Grant> {
+pub fn Boundaries.grants_to(self, contractor: Str) -> List<Grant> {
   claim every point: Point, now: Moment {
     result.any(grant => grant.covers(point, now)) == @have_granted(contractor, point, now)
   }
@@ -134,7 +134,7 @@ pub spec fn Boundaries.would_allow(
   @would_grant(change, contractor, point, at) and not @would_withdraw(change, contractor, point)
 }
 
-spec fn Boundaries.would_grant(
+pub spec fn Boundaries.would_grant(
   self,
   change: Change,
   contractor: Str,
@@ -195,6 +195,16 @@ pub fn Boundaries.apply(edit self, change: Change, now: Moment) -> Rectangle {
       if not result.contains(point) {
         @allow(contractor, point, now) == (old self).allow(contractor, point, now)
       }
+    }
+  }
+
+  // The same two hold of the grants alone, which is what pins a borehole.
+  claim if succeeds {
+    every contractor: Text, point: Point {
+      is_granted = @have_granted(contractor, point, now)
+      is_granted == (old self).would_grant(change, contractor, point, now)
+        and (result.contains(point)
+          or is_granted == (old self).have_granted(contractor, point, now))
     }
   }
 

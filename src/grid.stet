@@ -48,6 +48,18 @@ pub fn Rectangle.including(self, point: Point) -> Rectangle {
 
 pub fn Point.bounds(self) -> Rectangle { Rectangle { min_x: @x, min_y: @y, max_x: @x, max_y: @y } }
 
+// The eight points around this one, or fewer at the edge of the grid.
+pub fn Point.neighbors(self) -> List<Point> {
+  claim every other: Point {
+    result.has(other) == (other != self and -1 <= other.x - @x <= 1 and -1 <= other.y - @y <= 1)
+  }
+
+  steps = [(-1, -1), (-1, 0), (-1, 1), (0, -1), (0, 1), (1, -1), (1, 0), (1, 1)]
+  steps.filter_map(((east, north)) => {
+    Point { x: try Coordinate.of(@x + east), y: try Coordinate.of(@y + north) }
+  })
+}
+
 pub data Edge { start: Point, end: Point }
 
 // Positive if the point is to the left of the edge's line, negative to its right, and 0 on it.

@@ -912,14 +912,15 @@ fn move_all(steward: TestClient, ids: [Text], places: [(Int, Int)]) -> Reply {
   steward.get("/boreholes")
 }
 
-// This is where rule 3's checks stop, and it's an open question in NOTES.md.
+// This is where rule 3 stops, as README.md says: taking ground away can pin a borehole.
 test "a summary counts a borehole even at the one point of its district that's unlicensed"
     with scenarios {
   with_server(() => {
     head = draw_city()
     _ = add_boreholes(head, [record("corner", "west", 100, 100)])
     acme = add_firm(head, "acme")
-    _ = make(head, grant("g", acme, "[[0,0],[100,0],[100,99],[99,100],[0,100]]"))
+    _ = make(head, grant("g", acme, rectangle(0, 0, 100, 100)))
+    _ = make(head, trim("g", nicked))
 
     reply = search_in(acme.client, window(0, 0, 99, 99))
     expect reply.int_at("districts.0.boreholes") == 1 and visible_to(acme) == ""
@@ -1080,6 +1081,59 @@ test "taking ground away may pin a borehole, and that holds up nothing else" wit
 
     // Another borehole isn't pinned there already.
     expect_would_reveal(head, ["E2"], () => add_boreholes(head, [record("E2", "E", 100, 100)]))
+  })
+}
+
+test "a patch neither pins a borehole nor excuses a grant that does" with scenarios {
+  with_server(() => {
+    head = draw_e()
+    acme = add_firm(head, "Acme")
+    drill(head, "E1", 100, 100)
+    _ = make(head, withdraw("p", none, rectangle(0, 0, 100, 100)))
+    expect_would_reveal(head, ["E1", "Acme"], () => preview_of(head, grant("g", acme, nicked)))
+
+    _ = make(head, grant("g", acme, rectangle(0, 0, 100, 100)))
+    _ = make(head, withdraw("tight", none, rectangle(100, 100, 101, 101)))
+    expect make(head, change_of("restore", [("patch", "p")])) == ""
+    drill(head, "E2", 100, 100)
+  })
+}
+
+test "a borehole in the grid's corner has no alternative beyond it" with scenarios {
+  with_server(() => {
+    (head, far) = (log_in("head"), each(1_000_000_000, -1_000_000_000))
+    acme = add_firm(head, "Acme")
+    expect redraw_e(head, rectangle(0, 0, far, far)).status() == 204
+    drill(head, "E1", far, far)
+    near = far - far.sign()
+    area = json.encode([(0, 0), (far, 0), (far, near), (near, far), (0, far)])
+    expect_would_reveal(head, ["E1", "Acme"], () => preview_of(head, grant("g", acme, area)))
+  })
+}
+
+test "when a grant races with an edit that it would pin, only one is made" with scenarios {
+  with_server(() => {
+    head = draw_e()
+    acme = add_firm(head, "Acme")
+    kind = each("batch", "correction", "redraw")
+    if kind == "redraw" {
+      _ = redraw_e(head, rectangle(0, 0, 200, 200))
+      drill(head, "E1", 100, 100)
+    } else {
+      _ = head.put("/districts/F", district("F", rectangle(200, 0, 300, 100)))
+      _ = add_boreholes(head, [record("E1", "F", 250, 50)])
+    }
+
+    change = grant("g", acme, nicked)
+    previewed = preview_of(head, change)
+    replies = simulate(only: [], () => tasks.map_index(2, i => match (i, kind) {
+      (0, _) => approve(head, change, previewed)
+      (_, "batch") => add_boreholes(head, [record("E2", "E", 100, 100)])
+      (_, "correction") => correct(head, "E1", "E", 100, 100)
+      else => redraw_e(head, rectangle(0, 0, 100, 100))
+    }))
+
+    expect replies.map(reply => reply.status()).sorted() is [201 | 204, 409]
   })
 }
 

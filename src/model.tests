@@ -113,8 +113,8 @@ fn Model.is_pinned(self, firm: Int, id: Str, places: Set<Spot>) -> Bool {
 // The boreholes that the step from `before` pins for the firm, unless they were pinned there.
 pub fn Model.newly_pinned(self, before: Model, firm: Int) -> List<Text> {
   @boreholes.keys().filter(id => {
-    was_pinned = before.boreholes.get(id) == @boreholes[id]
-      and before.is_pinned(firm, id, Set.of(all_spots()))
+    was_pinned =
+      before.boreholes.get(id) == @boreholes[id] and before.is_pinned(firm, id, Set.of(all_spots()))
     @is_pinned(firm, id, before.districts[@homes[id]].spots) and not was_pinned
   })
 }

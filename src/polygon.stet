@@ -71,6 +71,17 @@ pub fn Polygon.outline(self) -> Outline {
   @ring[..@ring.size - 1].map(corner => (corner.x, corner.y))
 }
 
+pub spec fn Polygon.has_corner(self, point: Point) -> Bool { @ring.has(point) }
+
+pub fn Polygon.find_corner(self, is_wanted: pure fn(Point) -> Bool) -> Point? {
+  claim if result is some(corner) { @has_corner(corner) and is_wanted(corner) }
+  claim if result is none {
+    every corner: Point { not (@has_corner(corner) and is_wanted(corner)) }
+  }
+
+  @ring.first_where(is_wanted)
+}
+
 pub spec fn Polygon.edge(self, i: Int) -> Edge {
   require 1 <= i < @ring.size
 

@@ -9,6 +9,7 @@ import sha256
 import ./boundaries { Boundaries, Change }
 import ./grid { Point, Rectangle }
 import ./id { Id }
+import ./pins { would_pin }
 import ./state { may_see, State }
 import ./survey { are_in_order, Site, Survey }
 
@@ -23,7 +24,10 @@ pub data Preview is Json { contractors: List<Impact>, fingerprint: Text }
 
 // Makes the change to a copy of the boundaries, so that a preview can't disagree with the real one.
 pub fn preview(state: State, change: Change, now: Moment) -> Preview {
-  claim succeeds == (state.boundaries.accept(change, now) and names_no_stranger(state, change))
+  claim succeeds
+    == (state.boundaries.accept(change, now)
+      and names_no_stranger(state, change)
+      and not would_pin(state, change, now))
   claim if succeeds { is_well_formed(result.contractors, state) }
   claim if succeeds {
     result.fingerprint == fingerprint_of(change, result.contractors)
@@ -49,6 +53,7 @@ pub fn preview(state: State, change: Change, now: Moment) -> Preview {
 
   // allow(lost-edit): this is a dry run
   reach = changed.apply(change, now)
+  pins.check_change(state, change, changed, reach, now)
 
   contractors = impacts(state, changed, reach, now)
   Preview { contractors, fingerprint: fingerprint_of(change, contractors) }
@@ -245,8 +250,7 @@ pub fn commit(edit state: State, reviewed: Review, now: Moment) {
 
   if reviewed.verdict is :refused(refusal) { fail refusal }
 
-  is_current = reviewed.revision == state.revision
-    and not state.boundaries.has_expiry_between(reviewed.at, now)
+  is_current = state.is_unchanged_since(reviewed.revision, reviewed.at, now)
   if reviewed.verdict is :different or not is_current {
     fail error.conflict("that preview is out of date, so get a new one", code: "stale_preview")
   }

@@ -55,6 +55,11 @@ pub fn State.count_revision(edit self, before: State) {
   }
 }
 
+// Whether a check that was made at that revision and time would still find the same.
+pub fn State.is_unchanged_since(self, revision: Int, at: Moment, now: Moment) -> Bool {
+  revision == @revision and not @boundaries.has_expiry_between(at, now)
+}
+
 pub const database = saved_state.Database<State>.new()
 
 pub State is saved_state.Stored {

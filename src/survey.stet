@@ -24,15 +24,22 @@ pub fn Survey.new() -> Survey { Survey {} }
 
 // Adds a district, or redraws one.
 pub fn Survey.put_district(edit self, id: Id, take district: District) {
-  is_stranded = @boreholes.all().any(row => {
-    row.read(it => it.district == id and not district.boundary.contains(it.position))
-  })
-
-  if is_stranded {
+  if @would_strand(id, district.boundary) {
     fail error.conflict("that would leave a borehole outside its district", code: "stranded")
   }
 
   @districts.put(id, district)
+}
+
+// Whether the boundary leaves out one of the district's boreholes.
+pub fn Survey.would_strand(self, district: Id, boundary: Polygon) -> Bool {
+  claim result == any id: Id {
+    @stored(id) is some(it) and it.district == district and not boundary.contains(it.position)
+  }
+
+  @boreholes.all().any(row => {
+    row.read(it => it.district == district and not boundary.contains(it.position))
+  })
 }
 
 // Adds a borehole, or corrects one.
@@ -95,7 +102,7 @@ pub spec fn Survey.differs_only_in_positions(self, other: Survey) -> Bool {
   }
 }
 
-pub data Site { id: Id, position: Point }
+pub data Site { id: Id, district: Id, position: Point }
 
 pub spec fn are_in_order(sites: [Site]) -> Bool {
   every j in 0..sites.size {
@@ -107,6 +114,7 @@ pub spec fn are_in_order(sites: [Site]) -> Bool {
 pub fn Survey.sites_in(self, rectangle: Rectangle) -> List<Site> {
   claim are_in_order(result)
   claim every site in result { @place_of(site.id) == some(site.position) }
+  claim every site in result { @stored(site.id)?.district == some(site.district) }
   claim every id: Id {
     if @place_of(id) is some(position) and rectangle.contains(position) {
       any site in result { site.id == id }
@@ -115,8 +123,8 @@ pub fn Survey.sites_in(self, rectangle: Rectangle) -> List<Site> {
 
   var sites = List<Site>()
   for row in @boreholes.all() {
-    position = row.read(it => it.position)
-    if rectangle.contains(position) { sites.push(Site { id: row.key(), position }) }
+    (district, position) = row.read(it => (it.district, it.position))
+    if rectangle.contains(position) { sites.push(Site { id: row.key(), district, position }) }
   }
 
   sites
@@ -153,6 +161,10 @@ pub fn Survey.find(self, after: Id?, limit: Size, is_wanted: pure fn(Point) -> B
 }
 
 pub fn Survey.position(self, id: Id) -> Point? { @boreholes.read(id, it => it.position) }
+
+pub fn Survey.site(self, id: Id) -> Site? {
+  @boreholes.read(id, it => Site { id, district: it.district, position: it.position })
+}
 
 pub fn Survey.record(self, id: Id) -> Record? {
   Record { id, borehole: format.Flat(try @boreholes.get(id)) }

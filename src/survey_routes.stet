@@ -5,13 +5,20 @@ import server/http { Created, Request, Response, SignedIn, Staff }
 import server/verbs { Verbs }
 import ./borehole { Borehole, Record }
 import ./id { Id }
+import ./pins
 import ./polygon { Outline, Polygon }
 import ./state { database }
 import ./survey { District, Name }
+import ./survey_edits
 
 pub fn add_routes(edit router: http.Router<Text>) {
   router.read("GET /districts", list_districts)
-  router.write("PUT /districts/:id", put_district)
+
+  // Redrawing a whole city tests each borehole against each contractor's grants.
+  router.with(http.Options { time_limit: 5m, cpu: 60s }, group => {
+    group.write("PUT /districts/:id", put_district)
+  })
+
   router.read("GET /boreholes", list_boreholes)
   router.read("GET /boreholes/:id", show_borehole)
   router.with(http.Options { max_body: 4 << 20, cpu: 2s }, group => {
@@ -40,8 +47,10 @@ data NewDistrict is Json { name: Name, boundary: Outline }
 
 fn put_district(steward: Staff<Text>, request: Request, id: Id, new: NewDistrict) -> Response {
   district = District { name: new.name, boundary: Polygon(new.boundary) }
-  database.write(request, steward, (state, _) => {
-    state.survey.put_district(id, district)
+  now = Clock.now()
+  drawing = database.read(request, state => survey_edits.review_drawing(state, id, district, now))
+  database.write(request, steward, (state, tx) => {
+    survey_edits.put_district(edit state, drawing, tx.now)
     http.empty(204)
   })
 }
@@ -69,7 +78,8 @@ data Added is Json { added: Int }
 
 // Adds all of the boreholes, or none. A refusal names the first one that's at fault.
 fn add_boreholes(steward: Staff<Text>, request: Request, new: NewBoreholes) -> Response {
-  database.write(request, steward, (state, _) => {
+  database.write(request, steward, (state, tx) => {
+    holdings = pins.all_holdings(state)
     spec before = state.survey
     for i, record in new.boreholes {
       invariant state.survey.comes_from(before)
@@ -79,7 +89,8 @@ fn add_boreholes(steward: Staff<Text>, request: Request, new: NewBoreholes) -> R
         fail error.with_field(error.conflict("that id is in use", code: "id_taken"), field)
       }
 
-      state.survey.put_borehole(record.id, record.borehole.value) catch refusal {
+      borehole = record.borehole.value
+      survey_edits.put_borehole(edit state, record.id, borehole, holdings, tx.now) catch refusal {
         fail error.with_field(refusal, field)
       }
     }
@@ -89,9 +100,9 @@ fn add_boreholes(steward: Staff<Text>, request: Request, new: NewBoreholes) -> R
 }
 
 fn correct_borehole(steward: Staff<Text>, request: Request, id: Id, new: Borehole) -> Response {
-  database.write(request, steward, (state, _) => {
+  database.write(request, steward, (state, tx) => {
     if not state.survey.has_borehole(id) { fail error.not_found() }
-    state.survey.put_borehole(id, new)
+    survey_edits.put_borehole(edit state, id, new, pins.all_holdings(state), tx.now)
     http.empty(204)
   })
 }

@@ -1,0 +1,254 @@
+// A summary counts hidden boreholes, so it would place one that had nowhere else to be. Such a
+// borehole is pinned, and these checks stop a steward from pinning one.
+import error
+import ./boundaries { Boundaries, Change }
+import ./grid { Point, Rectangle, whole_grid }
+import ./id { Id }
+import ./polygon { Polygon }
+import ./state { State }
+import ./survey { Survey }
+import ./license { Grant }
+
+// Whether `other` would be an alternative to the position, if no grant held it.
+spec fn is_candidate(other: Point, position: Point, district: Polygon) -> Bool {
+  is_neighbor = -1 <= other.x - position.x <= 1 and -1 <= other.y - position.y <= 1
+  other != position and district.contains(other) and (is_neighbor or district.has_corner(other))
+}
+
+// Whether a borehole at this position is outside the contractor's grants, with no alternative
+// that's also in `former`. That's the old outline in a redraw, and otherwise the district itself.
+spec fn is_pinned_at(
+  boundaries: Boundaries,
+  contractor: Str,
+  position: Point,
+  district: Polygon,
+  former: Polygon,
+  now: Moment,
+) -> Bool {
+  not boundaries.have_granted(contractor, position, now) and every other: Point {
+    if is_candidate(other, position, district) and former.contains(other) {
+      boundaries.have_granted(contractor, other, now)
+    }
+  }
+}
+
+pub spec fn is_pinned(
+  survey: Survey,
+  boundaries: Boundaries,
+  contractor: Str,
+  id: Id,
+  now: Moment,
+) -> Bool {
+  survey.stored(id) is some(borehole)
+    and survey.districts.row(borehole.district) is some(home)
+    and is_pinned_at(boundaries, contractor, borehole.position, home.boundary, home.boundary, now)
+}
+
+// Returns an alternative to the position among the points that are free, if it has one.
+fn find_alternative(
+  position: Point,
+  district: Polygon,
+  former: Polygon,
+  is_free: pure fn(Point) -> Bool,
+) -> Point? {
+  claim if result is some(other) {
+    is_candidate(other, position, district) and former.contains(other) and is_free(other)
+  }
+
+  claim if result is none {
+    every other: Point {
+      not (is_candidate(other, position, district) and former.contains(other) and is_free(other))
+    }
+  }
+
+  for other in position.neighbors() {
+    if is_free(other) and district.contains(other) and former.contains(other) { return other }
+  }
+
+  district.find_corner(other => {
+    other != position and is_free(other) and district.contains(other) and former.contains(other)
+  })
+}
+
+// One contractor's grants, which are read once and then tested against many points.
+pub type Holding { contractor: Text, grants: List<Grant> }
+
+fn Holding.new(boundaries: Boundaries, contractor: Str) -> Holding {
+  claim result.contractor == contractor and result.is_from(boundaries)
+
+  Holding { contractor, grants: boundaries.grants_to(contractor) }
+}
+
+spec fn Holding.is_from(self, boundaries: Boundaries) -> Bool {
+  every point: Point, now: Moment {
+    @covers(point, now) == boundaries.have_granted(@contractor, point, now)
+  }
+}
+
+fn Holding.covers(self, point: Point, now: Moment) -> Bool {
+  @grants.any(grant => grant.covers(point, now))
+}
+
+fn Holding.pins(self, position: Point, district: Polygon, former: Polygon, now: Moment) -> Bool {
+  claim every boundaries: Boundaries {
+    if @is_from(boundaries) {
+      result == is_pinned_at(boundaries, @contractor, position, district, former, now)
+    }
+  }
+
+  not @covers(position, now)
+    and find_alternative(position, district, former, other => not @covers(other, now)) is none
+}
+
+pub fn all_holdings(state: State) -> List<Holding> {
+  claim are_all_holdings(result, state)
+
+  state.contractors.all().keys().map(contractor => Holding(state.boundaries, contractor))
+}
+
+pub spec fn are_all_holdings(holdings: [Holding], state: State) -> Bool {
+  (every holding in holdings { holding.is_from(state.boundaries) }) and every contractor: Text {
+    (state.contractors.row(contractor) is not none)
+      == any holding in holdings { holding.contractor == contractor }
+  }
+}
+
+// Whether the change is a grant or a renewal that would pin a borehole that isn't pinned already.
+pub spec fn would_pin(state: State, change: Change, now: Moment) -> Bool {
+  change is :grant(_) | :set_expiry(_) and any contractor: Text, id: Id {
+    would_be_pinned(state, change, contractor, id, now)
+      and not is_pinned(state.survey, state.boundaries, contractor, id, now)
+  }
+}
+
+spec fn would_be_pinned(
+  state: State,
+  change: Change,
+  contractor: Str,
+  id: Id,
+  now: Moment,
+) -> Bool {
+  state.survey.stored(id) is some(borehole)
+    and state.survey.districts.row(borehole.district) is some(home)
+    and not state.boundaries.would_grant(change, contractor, borehole.position, now)
+    and every other: Point {
+      if is_candidate(other, borehole.position, home.boundary) {
+        state.boundaries.would_grant(change, contractor, other, now)
+      }
+    }
+}
+
+// Refuses a grant or a renewal that would pin a borehole. `changed` is what the change makes of the
+// boundaries, and differs from them only within `reach`.
+pub fn check_change(
+  state: State,
+  change: Change,
+  changed: Boundaries,
+  reach: Rectangle,
+  now: Moment,
+) {
+  proved require state.boundaries.accept(change, now)
+  proved require every contractor: Text, point: Point {
+    is_granted = changed.have_granted(contractor, point, now)
+    is_granted == state.boundaries.would_grant(change, contractor, point, now)
+      and (reach.contains(point)
+        or is_granted == state.boundaries.have_granted(contractor, point, now))
+  }
+
+  claim fails == would_pin(state, change, now)
+
+  contractor: Text = match change {
+    :grant(new) => new.contractor
+    :set_expiry(new) => {
+      grant = state.boundaries.grants.get(new.grant) else return
+      if grant.is_live(now) { return }  // It holds the same ground as it did.
+      grant.contractor
+    }
+    :trim(_) | :revoke(_) | :withdraw(_) | :restore(_) => return
+  }
+
+  (before, after) = (Holding(state.boundaries, contractor), Holding(changed, contractor))
+  for site in state.survey.sites_in(whole_grid) {
+    // An alternative may be a distant corner, so it's the district that has to be within reach.
+    is_newly_pinned = state.survey.districts.read(site.district, home => {
+      reach.overlaps(home.boundary.bounds)
+        and after.pins(site.position, home.boundary, home.boundary, now)
+        and not before.pins(site.position, home.boundary, home.boundary, now)
+    })
+
+    if is_newly_pinned is some(true) { fail would_reveal(state, site.id, [contractor]) }
+  }
+}
+
+// Whether the borehole would be pinned at this position for someone with no grants, or for a
+// contractor for whom it isn't pinned there already.
+pub spec fn would_pin_at(
+  state: State,
+  id: Id,
+  position: Point,
+  district: Polygon,
+  former: Polygon,
+  now: Moment,
+) -> Bool {
+  has_no_candidate = every other: Point {
+    not (is_candidate(other, position, district) and former.contains(other))
+  }
+
+  has_no_candidate or any contractor: Text {
+    state.contractors.row(contractor) is not none
+      and is_pinned_at(state.boundaries, contractor, position, district, former, now)
+      and not (state.survey.place_of(id) == some(position)
+        and is_pinned(state.survey, state.boundaries, contractor, id, now))
+  }
+}
+
+// Refuses a position, or a district's outline, that would pin the borehole.
+pub fn check_position(
+  state: State,
+  holdings: [Holding],
+  id: Id,
+  position: Point,
+  district: Polygon,
+  former: Polygon,
+  now: Moment,
+) {
+  proved require are_all_holdings(holdings, state)
+  claim fails == would_pin_at(state, id, position, district, former, now)
+
+  // One alternative does for nearly everyone, which saves testing the outlines again for each.
+  spare = find_alternative(position, district, former, _ => true)
+  concerned = holdings.filter(holding => {
+    not holding.covers(position, now)
+      and not (spare is some(other) and not holding.covers(other, now))
+      and holding.pins(position, district, former, now)
+      and not holding.already_pins(state.survey, id, position, now)
+  })
+
+  if spare is none or not concerned.is_empty() {
+    fail would_reveal(state, id, concerned.map(holding => holding.contractor))
+  }
+}
+
+// Whether the survey has the borehole at this position, and it's pinned there.
+fn Holding.already_pins(self, survey: Survey, id: Id, position: Point, now: Moment) -> Bool {
+  claim every boundaries: Boundaries {
+    if @is_from(boundaries) {
+      result
+        == (survey.place_of(id) == some(position)
+          and is_pinned(survey, boundaries, @contractor, id, now))
+    }
+  }
+
+  site = survey.site(id) else return false
+  site.position == position
+    and survey.districts.read(site.district, home => {
+      @pins(position, home.boundary, home.boundary, now)
+    }) is some(true)
+}
+
+fn would_reveal(state: State, id: Id, contractors: [Text]) -> error.Error {
+  names = contractors.filter_map(contractor => state.contractors.read(contractor, it => it.name))
+  whom = if names.is_empty() { "anyone" } else { names.join(", ") }
+  message = error.any_text("that would reveal the position of {id} to {whom}")
+  error.conflict(message, code: "would_reveal")
+}

@@ -1,0 +1,85 @@
+// The one way by which a steward edits the survey. No edit may pin a borehole.
+import error
+import ./borehole { Borehole }
+import ./id { Id }
+import ./pins { are_all_holdings, Holding, would_pin_at }
+import ./polygon { Polygon }
+import ./state { State }
+import ./survey { District }
+
+// Adds a borehole, or corrects one.
+pub fn put_borehole(
+  edit state: State,
+  id: Id,
+  borehole: Borehole,
+  holdings: [Holding],
+  now: Moment,
+) {
+  proved require are_all_holdings(holdings, state)
+  claim succeeds
+    == ((old state).survey.districts.row(borehole.district) is some(home)
+      and home.boundary.contains(borehole.position)
+      and not would_pin_at(old state, id, borehole.position, home.boundary, home.boundary, now))
+
+  // The survey has its own refusals for a borehole that isn't in its district.
+  if state.survey.districts.get(borehole.district) is some(District { boundary, .. })
+      and boundary.contains(borehole.position) {
+    pins.check_position(state, holdings, id, borehole.position, boundary, boundary, now)
+  }
+
+  state.survey.put_borehole(id, borehole)
+}
+
+// A district as a steward drew it, and whether that would have pinned a borehole at one revision
+// and time. Finding that out can take longer than other writers should wait, so it's done before
+// the store's change begins.
+pub type Drawing { id: Id, district: District, revision: Int, at: Moment, refusal: error.Error? }
+
+pub fn review_drawing(state: State, id: Id, district: District, now: Moment) -> Drawing {
+  refusal = refusal_of_redraw(state, id, district.boundary, now)
+  Drawing { id, district, revision: state.revision, at: now, refusal }
+}
+
+// Adds a district, or redraws one. If its review is out of date, it's done again.
+pub fn put_district(edit state: State, drawing: Drawing, now: Moment) {
+  refusal = if state.is_unchanged_since(drawing.revision, drawing.at, now) {
+    drawing.refusal
+  } else {
+    refusal_of_redraw(state, drawing.id, drawing.district.boundary, now)
+  }
+
+  if refusal is some(reason) { fail reason }
+  state.survey.put_district(drawing.id, drawing.district)
+}
+
+// Whether the new boundary would pin one of the district's boreholes.
+spec fn would_redraw_pin(state: State, district: Id, boundary: Polygon, now: Moment) -> Bool {
+  state.survey.districts.row(district) is some(former) and any id: Id {
+    state.survey.stored(id) is some(borehole)
+      and borehole.district == district
+      and would_pin_at(state, id, borehole.position, boundary, former.boundary, now)
+  }
+}
+
+// A boundary that leaves out a borehole passes here, since the survey has its own refusal for that.
+fn refusal_of_redraw(state: State, district: Id, boundary: Polygon, now: Moment) -> error.Error? {
+  claim (result is not none)
+    == (state.survey.districts.row(district)?.boundary != some(boundary)
+      and not state.survey.would_strand(district, boundary)
+      and would_redraw_pin(state, district, boundary, now))
+
+  former = (try state.survey.districts.get(district)).boundary
+  if boundary == former or state.survey.would_strand(district, boundary) { return none }
+
+  holdings = pins.all_holdings(state)
+  for site in state.survey.sites_in(boundary.bounds) {
+    if site.district != district { continue }
+    pins.check_position(
+      state, holdings, site.id, site.position, boundary, former, now,
+    ) catch refusal {
+      return refusal
+    }
+  }
+
+  none
+}
