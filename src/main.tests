@@ -1241,6 +1241,46 @@ test "a request is refused just when a plain model says that it would pin a bore
   })
 }
 
+fn new_year(year: Int) -> Text { "{year}-01-01T00:00:00Z" }
+
+test "shortening a grant lists what will be lost when it ends" with scenarios {
+  with_server(() => {
+    head = draw_e()
+    acme = add_firm(head, "Acme")
+    for (id, at) in [("A", 10), ("B", 40), ("C", 45), ("D", 20)] { drill(head, id, at, at) }
+
+    _ = make(head, grant("g", acme, rectangle(0, 0, 50, 50), new_year(2040)))
+    _ = make(head, grant("h", acme, rectangle(30, 30, 42, 42), new_year(2035)))
+    _ = make(head, withdraw("p", none, rectangle(15, 15, 25, 25)))
+    _ = acme.client.post("/boreholes/A/download", "")
+
+    a = `{"borehole":"A","downloaded":true}`
+    (b, c) = (`{"borehole":"B","downloaded":false}`, `{"borehole":"C","downloaded":false}`)
+    shortening = set_expiry("g", new_year(2030))
+    previewed = preview_of(head, shortening)
+    expect previewed.int_at("contractors.size") == 1
+    expect previewed.json_at("contractors.0.gains") == "[]"
+    expect previewed.json_at("contractors.0.losses") == "[]"
+    expect previewed.json_at("contractors.0.losses_at_expiry") == "[{a},{c}]"
+
+    // "h" ends at that very moment, so it doesn't keep B.
+    tied = preview_of(head, set_expiry("g", new_year(2035)))
+    expect tied.json_at("contractors.0.losses_at_expiry") == "[{a},{b},{c}]"
+    for year in [2040, 2045] {
+      expect preview_of(head, set_expiry("g", new_year(year))).json_at("contractors") == "[]"
+    }
+
+    expect preview_of(head, revoke("g")).json_at("contractors.0.losses_at_expiry") == "[]"
+
+    drill(head, "F", 5, 5)
+    expect approve(head, shortening, previewed).text_at("error") == "stale_preview"
+
+    again = preview_of(head, shortening)
+    _ = acme.client.post("/boreholes/C/download", "")
+    expect approve(head, shortening, again).status() == 204
+  })
+}
+
 // Makes a contractor with ground of their own, for the next two tests. Those find every route by
 // themselves, and this sends one working request to each that they couldn't guess.
 fn set_up_customer(name: Str) -> Customer {
