@@ -8,7 +8,7 @@ import server/request_search
 import server/scenarios { Reply, TestClient, anonymous, as_user, day, kill, start, wait }
 import server/two_worlds
 import ./model { Deal, Hole, Model }
-import ./preview { Entry, Preview }
+import ./preview { Entry }
 
 fn with_server(scene: fn()) {
   scenarios.run(main, settings: ["STEWARD_NAME=head", "STEWARD_PASSWORD=head password"], scene)
@@ -270,14 +270,25 @@ fn drill_a_row(steward: TestClient) {
 
 fn starred(entry: Entry) -> Text { "{entry.borehole}{if entry.downloaded { "*" } else { "" }}" }
 
-// Writes a preview as in "acme +a -b*", where a star marks a record that was downloaded.
+data Lists {
+  name: Text,
+  gains: List<Entry>,
+  losses: List<Entry>,
+  losses_at_expiry: List<Entry> = [],
+}
+
+data Previewed is json.Json { contractors: List<Lists> }
+
+// Writes a preview as in "acme +a -b* ~c", where a star marks a record that was downloaded, and a
+// tilde is a loss at the new expiry.
 fn listed(reply: Reply) -> Text {
   var words = List<Text>()
-  previewed = json.try_decode<Preview>(reply.body) else panic("that is no preview")
+  previewed = json.try_decode<Previewed>(reply.body) else panic("that is no preview")
   for impact in previewed.contractors {
     words.push(impact.name)
     for entry in impact.gains { words.push("+{starred(entry)}") }
     for entry in impact.losses { words.push("-{starred(entry)}") }
+    for entry in impact.losses_at_expiry { words.push("~{starred(entry)}") }
   }
 
   words.join(" ")
@@ -776,12 +787,7 @@ fn draw_change(edit rng: random.Rng, edit plain: Model, firms: [Firm], new_id: S
       deal.spots = deal.spots.intersection(shape.spots)
       trim(id, area)
     }
-    4 => {
-      id = copy try rng.choice(plain.deals.keys())
-      edit deal = try plain.deals.get(id)
-      deal.last_day = last_day
-      change_of("set_expiry", [("grant", id), ("expires_at", end_of_day(last_day))])
-    }
+    4 => draw_new_expiry(edit rng, edit plain, last_day)
     5 => {
       id = copy try rng.choice(plain.deals.keys())
       _ = plain.deals.swap_remove(id)
@@ -798,6 +804,13 @@ fn draw_change(edit rng: random.Rng, edit plain: Model, firms: [Firm], new_id: S
       change_of("restore", [("patch", id)])
     }
   }
+}
+
+fn draw_new_expiry(edit rng: random.Rng, edit plain: Model, last_day: Int) -> Text? {
+  id = copy try rng.choice(plain.deals.keys())
+  edit deal = try plain.deals.get(id)
+  deal.last_day = last_day
+  set_expiry(id, end_of_day(last_day))
 }
 
 // Follows a search through all of its pages.
@@ -824,6 +837,13 @@ test "previews, searches and downloads match a plain model" (seed: u64) with sce
       before = copy plain
       if draw_change(edit rng, edit plain, firms, "n{step}") is some(change) {
         expect make(head, change) == plain.listing(before, names)
+      }
+
+      // Few changes shorten a grant, so every step also previews a new expiry.
+      var supposed = copy plain
+      last_day = plain.today + rng.below(2)
+      if draw_new_expiry(edit rng, edit supposed, last_day) is some(change) {
+        expect listed(preview_of(head, change)) == supposed.listing(plain, names)
       }
 
       if rng.below(6) == 0 {

@@ -77,13 +77,33 @@ pub fn Model.new() -> Model {
   Model { boreholes: Map.of(all_spots(), spot => ("{spot.0}_{spot.1}", spot)) }
 }
 
-// What the step from `before` gives and takes, written as in "acme +0_1 -2_2*".
+// For a deal whose end has been brought forward since `before`, the boreholes that it licenses now
+// and that no other deal of the firm's will hold once it ends.
+fn Model.cut_short(self, before: Model, firm: Int) -> Set<Text> {
+  var ids = Set<Text>()
+  for name, deal in @deals {
+    earlier = before.deals.get(name) else continue
+    if deal.firm != firm or deal.last_day >= earlier.last_day { continue }
+
+    outlasting = @deals.values().filter(it => it.firm == firm and it.last_day > deal.last_day)
+    for id in before.licensed(firm) {
+      at = @boreholes[id]
+      if deal.spots.has(at) and not outlasting.any(it => it.spots.has(at)) { ids.add(id) }
+    }
+  }
+
+  ids
+}
+
+// What the step from `before` gives and takes, written as in "acme +0_1 -2_2* ~3_0", where a tilde
+// is a loss at the new expiry.
 pub fn Model.listing(self, before: Model, names: [Text]) -> Text {
   var words = List<Text>()
   for firm, name in names {
     (had, has) = (before.licensed(firm), @licensed(firm))
-    if had != has { words.push(name) }
-    for (sign, ids) in [("+", has.difference(had)), ("-", had.difference(has))] {
+    later = @cut_short(before, firm)
+    if had != has or not later.is_empty() { words.push(name) }
+    for (sign, ids) in [("+", has.difference(had)), ("-", had.difference(has)), ("~", later)] {
       for id in ids.keys().sorted() {
         words.push("{sign}{id}{if @downloaded.has((firm, id)) { "*" } else { "" }}")
       }
