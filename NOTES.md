@@ -1,8 +1,9 @@
 # Notes
 
 ## Open questions about the spec
-- **Should shortening a grant list what will be lost when it ends?** Here it lists nothing, even if
-  the new expiry is a second away, so it can act as a revocation without rule 5's list.
+- **Should a preview list a borehole that another grant keeps for only a little longer?** Here it
+  doesn't. If a grant is shortened, trimmed or revoked, and a second one holds the borehole until a
+  moment later, the contractor loses it early and no list has shown it.
 - **Should an approval work only once?** Here a fingerprint is good whenever its list is right. So
   if a grant's request is sent again after a revocation, with no idempotency key, the grant is back.
 - **Should a correction that moves a borehole across a boundary need a preview?** Here it doesn't,
@@ -35,12 +36,13 @@
 7. Only stewards change boreholes, districts and boundaries.
 8. Every grant is to a contractor, and no contractor or borehole is ever removed.
 9. Only ground that's taken away or expires can newly pin a borehole.
+10. Nobody's grant is cut short until a steward has been shown what they'll lose.
 
 ## Other rules
 - A grant ends at `expires_at` itself, by the machine's clock. It starts when it's made, and its
   expiry has to be in the future. Expiring needs no preview.
-- A preview compares access at that moment. It doesn't list a borehole that another grant still
-  covers, even if that grant is about to expire.
+- A preview's `gains` and `losses` compare access at that moment. They don't list a borehole that
+  another grant still covers, even if that grant is about to expire.
 - A change may also get `stale_preview` if the survey or a boundary changes, or any grant expires,
   while its list is being checked.
 - A trim's boundary is a granted boundary, so it counts as inside. To enlarge an area, add a grant.

@@ -65,8 +65,8 @@ Bodies are JSON. A refusal is `{"error": code, "message": text}`, with the `fiel
 | `PUT /districts/:id` | Draws or redraws a district |
 | `POST /boreholes`, `PUT /boreholes/:id` | Adds a batch, all or none, or corrects one (sent without its `id`) |
 | `GET /boreholes`, `GET /boreholes/:id` | Any record |
-| `POST /changes/preview` | Takes a `change`. Returns each contractor's `gains` and `losses`, and a `fingerprint` |
-| `POST /changes` | Takes the `change` and its `fingerprint`. It's refused with 409 `stale_preview` if the gains or losses now differ |
+| `POST /changes/preview` | Takes a `change`. Returns each contractor's `gains`, `losses` and `losses_at_expiry`, and a `fingerprint` |
+| `POST /changes` | Takes the `change` and its `fingerprint`. It's refused with 409 `stale_preview` if any list's boreholes now differ |
 | `GET /contractors/:id/grants`, `GET /patches` | The boundaries as they stand |
 | `GET /contractors/:id/downloads` | What they've been sent, when, and whether it's still licensed |
 
@@ -80,6 +80,10 @@ The lists of boreholes and downloads take `?limit=`, and `?from=` with the last 
 | `revoke` | `grant` | Removes a grant |
 | `withdraw` | `id`, `area`, optionally `contractor` | Excludes a patch for that contractor, or for all |
 | `restore` | `patch` | Removes a patch |
+
+`losses_at_expiry` is empty unless `set_expiry` brings an unexpired grant's end forward. Then it has
+each borehole that the grant licenses now, and that no other grant of that contractor's would hold
+at the new expiry. A borehole under a patch that's withdrawn from them isn't listed.
 
 A soil is `fill`, `topsoil`, `peat`, `clay`, `silt`, `sand`, `gravel` or `rock`.
 
@@ -127,8 +131,8 @@ a tight trim,** since contractors see their own trims, and never see a patch.
 - *Hidden positions.* The records, `next` and summaries of a search, and the record of a download,
   are the same wherever in their districts the unlicensed boreholes were put (src/privacy.stet).
 - *Previews.* A preview lists exactly the boreholes that each contractor would gain and lose at that
-  moment, once each and in order, and marks exactly those that they've downloaded. So shortening a
-  grant lists no losses, however soon it would then end.
+  moment, once each and in order, and marks exactly those that they've downloaded. The same goes for
+  what they'd lose at a shortened grant's new expiry.
 - *Approvals.* A change is made only if previewing it again gives the fingerprint that the steward
   sent, and it then has exactly those gains and losses, whatever is saved or expires in between. If
   nothing has happened since a preview, its fingerprint is accepted (src/preview_promise.stet).

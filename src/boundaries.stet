@@ -33,6 +33,11 @@ pub fn Change.contractor(self) -> Text? {
   }
 }
 
+// The moment to which the change moves a grant's end, if it moves one.
+pub fn Change.new_expiry(self) -> Moment? {
+  if self is :set_expiry(new) { new.expires_at } else { none }
+}
+
 data GrantIndexes { contractor: store.Index<Text> }
 
 GrantIndexes is store.Indexes<Id, Grant> {
@@ -168,6 +173,28 @@ spec fn Boundaries.would_withdraw(self, change: Change, contractor: Str, point: 
   }
 }
 
+// Whether the change brings forward the end of a grant that now licenses the point, and no other
+// grant of the contractor's would hold it then.
+pub spec fn Boundaries.would_cut_short(
+  self,
+  change: Change,
+  contractor: Str,
+  point: Point,
+  now: Moment,
+) -> Bool {
+  change is :set_expiry(new)
+    and @grants.row(new.grant) is some(grant)
+    and now < grant.expires_at
+    and new.expires_at < grant.expires_at
+    and holds(grant, contractor, point)
+    and not @have_withdrawn(contractor, point)
+    and every id: Id {
+      if id != new.grant and @grants.row(id) is some(other) and holds(other, contractor, point) {
+        other.expires_at <= new.expires_at
+      }
+    }
+}
+
 // Whether the change's ids, outline and expiry are all fit for it to be made.
 pub spec fn Boundaries.accept(self, change: Change, now: Moment) -> Bool {
   match change {
@@ -191,9 +218,9 @@ pub fn Boundaries.apply(edit self, change: Change, now: Moment) -> Rectangle {
   }
 
   claim if succeeds {
-    every contractor: Text, point: Point {
+    every contractor: Text, point: Point, at: Moment {
       if not result.contains(point) {
-        @allow(contractor, point, now) == (old self).allow(contractor, point, now)
+        @allow(contractor, point, at) == (old self).allow(contractor, point, at)
       }
     }
   }
@@ -205,6 +232,15 @@ pub fn Boundaries.apply(edit self, change: Change, now: Moment) -> Rectangle {
       is_granted == (old self).would_grant(change, contractor, point, now)
         and (result.contains(point)
           or is_granted == (old self).have_granted(contractor, point, now))
+    }
+  }
+
+  // What's cut short is just what they'd have had at the new expiry, and now won't.
+  claim if succeeds and change is :set_expiry(new) {
+    every contractor: Text, point: Point {
+      (old self).would_cut_short(change, contractor, point, now)
+        == ((old self).allow(contractor, point, new.expires_at)
+          and not @allow(contractor, point, new.expires_at))
     }
   }
 

@@ -8,7 +8,7 @@ import server/request_search
 import server/scenarios { Reply, TestClient, anonymous, as_user, day, kill, start, wait }
 import server/two_worlds
 import ./model { Deal, Hole, Model }
-import ./preview { Entry }
+import ./preview { Entry, Preview }
 
 fn with_server(scene: fn()) {
   scenarios.run(main, settings: ["STEWARD_NAME=head", "STEWARD_PASSWORD=head password"], scene)
@@ -270,20 +270,11 @@ fn drill_a_row(steward: TestClient) {
 
 fn starred(entry: Entry) -> Text { "{entry.borehole}{if entry.downloaded { "*" } else { "" }}" }
 
-data Lists {
-  name: Text,
-  gains: List<Entry>,
-  losses: List<Entry>,
-  losses_at_expiry: List<Entry> = [],
-}
-
-data Previewed is json.Json { contractors: List<Lists> }
-
 // Writes a preview as in "acme +a -b* ~c", where a star marks a record that was downloaded, and a
 // tilde is a loss at the new expiry.
 fn listed(reply: Reply) -> Text {
   var words = List<Text>()
-  previewed = json.try_decode<Previewed>(reply.body) else panic("that is no preview")
+  previewed = json.try_decode<Preview>(reply.body) else panic("that is no preview")
   for impact in previewed.contractors {
     words.push(impact.name)
     for entry in impact.gains { words.push("+{starred(entry)}") }

@@ -15,11 +15,22 @@ import ./survey { are_in_order, Site, Survey }
 
 pub data Entry { borehole: Id, downloaded: Bool }
 
-// What one contractor would gain and lose, in the order of the boreholes' ids.
-pub data Impact { contractor: Text, name: Text, gains: List<Entry>, losses: List<Entry> }
+// What one contractor would gain and lose, in the order of the boreholes' ids. The last list is
+// what they'd lose once a shortened grant had ended.
+pub data Impact {
+  contractor: Text,
+  name: Text,
+  gains: List<Entry>,
+  losses: List<Entry>,
+  losses_at_expiry: List<Entry>,
+}
+
+fn Impact.is_empty(self) -> Bool {
+  @gains.is_empty() and @losses.is_empty() and @losses_at_expiry.is_empty()
+}
 
 // A contractor who would gain and lose nothing is left out. The fingerprint identifies the change
-// together with its gains and losses.
+// together with its lists.
 pub data Preview is Json { contractors: List<Impact>, fingerprint: Text }
 
 // Makes the change to a copy of the boundaries, so that a preview can't disagree with the real one.
@@ -45,6 +56,16 @@ pub fn preview(state: State, change: Change, now: Moment) -> Preview {
     }
   }
 
+  claim if succeeds {
+    every contractor: Text, id: Id {
+      if state.contractors.row(contractor) is not none {
+        has_loss_at_expiry(result.contractors, contractor, id)
+          == (state.survey.place_of(id) is some(position)
+            and state.boundaries.would_cut_short(change, contractor, position, now))
+      }
+    }
+  }
+
   if change.contractor() is some(contractor) and not state.contractors.has(contractor) {
     fail error.bad_request("there's no such contractor", code: "unknown_contractor")
   }
@@ -55,7 +76,7 @@ pub fn preview(state: State, change: Change, now: Moment) -> Preview {
   reach = changed.apply(change, now)
   pins.check_change(state, change, changed, reach, now)
 
-  contractors = impacts(state, changed, reach, now)
+  contractors = impacts(state, changed, reach, now, change.new_expiry())
   Preview { contractors, fingerprint: fingerprint_of(change, contractors) }
 }
 
@@ -75,6 +96,13 @@ spec fn has_loss(listed: [Impact], contractor: Str, id: Id) -> Bool {
   }
 }
 
+spec fn has_loss_at_expiry(listed: [Impact], contractor: Str, id: Id) -> Bool {
+  any impact in listed {
+    impact.contractor == contractor
+      and any entry in impact.losses_at_expiry { entry.borehole == id }
+  }
+}
+
 // Whether each contractor comes once, in order and by their own name, with something to list.
 spec fn is_well_formed(listed: [Impact], state: State) -> Bool {
   is_in_order = every j in 0..listed.size {
@@ -83,9 +111,10 @@ spec fn is_well_formed(listed: [Impact], state: State) -> Bool {
 
   is_in_order and every impact in listed {
     state.contractors.row(impact.contractor)?.name == impact.name
-      and impact.gains.size + impact.losses.size > 0
+      and impact.gains.size + impact.losses.size + impact.losses_at_expiry.size > 0
       and are_well_formed(impact.gains, state, impact.contractor)
       and are_well_formed(impact.losses, state, impact.contractor)
+      and are_well_formed(impact.losses_at_expiry, state, impact.contractor)
   }
 }
 
@@ -101,10 +130,16 @@ spec fn are_well_formed(entries: [Entry], state: State, contractor: Str) -> Bool
 }
 
 // Compares the boundaries with `changed`, which differ from them only within `reach`.
-fn impacts(state: State, changed: Boundaries, reach: Rectangle, now: Moment) -> List<Impact> {
-  proved require every contractor: Text, point: Point {
+fn impacts(
+  state: State,
+  changed: Boundaries,
+  reach: Rectangle,
+  now: Moment,
+  new_expiry: Moment?,
+) -> List<Impact> {
+  proved require every contractor: Text, point: Point, at: Moment {
     if not reach.contains(point) {
-      changed.allow(contractor, point, now) == state.boundaries.allow(contractor, point, now)
+      changed.allow(contractor, point, at) == state.boundaries.allow(contractor, point, at)
     }
   }
 
@@ -114,18 +149,31 @@ fn impacts(state: State, changed: Boundaries, reach: Rectangle, now: Moment) -> 
       and lists(impact.losses, state, state.boundaries, changed, impact.contractor, now)
   }
 
+  claim every impact in result {
+    if new_expiry is some(end) {
+      lists(impact.losses_at_expiry, state, state.boundaries, changed, impact.contractor, end)
+    } else {
+      impact.losses_at_expiry.is_empty()
+    }
+  }
+
   claim every contractor: Text {
     if state.contractors.row(contractor) is not none {
       (any impact in result { impact.contractor == contractor })
         or (lists([], state, changed, state.boundaries, contractor, now)
-          and lists([], state, state.boundaries, changed, contractor, now))
+          and lists([], state, state.boundaries, changed, contractor, now)
+          and if new_expiry is some(end) {
+            lists([], state, state.boundaries, changed, contractor, end)
+          } else {
+            true
+          })
     }
   }
 
   sites = state.survey.sites_in(reach)
-  prove every contractor: Text {
-    has_every_difference(sites, state.survey, changed, state.boundaries, contractor, now)
-      and has_every_difference(sites, state.survey, state.boundaries, changed, contractor, now)
+  prove every contractor: Text, at: Moment {
+    has_every_difference(sites, state.survey, changed, state.boundaries, contractor, at)
+      and has_every_difference(sites, state.survey, state.boundaries, changed, contractor, at)
   }
 
   all = state.contractors.all().to_list().map(((contractor, account)) => Impact {
@@ -133,9 +181,13 @@ fn impacts(state: State, changed: Boundaries, reach: Rectangle, now: Moment) -> 
     name: account.name,
     gains: only_under(changed, state.boundaries, state, contractor, sites, now),
     losses: only_under(state.boundaries, changed, state, contractor, sites, now),
+    losses_at_expiry: match new_expiry {
+      some(end) => only_under(state.boundaries, changed, state, contractor, sites, end)
+      none => []
+    },
   })
 
-  all.filter(impact => not impact.gains.is_empty() or not impact.losses.is_empty())
+  all.filter(impact => not impact.is_empty())
 }
 
 // Lists the boreholes that the contractor may see under `these` boundaries and not under `those`.
@@ -205,7 +257,8 @@ fn fingerprint_of(change: Change, contractors: [Impact]) -> Text {
   for impact in contractors {
     gains = impact.gains.map(entry => entry.borehole)
     losses = impact.losses.map(entry => entry.borehole)
-    hash.add(json.encode((impact.contractor, gains, losses)))
+    losses_at_expiry = impact.losses_at_expiry.map(entry => entry.borehole)
+    hash.add(json.encode((impact.contractor, gains, losses, losses_at_expiry)))
   }
 
   codec.hex(hash.digest())

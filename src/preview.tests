@@ -99,17 +99,19 @@ test "a review outlasts a download, and a new contractor" {
   expect not state.boundaries.grants.has("g")
 }
 
-// Each bit says whether one of two contractors gains, or loses, one of two boreholes.
+// Each bit says whether one of two contractors has one of two boreholes on one of their three
+// lists.
 fn impacts_from(bits: Int) -> List<Impact> {
   names: List<Text> = ["acme", "bora"]
   all = List.filled_by(2, i => Impact {
     contractor: names[i],
     name: names[i],
-    gains: entries_from(bits >> (4 * i)),
-    losses: entries_from(bits >> (4 * i + 2)),
+    gains: entries_from(bits >> (6 * i)),
+    losses: entries_from(bits >> (6 * i + 2)),
+    losses_at_expiry: entries_from(bits >> (6 * i + 4)),
   })
 
-  all.filter(impact => not impact.gains.is_empty() or not impact.losses.is_empty())
+  all.filter(impact => not impact.is_empty())
 }
 
 fn entries_from(bits: Int) -> List<Entry> {
@@ -122,8 +124,8 @@ fn entries_from(bits: Int) -> List<Entry> {
 test "a fingerprint differs with the change, and with who gains or loses which borehole" {
   var fingerprints = Set<Text>()
   for change in [patch("p"), patch("q")] {
-    for bits in 0..256 { fingerprints.add(fingerprint_of(change, impacts_from(bits))) }
+    for bits in 0..4_096 { fingerprints.add(fingerprint_of(change, impacts_from(bits))) }
   }
 
-  expect fingerprints.size == 2 * 256
+  expect fingerprints.size == 2 * 4_096
 }
