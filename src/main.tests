@@ -1292,6 +1292,37 @@ test "shortening a grant lists what will be lost when it ends" with scenarios {
   })
 }
 
+fn expect_stale(reply: Reply) {
+  expect reply.status() == 409 and reply.text_at("error") == "stale_preview"
+}
+
+test "an old approval can't undo a revocation, or a new grant" with scenarios {
+  with_server(() => {
+    head = draw_e()
+    acme = add_firm(head, "Acme")
+    drill(head, "A", 10, 10)
+    change = grant("g", acme, rectangle(0, 0, 50, 50))
+    previews = List.filled_by(2, _ => preview_of(head, change))
+    expect approve(head, change, previews[0]).status() == 204
+    revocation = preview_of(head, revoke("g"))
+    expect approve(head, revoke("g"), revocation).status() == 204
+    for previewed in previews { expect_stale(approve(head, change, previewed)) }
+
+    kill()
+    start([])
+    for previewed in previews { expect_stale(approve(head, change, previewed)) }
+
+    expect visible_to(acme) == ""
+
+    anew = preview_of(head, change)
+    _ = make(head, grant("other", acme, rectangle(60, 60, 70, 70)))
+    _ = make(head, withdraw("g", acme, rectangle(80, 80, 90, 90)))  // A patch may share its id.
+    expect approve(head, change, anew).status() == 204
+    expect_stale(approve(head, revoke("g"), revocation))
+    expect visible_to(acme) == "A"
+  })
+}
+
 // Makes a contractor with ground of their own, for the next two tests. Those find every route by
 // themselves, and this sends one working request to each that they couldn't guess.
 fn set_up_customer(name: Str) -> Customer {
