@@ -1323,6 +1323,56 @@ test "an old approval can't undo a revocation, or a new grant" with scenarios {
   })
 }
 
+// The ids are few, so that the same change keeps becoming possible again.
+test "in any run of changes, an approval works once, and a new one always does" (seed: u64)
+    with scenarios {
+  set_time_limit(120s)
+  with_server(() => {
+    head = draw_city()
+    drill_a_row(head)
+    (acme, area) = (add_firm(head, "acme"), rectangle(0, 0, 20, 20))
+    changes = ["x", "y"].flat_map(id => [
+      grant(id, acme, area),
+      trim(id, area),
+      set_expiry(id, april),
+      revoke(id),
+      withdraw(id, none, area),
+      change_of("restore", [("patch", id)]),
+    ])
+
+    var rng = random.new(seed), used = List<(Text, Reply)>()
+    for _ in 0..40 {
+      change = changes[rng.below(changes.size)]
+      fresh = preview_of(head, change)
+      for (made, previewed) in used {
+        if made != change { continue }
+        again = approve(head, change, previewed)
+        if fresh.status() == 200 { expect_stale(again) } else { expect again.body == fresh.body }
+      }
+
+      if fresh.status() == 200 {
+        expect approve(head, change, fresh).status() == 204
+        used.push((change, fresh))
+      }
+    }
+  })
+}
+
+test "an approval that's sent three times at once works once, even if it alters nothing"
+    with scenarios {
+  with_server(() => {
+    head = draw_city()
+    _ = make(head, grant("g", add_firm(head, "acme"), rectangle(0, 0, 20, 20), april))
+    change = set_expiry("g", april)
+    previewed = preview_of(head, change)
+    statuses = simulate(only: [], () => {
+      tasks.map_index(3, _ => approve(head, change, previewed).status())
+    })
+
+    expect statuses.sorted() == [204, 409, 409]
+  })
+}
+
 // Makes a contractor with ground of their own, for the next two tests. Those find every route by
 // themselves, and this sends one working request to each that they couldn't guess.
 fn set_up_customer(name: Str) -> Customer {
