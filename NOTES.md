@@ -4,8 +4,6 @@
 - **Should a preview list a borehole that another grant keeps for only a little longer?** Here it
   doesn't. If a grant is shortened, trimmed or revoked, and a second one holds the borehole until a
   moment later, the contractor loses it early and no list has shown it.
-- **Should an approval work only once?** Here a fingerprint is good whenever its list is right. So
-  if a grant's request is sent again after a revocation, with no idempotency key, the grant is back.
 - **Should a correction that moves a borehole across a boundary need a preview?** Here it doesn't,
   so a mistyped position opens the record at once to whoever holds that ground.
 - **Should a change wait for other stewards' edits, or hold them up?** Here any edit to the survey
@@ -37,6 +35,7 @@
 8. Every grant is to a contractor, and no contractor or borehole is ever removed.
 9. Only ground that's taken away or expires can newly pin a borehole.
 10. Nobody's grant is cut short until a steward has been shown what they'll lose.
+11. An approval makes one change at most.
 
 ## Other rules
 - A grant ends at `expires_at` itself, by the machine's clock. It starts when it's made, and its
@@ -45,6 +44,8 @@
   another grant still covers, even if that grant is about to expire.
 - A change may also get `stale_preview` if the survey or a boundary changes, or any grant expires,
   while its list is being checked.
+- Making a change ends every approval so far of that type for that grant or patch, even one with
+  another outline or expiry. Approvals of other types, or for other ids, are left alone.
 - A trim's boundary is a granted boundary, so it counts as inside. To enlarge an area, add a grant.
 - A polygon's corners may go either way around, and the first may be repeated at the end. One that's
   flat, or crosses or touches itself, is refused.

@@ -66,7 +66,7 @@ Bodies are JSON. A refusal is `{"error": code, "message": text}`, with the `fiel
 | `POST /boreholes`, `PUT /boreholes/:id` | Adds a batch, all or none, or corrects one (sent without its `id`) |
 | `GET /boreholes`, `GET /boreholes/:id` | Any record |
 | `POST /changes/preview` | Takes a `change`. Returns each contractor's `gains`, `losses` and `losses_at_expiry`, and a `fingerprint` |
-| `POST /changes` | Takes the `change` and its `fingerprint`. It's refused with 409 `stale_preview` if any list's boreholes now differ |
+| `POST /changes` | Takes the `change` and its `fingerprint`. It's refused with 409 `stale_preview` if any list's boreholes now differ, or if the change has been made since that preview |
 | `GET /contractors/:id/grants`, `GET /patches` | The boundaries as they stand |
 | `GET /contractors/:id/downloads` | What they've been sent, when, and whether it's still licensed |
 
@@ -149,8 +149,8 @@ a tight trim,** since contractors see their own trims, and never see a patch.
   tested.
 - The proofs suppose that a request doesn't run out of time or memory (see Speed, above).
 - That the same fingerprint means the same list rests on SHA-256, and on a test of what's hashed. It
-  leaves out the download marks, so those may be out of date when the change is made. A fingerprint
-  never expires, and works again whenever the same change would have the same list.
+  leaves out the download marks, so those may be out of date when the change is made. An unused
+  fingerprint never expires.
 
 **Checked at every save, but not proved:** a grant is made only to a contractor. The proof about
 approvals relies on that.

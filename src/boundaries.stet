@@ -38,6 +38,19 @@ pub fn Change.new_expiry(self) -> Moment? {
   if self is :set_expiry(new) { new.expires_at } else { none }
 }
 
+// The change's type, and the grant or patch that it's to. Changes that share these are counted
+// together, so it makes no difference how an outline was written. The types' names are saved.
+fn Change.key(self) -> (Text, Id) {
+  match self {
+    :grant(new) => ("grant", new.id)
+    :trim(trim) => ("trim", trim.grant)
+    :set_expiry(new) => ("set_expiry", new.grant)
+    :revoke(revocation) => ("revoke", revocation.grant)
+    :withdraw(new) => ("withdraw", new.id)
+    :restore(restoration) => ("restore", restoration.patch)
+  }
+}
+
 data GrantIndexes { contractor: store.Index<Text> }
 
 GrantIndexes is store.Indexes<Id, Grant> {
@@ -47,11 +60,18 @@ GrantIndexes is store.Indexes<Id, Grant> {
 pub type Boundaries {
   pub readonly grants: store.Table<Id, Grant, store.InMemory, GrantIndexes> = store.Table(),
   pub readonly patches: store.Table<Id, Patch> = store.Table(),
+
+  // How many changes have been made with each key. A row outlasts its grant or patch, whose id may
+  // be used again.
+  pub readonly counts: store.Table<(Text, Id), Int> = store.Table(),
 }
 
 pub Boundaries is store.Tables
 
 pub fn Boundaries.new() -> Boundaries { Boundaries {} }
+
+// How many changes of this one's type have been made to its grant or patch.
+pub fn Boundaries.times_made(self, change: Change) -> Int { @counts.get(change.key()) else 0 }
 
 pub fn Boundaries.grants_of(self, contractor: Str) -> List<(Id, Grant)> {
   @grants.all_with_key(it => it.contractor, contractor).to_list()
@@ -211,6 +231,7 @@ pub spec fn Boundaries.accept(self, change: Change, now: Moment) -> Bool {
 pub fn Boundaries.apply(edit self, change: Change, now: Moment) -> Rectangle {
   claim succeeds == (old self).accept(change, now)
   claim if fails { identical(self, old self) }
+  claim if succeeds { @times_made(change) == (old self).times_made(change) + 1 }
   claim if succeeds {
     every contractor: Text, point: Point, at: Moment {
       @allow(contractor, point, at) == (old self).would_allow(change, contractor, point, at)
@@ -269,7 +290,7 @@ pub fn Boundaries.apply(edit self, change: Change, now: Moment) -> Rectangle {
     }
   }
 
-  match change {
+  reach = match change {
     :grant(NewGrant { id, contractor, area, expires_at }) => {
       if @grants.has(id) { fail id_taken() }
       check_expiry(expires_at, now)
@@ -302,6 +323,9 @@ pub fn Boundaries.apply(edit self, change: Change, now: Moment) -> Rectangle {
       patch.area.bounds
     }
   }
+
+  @counts.put(change.key(), @times_made(change) + 1)
+  reach
 }
 
 fn Boundaries.put_grant(edit self, id: Id, grant: Grant) -> Rectangle {
@@ -320,7 +344,7 @@ fn check_expiry(expires_at: Moment, now: Moment) {
 }
 
 pub spec fn Boundaries.have_same_rows(self, other: Boundaries) -> Bool {
-  every id: Id {
+  (every key: (Text, Id) { @counts.row(key) == other.counts.row(key) }) and every id: Id {
     identical(@grants.row(id), other.grants.row(id))
       and identical(@patches.row(id), other.patches.row(id))
   }
@@ -328,7 +352,8 @@ pub spec fn Boundaries.have_same_rows(self, other: Boundaries) -> Bool {
 
 // Whether any row differs from `before`.
 pub fn Boundaries.has_changed(self, before: Boundaries) -> Bool {
-  Boundaries { grants, patches } = self
+  Boundaries { grants, patches, counts } = self
   not (grants.all_changes(before.grants, (_, _, _) => false)
-    and patches.all_changes(before.patches, (_, _, _) => false))
+    and patches.all_changes(before.patches, (_, _, _) => false)
+    and counts.all_changes(before.counts, (_, _, _) => false))
 }

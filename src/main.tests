@@ -1358,6 +1358,57 @@ test "in any run of changes, an approval works once, and a new one always does" 
   })
 }
 
+test "an approval outlasts any change of another type, or to another grant or patch"
+    with scenarios {
+  with_server(() => {
+    head = draw_e()
+    (acme, area) = (add_firm(head, "Acme"), rectangle(0, 0, 20, 20))
+    for id in ["x", "y"] { _ = make(head, grant(id, acme, area)) }
+
+    for id in ["p", "q"] { _ = make(head, withdraw(id, none, area)) }
+
+    changes = [("x", "p"), ("y", "q")].flat_map(((id, patch)) => [
+      grant("new-{id}", acme, area),
+      trim(id, area),
+      set_expiry(id, april),
+      withdraw(id, none, area),
+      revoke(id),
+      change_of("restore", [("patch", patch)]),
+    ])
+
+    previews = changes.map(change => preview_of(head, change))
+    for i, change in changes { expect approve(head, change, previews[i]).status() == 204 }
+  })
+}
+
+test "an approval of the same grant, written another way, can't undo a revocation" with scenarios {
+  with_server(() => {
+    head = draw_e()
+    acme = add_firm(head, "Acme")
+    reversed = grant("g", acme, "[[0,9],[9,0],[0,0]]")
+    previewed = preview_of(head, reversed)
+    _ = make(head, grant("g", acme, "[[0,0],[9,0],[0,9]]"))
+    _ = make(head, revoke("g"))
+    expect_stale(approve(head, reversed, previewed))
+  })
+}
+
+test "a retry of a grant that has since been revoked gets its first reply, and changes nothing"
+    with scenarios {
+  with_server(() => {
+    head = draw_e()
+    acme = add_firm(head, "Acme")
+    change = grant("g", acme, rectangle(0, 0, 20, 20))
+    (previewed, retrier) = (preview_of(head, change), head.with_header("idempotency-key", "k"))
+    expect approve(retrier, change, previewed).status() == 204
+    _ = make(head, revoke("g"))
+
+    expect approve(retrier, change, previewed).status() == 204
+    expect_stale(approve(head.with_header("idempotency-key", "other"), change, previewed))
+    expect acme.client.get("/me/grants").json_at("grants") == "[]"
+  })
+}
+
 test "an approval that's sent three times at once works once, even if it alters nothing"
     with scenarios {
   with_server(() => {

@@ -30,7 +30,7 @@ fn Impact.is_empty(self) -> Bool {
 }
 
 // A contractor who would gain and lose nothing is left out. The fingerprint identifies the change
-// together with its lists.
+// together with its lists, and is good until that change is made.
 pub data Preview is Json { contractors: List<Impact>, fingerprint: Text }
 
 // Makes the change to a copy of the boundaries, so that a preview can't disagree with the real one.
@@ -41,7 +41,8 @@ pub fn preview(state: State, change: Change, now: Moment) -> Preview {
       and not would_pin(state, change, now))
   claim if succeeds { is_well_formed(result.contractors, state) }
   claim if succeeds {
-    result.fingerprint == fingerprint_of(change, result.contractors)
+    result.fingerprint
+      == fingerprint_of(change, state.boundaries.times_made(change), result.contractors)
   }
 
   claim if succeeds {
@@ -77,7 +78,8 @@ pub fn preview(state: State, change: Change, now: Moment) -> Preview {
   pins.check_change(state, change, changed, reach, now)
 
   contractors = impacts(state, changed, reach, now, change.new_expiry())
-  Preview { contractors, fingerprint: fingerprint_of(change, contractors) }
+  fingerprint = fingerprint_of(change, state.boundaries.times_made(change), contractors)
+  Preview { contractors, fingerprint }
 }
 
 spec fn names_no_stranger(state: State, change: Change) -> Bool {
@@ -249,11 +251,12 @@ spec fn lists(
   }
 }
 
+// Making the change raises `times_made`, which ends every fingerprint issued for it until then.
 // This leaves out what's been downloaded, or a contractor could hold off a change by downloading
 // one more record after each preview.
-fn fingerprint_of(change: Change, contractors: [Impact]) -> Text {
+fn fingerprint_of(change: Change, times_made: Int, contractors: [Impact]) -> Text {
   var hash = sha256.Sha256()
-  hash.add(json.encode(change))
+  hash.add(json.encode((change, times_made)))
   for impact in contractors {
     gains = impact.gains.map(entry => entry.borehole)
     losses = impact.losses.map(entry => entry.borehole)

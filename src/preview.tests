@@ -121,11 +121,13 @@ fn entries_from(bits: Int) -> List<Entry> {
   entries
 }
 
-test "a fingerprint differs with the change, and with who gains or loses which borehole" {
+test "a fingerprint differs with the change, its count, and who gains or loses which borehole" {
   var fingerprints = Set<Text>()
-  for change in [patch("p"), patch("q")] {
-    for bits in 0..4_096 { fingerprints.add(fingerprint_of(change, impacts_from(bits))) }
+  for (change, times_made) in [(patch("p"), 0), (patch("p"), 1), (patch("q"), 0)] {
+    for bits in 0..4_096 {
+      fingerprints.add(fingerprint_of(change, times_made, impacts_from(bits)))
+    }
   }
 
-  expect fingerprints.size == 2 * 4_096
+  expect fingerprints.size == 3 * 4_096
 }

@@ -36,7 +36,8 @@ pub spec fn may_see(
   survey.place_of(id) is some(position) and boundaries.allow(contractor, position, now)
 }
 
-// Whether every borehole, grant and patch is where it is in the other state.
+// Whether every borehole, grant and patch is where it is in the other state, and the same changes
+// have been counted.
 pub spec fn State.has_same_map(self, other: State) -> Bool {
   @boundaries.have_same_rows(other.boundaries)
     and every id: Id { @survey.place_of(id) == other.survey.place_of(id) }
@@ -89,6 +90,14 @@ pub State is saved_state.Stored {
       is_steward or not boundaries.has_changed(before.boundaries),
     )
     proved require kept_boundaries
+
+    // If a count went back, the approvals that it had ended would work again.
+    counts_rise = boundaries.counts.all_changes(before.boundaries.counts, (_, was, now) => {
+      (was else 0) < (now else 0)
+    })
+
+    kept_every_count = tx.keeps_rule("a change that was made is never forgotten", counts_rise)
+    proved require kept_every_count
 
     // A preview goes through the contractors, so it would overlook a grant to anyone else. This is
     // only guarded, since the route looks the contractor up before its change begins.

@@ -3,7 +3,7 @@
 import time
 import ./borehole { Borehole, Layer }
 import ./grid { Coordinate, Point }
-import ./boundaries { Change, NewGrant, NewPatch }
+import ./boundaries { Change, NewGrant, NewPatch, Revocation }
 import ./polygon { Outline, Polygon }
 import ./survey { District }
 
@@ -64,6 +64,15 @@ test "only a steward changes the boundaries" {
 
   allowed = is_allowed("ann", role, state => { _ = state.boundaries.apply(change, now) })
   expect allowed == (role == steward_role)
+}
+
+test "a change that was made is never forgotten" {
+  revocation = Change.revoke(Revocation { grant: "first" })
+  expect is_allowed("head", steward_role, state => {
+    _ = state.boundaries.apply(revocation, start)
+  })
+
+  expect not is_allowed("head", steward_role, state => state.boundaries = Boundaries())
 }
 
 test "a grant is made only to a contractor" {
