@@ -4,21 +4,6 @@
 - **Should a preview list a borehole that another grant keeps for only a little longer?** Here it
   doesn't. If a grant is shortened, trimmed or revoked, and a second one holds the borehole until a
   moment later, the contractor loses it early and no list has shown it.
-- **Should a correction that moves a borehole across a boundary need a preview?** Here it doesn't,
-  so a mistyped position opens the record at once to whoever holds that ground.
-- **Should a change wait for other stewards' edits, or hold them up?** Here any edit to the survey
-  or the boundaries during its check makes it stale. So a large change can't be made while an import
-  is running, even one that doesn't touch its list.
-- **Does a withdrawn patch beat an overlapping grant?** Here it does. A patch is withdrawn from one
-  contractor or from all of them, and no grant, old or new, opens it until a steward restores it.
-- **May contractors see the outline of a withdrawn patch?** Here they may not, since a patch that's
-  drawn tightly around a borehole would give away its position. They do see their own grants and
-  trims, so a steward has to hide a borehole with a patch, and not by drawing those around it.
-- **What counts as downloaded?** Here, every full record that a contractor is sent, even by a search.
-- **Does a download between a preview and its change cancel the preview?** Here it doesn't, or a
-  contractor could hold off a withdrawal by downloading one more record each time. So a
-  preview's marks are as of that moment, and a contractor's list of downloads has any later ones.
-- **Who is the "anyone" with a coarse view?** Here, anyone with an account, which a steward makes.
 
 ## Rules that must always hold
 1. A contractor is sent a full record only while its borehole is inside one of their unexpired
@@ -42,13 +27,19 @@
   expiry has to be in the future. Expiring needs no preview.
 - A preview's `gains` and `losses` compare access at that moment. They don't list a borehole that
   another grant still covers, even if that grant is about to expire.
-- A change may also get `stale_preview` if the survey or a boundary changes, or any grant expires,
-  while its list is being checked.
+- A change gets `stale_preview` if the survey or a boundary changes, or any grant expires, while its
+  list is being checked. So a large change can't be made while an import is running.
+- A download after a preview doesn't cancel it. Its marks are as of that moment, and the
+  contractor's list of downloads has any later ones.
+- Every full record that a contractor is sent counts as downloaded, even by a search.
 - Making a change ends every approval so far of that type for that grant or patch, even one with
   another outline or expiry. Approvals of other types, or for other ids, are left alone.
+- A patch beats every grant, old or new, until a steward restores it.
+- Contractors see their own grants and trims, and never a patch.
 - A trim's boundary is a granted boundary, so it counts as inside. To enlarge an area, add a grant.
 - A polygon's corners may go either way around, and the first may be repeated at the end. One that's
   flat, or crosses or touches itself, is refused.
+- A summary needs an account, which a steward makes.
 - A summary is of a whole district, including the searcher's licensed boreholes, and is the same for
   everyone. It has the count, the mean depth to the nearest meter and the soil with the greatest
   total thickness. So it does tell that a district has boreholes that the searcher can't see.
@@ -57,8 +48,9 @@
 - A search summarizes each district whose bounding rectangle meets its window, on every page.
 - A borehole names its district, and has to be inside it or on its boundary. Districts may overlap,
   and one can't be redrawn to leave out its own borehole.
-- Boreholes, districts and accounts are never deleted. Correcting a borehole needs no preview, even
-  if that moves it across a boundary, and it stays downloaded by whoever had it.
+- Boreholes, districts and accounts are never deleted.
+- Correcting a borehole needs no preview, even if that moves it across a boundary, and it stays
+  downloaded by whoever had it.
 - A borehole is "already pinned there" if it keeps its id and position, even in another district. A
   second borehole at the same point is refused.
 - `would_reveal` names every contractor for whom its borehole would be newly pinned, or "anyone" if
