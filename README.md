@@ -121,9 +121,9 @@ a tight trim,** since contractors see their own trims, and never see a patch.
   it, with all of its trims, and no patch that's withdrawn from them does. No grant opens a point on
   a patch's boundary.
 - *Changes.* Each of the six gives and takes exactly the ground that the table above says, for the
-  contractor that it says. One is refused only for its id, outline or expiry, an unknown contractor
-  or a stale preview, and then changes nothing. Any change to the survey or the boundaries during
-  its check counts as making the preview stale.
+  contractor that it says. One is refused only for its id, outline or expiry, an unknown contractor,
+  a borehole that it would pin or a stale preview, and then changes nothing. Any change to the
+  survey or the boundaries during its check counts as making the preview stale.
 - *Searches.* A page finds exactly the next licensed boreholes in its window, each once, and has a
   `next` just when there are more. Of those, it hands over the stored records that are still
   licensed and in the window, saves each as downloaded, and saves no others. A download keeps its
@@ -135,9 +135,15 @@ a tight trim,** since contractors see their own trims, and never see a patch.
   what they'd lose at a shortened grant's new expiry.
 - *Approvals.* A change is made only if previewing it again gives the fingerprint that the steward
   sent, and it then has exactly those gains and losses, whatever is saved or expires in between. If
-  nothing has happened since a preview, its fingerprint is accepted (src/preview_promise.stet).
+  nothing has happened since a preview, its fingerprint is accepted (src/preview_promise.stet). A
+  shortened grant takes nothing at its new expiry that wasn't listed. A fingerprint is accepted only
+  for the count of such changes so far, and making the change raises that count.
+- *Pinning.* A grant, a renewal, or a borehole that's added or corrected inside its district, is
+  refused for pinning just when "Pinned boreholes" says. The check of a redraw finds just what that
+  says too. Of the six changes, only a trim or a revocation can newly pin a borehole.
 - *Every route.* Only stewards add contractors, or change districts, boreholes and boundaries. A
-  download is saved only for a licensed caller. No download, contractor or borehole is ever removed.
+  download is saved only for a licensed caller. No download, contractor or borehole is ever removed,
+  and no count of changes goes back.
 
 **Where the proofs stop:**
 - **A hidden borehole is hidden only among the unlicensed grid points of its district.** If a
@@ -148,9 +154,9 @@ a tight trim,** since contractors see their own trims, and never see a patch.
   a handler passes them the real caller, window and time, and sends what they return, is only
   tested.
 - The proofs suppose that a request doesn't run out of time or memory (see Speed, above).
-- That the same fingerprint means the same list rests on SHA-256, and on a test of what's hashed. It
-  leaves out the download marks, so those may be out of date when the change is made. An unused
-  fingerprint never expires.
+- That the same fingerprint means the same lists and count rests on SHA-256, and on a test of what's
+  hashed. So, then, does an approval's working only once. A fingerprint leaves out the download
+  marks, so those may be out of date when the change is made. It never expires by age.
 
 **Checked at every save, but not proved:** a grant is made only to a contractor. The proof about
 approvals relies on that.
@@ -161,6 +167,9 @@ approvals relies on that.
 - That the routes put the proved steps together rightly: against a plain model, in races between
   stewards and contractors, and by comparing a contractor's replies with hidden boreholes in two
   different places.
+- That a redraw is saved only if its check passed, that a check for pinning still holds when its
+  change is saved, and whom `would_reveal` names: against a plain model, and in races.
+- That an approval outlasts a change to another grant or patch, and retries with an idempotency key.
 - A contractor's list of downloads, with its `first_at` and `still_licensed`.
 - The summaries' figures (against a plain model), and that each borehole is inside its district.
 - Who may call each route, including who may make a steward or disable an account.

@@ -107,16 +107,18 @@ spec fn has_loss_at_expiry(listed: [Impact], contractor: Str, id: Id) -> Bool {
 
 // Whether each contractor comes once, in order and by their own name, with something to list.
 spec fn is_well_formed(listed: [Impact], state: State) -> Bool {
-  is_in_order = every j in 0..listed.size {
-    every i in 0..j { listed[i].contractor < listed[j].contractor }
-  }
-
-  is_in_order and every impact in listed {
+  are_by_contractor(listed) and every impact in listed {
     state.contractors.row(impact.contractor)?.name == impact.name
       and impact.gains.size + impact.losses.size + impact.losses_at_expiry.size > 0
       and are_well_formed(impact.gains, state, impact.contractor)
       and are_well_formed(impact.losses, state, impact.contractor)
       and are_well_formed(impact.losses_at_expiry, state, impact.contractor)
+  }
+}
+
+spec fn are_by_contractor(listed: [Impact]) -> Bool {
+  every j in 0..listed.size {
+    every i in 0..j { listed[i].contractor < listed[j].contractor }
   }
 }
 
@@ -189,7 +191,14 @@ fn impacts(
     },
   })
 
+  prove are_by_contractor(all)
+  proof filter_keeps_order(all)
   all.filter(impact => not impact.is_empty())
+}
+
+proof fn filter_keeps_order(all: [Impact]) {
+  require are_by_contractor(all)
+  claim are_by_contractor(all.filter(impact => not impact.is_empty()))
 }
 
 // Lists the boreholes that the contractor may see under `these` boundaries and not under `those`.
@@ -297,6 +306,11 @@ pub fn commit(edit state: State, reviewed: Review, now: Moment) {
       and (old state.boundaries).accept(reviewed.change, now))
   claim if fails { identical(state, old state) }
   claim identical(state.survey, old state.survey)
+  claim if succeeds {
+    state.boundaries.times_made(reviewed.change)
+      == (old state.boundaries).times_made(reviewed.change) + 1
+  }
+
   claim if succeeds {
     every contractor: Text, point: Point, at: Moment {
       state.boundaries.allow(contractor, point, at)

@@ -1,4 +1,4 @@
-// Proves that a change does just what its preview listed. Nothing calls this code.
+// Proves that a change does just what its preview listed, once. Nothing calls this code.
 part of preview
 
 // A change is reviewed against `seen` at one moment, and committed to `current` at another. Other
@@ -29,6 +29,82 @@ pub fn commit_does_what_was_listed(
       sees = may_see(current.survey, current.boundaries, contractor, id, now)
       has_gain(listed.contractors, contractor, id) == (sees and not saw)
         and has_loss(listed.contractors, contractor, id) == (saw and not sees)
+    },
+  )
+}
+
+// A fingerprint is accepted only if it's of the count that its own commit then raises.
+// `State.rules` never lets a count go back, so the same one can't be accepted again.
+pub fn commit_uses_up_its_approval(
+  seen: State,
+  edit current: State,
+  change: Change,
+  fingerprint: Str,
+  reviewed_at: Moment,
+  now: Moment,
+) -> Bool fails nothing {
+  proved require current.revision != seen.revision or current.has_same_map(seen)
+  claim result
+
+  count = current.boundaries.times_made(change)
+  commit(edit current, review(seen, change, fingerprint, reviewed_at), now) catch _ { return true }
+
+  listed = preview(seen, change, reviewed_at) catch _ { return false }
+  fingerprint == fingerprint_of(change, count, listed.contractors)
+    and current.boundaries.times_made(change) > count
+}
+
+// Whatever a change cuts short when it's committed was in the list that was approved.
+pub fn commit_cuts_short_only_what_was_listed(
+  seen: State,
+  edit current: State,
+  change: Change,
+  fingerprint: Str,
+  reviewed_at: Moment,
+  now: Moment,
+) -> ProofOnly<Bool> fails nothing {
+  proved require current.revision != seen.revision or current.has_same_map(seen)
+  proved require seen.knows_every_grantee()
+  claim result
+
+  before = copy current
+  commit(edit current, review(seen, change, fingerprint, reviewed_at), now) catch _ {
+    return proof_only(true)
+  }
+
+  end = change.new_expiry() else return proof_only(true)
+  listed = preview(seen, change, reviewed_at) catch _ { return proof_only(false) }
+  proof_only(
+    every contractor: Text,
+    id: Id {
+      if may_see(before.survey, before.boundaries, contractor, id, end)
+          and not may_see(current.survey, current.boundaries, contractor, id, end) {
+        has_loss_at_expiry(listed.contractors, contractor, id)
+      }
+    },
+  )
+}
+
+// Of the six changes, only a trim or a revocation can newly pin a borehole.
+pub fn only_taking_ground_away_pins(
+  edit state: State,
+  change: Change,
+  fingerprint: Str,
+  now: Moment,
+) -> ProofOnly<Bool> fails nothing {
+  claim result
+
+  before = copy state
+  commit(edit state, review(state, change, fingerprint, now), now) catch _ {
+    return proof_only(true)
+  }
+
+  proof_only(
+    change is :trim(_) | :revoke(_) or every contractor: Text,
+    id: Id {
+      if pins.is_pinned(state.survey, state.boundaries, contractor, id, now) {
+        pins.is_pinned(before.survey, before.boundaries, contractor, id, now)
+      }
     },
   )
 }
