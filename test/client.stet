@@ -39,7 +39,13 @@ pub data Account is Json { id: Text }
 pub data Added is Json { added: Int }
 
 pub type Outline = List<(Int, Int)>
-pub data District is Json { name: Text, boundary: Outline }
+data District is Json { name: Text, boundary: Outline }
+
+pub fn draw_city(steward: web.Client, boundary: Outline) {
+  district = json.encode(District { name: "Istanbul", boundary })
+  _ = steward.request("/districts/all", web.Request { method: "PUT", body: :json(district) })
+}
+
 pub data Point { x: Int, y: Int }
 pub data Layer { soil: Text, bottom_cm: Int, description: Text }
 
@@ -55,8 +61,9 @@ pub data Batch is Json { boreholes: List<Borehole> }
 
 pub data Change {
   kind: Text,
-  id: Text,
-  area: Outline,
+  id: Text? = none,
+  grant: Text? = none,
+  area: Outline? = none,
   contractor: Text? = none,
   expires_at: Text? = none,
 }

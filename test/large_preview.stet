@@ -22,8 +22,7 @@ fn make_change(steward: web.Client, change: Change) -> Int {
 
 // The boreholes are along the city's southern edge, and have the longest ids allowed.
 fn add_boreholes(steward: web.Client) {
-  district = json.encode(client.District { name: "Istanbul", boundary: city })
-  _ = steward.request("/districts/all", web.Request { method: "PUT", body: :json(district) })
+  client.draw_city(steward, city)
   for first in 0..city_size by 1_000 {
     boreholes = List.filled_by(1_000, i => Borehole {
       id: (first + i).zero_pad(64),
@@ -56,6 +55,9 @@ fn main() {
   }
 
   add_boreholes(steward)
+
+  // A redraw checks every borehole for every contractor.
+  client.draw_city(steward, [(0, 0), (city_size, 0), (city_size, city_size), (0, city_size)])
   losses = make_change(steward, Change { kind: "withdraw", id: "p", area: city })
   if losses != contractor_count * city_size { panic("the patch misses a loss") }
 

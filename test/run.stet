@@ -4,12 +4,12 @@ import exec
 import json { Json }
 import web
 import ./client {
-  Account, Added, Batch, Borehole, Change, credentials, District, Layer, log_in, Outline, Point,
+  Account, Added, Batch, Borehole, Change, credentials, draw_city, Layer, log_in, Outline, Point,
   Proposal, start,
 }
 
 data Entry { downloaded: Bool }
-data Impact { gains: List<Entry>, losses: List<Entry> }
+data Impact { gains: List<Entry>, losses: List<Entry>, losses_at_expiry: List<Entry> }
 data Preview is Json { contractors: List<Impact>, fingerprint: Text }
 data Record { id: Text }
 data Summary { boreholes: Int }
@@ -57,8 +57,7 @@ fn largest_page(contractor: web.Client) -> Results {
 fn main() {
   var server = start()
   steward = log_in("head")
-  district = json.encode(District { name: "Istanbul", boundary: bowl() })
-  _ = steward.request("/districts/all", web.Request { method: "PUT", body: :json(district) })
+  draw_city(steward, bowl())
 
   // The first page's records are as large as they can be, since JSON needs six bytes for each of
   // these characters.
@@ -72,6 +71,10 @@ fn main() {
   if json.decode<Batch>(listing.body).boreholes[0].layers != largest { panic("a record changed") }
 
   contractor = steward.post_json<Account>("/contractors", credentials("acme")).id
+
+  // Every borehole is still hidden from Acme, so each needs an alternative in both outlines.
+  draw_city(steward, bowl().reversed())
+
   grant = Change {
     kind: "grant",
     id: "g",
@@ -82,6 +85,10 @@ fn main() {
 
   if make_change(steward, grant).gains.size != city_size { panic("the grant misses a borehole") }
   if largest_page(log_in("acme")).boreholes.size != 200 { panic("the page isn't full") }
+
+  shortening = Change { kind: "set_expiry", grant: "g", expires_at: "9998-01-01T00:00:00Z" }
+  cut_short = make_change(steward, shortening).losses_at_expiry
+  if cut_short.size != city_size { panic("the shortening misses a borehole") }
 
   // The grant and the downloads are really on the disk.
   _ = exec.stop(server, :kill, 0s)
