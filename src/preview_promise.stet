@@ -21,6 +21,18 @@ pub fn commit_does_what_was_listed(
     return proof_only(identical(current, before))
   }
 
+  // Nothing that decides access has changed since the review.
+  prove before.has_same_map(seen)
+  prove every contractor: Text, point: Point {
+    before.boundaries.allow(contractor, point, now)
+      == seen.boundaries.allow(contractor, point, reviewed_at)
+  }
+
+  prove every contractor: Text, point: Point {
+    current.boundaries.allow(contractor, point, now)
+      == seen.boundaries.would_allow(change, contractor, point, reviewed_at)
+  }
+
   listed = preview(seen, change, reviewed_at) catch _ { return proof_only(false) }
   proof_only(
     listed.fingerprint == fingerprint and every contractor: Text,
