@@ -1065,6 +1065,21 @@ test "a borehole can't be added or moved to where it's pinned, even for a disabl
   })
 }
 
+test "a refusal names every contractor concerned, however many there are" with scenarios {
+  with_server(() => {
+    head = draw_e()
+    names = List.filled_by(40, i => "Marmara-Ground-Works-{i.zero_pad(8)}")
+    for name in names {
+      id = head.post("/contractors", credentials(name)).text_at("id")
+      _ = make(head, grant(name, Firm { id, client: anonymous() }, nicked))
+    }
+
+    reply = add_boreholes(head, [record("E1", "E", 100, 100)])
+    expect reply.status() == 409 and reply.text_at("error") == "would_reveal"
+    expect names.filter(name => not reply.text_at("message").contains(name)) == []
+  })
+}
+
 test "a redrawn district has to share more than a borehole's point with its old outline"
     with scenarios {
   with_server(() => {
