@@ -2,6 +2,8 @@
 // always hold, and README.md says what checks each of them.
 
 import cores
+import error
+import json { Json }
 import settings
 import system
 import server/auth
@@ -33,6 +35,23 @@ fn sign_in(request: http.SignInRequest) -> auth.SignIn<Text> {
   members.identify_caller(request, database.members())
 }
 
+data Refusal is Json { error: Text, message: Text, field: Text? }
+
+// An error's own message is a log line, which can't hold names that people chose, or many of them.
+// So `would_reveal` comes with a sentence to fill in.
+fn refuse(request: http.Request, failure: error.Error) -> http.Response {
+  if failure.client_code() == "would_reveal" and failure.sentence() is some((sentence, values)) {
+    var message = copy sentence
+    for (name, value) in values { message = message.replace("\{{name}}", value) }
+
+    path = error.field_of(failure)
+    field: Text? = if path.is_empty() { none } else { path }
+    return http.json(409, json.encode(Refusal { error: "would_reveal", message, field }))
+  }
+
+  http.coded_errors(request, failure)
+}
+
 fn main() {
   system.private_file_modes()  // so that this machine's other users can't read what it saves
   host = settings.host("HOST") else "127.0.0.1"
@@ -44,15 +63,7 @@ fn main() {
   with saved_state.Store = database.open() {
     members.add_admin_from_env("STEWARD_NAME", "STEWARD_PASSWORD", database, head_steward_role)
     cores.each(config.core_count(port), _ => {
-      http.serve(
-        host,
-        port,
-        http_config,
-        sign_in,
-        http.coded_errors,
-        add_routes,
-        store: database.upkeep(),
-      )
+      http.serve(host, port, http_config, sign_in, refuse, add_routes, store: database.upkeep())
     })
   }
 }

@@ -249,6 +249,7 @@ fn Holding.already_pins(self, survey: Survey, id: Id, position: Point, now: Mome
 fn would_reveal(state: State, id: Id, contractors: [Text]) -> error.Error {
   names = contractors.filter_map(contractor => state.contractors.read(contractor, it => it.name))
   whom = if names.is_empty() { "anyone" } else { names.join(", ") }
-  message = error.any_text("that would reveal the position of {id} to {whom}")
-  error.conflict(message, code: "would_reveal")
+  refusal = error.conflict("that would pin a borehole", code: "would_reveal")
+  sentence: Literal = `that would reveal the position of {borehole} to {whom}`
+  error.with_sentence(refusal, sentence, [("borehole", id), ("whom", whom)])
 }
