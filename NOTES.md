@@ -29,6 +29,7 @@
   another grant still covers, even if that grant is about to expire.
 - A change gets `stale_preview` if the survey or a boundary changes, or any grant expires, while its
   list is being checked. So a large change can't be made while an import is running.
+- A redraw isn't refused for such an edit or expiry. It's checked again while other writes wait.
 - A download after a preview doesn't cancel it. Its marks are as of that moment, and the
   contractor's list of downloads has any later ones.
 - Every full record that a contractor is sent counts as downloaded, even by a search.

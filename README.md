@@ -85,6 +85,11 @@ The lists of boreholes and downloads take `?limit=`, and `?from=` with the last 
 each borehole that the grant licenses now, and that no other grant of that contractor's would hold
 at the new expiry. A borehole under a patch that's withdrawn from them isn't listed.
 
+**An approval works once.** After a change is made, every fingerprint issued for it until then gets
+`stale_preview`, even after a restart, and a new preview gives one that works. A change to a
+different grant or patch doesn't spoil an approval whose lists are right. A request that's repeated
+with the same `Idempotency-Key` header gets its first reply, and changes nothing.
+
 A soil is `fill`, `topsoil`, `peat`, `clay`, `silt`, `sand`, `gravel` or `rock`.
 
 **Sizes.** Coordinates are whole numbers within ±1,000,000,000, and a polygon has 3 to 1,000
@@ -94,6 +99,8 @@ batch has up to 1,000 records and 4 MiB, and a search's page has up to 200 recor
 **Speed.** A search scans the boreholes. With 100,000 of them it took up to 35 ms, or 0.2 s under a
 1,000-corner grant of the whole city. Previewing a patch that takes them all from 100 contractors
 took 5 s and 1.2 GB, or 50 s if it had 1,000 corners. A preview may use 60 s of CPU time and 4 GiB.
+Under 100 contractors' grants, redrawing that city took 0.5 s and a full batch 0.02 s, or 46 s and
+0.5 s if every polygon had 1,000 corners. A redraw may use 60 s of CPU time, and a batch 2 s.
 
 ## Pinned boreholes
 
@@ -137,7 +144,8 @@ a tight trim,** since contractors see their own trims, and never see a patch.
   sent, and it then has exactly those gains and losses, whatever is saved or expires in between. If
   nothing has happened since a preview, its fingerprint is accepted (src/preview_promise.stet). A
   shortened grant takes nothing at its new expiry that wasn't listed. A fingerprint is accepted only
-  for the count of such changes so far, and making the change raises that count.
+  if it covers how many times its change has been made so far, and making the change raises that
+  count.
 - *Pinning.* A grant, a renewal, or a borehole that's added or corrected inside its district, is
   refused for pinning just when "Pinned boreholes" says. The check of a redraw finds just what that
   says too. Of the six changes, only a trim or a revocation can newly pin a borehole.
