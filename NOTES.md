@@ -1,38 +1,46 @@
 # Notes
 
 ## Open questions about the spec
-- **Should a preview list a borehole that another grant keeps for only a little longer?** Here it
-  doesn't. If a grant is shortened, trimmed or revoked, and a second one holds the borehole until a
-  moment later, the contractor loses it early and no list has shown it.
+- **Should what a contractor can work out about a licensed borehole be marked?** Here only what's
+  sent is. Looks with different `soils` tell which soils a borehole has, and it isn't downloaded. A
+  page's `next` tells that a later borehole matches too, so many shapes could place that one, and it
+  isn't located.
 
 ## Rules that must always hold
-1. A contractor is sent a full record only while its borehole is inside one of their unexpired
-   grants, and outside every patch that's withdrawn from them.
+1. A contractor is sent a record, in full or in a look, only while its borehole is inside one of
+   their unexpired grants, and outside every patch that's withdrawn from them.
 2. A point on a granted boundary is inside, and a point on an excluded boundary is excluded, with no
    rounding.
 3. No search reveals the exact position of a borehole that the searcher isn't licensed for, within
    the limit that README.md gives under "Pinned boreholes".
 4. A search returns each record once, however many grants cover it.
 5. No boundary changes until a steward has been given the exact list of the boreholes that each
-   contractor would gain or lose, with those already downloaded marked.
-6. Every record that a contractor is sent is remembered as downloaded, for good.
+   contractor would gain or lose, with those already downloaded or located marked.
+6. No contractor is sent a borehole's position without its being remembered as located, or its
+   layers without its being remembered as downloaded. Both are for good.
 7. Only stewards change boreholes, districts and boundaries.
 8. Every grant is to a contractor, and no contractor or borehole is ever removed.
 9. Only ground that's taken away or expires can newly pin a borehole.
 10. Nobody's grant is cut short until a steward has been shown what they'll lose.
 11. An approval makes one change at most.
+12. A search and a look agree on exactly which licensed boreholes match, each once, with no
+    rounding.
+13. No shape, filter or selection makes a reply depend on where in its district an unlicensed
+    borehole is.
 
 ## Other rules
 - A grant ends at `expires_at` itself, by the machine's clock. It starts when it's made, and its
   expiry has to be in the future. Expiring needs no preview.
-- A preview's `gains` and `losses` compare access at that moment. They don't list a borehole that
-  another grant still covers, even if that grant is about to expire.
+- A preview's `gains` and `losses` compare access at that moment.
+- A preview doesn't list a borehole that another grant keeps, however briefly. That grant ends when
+  it was agreed to.
 - A change gets `stale_preview` if the survey or a boundary changes, or any grant expires, while its
   list is being checked. So a large change can't be made while an import is running.
 - A redraw isn't refused for such an edit or expiry. It's checked again while other writes wait.
-- A download after a preview doesn't cancel it. Its marks are as of that moment, and the
-  contractor's list of downloads has any later ones.
-- Every full record that a contractor is sent counts as downloaded, even by a search.
+- A download or a look after a preview doesn't cancel it. Its marks are as of that moment, and the
+  contractor's list of downloads has any later downloads.
+- Every full record that a contractor is sent counts as downloaded, even by a search. A look isn't a
+  download, and a refused request marks nothing.
 - Making a change ends every approval so far of that type for that grant or patch, even one with
   another outline or expiry. Approvals of other types, or for other ids, are left alone.
 - A patch beats every grant, old or new, until a steward restores it.
@@ -44,14 +52,20 @@
 - A summary is of a whole district, including the searcher's licensed boreholes, and is the same for
   everyone. It has the count, the mean depth to the nearest meter and the soil with the greatest
   total thickness. So it does tell that a district has boreholes that the searcher can't see.
-- A page leaves out a borehole that leaves the license or the window during the search. So a page
-  may be short, or empty, and still have a `next`.
-- A search summarizes each district whose bounding rectangle meets its window, on every page.
+- A page leaves out a borehole that leaves the license or stops matching during the search or look.
+  So a page may be short, or empty, and still have a `next`.
+- A search or a look summarizes each district whose bounding rectangle meets its shape's, on every
+  page, whatever the filters. A corridor's is its line's, widened by `within` on every side.
+- A shape or a filter that's null counts as left out. A soil may be listed twice.
+- A search with two shapes gets `bad_request`, even if one is a bad polygon. So does a corner that's
+  off the grid, as in a grant.
+- A selection's limit of 200 ids counts repeats. A text that can't be an id gets `bad_request` for
+  the whole selection.
 - A borehole names its district, and has to be inside it or on its boundary. Districts may overlap,
   and one can't be redrawn to leave out its own borehole.
 - Boreholes, districts and accounts are never deleted.
 - Correcting a borehole needs no preview, even if that moves it across a boundary, and it stays
-  downloaded by whoever had it.
+  downloaded or located by whoever had it.
 - A borehole is "already pinned there" if it keeps its id and position, even in another district. A
   second borehole at the same point is refused.
 - `would_reveal` names every contractor for whom its borehole would be newly pinned, or "anyone" if
@@ -59,7 +73,7 @@
   outline, but before `stale_preview`.
 - An id is 1 to 64 ASCII letters, digits, dots, dashes or underscores, and begins with a letter or a
   digit. Case matters. A revoked grant's or a restored patch's id may be used again.
-- A steward holds no license, so their searches return only summaries. What they read through their
-  own routes isn't a download.
+- A steward holds no license, so their searches and looks return only summaries, and all of their
+  selection is unavailable. What they read through their own routes isn't a download.
 - Any steward can disable a contractor, but only the head steward can disable a steward. A disabled
   contractor keeps their grants, and still appears in previews.
