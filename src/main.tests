@@ -1439,6 +1439,82 @@ test "an approval that's sent three times at once works once, even if it alters 
   })
 }
 
+// A record in the district "E". Each layer is a soil and its bottom.
+fn drilled(id: Str, x: Int, y: Int, date: Str, layers: [(Text, Int)]) -> Text {
+  strata = layers.map(((soil, bottom)) => "\{\"soil\":\"{soil}\",\"bottom_cm\":{bottom}}")
+  "\{\"id\":\"{id}\",\"district\":\"E\",\"position\":\{\"x\":{x},\"y\":{y}},"
+    + "\"drilled_on\":\"{date}\",\"layers\":[{strata.join(",")}]}"
+}
+
+// Drills six boreholes in E, and licenses Acme for all but H. Returns the head steward and Acme.
+fn survey_e() -> (TestClient, Firm) {
+  head = draw_e()
+  records = [
+    drilled("A", 10, 10, "2020-01-01", [("clay", 1200)]),
+    drilled("B", 40, 30, "2024-06-30", [("fill", 200), ("rock", 3000)]),
+    drilled("C", 37, 34, "2024-07-01", [("sand", 2000)]),
+    drilled("D", 38, 35, "2025-03-01", [("clay", 1999)]),
+    drilled("F", 50, 5, "2019-05-05", [("peat", 300), ("clay", 2500)]),
+    drilled("H", 72, 54, "2025-01-01", [("rock", 4000)]),
+  ]
+
+  expect add_boreholes(head, records).status() == 201
+  acme = add_firm(head, "Acme")
+  _ = make(head, grant("g", acme, rectangle(0, 0, 60, 100)))
+  (head, acme)
+}
+
+const summary_of_e = `[{"id":"E","name":"E","boreholes":6,"mean_depth_m":24,"main_soil":"rock"}]`
+
+// A search's members are written without their braces, so that they can be combined.
+const all_of_e = `"window":{"min_x":0,"min_y":0,"max_x":100,"max_y":100}`
+
+fn search_for(client: TestClient, members: [Text]) -> Reply {
+  client.post("/search", "\{{members.join(",")}}")
+}
+
+fn expect_refusal(reply: Reply, code: Str) {
+  expect reply.status() == 400 and reply.text_at("error") == code
+}
+
+test "a search of an area includes its boundary, and downloads nothing else" with scenarios {
+  with_server(() => {
+    (head, acme) = survey_e()
+    reply = search_for(acme.client, [`"area":[[0,0],[80,60],[80,0]]`])
+    expect ids_in(reply) == "B F" and reply.json_at("districts") == summary_of_e
+    expect downloads_of(head, acme) == "+B +F"
+
+    // This one misses E, but its bounding rectangle touches E's.
+    expect search_for(acme.client, [`"area":[[100,200],[200,100],[200,200]]`]).json_at("districts")
+      == summary_of_e
+    expect search_for(acme.client, [`"area":[[101,200],[200,100],[200,200]]`]).json_at("districts")
+      == "[]"
+  })
+}
+
+test "a search takes one shape, and its area is refused like a grant's" with scenarios {
+  with_server(() => {
+    (head, acme) = survey_e()
+    bow_tie = "[[0,0],[10,10],[10,0],[0,10]]"
+    for (outline, code) in [
+      (bow_tie, "bad_polygon"),
+      ("[]", "bad_polygon"),
+      ("[[0,0],[9,0],[0,1000000001]]", "bad_request"),
+    ] {
+      expect_refusal(search_for(acme.client, [`"area":` + outline]), code)
+      expect_refusal(preview_of(head, grant("h", acme, outline)), code)
+    }
+
+    expect_refusal(search_for(acme.client, []), "bad_request")
+    for outline in [rectangle(0, 0, 50, 50), copy bow_tie] {
+      expect_refusal(search_for(acme.client, [all_of_e, `"area":` + outline]), "bad_request")
+    }
+
+    expect downloads_of(head, acme) == ""
+    expect ids_in(search_for(acme.client, [all_of_e, `"area":null`])) == "A B C D F"
+  })
+}
+
 // Makes a contractor with ground of their own, for the next two tests. Those find every route by
 // themselves, and this sends one working request to each that they couldn't guess.
 fn set_up_customer(name: Str) -> Customer {
@@ -1459,6 +1535,7 @@ fn set_up_customer(name: Str) -> Customer {
   }
 
   _ = visible_to(firm)
+  _ = search_for(firm.client, [`"area":` + rectangle(0, 0, 99, 99)])
   _ = firm.client.post("/boreholes/{name}-hole/download", "")
 
   spare = log_in(name)

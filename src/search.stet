@@ -5,10 +5,12 @@ import json { Json }
 import server/http { Request, SignedIn }
 import server/rules
 import server/verbs { Verbs }
-import ./access { Search }
+import ./access { PageSize, Search }
 import ./borehole { Record }
 import ./grid { Rectangle, whole_grid }
 import ./id { Id }
+import ./polygon { Outline, Polygon }
+import ./shape { Shape }
 import ./state { database }
 import ./tally { Summary }
 
@@ -18,28 +20,43 @@ pub fn add_routes(edit router: http.Router<Text>) {
   router.write("POST /boreholes/:id/download", download)
 }
 
+data SearchBody is Json {
+  window: Rectangle? = none,
+  area: Outline? = none,
+  after: Id? = none,
+  limit: PageSize = 100,
+}
+
+fn SearchBody.to_search(self) -> Search {
+  shape: Shape = match (@window, @area) {
+    (some(window), none) => :window(window)
+    (none, some(outline)) => :area(Polygon(outline))
+    else => fail error.bad_request("a search takes exactly one of window and area")
+  }
+
+  Search { shape, after: @after, limit: @limit }
+}
+
 data Results { boreholes: List<Record>, next: Id?, districts: List<Summary> }
 Results is Json { writes_null = true }
 
-fn search(caller: SignedIn<Text>, request: Request, wanted: Search) -> Results {
+fn search(caller: SignedIn<Text>, request: Request, body: SearchBody) -> Results {
+  wanted = body.to_search()
   now = Clock.now()
 
   // The scan is done as a read, so that it doesn't hold up other writers.
   page = database.read(request, state => access.look_up(state, caller.id, wanted, now))
-  boreholes = hand_over(caller, page.ids, wanted.window)
+  boreholes = hand_over(caller, page.ids, wanted.shape)
   Results { boreholes, next: page.next, districts: page.districts }
 }
 
 // An unlicensed borehole gets the same 404 as one that doesn't exist.
 fn download(caller: SignedIn<Text>, id: Id) -> Record {
-  error.found(hand_over(caller, [id], whole_grid).first())
+  error.found(hand_over(caller, [id], :window(whole_grid)).first())
 }
 
 // This isn't a `database.write`, which would store the reply for a repeated idempotency key and so
 // let it outlast the license.
-fn hand_over(caller: SignedIn<Text>, ids: [Id], window: Rectangle) -> List<Record> {
-  database.change(
-    rules.caller(caller),
-    (state, tx) => access.hand_over(edit state, tx, ids, window),
-  )
+fn hand_over(caller: SignedIn<Text>, ids: [Id], shape: Shape) -> List<Record> {
+  database.change(rules.caller(caller), (state, tx) => access.hand_over(edit state, tx, ids, shape))
 }
