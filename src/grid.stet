@@ -6,6 +6,8 @@ import json { Json }
 // This range keeps the products in `turn` within 64 bits.
 pub type Coordinate = Int where -1_000_000_000 <= it <= 1_000_000_000
 
+pub type Distance = Int where 0 <= it <= 1_000_000
+
 pub data Point is Json { x: Coordinate, y: Coordinate }
 
 // An upright rectangle, which includes its sides.
@@ -46,6 +48,16 @@ pub fn Rectangle.including(self, point: Point) -> Rectangle {
   }
 }
 
+// Moves every side out by the margin, but no farther than the grid goes.
+pub fn Rectangle.widened(self, margin: Distance) -> Rectangle {
+  Rectangle {
+    min_x: max(@min_x - margin, whole_grid.min_x),
+    min_y: max(@min_y - margin, whole_grid.min_y),
+    max_x: min(@max_x + margin, whole_grid.max_x),
+    max_y: min(@max_y + margin, whole_grid.max_y),
+  }
+}
+
 pub fn Point.bounds(self) -> Rectangle { Rectangle { min_x: @x, min_y: @y, max_x: @x, max_y: @y } }
 
 // The eight points around this one, or fewer at the edge of the grid.
@@ -58,6 +70,10 @@ pub fn Point.neighbors(self) -> List<Point> {
   steps.filter_map(((east, north)) => {
     Point { x: try Coordinate.of(@x + east), y: try Coordinate.of(@y + north) }
   })
+}
+
+fn Point.squared_distance(self, other: Point) -> Int {
+  (other.x - @x) * (other.x - @x) + (other.y - @y) * (other.y - @y)
 }
 
 pub data Edge { start: Point, end: Point }
@@ -89,6 +105,19 @@ pub fn Edge.contains(self, point: Point) -> Bool {
   min(@start.y, @end.y) <= point.y <= max(@start.y, @end.y)
     and min(@start.x, @end.x) <= point.x <= max(@start.x, @end.x)
     and @turn(point) == 0
+}
+
+// Whether the shortest distance from the point to the edge is at most `within`.
+pub fn Edge.is_near(self, point: Point, within: Distance) -> Bool {
+  // This is how far along the edge the point is, times the edge's length.
+  along = (@end.x - @start.x) * (point.x - @start.x) + (@end.y - @start.y) * (point.y - @start.y)
+  squared_length = @start.squared_distance(@end)
+  if along <= 0 { return @start.squared_distance(point) <= within * within }
+  if along >= squared_length { return @end.squared_distance(point) <= within * within }
+
+  // And this is how far it is to one side, times the same.
+  aside = i128(@turn(point))
+  aside * aside <= i128(within * within) * squared_length
 }
 
 // Whether the edge crosses the ray that runs east from the point. An end that's level with the ray

@@ -1515,6 +1515,84 @@ test "a search takes one shape, and its area is refused like a grant's" with sce
   })
 }
 
+fn corridor(line: [(Int, Int)], within: Int) -> Text {
+  "\"corridor\":\{\"line\":{json.encode(line)},\"within\":{within}}"
+}
+
+// B and H are on its line. C is exactly 5 from it, and D is 5.2.
+const route = `"corridor":{"line":[[0,0],[80,60]],"within":5}`
+
+test "a search along a route finds what's within its width, and downloads nothing else"
+    with scenarios {
+  with_server(() => {
+    (head, acme) = survey_e()
+    reply = search_for(acme.client, [route])
+    expect ids_in(reply) == "A B C" and reply.json_at("districts") == summary_of_e
+    expect downloads_of(head, acme) == "+A +B +C"
+    expect ids_in(search_for(acme.client, [corridor([(0, 0), (80, 60)], 4)])) == "A B"
+    expect ids_in(search_for(acme.client, [corridor([(0, 0), (80, 60)], 0)])) == "B"
+
+    first = search_for(acme.client, [route, `"limit":2`])
+    expect ids_in(first) == "A B" and first.text_at("next") == "B"
+    second = search_for(acme.client, [route, `"limit":2`, `"after":"B"`])
+    expect ids_in(second) == "C" and second.json_at("next") == "null"
+  })
+}
+
+test "a corridor has round ends, and its line may be one point or repeat them" with scenarios {
+  with_server(() => {
+    acme = survey_e().1.client
+    expect ids_in(search_for(acme, [corridor([(13, 14), (13, 90)], 5)])) == "A"
+    expect ids_in(search_for(acme, [corridor([(13, 14)], 5)])) == "A"
+    expect ids_in(search_for(acme, [corridor([(14, 14), (14, 90)], 5)])) == ""
+    expect ids_in(search_for(acme, [corridor([(10, 10), (50, 5), (10, 10), (10, 10)], 0)])) == "A F"
+
+    expect search_for(acme, [corridor([(105, 50)], 5)]).json_at("districts") == summary_of_e
+    expect search_for(acme, [corridor([(105, 50)], 4)]).json_at("districts") == "[]"
+
+    // This circle misses E, but its bounding rectangle touches E's corner.
+    expect search_for(acme, [corridor([(105, 105)], 5)]).json_at("districts") == summary_of_e
+  })
+}
+
+test "a corridor needs 1 to 1,000 grid points, and a whole width up to 1,000,000" with scenarios {
+  with_server(() => {
+    (head, acme) = survey_e()
+    for members in [
+      "{all_of_e},{route}",
+      "\"area\":{rectangle(0, 0, 50, 50)},{route}",
+      corridor([], 5),
+      corridor(List.filled(1_001, (10, 10)), 5),
+      corridor([(1_000_000_001, 0)], 5),
+      corridor([(10, 10)], -1),
+      corridor([(10, 10)], 1_000_001),
+      `"corridor":{"line":[[10,10]],"within":0.5}`,
+      `"corridor":{"line":[[10,10]]}`,
+    ] {
+      expect_refusal(search_for(acme.client, [members]), "bad_request")
+    }
+
+    expect downloads_of(head, acme) == ""
+    expect ids_in(search_for(acme.client, [corridor(List.filled(1_000, (10, 10)), 0)])) == "A"
+  })
+}
+
+test "the widest corridor across the whole grid isn't rounded" with scenarios {
+  with_server(() => {
+    (head, far) = (log_in("head"), 1_000_000_000)
+    acme = add_firm(head, "Acme")
+    expect redraw_e(head, rectangle(-far, -far, far, far)).status() == 204
+    _ = make(head, grant("g", acme, rectangle(-far, -far, far, far)))
+    drill(head, "P", -600_000, 800_000)
+    drill(head, "Q", -599_999, 800_001)
+    drill(head, "R", far, 999_000_000)
+
+    line = [(-800_000_000, -600_000_000), (800_000_000, 600_000_000)]
+    expect ids_in(search_for(acme.client, [corridor(line, 1_000_000)])) == "P"
+    expect ids_in(search_for(acme.client, [corridor([(far, far)], 1_000_000)])) == "R"
+  })
+}
+
 // Makes a contractor with ground of their own, for the next two tests. Those find every route by
 // themselves, and this sends one working request to each that they couldn't guess.
 fn set_up_customer(name: Str) -> Customer {
@@ -1536,6 +1614,7 @@ fn set_up_customer(name: Str) -> Customer {
 
   _ = visible_to(firm)
   _ = search_for(firm.client, [`"area":` + rectangle(0, 0, 99, 99)])
+  _ = search_for(firm.client, [corridor([(0, y), (20, y)], 5)])
   _ = firm.client.post("/boreholes/{name}-hole/download", "")
 
   spare = log_in(name)

@@ -7,7 +7,8 @@ import server/rules
 import server/verbs { Verbs }
 import ./access { PageSize, Search }
 import ./borehole { Record }
-import ./grid { Rectangle, whole_grid }
+import ./corridor { Corridor, Line }
+import ./grid { Distance, Rectangle, whole_grid }
 import ./id { Id }
 import ./polygon { Outline, Polygon }
 import ./shape { Shape }
@@ -20,18 +21,22 @@ pub fn add_routes(edit router: http.Router<Text>) {
   router.write("POST /boreholes/:id/download", download)
 }
 
+data CorridorBody { line: Line, within: Distance }
+
 data SearchBody is Json {
   window: Rectangle? = none,
   area: Outline? = none,
+  corridor: CorridorBody? = none,
   after: Id? = none,
   limit: PageSize = 100,
 }
 
 fn SearchBody.to_search(self) -> Search {
-  shape: Shape = match (@window, @area) {
-    (some(window), none) => :window(window)
-    (none, some(outline)) => :area(Polygon(outline))
-    else => fail error.bad_request("a search takes exactly one of window and area")
+  shape: Shape = match (@window, @area, @corridor) {
+    (some(window), none, none) => :window(window)
+    (none, some(outline), none) => :area(Polygon(outline))
+    (none, none, some(corridor)) => :corridor(Corridor(corridor.line, corridor.within))
+    else => fail error.bad_request("a search takes exactly one of window, area and corridor")
   }
 
   Search { shape, after: @after, limit: @limit }

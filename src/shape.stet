@@ -1,14 +1,16 @@
 // The ground that a search covers. Every shape includes its boundary.
+import ./corridor { Corridor }
 import ./grid { Point, Rectangle }
 import ./polygon { Polygon }
 
-pub type Shape = window(Rectangle) | area(Polygon)
+pub type Shape = window(Rectangle) | area(Polygon) | corridor(Corridor)
 
 // What `contains` has to find, for claims.
 pub spec fn Shape.holds(self, point: Point) -> Bool {
   match self {
     :window(it) => it.min_x <= point.x <= it.max_x and it.min_y <= point.y <= it.max_y
     :area(polygon) => polygon.contains(point)
+    :corridor(corridor) => corridor.contains(point)
   }
 }
 
@@ -18,6 +20,7 @@ pub fn Shape.contains(self, point: Point) -> Bool {
   match self {
     :window(rectangle) => rectangle.contains(point)
     :area(polygon) => polygon.contains(point)
+    :corridor(corridor) => corridor.contains(point)
   }
 }
 
@@ -29,5 +32,6 @@ pub fn Shape.bounds(self) -> Rectangle {
   match self {
     :window(rectangle) => rectangle
     :area(polygon) => polygon.bounds
+    :corridor(corridor) => corridor.bounds
   }
 }
