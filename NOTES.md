@@ -56,7 +56,8 @@
   So a page may be short, or empty, and still have a `next`.
 - A search or a look summarizes each district whose bounding rectangle meets its shape's, on every
   page, whatever the filters. A corridor's is its line's, widened by `within` on every side.
-- A shape or a filter that's null counts as left out. A soil may be listed twice.
+- A shape or a filter that's null counts as left out. A soil may be listed twice. A field that
+  isn't known gets 400 `unknown_name`, as on every route.
 - A search with two shapes gets `bad_request`, even if one is a bad polygon. So does a corner that's
   off the grid, as in a grant.
 - A selection's limit of 200 ids counts repeats. A text that can't be an id gets `bad_request` for

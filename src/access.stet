@@ -1,13 +1,13 @@
 // The one way by which a contractor gets a borehole's record.
 import server/saved_state { Tx }
 import ./borehole { Record }
+import ./criteria { Criteria }
 import ./id { Id }
-import ./shape { Shape }
 import ./state { may_see, State }
 import ./tally { Summary }
 
 pub type PageSize = Int where 1 <= it <= 200
-pub data Search { shape: Shape, after: Id?, limit: PageSize }
+pub data Search { criteria: Criteria, after: Id?, limit: PageSize }
 
 // All of a search's reply, except that it has ids in place of records.
 pub data Page { ids: List<Id>, next: Id?, districts: List<Summary> }
@@ -31,11 +31,11 @@ pub fn look_up(state: State, contractor: Str, wanted: Search, now: Moment) -> Pa
       and any id: Id { last < id and is_wanted(state, contractor, wanted, id, now) }
   }
 
-  Search { shape, after, limit } = wanted
-  var ids = find(state, contractor, shape, after, limit + 1, now)
+  Search { criteria, after, limit } = wanted
+  var ids = find(state, contractor, criteria, after, limit + 1, now)
   next: Id? = if ids.size > limit { ids[limit - 1] } else { none }
   ids.truncate(limit)
-  Page { ids, next, districts: state.survey.summaries(shape.bounds()) }
+  Page { ids, next, districts: state.survey.summaries(criteria.shape.bounds()) }
 }
 
 pub spec fn are_rising(ids: [Id]) -> Bool {
@@ -46,31 +46,31 @@ pub spec fn are_rising(ids: [Id]) -> Bool {
 
 // Whether the borehole is a match that belongs on this page or a later one.
 pub spec fn is_wanted(state: State, contractor: Str, wanted: Search, id: Id, now: Moment) -> Bool {
-  is_match(state, contractor, wanted.shape, id, now)
+  is_match(state, contractor, wanted.criteria, id, now)
     and if wanted.after is some(last) { last < id } else { true }
 }
 
-spec fn is_match(state: State, contractor: Str, shape: Shape, id: Id, now: Moment) -> Bool {
+spec fn is_match(state: State, contractor: Str, criteria: Criteria, id: Id, now: Moment) -> Bool {
   may_see(state.survey, state.boundaries, contractor, id, now)
-    and state.survey.place_of(id) is some(at)
-    and shape.holds(at)
+    and state.survey.stored(id) is some(borehole)
+    and criteria.are_met_by(borehole)
 }
 
-// Returns the first `limit` ids past `after` of the contractor's licensed boreholes in the shape.
+// Returns the first `limit` ids past `after` of the contractor's licensed boreholes that match.
 fn find(
   state: State,
   contractor: Str,
-  shape: Shape,
+  criteria: Criteria,
   after: Id?,
   limit: Size,
   now: Moment,
 ) -> List<Id> {
   claim result.size <= limit
-  claim every id in result { is_match(state, contractor, shape, id, now) }
+  claim every id in result { is_match(state, contractor, criteria, id, now) }
 
   // A match is left out only if it belongs to an earlier page or a later one.
   claim every id: Id {
-    if is_match(state, contractor, shape, id, now) and not result.has(id) {
+    if is_match(state, contractor, criteria, id, now) and not result.has(id) {
       (after is some(last) and id <= last)
         or (result.size == limit and every listed in result { listed < id })
     }
@@ -84,26 +84,25 @@ fn find(
 
   license = state.boundaries.license(contractor)
 
-  // The license is tested first, though the shape may be cheaper. The other way around, a search
-  // would take longer for each hidden borehole in its shape, and a patient searcher could time
-  // that.
-  state.survey.find(after, limit, position => {
-    license.covers(position, now) and shape.contains(position)
+  // The license is tested first, even if that costs more. The other way around, a search would take
+  // longer for each hidden borehole in its shape, and a patient searcher could time that.
+  state.survey.find(after, limit, borehole => {
+    license.covers(borehole.position, now) and criteria.accept(borehole)
   })
 }
 
-// Returns the records that the caller is licensed for in the shape, and saves them as downloaded.
+// Returns the records that match and are licensed to the caller, and saves them as downloaded.
 // Both happen in one change, so no boundary can move in between. The ids may have been found in an
 // earlier state, so nothing about them is taken on trust.
-pub fn hand_over(edit state: State, tx: Tx, ids: [Id], shape: Shape) -> List<Record> {
+pub fn hand_over(edit state: State, tx: Tx, ids: [Id], criteria: Criteria) -> List<Record> {
   claim every record in result {
     state.boundaries.allow(tx.user_id, record.borehole.value.position, tx.now)
-      and shape.holds(record.borehole.value.position)
+      and criteria.are_met_by(record.borehole.value)
       and state.downloads.row((tx.user_id, record.id)) is not none
   }
 
   claim result.map(record => record.id)
-    == ids.filter(id => is_match(state, tx.user_id, shape, id, tx.now))
+    == ids.filter(id => is_match(state, tx.user_id, criteria, id, tx.now))
 
   claim every record in result {
     state.survey.stored(record.id) == some(record.borehole.value)
@@ -121,8 +120,8 @@ pub fn hand_over(edit state: State, tx: Tx, ids: [Id], shape: Shape) -> List<Rec
   var records = List<Record>()
   for id in ids {
     record = state.survey.record(id) else continue
-    position = record.borehole.value.position
-    if not (license.covers(position, tx.now) and shape.contains(position)) { continue }
+    borehole = record.borehole.value
+    if not (license.covers(borehole.position, tx.now) and criteria.accept(borehole)) { continue }
 
     if not state.downloads.has((tx.user_id, id)) {
       state.downloads.insert((tx.user_id, id), tx.now)

@@ -37,5 +37,7 @@ pub data Borehole is Json {
   layers: Layers,
 }
 
+pub fn Borehole.depth_cm(self) -> Depth { @layers[@layers.size - 1].bottom_cm }
+
 // A borehole with its id, as clients send and receive it.
 pub data Record is Json { id: Id, borehole: format.Flat<Borehole> }

@@ -1593,6 +1593,71 @@ test "the widest corridor across the whole grid isn't rounded" with scenarios {
   })
 }
 
+test "a borehole has to pass every filter, and a summary stays whole" with scenarios {
+  with_server(() => {
+    acme = survey_e().1.client
+    for (filters, ids) in [
+      (`"min_depth_cm":2000`, "B C F"),
+      (`"min_depth_cm":0`, "A B C D F"),
+      (`"min_depth_cm":2000000`, ""),
+      (`"soils":["peat","rock"]`, "B F"),
+      (`"soils":["fill","fill"]`, "B"),
+      (`"drilled_since":"2024-07-01"`, "C D"),
+      (`"drilled_since":"2023-12-31"`, "B C D"),
+      (`"drilled_since":"2024-07-01","min_depth_cm":2000,"limit":1`, "C"),
+      (`"drilled_since":"2020-01-01","min_depth_cm":1201,"soils":["clay"]`, "D"),
+      (`"drilled_since":null,"min_depth_cm":null,"soils":null`, "A B C D F"),
+    ] {
+      reply = search_for(acme, [all_of_e, filters])
+      expect ids_in(reply) == ids and reply.json_at("next") == "null"
+      expect reply.json_at("districts") == summary_of_e
+    }
+  })
+}
+
+test "a filter that's outside the rules is refused" with scenarios {
+  with_server(() => {
+    (head, acme) = survey_e()
+    for filter in [
+      `"min_depth_cm":-1`,
+      `"min_depth_cm":2000001`,
+      `"soils":[]`,
+      `"soils":["cheese"]`,
+      `"drilled_since":"2023-02-29"`,
+      `"drilled_since":"2024-07-01T00:00:00Z"`,
+    ] {
+      expect_refusal(search_for(acme.client, [all_of_e, filter]), "bad_request")
+    }
+
+    // If a misspelled filter were ignored, everything would be downloaded.
+    expect_refusal(search_for(acme.client, [all_of_e, `"soil":["clay"]`]), "unknown_name")
+    expect downloads_of(head, acme) == ""
+  })
+}
+
+test "a search that races with a correction never sends a record that has stopped matching"
+    with scenarios {
+  with_server(() => {
+    (head, acme) = survey_e()
+    matching = drilled("C", 37, 34, "2024-07-01", [("sand", 2000)])
+    (was, now) = each(("37", "36"), ("2000", "1999"), ("sand", "silt"), ("07-01", "06-30"))
+    correction = matching.replace(`"id":"C",`, "").replace(was, now)
+    filters = `"min_depth_cm":2000,"soils":["sand"],"drilled_since":"2024-07-01"`
+    replies = simulate(only: [], () => tasks.map_index(3, i => {
+      if i == 1 {
+        head.put("/boreholes/C", correction)
+      } else {
+        search_for(acme.client, [route, filters])
+      }
+    }))
+
+    expect replies[1].status() == 204
+    sent = [replies[0].json_at("boreholes"), replies[2].json_at("boreholes")]
+    expect sent.all(it => it == "[]" or it == "[{matching}]")
+    expect downloads_of(head, acme) == if sent.all(it => it == "[]") { "" } else { "+C" }
+  })
+}
+
 // Makes a contractor with ground of their own, for the next two tests. Those find every route by
 // themselves, and this sends one working request to each that they couldn't guess.
 fn set_up_customer(name: Str) -> Customer {
@@ -1612,9 +1677,10 @@ fn set_up_customer(name: Str) -> Customer {
     _ = head.put("/accounts/{other.id}/disabled", json.object().put("disabled", state).finish())
   }
 
+  filters = `"min_depth_cm":100,"soils":["clay"],"drilled_since":"2026-01-01"`
   _ = visible_to(firm)
   _ = search_for(firm.client, [`"area":` + rectangle(0, 0, 99, 99)])
-  _ = search_for(firm.client, [corridor([(0, y), (20, y)], 5)])
+  _ = search_for(firm.client, [corridor([(0, y), (20, y)], 5), filters])
   _ = firm.client.post("/boreholes/{name}-hole/download", "")
 
   spare = log_in(name)

@@ -3,9 +3,9 @@
 import server/saved_state { Tx }
 import ./access { are_rising, is_wanted, Search }
 import ./borehole { Borehole }
+import ./criteria { Criteria }
 import ./grid { Point }
 import ./id { Id }
-import ./shape { Shape }
 import ./state { may_see, State }
 import ./survey { District }
 
@@ -111,10 +111,10 @@ pub fn hand_over_sends_the_same(
   edit other: State,
   tx: Tx,
   ids: [Id],
-  shape: Shape,
+  criteria: Criteria,
 ) -> Bool fails nothing {
   proved require look_alike(one, other, tx.user_id, tx.now)
   claim result
 
-  access.hand_over(edit one, tx, ids, shape) == access.hand_over(edit other, tx, ids, shape)
+  access.hand_over(edit one, tx, ids, criteria) == access.hand_over(edit other, tx, ids, criteria)
 }

@@ -2,13 +2,15 @@
 // saved as downloaded.
 import error
 import json { Json }
+import time
 import server/http { Request, SignedIn }
 import server/rules
 import server/verbs { Verbs }
 import ./access { PageSize, Search }
-import ./borehole { Record }
+import ./borehole { Depth, Record, Soil }
 import ./corridor { Corridor, Line }
-import ./grid { Distance, Rectangle, whole_grid }
+import ./criteria { any_borehole, Criteria }
+import ./grid { Distance, Rectangle }
 import ./id { Id }
 import ./polygon { Outline, Polygon }
 import ./shape { Shape }
@@ -21,12 +23,16 @@ pub fn add_routes(edit router: http.Router<Text>) {
   router.write("POST /boreholes/:id/download", download)
 }
 
+type Soils = List<Soil> where not it.is_empty(), "can't be empty"
 data CorridorBody { line: Line, within: Distance }
 
 data SearchBody is Json {
   window: Rectangle? = none,
   area: Outline? = none,
   corridor: CorridorBody? = none,
+  min_depth_cm: Depth? = none,
+  soils: Soils? = none,
+  drilled_since: time.Date? = none,
   after: Id? = none,
   limit: PageSize = 100,
 }
@@ -39,7 +45,14 @@ fn SearchBody.to_search(self) -> Search {
     else => fail error.bad_request("a search takes exactly one of window, area and corridor")
   }
 
-  Search { shape, after: @after, limit: @limit }
+  criteria = Criteria {
+    shape,
+    min_depth_cm: @min_depth_cm,
+    soils: @soils.map(soils => Set.of(soils)),
+    drilled_since: @drilled_since,
+  }
+
+  Search { criteria, after: @after, limit: @limit }
 }
 
 data Results { boreholes: List<Record>, next: Id?, districts: List<Summary> }
@@ -51,17 +64,20 @@ fn search(caller: SignedIn<Text>, request: Request, body: SearchBody) -> Results
 
   // The scan is done as a read, so that it doesn't hold up other writers.
   page = database.read(request, state => access.look_up(state, caller.id, wanted, now))
-  boreholes = hand_over(caller, page.ids, wanted.shape)
+  boreholes = hand_over(caller, page.ids, wanted.criteria)
   Results { boreholes, next: page.next, districts: page.districts }
 }
 
 // An unlicensed borehole gets the same 404 as one that doesn't exist.
 fn download(caller: SignedIn<Text>, id: Id) -> Record {
-  error.found(hand_over(caller, [id], :window(whole_grid)).first())
+  error.found(hand_over(caller, [id], any_borehole).first())
 }
 
 // This isn't a `database.write`, which would store the reply for a repeated idempotency key and so
 // let it outlast the license.
-fn hand_over(caller: SignedIn<Text>, ids: [Id], shape: Shape) -> List<Record> {
-  database.change(rules.caller(caller), (state, tx) => access.hand_over(edit state, tx, ids, shape))
+fn hand_over(caller: SignedIn<Text>, ids: [Id], criteria: Criteria) -> List<Record> {
+  database.change(
+    rules.caller(caller),
+    (state, tx) => access.hand_over(edit state, tx, ids, criteria),
+  )
 }

@@ -130,10 +130,15 @@ pub fn Survey.sites_in(self, rectangle: Rectangle) -> List<Site> {
   sites
 }
 
-// Returns the first `limit` ids past `after` of the boreholes whose positions are wanted.
-pub fn Survey.find(self, after: Id?, limit: Size, is_wanted: pure fn(Point) -> Bool) -> List<Id> {
+// Returns the first `limit` ids past `after` of the boreholes that are wanted.
+pub fn Survey.find(
+  self,
+  after: Id?,
+  limit: Size,
+  is_wanted: pure fn(Borehole) -> Bool,
+) -> List<Id> {
   claim every id: Id {
-    if @place_of(id) is some(position) and is_wanted(position) and not result.has(id) {
+    if @stored(id) is some(borehole) and is_wanted(borehole) and not result.has(id) {
       (after is some(last) and id <= last)
         or (result.size == limit and every listed in result { listed < id })
     }
@@ -148,13 +153,13 @@ pub fn Survey.find(self, after: Id?, limit: Size, is_wanted: pure fn(Point) -> B
     }
 
     invariant every id: Id {
-      if @place_of(id) is some(position) and is_wanted(position) and not ids.has(id) {
+      if @stored(id) is some(borehole) and is_wanted(borehole) and not ids.has(id) {
         (after is some(last) and id <= last) or _rest.rows_left().get(id) is not none
       }
     }
 
     if ids.size == limit { break }
-    if is_wanted(row.read(it => it.position)) { ids.push(row.key()) }
+    if row.read(it => is_wanted(it)) { ids.push(row.key()) }
   }
 
   ids
