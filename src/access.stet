@@ -1,6 +1,6 @@
-// The one way by which a contractor gets a borehole's record.
+// The one way by which a contractor gets a borehole's record, or its position.
 import server/saved_state { Tx }
-import ./borehole { Record }
+import ./borehole { Record, Sighting }
 import ./criteria { Criteria }
 import ./id { Id }
 import ./state { may_see, State }
@@ -92,8 +92,7 @@ fn find(
 }
 
 // Returns the records that match and are licensed to the caller, and saves them as downloaded.
-// Both happen in one change, so no boundary can move in between. The ids may have been found in an
-// earlier state, so nothing about them is taken on trust.
+// Both happen in one change, so no boundary can move in between.
 pub fn hand_over(edit state: State, tx: Tx, ids: [Id], criteria: Criteria) -> List<Record> {
   claim every record in result {
     state.boundaries.allow(tx.user_id, record.borehole.value.position, tx.now)
@@ -116,18 +115,47 @@ pub fn hand_over(edit state: State, tx: Tx, ids: [Id], criteria: Criteria) -> Li
       == if is_sent { some(earlier else tx.now) } else { earlier }
   }
 
+  records = still_matching(state, tx, ids, criteria)
+  for record in records {
+    key = (tx.user_id, record.id)
+    if not state.downloads.has(key) { state.downloads.insert(key, tx.now) }
+  }
+
+  records
+}
+
+// Returns what a look shows of the boreholes that `hand_over` would send, and saves them as looked
+// at, in the same change.
+pub fn show(edit state: State, tx: Tx, ids: [Id], criteria: Criteria) -> List<Sighting> {
+  records = still_matching(state, tx, ids, criteria)
+  for record in records {
+    key = (tx.user_id, record.id)
+    if not state.looks.has(key) { state.looks.insert(key, tx.now) }
+  }
+
+  records.map(record => {
+    borehole = record.borehole.value
+    Sighting {
+      id: record.id,
+      district: borehole.district,
+      position: borehole.position,
+      drilled_on: borehole.drilled_on,
+      depth_cm: borehole.depth_cm(),
+      downloaded: state.downloads.has((tx.user_id, record.id)),
+    }
+  })
+}
+
+// The ids may have been found in an earlier state, so nothing about them is taken on trust.
+fn still_matching(state: State, tx: Tx, ids: [Id], criteria: Criteria) -> List<Record> {
   license = state.boundaries.license(tx.user_id)
   var records = List<Record>()
   for id in ids {
     record = state.survey.record(id) else continue
     borehole = record.borehole.value
-    if not (license.covers(borehole.position, tx.now) and criteria.accept(borehole)) { continue }
-
-    if not state.downloads.has((tx.user_id, id)) {
-      state.downloads.insert((tx.user_id, id), tx.now)
+    if license.covers(borehole.position, tx.now) and criteria.accept(borehole) {
+      records.push(record)
     }
-
-    records.push(record)
   }
 
   records

@@ -41,3 +41,13 @@ pub fn Borehole.depth_cm(self) -> Depth { @layers[@layers.size - 1].bottom_cm }
 
 // A borehole with its id, as clients send and receive it.
 pub data Record is Json { id: Id, borehole: format.Flat<Borehole> }
+
+// What a look shows of a borehole. It has no layers, so it isn't a download.
+pub data Sighting is Json {
+  id: Id,
+  district: Id,
+  position: Point,
+  drilled_on: time.Date,
+  depth_cm: Depth,
+  downloaded: Bool,
+}

@@ -1658,6 +1658,42 @@ test "a search that races with a correction never sends a record that has stoppe
   })
 }
 
+fn look_for(client: TestClient, members: [Text]) -> Reply {
+  client.post("/look", "\{{members.join(",")}}")
+}
+
+test "a look has no layers, says what the caller has downloaded, and isn't a download"
+    with scenarios {
+  with_server(() => {
+    (head, acme) = survey_e()
+    bora = add_firm(head, "Bora")
+    _ = make(head, grant("h", bora, rectangle(0, 0, 60, 100)))
+    _ = bora.client.post("/boreholes/B/download", "")
+    _ = acme.client.post("/boreholes/A/download", "")
+
+    reply = look_for(acme.client, [route])
+    expect reply.json_at("boreholes")
+      == `[{"id":"A","district":"E","position":{"x":10,"y":10},"drilled_on":"2020-01-01",`
+        + `"depth_cm":1200,"downloaded":true},`
+        + `{"id":"B","district":"E","position":{"x":40,"y":30},"drilled_on":"2024-06-30",`
+        + `"depth_cm":3000,"downloaded":false},`
+        + `{"id":"C","district":"E","position":{"x":37,"y":34},"drilled_on":"2024-07-01",`
+        + `"depth_cm":2000,"downloaded":false}]`
+    expect reply.json_at("next") == "null" and reply.json_at("districts") == summary_of_e
+    expect look_for(acme.client, [route]).body == reply.body
+    expect downloads_of(head, acme) == "+A"
+  })
+}
+
+test "a look needs an account, and a steward's has only summaries" with scenarios {
+  with_server(() => {
+    (head, _) = survey_e()
+    expect look_for(anonymous(), [route]).status() == 401
+    reply = look_for(head, [route])
+    expect ids_in(reply) == "" and reply.json_at("districts") == summary_of_e
+  })
+}
+
 // Makes a contractor with ground of their own, for the next two tests. Those find every route by
 // themselves, and this sends one working request to each that they couldn't guess.
 fn set_up_customer(name: Str) -> Customer {
@@ -1679,8 +1715,15 @@ fn set_up_customer(name: Str) -> Customer {
 
   filters = `"min_depth_cm":100,"soils":["clay"],"drilled_since":"2026-01-01"`
   _ = visible_to(firm)
-  _ = search_for(firm.client, [`"area":` + rectangle(0, 0, 99, 99)])
-  _ = search_for(firm.client, [corridor([(0, y), (20, y)], 5), filters])
+  for shape in [
+    copy all_of_e,
+    "\"area\":{rectangle(0, 0, 99, 99)}",
+    corridor([(0, y), (20, y)], 5),
+  ] {
+    _ = look_for(firm.client, [shape, filters])
+    _ = search_for(firm.client, [shape, filters])
+  }
+
   _ = firm.client.post("/boreholes/{name}-hole/download", "")
 
   spare = log_in(name)

@@ -1,13 +1,14 @@
 // The routes by which contractors get records. They're writes, since each record that's sent is
-// saved as downloaded.
+// saved as downloaded, or as looked at. None uses `database.write`, which would store the reply for
+// a repeated idempotency key and so let it outlast the license.
 import error
 import json { Json }
 import time
 import server/http { Request, SignedIn }
 import server/rules
 import server/verbs { Verbs }
-import ./access { PageSize, Search }
-import ./borehole { Depth, Record, Soil }
+import ./access { Page, PageSize, Search }
+import ./borehole { Depth, Record, Sighting, Soil }
 import ./corridor { Corridor, Line }
 import ./criteria { any_borehole, Criteria }
 import ./grid { Distance, Rectangle }
@@ -18,8 +19,13 @@ import ./state { database }
 import ./tally { Summary }
 
 pub fn add_routes(edit router: http.Router<Text>) {
-  // A page of the largest records takes longer to encode than the usual limit allows.
-  router.with(http.Options { cpu: 10s }, group => group.write("POST /search", search))
+  // A page of the largest records takes longer to encode than the usual limit allows, and so does a
+  // scan of a whole city along the longest line.
+  router.with(http.Options { cpu: 10s }, group => {
+    group.write("POST /search", search)
+    group.write("POST /look", look)
+  })
+
   router.write("POST /boreholes/:id/download", download)
 }
 
@@ -60,12 +66,28 @@ Results is Json { writes_null = true }
 
 fn search(caller: SignedIn<Text>, request: Request, body: SearchBody) -> Results {
   wanted = body.to_search()
-  now = Clock.now()
-
-  // The scan is done as a read, so that it doesn't hold up other writers.
-  page = database.read(request, state => access.look_up(state, caller.id, wanted, now))
+  page = look_up(caller, request, wanted)
   boreholes = hand_over(caller, page.ids, wanted.criteria)
   Results { boreholes, next: page.next, districts: page.districts }
+}
+
+data Sightings { boreholes: List<Sighting>, next: Id?, districts: List<Summary> }
+Sightings is Json { writes_null = true }
+
+fn look(caller: SignedIn<Text>, request: Request, body: SearchBody) -> Sightings {
+  wanted = body.to_search()
+  page = look_up(caller, request, wanted)
+  boreholes = database.change(rules.caller(caller), (state, tx) => {
+    access.show(edit state, tx, page.ids, wanted.criteria)
+  })
+
+  Sightings { boreholes, next: page.next, districts: page.districts }
+}
+
+// The scan is done as a read, so that it doesn't hold up other writers.
+fn look_up(caller: SignedIn<Text>, request: Request, wanted: Search) -> Page {
+  now = Clock.now()
+  database.read(request, state => access.look_up(state, caller.id, wanted, now))
 }
 
 // An unlicensed borehole gets the same 404 as one that doesn't exist.
@@ -73,8 +95,6 @@ fn download(caller: SignedIn<Text>, id: Id) -> Record {
   error.found(hand_over(caller, [id], any_borehole).first())
 }
 
-// This isn't a `database.write`, which would store the reply for a repeated idempotency key and so
-// let it outlast the license.
 fn hand_over(caller: SignedIn<Text>, ids: [Id], criteria: Criteria) -> List<Record> {
   database.change(
     rules.caller(caller),

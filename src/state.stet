@@ -3,6 +3,7 @@ import server/saved_state { Tx }
 import server/store
 import ./boundaries { Boundaries }
 import ./id { Id }
+import ./license { License }
 import ./survey { Survey }
 
 // A contractor's account has role 0.
@@ -10,13 +11,19 @@ pub const steward_role = 1
 
 pub data Contractor { name: Text }
 
+// A time for each contractor and borehole.
+pub type Marks = store.Table<(Text, Id), Moment>
+
 pub type State {
   pub contractors: store.Table<Text, Contractor> = store.Table(),  // by the id of their account
   pub survey: Survey = Survey(),
   pub boundaries: Boundaries = Boundaries(),
 
   // When each contractor was first sent each record.
-  pub downloads: store.Table<(Text, Id), Moment> = store.Table(),
+  pub downloads: Marks = store.Table(),
+
+  // When each contractor was first sent each borehole in a look.
+  pub looks: Marks = store.Table(),
 
   pub readonly revision: Int = 0,  // It goes up whenever the survey or the boundaries change.
 }
@@ -61,6 +68,15 @@ pub fn State.is_unchanged_since(self, revision: Int, at: Moment, now: Moment) ->
   revision == @revision and not @boundaries.has_expiry_between(at, now)
 }
 
+// Whether every mark that differs from `before` is the caller's, on a borehole in their license.
+fn are_licensed(marks: Marks, before: Marks, survey: Survey, license: License, tx: Tx) -> Bool {
+  marks.all_changes(before, ((contractor, id), _, _) => {
+    contractor == tx.user_id
+      and survey.position(id) is some(position)
+      and license.covers(position, tx.now)
+  })
+}
+
 pub const database = saved_state.Database<State>.new()
 
 pub State is saved_state.Stored {
@@ -70,7 +86,7 @@ pub State is saved_state.Stored {
 
   fn rules(before: State, after: State, edit tx: Tx) {
     // A new table won't compile until it's listed here.
-    State { contractors, survey, boundaries, downloads, revision: _ } = after
+    State { contractors, survey, boundaries, downloads, looks, revision: _ } = after
     is_steward = tx.role >= steward_role
 
     kept_contractors = tx.keeps_rule(
@@ -115,12 +131,7 @@ pub State is saved_state.Stored {
     proved require kept_every_contractor
 
     license = boundaries.license(tx.user_id)
-    is_licensed = downloads.all_changes(before.downloads, ((contractor, id), _, _) => {
-      contractor == tx.user_id
-        and survey.position(id) is some(position)
-        and license.covers(position, tx.now)
-    })
-
+    is_licensed = are_licensed(downloads, before.downloads, survey, license, tx)
     kept_is_licensed =
       tx.keeps_rule("a contractor downloads only what they're licensed for", is_licensed)
     proved require kept_is_licensed
@@ -130,6 +141,16 @@ pub State is saved_state.Stored {
       downloads.all_old_rows(before.downloads, _ => false),
     )
     proved require kept_every_download
+
+    kept_looks_licensed = tx.keeps_rule(
+      "a contractor looks only at what they're licensed for",
+      are_licensed(looks, before.looks, survey, license, tx),
+    )
+    proved require kept_looks_licensed
+
+    kept_every_look =
+      tx.keeps_rule("a look is never forgotten", looks.all_old_rows(before.looks, _ => false))
+    proved require kept_every_look
 
     if not tx.skips_proof {
       // A review is good for as long as the revision stays the same.

@@ -9,7 +9,7 @@ import ./survey { District }
 
 const start = Moment.epoch()
 
-// Ann is licensed for "near" and "seen" for an hour, and has downloaded "seen".
+// Ann is licensed for "near" and "seen" for an hour, and has downloaded "seen" after a look.
 fn example() -> State {
   var state = State {}
   state.contractors.put("ann", Contractor { name: "ann" })
@@ -22,6 +22,7 @@ fn example() -> State {
   area: Outline = [(0, 0), (9, 0), (0, 9)]
   grant = NewGrant { id: "first", contractor: "ann", area, expires_at: start + 1h }
   _ = state.boundaries.apply(:grant(grant), start)
+  state.looks.put(("ann", "seen"), start - 2h)
   state.downloads.put(("ann", "seen"), start - 1h)
   state
 }
@@ -98,4 +99,17 @@ test "a contractor downloads only what they're licensed for" {
 test "a download is never forgotten" {
   expect not is_allowed("ann", 0, state => state.downloads.remove(("ann", "seen")))
   expect not is_allowed("ann", 0, state => state.downloads.put(("ann", "seen"), start))
+}
+
+test "a contractor looks only at what they're licensed for" {
+  expect is_allowed("ann", 0, state => state.looks.put(("ann", "near"), start))
+  expect not is_allowed("ann", 0, state => state.looks.put(("ann", "far"), start))
+  expect not is_allowed("ann", 0, state => state.looks.put(("bo", "near"), start))
+  expect not is_allowed("bo", 0, state => state.looks.put(("bo", "near"), start))
+  expect not is_allowed("ann", 0, state => state.looks.put(("ann", "near"), start), start + 1h)
+}
+
+test "a look is never forgotten" {
+  expect not is_allowed("ann", 0, state => state.looks.remove(("ann", "seen")))
+  expect not is_allowed("ann", 0, state => state.looks.put(("ann", "seen"), start))
 }
