@@ -268,10 +268,17 @@ fn drill_a_row(steward: TestClient) {
   expect add_boreholes(steward, records).status() == 201
 }
 
-fn starred(entry: Entry) -> Text { "{entry.borehole}{if entry.downloaded { "*" } else { "" }}" }
+fn starred(entry: Entry) -> Text {
+  match (entry.downloaded, entry.located) {
+    (true, true) => "{entry.borehole}*"
+    (false, true) => "{entry.borehole}^"
+    (false, false) => "{entry.borehole}"
+    (true, false) => panic("a download isn't located")
+  }
+}
 
-// Writes a preview as in "acme +a -b* ~c", where a star marks a record that was downloaded, and a
-// tilde is a loss at the new expiry.
+// Writes a preview as in "acme +a -b* ~c^", where a star marks a record that was downloaded, a
+// caret one that's only located, and a tilde is a loss at the new expiry.
 fn listed(reply: Reply) -> Text {
   var words = List<Text>()
   previewed = json.try_decode<Preview>(reply.body) else panic("that is no preview")
@@ -1280,8 +1287,9 @@ test "shortening a grant lists what will be lost when it ends" with scenarios {
     _ = make(head, withdraw("p", none, rectangle(15, 15, 25, 25)))
     _ = acme.client.post("/boreholes/A/download", "")
 
-    a = `{"borehole":"A","downloaded":true}`
-    (b, c) = (`{"borehole":"B","downloaded":false}`, `{"borehole":"C","downloaded":false}`)
+    a = `{"borehole":"A","downloaded":true,"located":true}`
+    b = `{"borehole":"B","downloaded":false,"located":false}`
+    c = `{"borehole":"C","downloaded":false,"located":false}`
     shortening = set_expiry("g", new_year(2030))
     previewed = preview_of(head, shortening)
     expect previewed.int_at("contractors.size") == 1
@@ -1692,6 +1700,88 @@ test "a look needs an account, and a steward's has only summaries" with scenario
     reply = look_for(head, [route])
     expect ids_in(reply) == "" and reply.json_at("districts") == summary_of_e
   })
+}
+
+test "a preview marks what's located, even after a restart, and a later look doesn't spoil it"
+    with scenarios {
+  with_server(() => {
+    (head, acme) = survey_e()
+    _ = acme.client.post("/boreholes/A/download", "")
+    _ = look_for(acme.client, [route])
+
+    kill()
+    start([])
+    previewed = preview_of(head, revoke("g"))
+    expect listed(previewed) == "Acme -A* -B^ -C^ -D -F"
+    expect ids_in(look_for(acme.client, [all_of_e])) == "A B C D F"
+    expect approve(head, revoke("g"), previewed).status() == 204
+  })
+}
+
+test "only what was sent is located, for that contractor, in every list and after a correction"
+    with scenarios {
+  with_server(() => {
+    (head, acme) = survey_e()
+    _ = make(head, grant("h", add_firm(head, "Bora"), rectangle(0, 0, 20, 20)))
+    expect_refusal(look_for(acme.client, [route, `"soils":[]`]), "bad_request")
+    expect_refusal(look_for(acme.client, [`"area":[[0,0],[99,99],[99,0],[0,99]]`]), "bad_polygon")
+
+    // This looks ahead to C, to see if there's another page, but doesn't send it.
+    expect look_for(acme.client, [route, `"limit":2`]).text_at("next") == "B"
+    expect correct(head, "B", "E", 5, 90).status() == 204
+
+    shortening = set_expiry("g", "2027-03-02T00:00:00Z")
+    expect listed(preview_of(head, shortening)) == "Acme ~A^ ~B^ ~C ~D ~F"
+    expect make(head, withdraw("p", none, rectangle(0, 0, 100, 100)))
+      == "Acme -A^ -B^ -C -D -F Bora -A"
+    expect make(head, change_of("restore", [("patch", "p")])) == "Acme +A^ +B^ +C +D +F Bora +A"
+  })
+}
+
+test "whatever fails, a position that was sent is on record" with scenarios {
+  with_server(() => {
+    (head, acme) = survey_e()
+
+    // The later look has nothing to save, but still mustn't answer until the earlier one's saved.
+    replies = simulate(() => tasks.map_index(2, _ => look_for(acme.client, [route])))
+    for reply in replies {
+      if reply.end is :status(200) {
+        expect ids_in(reply) == "A B C"
+        expect listed(preview_of(head, revoke("g"))) == "Acme -A^ -B^ -C^ -D -F"
+      }
+    }
+  })
+}
+
+test "a look that races with a revocation or a correction locates just what it sends"
+    with scenarios {
+  with_server(() => {
+    (head, acme) = survey_e()
+    previewed = preview_of(head, revoke("g"))
+    rival = each("revocation", "off the license", "off the route", "too shallow")
+    shallow = drilled("B", 40, 30, "2024-06-30", [("rock", 2999)]).replace(`"id":"B",`, "")
+    replies = simulate(only: [], () => tasks.map_index(3, i => match (i, rival) {
+      (1, "revocation") => approve(head, revoke("g"), previewed)
+      (1, "off the license") => head.put("/boreholes/B", moved_b(64, 48))
+      (1, "off the route") => head.put("/boreholes/B", moved_b(40, 90))
+      (1, _) => head.put("/boreholes/B", shallow)
+      else => look_for(acme.client, [route, `"min_depth_cm":3000`])
+    }))
+
+    expect replies[1].status() == 204
+    sent = [replies[0].json_at("boreholes"), replies[2].json_at("boreholes")]
+    as_it_was = `[{"id":"B","district":"E","position":{"x":40,"y":30},"drilled_on":"2024-06-30",`
+      + `"depth_cm":3000,"downloaded":false}]`
+    expect sent.all(it => it == "[]" or it == as_it_was)
+
+    _ = make(head, grant("whole", acme, rectangle(0, 0, 100, 100)))
+    b = if sent.all(it => it == "[]") { "B" } else { "B^" }
+    expect make(head, withdraw("p", acme, rectangle(0, 0, 100, 100))) == "Acme -A -{b} -C -D -F -H"
+  })
+}
+
+fn moved_b(x: Int, y: Int) -> Text {
+  drilled("B", x, y, "2024-06-30", [("fill", 200), ("rock", 3000)]).replace(`"id":"B",`, "")
 }
 
 // Makes a contractor with ground of their own, for the next two tests. Those find every route by

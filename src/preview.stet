@@ -13,7 +13,7 @@ import ./pins { would_pin }
 import ./state { may_see, State }
 import ./survey { are_in_order, Site, Survey }
 
-pub data Entry { borehole: Id, downloaded: Bool }
+pub data Entry { borehole: Id, downloaded: Bool, located: Bool }
 
 // What one contractor would gain and lose, in the order of the boreholes' ids. The last list is
 // what they'd lose once a shortened grant had ended.
@@ -122,7 +122,7 @@ spec fn are_by_contractor(listed: [Impact]) -> Bool {
   }
 }
 
-// Whether each borehole comes once and in order, and is marked if the contractor has downloaded it.
+// Whether each borehole comes once and in order, and has the contractor's own marks.
 spec fn are_well_formed(entries: [Entry], state: State, contractor: Str) -> Bool {
   is_in_order = every j in 0..entries.size {
     every i in 0..j { entries[i].borehole < entries[j].borehole }
@@ -130,6 +130,7 @@ spec fn are_well_formed(entries: [Entry], state: State, contractor: Str) -> Bool
 
   is_in_order and every entry in entries {
     entry.downloaded == (state.downloads.row((contractor, entry.borehole)) is not none)
+      and entry.located == state.has_located(contractor, entry.borehole)
   }
 }
 
@@ -220,10 +221,13 @@ fn only_under(
 
   sites
     .filter(site => license.covers(site.position, now) and not other.covers(site.position, now))
-    .map(site => Entry {
-      borehole: site.id,
-      downloaded: state.downloads.has((contractor, site.id)),
-    })
+    .map(site => entry_for(state, contractor, site.id))
+}
+
+// A full record has the position too, so what's downloaded is located with no look.
+fn entry_for(state: State, contractor: Str, id: Id) -> Entry {
+  downloaded = state.downloads.has((contractor, id))
+  Entry { borehole: id, downloaded, located: downloaded or state.looks.has((contractor, id)) }
 }
 
 // Whether the sites are real, and include each borehole that `only_under` has to list.
@@ -261,8 +265,8 @@ spec fn lists(
 }
 
 // Making the change raises `times_made`, which ends every fingerprint issued for it until then.
-// This leaves out what's been downloaded, or a contractor could hold off a change by downloading
-// one more record after each preview.
+// This leaves out what's been downloaded or located, or a contractor could hold off a change by
+// asking for one more record after each preview.
 fn fingerprint_of(change: Change, times_made: Int, contractors: [Impact]) -> Text {
   var hash = sha256.Sha256()
   hash.add(json.encode((change, times_made)))

@@ -90,10 +90,11 @@ test "a review lapses when a borehole is added, or corrected into or out of its 
   expect not state.boundaries.grants.has("g")
 }
 
-test "a review outlasts a download, and a new contractor" {
+test "a review outlasts a download, a look and a new contractor" {
   var state = example()
   reviewed = reviewed_at_start(state, revocation)
   change_state(edit state, draft => draft.downloads.put(("acme", "near"), start))
+  change_state(edit state, draft => draft.looks.put(("acme", "near"), start))
   change_state(edit state, draft => draft.contractors.put("bora", Contractor { name: "bora" }))
   save(edit state, reviewed, start)
   expect not state.boundaries.grants.has("g")
@@ -116,8 +117,14 @@ fn impacts_from(bits: Int) -> List<Impact> {
 
 fn entries_from(bits: Int) -> List<Entry> {
   var entries = List<Entry>()
-  if (bits & 1) != 0 { entries.push(Entry { borehole: "a", downloaded: false }) }
-  if (bits & 2) != 0 { entries.push(Entry { borehole: "b", downloaded: false }) }
+  if (bits & 1) != 0 {
+    entries.push(Entry { borehole: "a", downloaded: false, located: false })
+  }
+
+  if (bits & 2) != 0 {
+    entries.push(Entry { borehole: "b", downloaded: false, located: false })
+  }
+
   entries
 }
 

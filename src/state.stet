@@ -32,6 +32,11 @@ pub State is store.Tables
 
 pub fn State.new() -> State { State {} }
 
+// Whether the contractor has been sent the borehole's position, in a look or in full.
+pub spec fn State.has_located(self, contractor: Str, id: Id) -> Bool {
+  @looks.row((contractor, id)) is not none or @downloads.row((contractor, id)) is not none
+}
+
 // Whether there's such a borehole, and the contractor is licensed for it.
 pub spec fn may_see(
   survey: Survey,
