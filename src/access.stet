@@ -1,7 +1,8 @@
 // The one way by which a contractor gets a borehole's record, or its position.
+import json { Json }
 import server/saved_state { Tx }
 import ./borehole { Record, Sighting }
-import ./criteria { Criteria }
+import ./criteria { any_borehole, Criteria }
 import ./id { Id }
 import ./state { may_see, State }
 import ./tally { Summary }
@@ -122,6 +123,17 @@ pub fn hand_over(edit state: State, tx: Tx, ids: [Id], criteria: Criteria) -> Li
   }
 
   records
+}
+
+pub data Delivery is Json { boreholes: List<Record>, unavailable: List<Id> }
+
+// Hands over the licensed records among the ids. An unlicensed id is answered like an unknown one.
+pub fn deliver(edit state: State, tx: Tx, ids: [Id]) -> Delivery {
+  var distinct = ids.sorted()
+  distinct.dedup()
+  boreholes = hand_over(edit state, tx, distinct, any_borehole)
+  unavailable = distinct.filter(id => not boreholes.any(record => record.id == id))
+  Delivery { boreholes, unavailable }
 }
 
 // Returns what a look shows of the boreholes that `hand_over` would send, and saves them as looked

@@ -1784,6 +1784,84 @@ fn moved_b(x: Int, y: Int) -> Text {
   drilled("B", x, y, "2024-06-30", [("fill", 200), ("rock", 3000)]).replace(`"id":"B",`, "")
 }
 
+fn download_all(client: TestClient, ids: [Text]) -> Reply {
+  client.post("/downloads", "\{\"ids\":{json.encode(ids)}}")
+}
+
+test "a selection gives its licensed records in order, and downloads only those" with scenarios {
+  with_server(() => {
+    (head, acme) = survey_e()
+    _ = look_for(acme.client, [route])
+    expect make(head, withdraw("p", none, rectangle(39, 29, 41, 31))) == "Acme -B^"
+
+    reply = download_all(acme.client, ["Z", "C", "H", "B", "A", "C", "Z"])
+    expect reply.json_at("boreholes")
+      == "[{head.get("/boreholes/A").body},{head.get("/boreholes/C").body}]"
+    expect reply.json_at("unavailable") == `["B","H","Z"]`
+    expect downloads_of(head, acme) == "+A +C"
+    expect ids_in(look_for(acme.client, [route])) == "A C"
+
+    expect download_all(head, ["A"]).body == `{"boreholes":[],"unavailable":["A"]}`
+    expect download_all(anonymous(), ["A"]).status() == 401
+  })
+}
+
+test "a selection has 1 to 200 ids" with scenarios {
+  with_server(() => {
+    (head, acme) = survey_e()
+    most = List.filled_by(200, i => if i == 0 { "A" } else { "Z{i}" })
+    expect_refusal(download_all(acme.client, []), "bad_request")
+    expect_refusal(download_all(acme.client, most + most[..1]), "bad_request")
+    expect_refusal(download_all(acme.client, ["A", "not an id"]), "bad_request")
+    expect_refusal(acme.client.post("/downloads", `{}`), "bad_request")
+    expect downloads_of(head, acme) == ""
+
+    reply = download_all(acme.client, most)
+    expect ids_in(reply) == "A" and reply.int_at("unavailable.size") == 199
+  })
+}
+
+test "a look or a selection that's repeated with its idempotency key is judged afresh"
+    with scenarios {
+  with_server(() => {
+    (head, acme) = survey_e()
+    looker = acme.client.with_header("idempotency-key", "look")
+    downloader = acme.client.with_header("idempotency-key", "download")
+    expect ids_in(look_for(looker, [route])) == "A B C"
+    expect ids_in(download_all(downloader, ["A"])) == "A"
+
+    _ = make(head, revoke("g"))
+    expect ids_in(look_for(looker, [route])) == ""
+    expect download_all(downloader, ["A"]).body == `{"boreholes":[],"unavailable":["A"]}`
+  })
+}
+
+test "whatever fails, a selection that races with a revocation is on record if it was sent"
+    with scenarios {
+  with_server(() => {
+    (head, acme) = survey_e()
+    previewed = preview_of(head, revoke("g"))
+    replies = simulate(() => tasks.map_index(3, i => {
+      if i == 1 {
+        approve(head, revoke("g"), previewed)
+      } else {
+        download_all(acme.client, ["A", "B"])
+      }
+    }))
+
+    for reply in [replies[0], replies[2]] {
+      if reply.end is not :status(200) { continue }
+      if ids_in(reply) == "" {
+        expect reply.json_at("unavailable") == `["A","B"]`
+      } else {
+        expect ids_in(reply) == "A B" and reply.json_at("unavailable") == "[]"
+        expect downloads_of(head, acme)
+          == if ids_in(look_for(acme.client, [route])) == "" { "-A -B" } else { "+A +B" }
+      }
+    }
+  })
+}
+
 // Makes a contractor with ground of their own, for the next two tests. Those find every route by
 // themselves, and this sends one working request to each that they couldn't guess.
 fn set_up_customer(name: Str) -> Customer {
@@ -1815,6 +1893,7 @@ fn set_up_customer(name: Str) -> Customer {
   }
 
   _ = firm.client.post("/boreholes/{name}-hole/download", "")
+  _ = download_all(firm.client, ["{name}-hole"])
 
   spare = log_in(name)
   Customer {

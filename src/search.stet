@@ -7,7 +7,7 @@ import time
 import server/http { Request, SignedIn }
 import server/rules
 import server/verbs { Verbs }
-import ./access { Page, PageSize, Search }
+import ./access { Delivery, Page, PageSize, Search }
 import ./borehole { Depth, Record, Sighting, Soil }
 import ./corridor { Corridor, Line }
 import ./criteria { any_borehole, Criteria }
@@ -24,6 +24,7 @@ pub fn add_routes(edit router: http.Router<Text>) {
   router.with(http.Options { cpu: 10s }, group => {
     group.write("POST /search", search)
     group.write("POST /look", look)
+    group.write("POST /downloads", download_selection)
   })
 
   router.write("POST /boreholes/:id/download", download)
@@ -93,6 +94,16 @@ fn look_up(caller: SignedIn<Text>, request: Request, wanted: Search) -> Page {
 // An unlicensed borehole gets the same 404 as one that doesn't exist.
 fn download(caller: SignedIn<Text>, id: Id) -> Record {
   error.found(hand_over(caller, [id], any_borehole).first())
+}
+
+type Ids = List<Id> where 1 <= it.size <= 200, "must be 1 to 200 ids"
+data Selection is Json { ids: Ids }
+
+fn download_selection(caller: SignedIn<Text>, selection: Selection) -> Delivery {
+  database.change(
+    rules.caller(caller),
+    (state, tx) => access.deliver(edit state, tx, selection.ids),
+  )
 }
 
 fn hand_over(caller: SignedIn<Text>, ids: [Id], criteria: Criteria) -> List<Record> {
