@@ -1454,6 +1454,9 @@ fn drilled(id: Str, x: Int, y: Int, date: Str, layers: [(Text, Int)]) -> Text {
     + "\"drilled_on\":\"{date}\",\"layers\":[{strata.join(",")}]}"
 }
 
+// A record as a correction sends it.
+fn without_id(whole: Str) -> Text { "\{{whole.cut(',').1 else panic("that is no record")}" }
+
 // Drills six boreholes in E, and licenses Acme for all but H. Returns the head steward and Acme.
 fn survey_e() -> (TestClient, Firm) {
   head = draw_e()
@@ -1649,7 +1652,7 @@ test "a search that races with a correction never sends a record that has stoppe
     (head, acme) = survey_e()
     matching = drilled("C", 37, 34, "2024-07-01", [("sand", 2000)])
     (was, now) = each(("37", "36"), ("2000", "1999"), ("sand", "silt"), ("07-01", "06-30"))
-    correction = matching.replace(`"id":"C",`, "").replace(was, now)
+    correction = without_id(matching).replace(was, now)
     filters = `"min_depth_cm":2000,"soils":["sand"],"drilled_since":"2024-07-01"`
     replies = simulate(only: [], () => tasks.map_index(3, i => {
       if i == 1 {
@@ -1759,7 +1762,7 @@ test "a look that races with a revocation or a correction locates just what it s
     (head, acme) = survey_e()
     previewed = preview_of(head, revoke("g"))
     rival = each("revocation", "off the license", "off the route", "too shallow")
-    shallow = drilled("B", 40, 30, "2024-06-30", [("rock", 2999)]).replace(`"id":"B",`, "")
+    shallow = without_id(drilled("B", 40, 30, "2024-06-30", [("rock", 2999)]))
     replies = simulate(only: [], () => tasks.map_index(3, i => match (i, rival) {
       (1, "revocation") => approve(head, revoke("g"), previewed)
       (1, "off the license") => head.put("/boreholes/B", moved_b(64, 48))
@@ -1781,7 +1784,7 @@ test "a look that races with a revocation or a correction locates just what it s
 }
 
 fn moved_b(x: Int, y: Int) -> Text {
-  drilled("B", x, y, "2024-06-30", [("fill", 200), ("rock", 3000)]).replace(`"id":"B",`, "")
+  without_id(drilled("B", x, y, "2024-06-30", [("fill", 200), ("rock", 3000)]))
 }
 
 fn download_all(client: TestClient, ids: [Text]) -> Reply {
@@ -1859,6 +1862,103 @@ test "whatever fails, a selection that races with a revocation is on record if i
           == if ids_in(look_for(acme.client, [route])) == "" { "-A -B" } else { "+A +B" }
       }
     }
+  })
+}
+
+// A modeled borehole's record.
+fn logged(plain: Model, id: Str) -> Text {
+  (at, log) = (plain.boreholes[id], plain.logs[id])
+  drilled(id, at.0, at.1, log.date, List.filled_by(log.soils.size, i => (log.soils[i], i + 1)))
+}
+
+// Follows a search or a look through all of its pages, and checks that they hold just these ids.
+fn expect_pages(client: TestClient, path: Str, members: List<Text>, ids: [Text]) {
+  var after = "null"
+  for first in 0..max(ids.size, 1) by 4 {
+    reply = client.post(path, "\{{members.join(",")},\"limit\":4,\"after\":{after}}")
+    expect ids_in(reply) == ids[first..].first_items(4).join(" ")
+    after = reply.json_at("next")
+    expect after == if first + 4 < ids.size { json.quote(ids[first + 3]) } else { "null" }
+  }
+}
+
+test "shapes, filters, looks and selections match a plain model" (seed: u64) with scenarios {
+  set_time_limit(120s)
+  with_server(() => {
+    head = draw_e()
+    names: List<Text> = ["acme", "bora"]
+    firms = names.map(name => add_firm(head, name))
+    var rng = random.new(seed), plain = Model()
+    ids = plain.boreholes.keys()
+    for id in ids { plain.logs[id] = model.draw_log(edit rng) }
+    expect add_boreholes(head, ids.map(id => logged(plain, id))).status() == 201
+
+    // Acme starts with every borehole, so that most searches have something to find.
+    plain.deals["all"] = Deal { firm: 0, spots: Set.of(model.all_spots()), last_day: 0 }
+    _ = make(head, grant("all", firms[0], rectangle(-1, -1, 9, 9), end_of_day(0)))
+
+    for step in 0..12 {
+      firm = rng.below(3) / 2
+      (members, found) = plain.draw_search(edit rng, firm)
+      if rng.below(3) > 0 {
+        expect_pages(firms[firm].client, "/look", members, found)
+        for id in found { plain.looked_at.add((firm, id)) }
+      }
+
+      if rng.below(2) == 0 {
+        expect_pages(firms[firm].client, "/search", members, found)
+        for id in found { plain.downloaded.add((firm, id)) }
+      } else {
+        chosen = List.filled_by(1 + rng.below(4), _ => "{rng.below(7)}_{rng.below(3)}")
+        (distinct, licensed) = (Set.of(chosen).keys().sorted(), plain.licensed(firm))
+        sent = distinct.filter(id => licensed.has(id))
+        reply = download_all(firms[firm].client, chosen)
+        expect reply.json_at("boreholes") == "[{sent.map(id => logged(plain, id)).join(",")}]"
+        expect reply.json_at("unavailable") == json.encode(distinct.filter(id => not sent.has(id)))
+        for id in sent { plain.downloaded.add((firm, id)) }
+      }
+
+      id = ids[rng.below(ids.size)]
+      plain.boreholes[id] = (rng.below(model.side), rng.below(model.side))
+      plain.logs[id] = model.draw_log(edit rng)
+      expect head.put("/boreholes/{id}", without_id(logged(plain, id))).status() == 204
+
+      before = copy plain
+      if draw_change(edit rng, edit plain, firms, "n{step}") is some(change) {
+        expect make(head, change) == plain.listing(before, names)
+      }
+    }
+
+    // Withdrawing everything shows the marks on every licensed borehole.
+    before = copy plain
+    plain.holes["all"] = Hole { firm: none, spots: Set.of(model.all_spots()) }
+    expect make(head, withdraw("all", none, rectangle(0, 0, 9, 9))) == plain.listing(before, names)
+  })
+}
+
+// "B2" sorts among the licensed ids, and passes every filter.
+test "no shape, filter or selection tells where an unlicensed borehole is" with scenarios {
+  set_time_limit(2m)
+  two_worlds.run(with_server, worlds => {
+    (head, acme) = survey_e()
+    _ = make(head, withdraw("p", acme, rectangle(48, 36, 50, 40)))
+    layers: List<(Text, Int)> = [("sand", 2000)]
+    _ = worlds.secretly_either(
+      owner: head,
+      outsiders: [acme.client],
+      () => add_boreholes(head, [drilled("B2", 48, 36, "2024-07-01", layers)]),  // under the patch
+      () => add_boreholes(head, [drilled("B2", 90, 10, "2024-07-01", layers)]),  // off the grant
+    )
+
+    filters = `"min_depth_cm":2000,"soils":["sand","rock"],"drilled_since":"2024-01-01","limit":1`
+    for shape in [copy route, corridor([(90, 10)], 0), copy `"area":[[0,0],[48,36],[48,0]]`] {
+      for members in [copy shape, "{shape},{filters}"] {
+        _ = look_for(acme.client, [members])
+        _ = search_for(acme.client, [members])
+      }
+    }
+
+    expect download_all(acme.client, ["B", "B2"]).json_at("unavailable") == `["B2"]`
   })
 }
 

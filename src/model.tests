@@ -1,5 +1,6 @@
 // A slow, plain model of the spec, which calls none of the server's code. It keeps each area as the
 // set of its grid points, on a grid that's small enough for boundaries to land on boreholes.
+import json
 import random
 
 pub const side = 6
@@ -49,6 +50,8 @@ pub data Model {
   holes: Map<Text, Hole> = Map(),
   boreholes: Map<Text, Spot> = Map(),
   downloaded: Set<(Int, Text)> = Set(),
+  looked_at: Set<(Int, Text)> = Set(),
+  logs: Map<Text, DrillLog> = Map(),
   districts: Map<Text, Shape> = Map(),
   homes: Map<Text, Text> = Map(),  // each borehole's district
 }
@@ -104,13 +107,15 @@ pub fn Model.listing(self, before: Model, names: [Text]) -> Text {
     later = @cut_short(before, firm)
     if had != has or not later.is_empty() { words.push(name) }
     for (sign, ids) in [("+", has.difference(had)), ("-", had.difference(has)), ("~", later)] {
-      for id in ids.keys().sorted() {
-        words.push("{sign}{id}{if @downloaded.has((firm, id)) { "*" } else { "" }}")
-      }
+      for id in ids.keys().sorted() { words.push("{sign}{id}{@mark(firm, id)}") }
     }
   }
 
   words.join(" ")
+}
+
+fn Model.mark(self, firm: Int, id: Text) -> Str {
+  if @downloaded.has((firm, id)) { "*" } else if @looked_at.has((firm, id)) { "^" } else { "" }
 }
 
 // What the firm has been sent, written as in "+0_1 -2_2", where a plus is still licensed.
@@ -137,4 +142,84 @@ pub fn Model.newly_pinned(self, before: Model, firm: Int) -> List<Text> {
       before.boreholes.get(id) == @boreholes[id] and before.is_pinned(firm, id, Set.of(all_spots()))
     @is_pinned(firm, id, before.districts[@homes[id]].spots) and not was_pinned
   })
+}
+
+// What was found in a borehole. Each layer is 1 cm thick.
+pub data DrillLog { date: Text, soils: List<Text> }
+
+fn draw_date(edit rng: random.Rng) -> Text {
+  "202{rng.below(2)}-0{1 + rng.below(2)}-0{1 + rng.below(2)}"
+}
+
+fn draw_soils(edit rng: random.Rng) -> List<Text> {
+  soils: List<Text> = ["fill", "peat", "clay", "rock"]
+  List.filled_by(1 + rng.below(3), _ => soils[rng.below(soils.size)])
+}
+
+pub fn draw_log(edit rng: random.Rng) -> DrillLog {
+  DrillLog { date: draw_date(edit rng), soils: draw_soils(edit rng) }
+}
+
+// Walks along the edge in steps that are fine enough to land on its point nearest to any spot.
+fn passes_near(from: Spot, to: Spot, spot: Spot, within: Int) -> Bool {
+  (east, north) = (to.0 - from.0, to.1 - from.1)
+  steps = max(east * east + north * north, 1)
+  for step in 0..=steps {
+    gap = ((from.0 - spot.0) * steps + east * step, (from.1 - spot.1) * steps + north * step)
+    if gap.0.pow(2) + gap.1.pow(2) <= (within * steps).pow(2) { return true }
+  }
+
+  false
+}
+
+// Draws a search's shape. Returns its JSON member, and its spots.
+fn draw_ground(edit rng: random.Rng) -> (Text, List<Spot>) {
+  match rng.below(4) {
+    0 => {
+      (x, y) = (rng.below(side), rng.below(side))
+      member = "\"window\":\{\"min_x\":{x - 2},\"min_y\":{y},\"max_x\":{x},\"max_y\":{y + 3}}"
+      (member, all_spots().filter(at => x - 2 <= at.0 <= x and y <= at.1 <= y + 3))
+    }
+    1 => {
+      shape = draw_shape(edit rng)
+      ("\"area\":{json.encode(shape.corners)}", shape.spots.keys())
+    }
+    else => {
+      line =
+        List.filled_by(1 + rng.below(4), _ => (rng.below(side + 2) - 1, rng.below(side + 2) - 1))
+      within = rng.below(3)
+      edges = List.filled_by(line.size, i => (line[i], line.get(i + 1) else line[i]))
+      member = "\"corridor\":\{\"line\":{json.encode(line)},\"within\":{within}}"
+      (
+        member,
+        all_spots().filter(at => edges.any(((from, to)) => passes_near(from, to, at, within))),
+      )
+    }
+  }
+}
+
+// Draws a search. Returns its JSON members, and the ids that it finds for the firm, in order.
+pub fn Model.draw_search(self, edit rng: random.Rng, firm: Int) -> (List<Text>, List<Text>) {
+  (ground, spots) = draw_ground(edit rng)
+  var members: List<Text> = [ground]
+  var ids = @licensed(firm).keys().sorted().filter(id => spots.has(@boreholes[id]))
+  if rng.below(3) == 0 {
+    depth = rng.below(4)
+    members.push("\"min_depth_cm\":{depth}")
+    ids.retain(id => @logs[id].soils.size >= depth)
+  }
+
+  if rng.below(3) == 0 {
+    soils = draw_soils(edit rng)
+    members.push("\"soils\":{json.encode(soils)}")
+    ids.retain(id => soils.any(soil => @logs[id].soils.has(soil)))
+  }
+
+  if rng.below(3) == 0 {
+    date = draw_date(edit rng)
+    members.push("\"drilled_since\":\"{date}\"")
+    ids.retain(id => @logs[id].date >= date)
+  }
+
+  (members, ids)
 }
