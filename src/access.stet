@@ -51,7 +51,13 @@ pub spec fn is_wanted(state: State, contractor: Str, wanted: Search, id: Id, now
     and if wanted.after is some(last) { last < id } else { true }
 }
 
-spec fn is_match(state: State, contractor: Str, criteria: Criteria, id: Id, now: Moment) -> Bool {
+pub spec fn is_match(
+  state: State,
+  contractor: Str,
+  criteria: Criteria,
+  id: Id,
+  now: Moment,
+) -> Bool {
   may_see(state.survey, state.boundaries, contractor, id, now)
     and state.survey.stored(id) is some(borehole)
     and criteria.are_met_by(borehole)
@@ -116,6 +122,8 @@ pub fn hand_over(edit state: State, tx: Tx, ids: [Id], criteria: Criteria) -> Li
       == if is_sent { some(earlier else tx.now) } else { earlier }
   }
 
+  claim identical(state.looks, old state.looks)
+
   records = still_matching(state, tx, ids, criteria)
   for record in records {
     key = (tx.user_id, record.id)
@@ -129,16 +137,88 @@ pub data Delivery is Json { boreholes: List<Record>, unavailable: List<Id> }
 
 // Hands over the licensed records among the ids. An unlicensed id is answered like an unknown one.
 pub fn deliver(edit state: State, tx: Tx, ids: [Id]) -> Delivery {
-  var distinct = ids.sorted()
-  distinct.dedup()
+  claim are_rising(result.boreholes.map(record => record.id)) and are_rising(result.unavailable)
+  claim every id: Id {
+    is_licensed = may_see(state.survey, state.boundaries, tx.user_id, id, tx.now)
+    (any record in result.boreholes { record.id == id }) == (ids.has(id) and is_licensed)
+      and result.unavailable.has(id) == (ids.has(id) and not is_licensed)
+  }
+
+  claim every record in result.boreholes {
+    state.survey.stored(record.id) == some(record.borehole.value)
+  }
+
+  // Just the records that are returned become downloaded.
+  claim every contractor: Text, id: Id {
+    earlier = (old state).downloads.row((contractor, id))
+    is_sent = contractor == tx.user_id and any record in result.boreholes { record.id == id }
+    state.downloads.row((contractor, id))
+      == if is_sent { some(earlier else tx.now) } else { earlier }
+  }
+
+  claim identical(state.looks, old state.looks)
+
+  distinct = sorted_once(ids)
   boreholes = hand_over(edit state, tx, distinct, any_borehole)
-  unavailable = distinct.filter(id => not boreholes.any(record => record.id == id))
-  Delivery { boreholes, unavailable }
+  sent = boreholes.map(record => record.id)
+  prove every id: Id {
+    is_match(state, tx.user_id, any_borehole, id, tx.now)
+      == may_see(state.survey, state.boundaries, tx.user_id, id, tx.now)
+  }
+
+  prove sent
+    == distinct.filter(id => may_see(state.survey, state.boundaries, tx.user_id, id, tx.now))
+  prove are_rising(sent)
+  prove every id: Id {
+    sent.has(id)
+      == (distinct.has(id) and may_see(state.survey, state.boundaries, tx.user_id, id, tx.now))
+  }
+
+  prove every id: Id {
+    sent.has(id) == any record in boreholes { record.id == id }
+  }
+
+  Delivery { boreholes, unavailable: distinct.filter(id => not sent.has(id)) }
+}
+
+fn sorted_once(ids: [Id]) -> List<Id> {
+  claim are_rising(result)
+  claim every id: Id { result.has(id) == ids.has(id) }
+
+  var sorted = ids.sorted()
+  sorted.dedup()
+  sorted
 }
 
 // Returns what a look shows of the boreholes that `hand_over` would send, and saves them as looked
 // at, in the same change.
 pub fn show(edit state: State, tx: Tx, ids: [Id], criteria: Criteria) -> List<Sighting> {
+  claim result.map(sighting => sighting.id)
+    == ids.filter(id => is_match(state, tx.user_id, criteria, id, tx.now))
+
+  claim every sighting in result {
+    state.boundaries.allow(tx.user_id, sighting.position, tx.now)
+      and state.has_located(tx.user_id, sighting.id)
+  }
+
+  claim every sighting in result {
+    state.survey.stored(sighting.id) is some(stored)
+      and sighting.district == stored.district
+      and sighting.position == stored.position
+      and sighting.drilled_on == stored.drilled_on
+      and sighting.depth_cm == stored.layers[stored.layers.size - 1].bottom_cm
+      and sighting.downloaded == (state.downloads.row((tx.user_id, sighting.id)) is not none)
+  }
+
+  // Nothing else is saved as looked at, and nothing at all as downloaded.
+  claim every contractor: Text, id: Id {
+    earlier = (old state).looks.row((contractor, id))
+    is_sent = contractor == tx.user_id and any sighting in result { sighting.id == id }
+    state.looks.row((contractor, id)) == if is_sent { some(earlier else tx.now) } else { earlier }
+  }
+
+  claim identical(state.downloads, old state.downloads)
+
   records = still_matching(state, tx, ids, criteria)
   for record in records {
     key = (tx.user_id, record.id)
@@ -160,6 +240,15 @@ pub fn show(edit state: State, tx: Tx, ids: [Id], criteria: Criteria) -> List<Si
 
 // The ids may have been found in an earlier state, so nothing about them is taken on trust.
 fn still_matching(state: State, tx: Tx, ids: [Id], criteria: Criteria) -> List<Record> {
+  claim result.map(record => record.id)
+    == ids.filter(id => is_match(state, tx.user_id, criteria, id, tx.now))
+
+  claim every record in result {
+    state.survey.stored(record.id) == some(record.borehole.value)
+      and state.boundaries.allow(tx.user_id, record.borehole.value.position, tx.now)
+      and criteria.are_met_by(record.borehole.value)
+  }
+
   license = state.boundaries.license(tx.user_id)
   var records = List<Record>()
   for id in ids {

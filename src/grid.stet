@@ -1,6 +1,8 @@
 // Points, rectangles and straight edges on the whole-number grid. Nothing here divides or rounds.
 must not panic
 
+part grid_lemmas
+
 import json { Json }
 
 // This range keeps the products in `turn` within 64 bits.
@@ -107,8 +109,42 @@ pub fn Edge.contains(self, point: Point) -> Bool {
     and @turn(point) == 0
 }
 
+spec fn square(n: Int) -> Int { n * n }
+
+// Whether (x, y) is that close to the place that's the fraction `part / whole` of the way from
+// (0, 0) to (east, north). Both sides are multiplied by `whole`, so that nothing is divided.
+spec fn is_close(
+  x: Int,
+  y: Int,
+  east: Int,
+  north: Int,
+  within: Int,
+  part: Int,
+  whole: Int,
+) -> Bool {
+  0 <= part <= whole
+    and whole > 0
+    and square(x * whole - east * part) + square(y * whole - north * part) <= square(within * whole)
+}
+
+// Whether some place on the edge, even one between the grid's points, is that close to the point.
+pub spec fn Edge.passes_within(self, point: Point, within: Int) -> Bool {
+  opaque
+  (x, y) = (point.x - @start.x, point.y - @start.y)
+  any part: Int, whole: Int {
+    is_close(x, y, @end.x - @start.x, @end.y - @start.y, within, part, whole)
+  }
+}
+
 // Whether the shortest distance from the point to the edge is at most `within`.
 pub fn Edge.is_near(self, point: Point, within: Distance) -> Bool {
+  claim result == @passes_within(point, within)
+  claim if result {
+    @start.bounds().including(@end).widened(within).contains(point)
+  }
+
+  proof is_near_is_exact(self, point, within)
+
   // This is how far along the edge the point is, times the edge's length.
   along = (@end.x - @start.x) * (point.x - @start.x) + (@end.y - @start.y) * (point.y - @start.y)
   squared_length = @start.squared_distance(@end)

@@ -1,7 +1,7 @@
 // Proves that what a contractor is sent doesn't depend on where in its district an unlicensed
 // borehole is. Nothing calls this code. README.md says where the proof stops.
 import server/saved_state { Tx }
-import ./access { are_rising, is_wanted, Search }
+import ./access { are_rising, is_match, is_wanted, Search }
 import ./borehole { Borehole }
 import ./criteria { Criteria }
 import ./grid { Point }
@@ -66,7 +66,7 @@ pub fn redrawing_a_district_keeps_states_alike(
   proof_only(look_alike(one, other, contractor, now))
 }
 
-// Any search finds the same ids, with the same `next` and the same summaries.
+// Any search or look finds the same ids, with the same `next` and the same summaries.
 pub fn search_finds_the_same(
   one: State,
   other: State,
@@ -117,4 +117,76 @@ pub fn hand_over_sends_the_same(
   claim result
 
   access.hand_over(edit one, tx, ids, criteria) == access.hand_over(edit other, tx, ids, criteria)
+}
+
+// Any ids from a look are shown in the same way, to a contractor who has downloaded the same.
+pub fn look_shows_the_same(
+  edit one: State,
+  edit other: State,
+  tx: Tx,
+  ids: [Id],
+  criteria: Criteria,
+) -> Bool fails nothing {
+  proved require look_alike(one, other, tx.user_id, tx.now)
+  proved require identical(one.downloads, other.downloads)
+  claim result
+
+  shown = access.show(edit one, tx, ids, criteria)
+  other_shown = access.show(edit other, tx, ids, criteria)
+  proof filter_same(
+    ids,
+    id => is_match(one, tx.user_id, criteria, id, tx.now),
+    id => is_match(other, tx.user_id, criteria, id, tx.now),
+  )
+
+  prove shown.map(it => it.id) == other_shown.map(it => it.id)
+  prove shown.size == other_shown.size
+  prove every i in 0..shown.size { shown[i].id == other_shown[i].id }
+  prove every i in 0..shown.size { shown[i] == other_shown[i] }
+  shown == other_shown
+}
+
+// Any selection is answered with the same records, and the same unavailable ids.
+pub fn selection_gets_the_same(edit one: State, edit other: State, tx: Tx, ids: [Id]) -> Bool
+    fails nothing {
+  proved require look_alike(one, other, tx.user_id, tx.now)
+  claim result
+
+  prove every id: Id {
+    may_see(one.survey, one.boundaries, tx.user_id, id, tx.now)
+      == may_see(other.survey, other.boundaries, tx.user_id, id, tx.now)
+  }
+
+  delivery = access.deliver(edit one, tx, ids)
+  other_delivery = access.deliver(edit other, tx, ids)
+  proof same_members_same_list(delivery.unavailable, other_delivery.unavailable)
+  spec sent = delivery.boreholes.map(record => record.id)
+  spec other_sent = other_delivery.boreholes.map(record => record.id)
+  prove every id: Id {
+    sent.has(id) == any record in delivery.boreholes { record.id == id }
+  }
+
+  prove every id: Id {
+    other_sent.has(id) == any record in other_delivery.boreholes { record.id == id }
+  }
+
+  proof same_members_same_list(sent, other_sent)
+  prove delivery.boreholes.size == other_delivery.boreholes.size
+  prove every i in 0..delivery.boreholes.size {
+    delivery.boreholes[i].id == other_delivery.boreholes[i].id
+  }
+
+  prove every i in 0..delivery.boreholes.size {
+    delivery.boreholes[i] == other_delivery.boreholes[i]
+  }
+
+  delivery == other_delivery
+}
+
+proof fn same_members_same_list(one: [Id], other: [Id]) {
+  require are_rising(one), are_rising(other), every id: Id { one.has(id) == other.has(id) }
+  claim one == other
+
+  lists_start_alike(one, other, min(one.size, other.size))
+  prove one.size == other.size
 }

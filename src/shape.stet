@@ -10,7 +10,7 @@ pub spec fn Shape.holds(self, point: Point) -> Bool {
   match self {
     :window(it) => it.min_x <= point.x <= it.max_x and it.min_y <= point.y <= it.max_y
     :area(polygon) => polygon.contains(point)
-    :corridor(corridor) => corridor.contains(point)
+    :corridor(corridor) => corridor.holds(point)
   }
 }
 
@@ -26,7 +26,7 @@ pub fn Shape.contains(self, point: Point) -> Bool {
 
 pub fn Shape.bounds(self) -> Rectangle {
   claim every point: Point {
-    if @holds(point) { result.contains(point) }
+    if @contains(point) { result.contains(point) }
   }
 
   match self {
