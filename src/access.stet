@@ -161,13 +161,7 @@ pub fn deliver(edit state: State, tx: Tx, ids: [Id]) -> Delivery {
   distinct = sorted_once(ids)
   boreholes = hand_over(edit state, tx, distinct, any_borehole)
   sent = boreholes.map(record => record.id)
-  prove every id: Id {
-    is_match(state, tx.user_id, any_borehole, id, tx.now)
-      == may_see(state.survey, state.boundaries, tx.user_id, id, tx.now)
-  }
 
-  prove sent
-    == distinct.filter(id => may_see(state.survey, state.boundaries, tx.user_id, id, tx.now))
   prove are_rising(sent)
   prove every id: Id {
     sent.has(id)

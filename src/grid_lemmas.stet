@@ -33,6 +33,7 @@ proof fn is_near_is_exact(edge: Edge, point: Point, within: Distance) {
 
   if edge.is_nearest_place_within(point, within) {
     if along <= 0 {
+      // The nearest place is the start, the end, or straight across from the point.
       prove is_close(x, y, east, north, within, 0, 1)
     } else if along >= squared_length {
       prove is_close(x, y, east, north, within, 1, 1)
@@ -42,6 +43,7 @@ proof fn is_near_is_exact(edge: Edge, point: Point, within: Distance) {
   }
 }
 
+// What `is_near` works out, in numbers of any size.
 spec fn Edge.is_nearest_place_within(self, point: Point, within: Int) -> Bool {
   (x, y) = (point.x - @start.x, point.y - @start.y)
   (east, north) = (@end.x - @start.x, @end.y - @start.y)
@@ -68,10 +70,8 @@ proof fn start_is_nearest(
   require is_close(x, y, east, north, within, part, whole)
   claim square(x) + square(y) <= square(within)
 
-  mul_nonnegative(-(east * x + north * y), part * whole)
   prove square(east * part) + square(north * part) >= 0
   prove (square(x) + square(y)) * square(whole) <= square(within) * square(whole)
-  cancel(square(x) + square(y), square(within), square(whole))
 }
 
 // By Pythagoras, the gap to any place on the line is at least the gap straight across to it.
@@ -102,10 +102,9 @@ proof fn foot_is_near(x: Int, y: Int, east: Int, north: Int, within: Int, part: 
   require square(east * y - north * x) <= square(within) * whole
   claim is_close(x, y, east, north, within, part, whole)
 
+  // The gap to that place is at right angles to the edge.
   aside = east * y - north * x
-  prove x * whole - east * part == -north * aside
-  prove y * whole - north * part == east * aside
-  prove square(north * aside) + square(east * aside) == square(aside) * whole
+  prove x * whole - east * part == -north * aside and y * whole - north * part == east * aside
   mul_monotonic(square(aside), square(within) * whole, whole)
 }
 
@@ -115,9 +114,6 @@ proof fn stays_in_range(x: Int, east: Int, other_gap: Int, within: Int, part: In
   claim min(east, 0) - within <= x <= max(east, 0) + within
 
   root_is_bounded(x * whole - east * part, within * whole)
-  prove min(east, 0) * whole <= east * part <= max(east, 0) * whole
-  cancel(x, max(east, 0) + within, whole)
-  cancel(min(east, 0) - within, x, whole)
 }
 
 proof fn root_is_bounded(n: Int, bound: Int) {

@@ -139,10 +139,6 @@ pub fn look_shows_the_same(
     id => is_match(other, tx.user_id, criteria, id, tx.now),
   )
 
-  prove shown.map(it => it.id) == other_shown.map(it => it.id)
-  prove shown.size == other_shown.size
-  prove every i in 0..shown.size { shown[i].id == other_shown[i].id }
-  prove every i in 0..shown.size { shown[i] == other_shown[i] }
   shown == other_shown
 }
 
@@ -152,34 +148,11 @@ pub fn selection_gets_the_same(edit one: State, edit other: State, tx: Tx, ids: 
   proved require look_alike(one, other, tx.user_id, tx.now)
   claim result
 
-  prove every id: Id {
-    may_see(one.survey, one.boundaries, tx.user_id, id, tx.now)
-      == may_see(other.survey, other.boundaries, tx.user_id, id, tx.now)
-  }
-
   delivery = access.deliver(edit one, tx, ids)
   other_delivery = access.deliver(edit other, tx, ids)
-  proof same_members_same_list(delivery.unavailable, other_delivery.unavailable)
   spec sent = delivery.boreholes.map(record => record.id)
   spec other_sent = other_delivery.boreholes.map(record => record.id)
-  prove every id: Id {
-    sent.has(id) == any record in delivery.boreholes { record.id == id }
-  }
-
-  prove every id: Id {
-    other_sent.has(id) == any record in other_delivery.boreholes { record.id == id }
-  }
-
   proof same_members_same_list(sent, other_sent)
-  prove delivery.boreholes.size == other_delivery.boreholes.size
-  prove every i in 0..delivery.boreholes.size {
-    delivery.boreholes[i].id == other_delivery.boreholes[i].id
-  }
-
-  prove every i in 0..delivery.boreholes.size {
-    delivery.boreholes[i] == other_delivery.boreholes[i]
-  }
-
   delivery == other_delivery
 }
 
