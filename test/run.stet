@@ -1,5 +1,5 @@
 // Runs the built server, for what a simulation can't show: real sockets and files, a city's worth
-// of boreholes, and the largest polygons, batches and pages.
+// of boreholes, and the largest polygons, corridors, batches, pages and selections.
 import exec
 import json { Json }
 import web
@@ -8,12 +8,17 @@ import ./client {
   Proposal, start,
 }
 
-data Entry { downloaded: Bool }
+data Entry { downloaded: Bool, located: Bool }
 data Impact { gains: List<Entry>, losses: List<Entry>, losses_at_expiry: List<Entry> }
 data Preview is Json { contractors: List<Impact>, fingerprint: Text }
 data Record { id: Text }
 data Summary { boreholes: Int }
 data Results is Json { boreholes: List<Record>, districts: List<Summary> }
+
+data Corridor { line: Outline, within: Int }
+data Route is Json { corridor: Corridor }
+data Selection is Json { ids: List<Text> }
+data Delivery is Json { boreholes: List<Record>, unavailable: List<Text> }
 
 const city_size = 100_000
 
@@ -54,6 +59,22 @@ fn largest_page(contractor: web.Client) -> Results {
   json.decode<Results>(contractor.request("/search", request).body)
 }
 
+// The line crosses the grid again and again, so every borehole is measured against each of its
+// edges. It misses them all until it ends at this one.
+fn longest_route_to(contractor: web.Client, verb: Str, number: Int) -> List<Record> {
+  far = 1_000_000_000
+  var line = List.filled_by(999, i => if i % 2 == 0 { (-far, i - far) } else { (far, far - i) })
+  line.push((number * 1_000, 200_000_000))
+  route = Route { corridor: Corridor { line, within: 1 } }
+  contractor.post_json<Results>("/{verb}", json.encode(route)).boreholes
+}
+
+fn largest_selection(contractor: web.Client) -> Delivery {
+  selection = json.encode(Selection { ids: List.filled_by(200, i => i.zero_pad(6)) })
+  request = web.Request { method: "POST", body: :json(selection), max_body: 200 << 20 }
+  json.decode<Delivery>(contractor.request("/downloads", request).body)
+}
+
 fn main() {
   var server = start()
   steward = log_in("head")
@@ -84,18 +105,28 @@ fn main() {
   }
 
   if make_change(steward, grant).gains.size != city_size { panic("the grant misses a borehole") }
-  if largest_page(log_in("acme")).boreholes.size != 200 { panic("the page isn't full") }
+
+  acme = log_in("acme")
+  if largest_page(acme).boreholes.size != 200 { panic("the page isn't full") }
+  if largest_selection(acme).boreholes.size != 200 { panic("the selection isn't whole") }
+
+  // The search's borehole is already downloaded, and the look's isn't.
+  for (verb, number) in [("search", 0), ("look", city_size - 1)] {
+    found = longest_route_to(acme, verb, number)
+    if found != [Record { id: number.zero_pad(6) }] { panic("the route's boreholes are wrong") }
+  }
 
   shortening = Change { kind: "set_expiry", grant: "g", expires_at: "9998-01-01T00:00:00Z" }
   cut_short = make_change(steward, shortening).losses_at_expiry
   if cut_short.size != city_size { panic("the shortening misses a borehole") }
 
-  // The grant and the downloads are really on the disk.
+  // The grant, the downloads and the look are really on the disk.
   _ = exec.stop(server, :kill, 0s)
   server = start()
   losses = make_change(steward, Change { kind: "withdraw", id: "p", area: bowl() }).losses
   if losses.size != city_size { panic("the patch misses a borehole") }
   if losses.count(entry => entry.downloaded) != 200 { panic("a download was forgotten") }
+  if losses.count(entry => entry.located) != 201 { panic("a look was forgotten") }
 
   left = largest_page(log_in("acme"))
   if not left.boreholes.is_empty() { panic("a withdrawn record was sent") }
