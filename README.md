@@ -2,8 +2,9 @@
 
 An HTTP service that licenses soil survey records by map polygon. Stewards keep the boreholes, and
 grant areas to contractors until a date. A contractor's search returns full records inside their
-areas, and only district summaries elsewhere. Before a boundary changes, the steward is given the
-boreholes that each contractor would gain or lose, with those already downloaded marked.
+areas, and only district summaries elsewhere. They can also look first, and download just what they
+choose. Before a boundary changes, the steward is given the boreholes that each contractor would
+gain or lose, with those already downloaded or located marked.
 
 SPEC.md has the brief, and NOTES.md has the rules and the open questions.
 
@@ -39,10 +40,16 @@ Preview a grant, and then make it by sending back the preview's fingerprint:
     SEEN=$(api $STEWARD POST /changes/preview "{$CHANGE}" | field fingerprint)
     api $STEWARD POST /changes "{$CHANGE, \"fingerprint\": \"$SEEN\"}"
 
-F-1 is on the grant's slanted edge, so the contractor gets it. F-2 is only in Fatih's summary. A
-preview of a revocation then lists F-1 as a loss that's already downloaded:
+The contractor looks along a route, which downloads nothing. F-1 is on the grant's slanted edge, so
+they see where it is and how deep it goes. F-2 is only in Fatih's summary. They then download F-1:
 
-    api $(log_in "$LOGIN") POST /search '{"window": {"min_x": 0, "min_y": 0, "max_x": 99, "max_y": 99}}'
+    FIRM=$(log_in "$LOGIN")
+    api $FIRM POST /look '{"corridor": {"line": [[0,0],[60,55],[200,55]], "within": 10}, "min_depth_cm": 500}'
+    api $FIRM POST /downloads '{"ids": ["F-1"]}'
+
+A search does both at once. A preview of a revocation lists F-1 as a loss that's already downloaded:
+
+    api $FIRM POST /search '{"window": {"min_x": 0, "min_y": 0, "max_x": 99, "max_y": 99}}'
     api $STEWARD POST /changes/preview '{"change": {"type": "revoke", "grant": "metro-7"}}'
 
 ## Routes
@@ -55,8 +62,26 @@ Bodies are JSON. A refusal is `{"error": code, "message": text}`, with the `fiel
 | `POST /password` | Takes `old_password` and `new_password` |
 | `GET /districts` | Every district's name and boundary |
 | `GET /me/grants` | The caller's own grants |
-| `POST /search` | Takes a `window`, and optionally `limit` and `after`. Returns the licensed `boreholes` in the window, summaries of its `districts`, and `next`, which is the following page's `after` |
+| `POST /search` | Takes one shape, and optionally filters, `limit` and `after`. Returns the licensed `boreholes` that match, summaries of the shape's `districts`, and `next`, which is the following page's `after` |
+| `POST /look` | The same, but it isn't a download. Each borehole has only `id`, `district`, `position`, `drilled_on`, `depth_cm` and whether the caller has `downloaded` it |
+| `POST /downloads` | Takes 1 to 200 `ids`. Returns the licensed `boreholes` among them, and the other ids as `unavailable`, both in id order and without repeats |
 | `POST /boreholes/:id/download` | One licensed record, or 404 |
+
+| A search's shape | What it holds, boundary included |
+|-|-|
+| `window` | The upright rectangle from `min_x` and `min_y` to `max_x` and `max_y` |
+| `area` | A polygon, which is accepted or refused like a grant's |
+| `corridor` | Every point that's at most `within` from its `line`, with no rounding. The line isn't closed, and may repeat points or cross itself. Ends and bends are round, and one point gives a circle |
+
+| A search's filter | A borehole passes if |
+|-|-|
+| `min_depth_cm` | Its last layer ends at least that deep |
+| `soils` | Some layer is one of them. The list can't be empty |
+| `drilled_since` | It was drilled on or after that date |
+
+A borehole has to pass every filter that's given, and summaries stay whole. A bad polygon gets 400
+`bad_polygon`. No shape, two shapes or any other bad value gets 400 `bad_request`. A search, a look
+or a download that's repeated is judged afresh, even with the same `Idempotency-Key`.
 
 | Stewards | |
 |-|-|
@@ -81,24 +106,30 @@ The lists of boreholes and downloads take `?limit=`, and `?from=` with the last 
 | `withdraw` | `id`, `area`, optionally `contractor` | Excludes a patch for that contractor, or for all |
 | `restore` | `patch` | Removes a patch |
 
+Each entry in a preview's lists has its `borehole`, and whether that contractor has `downloaded` and
+`located` it. It's located, for good, once it's been sent to them in a look or in full.
+
 `losses_at_expiry` is empty unless `set_expiry` brings an unexpired grant's end forward. Then it has
 each borehole that the grant licenses now, and that no other grant of that contractor's would hold
 at the new expiry. A borehole under a patch that's withdrawn from them isn't listed.
 
 **An approval works once.** After a change is made, every fingerprint issued for it until then gets
 `stale_preview`, even after a restart, and a new preview gives one that works. A change to a
-different grant or patch doesn't spoil an approval whose lists are right. A request that's repeated
+different grant or patch doesn't spoil an approval whose lists are right. A change that's repeated
 with the same `Idempotency-Key` header gets its first reply, and changes nothing.
 
 A soil is `fill`, `topsoil`, `peat`, `clay`, `silt`, `sand`, `gravel` or `rock`.
 
 **Sizes.** Coordinates are whole numbers within ±1,000,000,000, and a polygon has 3 to 1,000
 corners. A record has up to 200 layers, each with up to 500 bytes of description, down to 20 km. A
-batch has up to 1,000 records and 4 MiB, and a search's page has up to 200 records.
+batch has up to 1,000 records and 4 MiB, and a search's page has up to 200 records. A corridor's
+line has 1 to 1,000 points, and its `within` is 0 to 1,000,000.
 
 **Speed.** A search scans the boreholes. With 100,000 of them it took up to 35 ms, or 0.2 s under a
-1,000-corner grant of the whole city. Previewing a patch that takes them all from 100 contractors
-took 5 s and 1.2 GB, or 50 s if it had 1,000 corners. A preview may use 60 s of CPU time and 4 GiB.
+1,000-corner grant of the whole city. Under that grant, a search or a look along a 1,000-point
+corridor took 0.6 s, and may use 10 s of CPU time. Previewing a patch that takes them all from 100
+contractors took 8 s and 3 GB with the longest ids, and takes about 50 s if it has 1,000 corners. A
+preview may use 60 s of CPU time and 4 GiB.
 Under 100 contractors' grants, redrawing that city took 0.5 s and a full batch 0.02 s, or 46 s and
 0.5 s if every polygon had 1,000 corners. A redraw may use 60 s of CPU time, and a batch 2 s.
 
@@ -124,6 +155,8 @@ a tight trim,** since contractors see their own trims, and never see a patch.
 **Proved,** taking the store's word for how its tables work:
 - *Polygons.* A polygon has the corners that were sent, and holds every grid point that lies exactly
   on one of its edges. The arithmetic on edges never overflows.
+- *Corridors.* A corridor holds a point exactly when some place on the line that was sent is at most
+  `within` from it. Working that out never overflows.
 - *Licenses.* A license covers a point exactly when one of the contractor's unexpired grants holds
   it, with all of its trims, and no patch that's withdrawn from them does. No grant opens a point on
   a patch's boundary.
@@ -131,15 +164,21 @@ a tight trim,** since contractors see their own trims, and never see a patch.
   contractor that it says. One is refused only for its id, outline or expiry, an unknown contractor,
   a borehole that it would pin or a stale preview, and then changes nothing. Any change to the
   survey or the boundaries during its check counts as making the preview stale.
-- *Searches.* A page finds exactly the next licensed boreholes in its window, each once, and has a
-  `next` just when there are more. Of those, it hands over the stored records that are still
-  licensed and in the window, saves each as downloaded, and saves no others. A download keeps its
-  first time.
-- *Hidden positions.* The records, `next` and summaries of a search, and the record of a download,
-  are the same wherever in their districts the unlicensed boreholes were put (src/privacy.stet).
+- *Searches.* A page finds exactly the next licensed boreholes that are in its shape and pass its
+  filters, each once, and has a `next` just when there are more. Of those, it hands over the stored
+  records that are still licensed and still match, saves each as downloaded, and saves no others. A
+  download keeps its first time.
+- *Looks.* Of a page, a look shows just the boreholes that a search would hand over, as they're
+  stored, and says rightly which the caller has downloaded. It saves each as located, saves no
+  others, and saves no download.
+- *Selections.* A selection returns the stored records of exactly its licensed ids, and the rest as
+  unavailable, once each and in order. It saves just those records as downloaded.
+- *Hidden positions.* With any shape and filters, the boreholes, `next` and summaries of a search or
+  a look are the same wherever in their districts the unlicensed boreholes were put. So is the
+  answer to a download or a selection (src/privacy.stet).
 - *Previews.* A preview lists exactly the boreholes that each contractor would gain and lose at that
-  moment, once each and in order, and marks exactly those that they've downloaded. The same goes for
-  what they'd lose at a shortened grant's new expiry.
+  moment, once each and in order, and marks exactly those that they've downloaded and those that
+  they've located. The same goes for what they'd lose at a shortened grant's new expiry.
 - *Approvals.* A change is made only if previewing it again gives the fingerprint that the steward
   sent, and it then has exactly those gains and losses, whatever is saved or expires in between. If
   nothing has happened since a preview, its fingerprint is accepted (src/preview_promise.stet). A
@@ -150,21 +189,23 @@ a tight trim,** since contractors see their own trims, and never see a patch.
   refused for pinning just when "Pinned boreholes" says. The check of a redraw finds just what that
   says too. Of the six changes, only a trim or a revocation can newly pin a borehole.
 - *Every route.* Only stewards add contractors, or change districts, boreholes and boundaries. A
-  download is saved only for a licensed caller. No download, contractor or borehole is ever removed,
-  and no count of changes goes back.
+  download or a look is saved only for a licensed caller. No download, look, contractor or borehole
+  is ever removed, and no count of changes goes back.
 
 **Where the proofs stop:**
 - **A hidden borehole is hidden only among the unlicensed grid points of its district.** If a
   contractor's grants cover all of a district but one point, its summary's count tells them whether
   there's a borehole at that point. "Pinned boreholes", above, says how that can still come about.
+- The marks record what was sent, and not what a contractor could work out about their licensed
+  boreholes from filters or `next` (see the open question in NOTES.md).
 - The proof about hidden positions says nothing of how long a reply takes, and nor does any test.
 - Apart from the rules for every route, the proofs are of the functions that the handlers call. That
-  a handler passes them the real caller, window and time, and sends what they return, is only
-  tested.
+  a handler passes them the real caller, shape, filters and time, and sends what they return, is
+  only tested.
 - The proofs suppose that a request doesn't run out of time or memory (see Speed, above).
 - That the same fingerprint means the same lists and count rests on SHA-256, and on a test of what's
-  hashed. So, then, does an approval's working only once. A fingerprint leaves out the download
-  marks, so those may be out of date when the change is made. It never expires by age.
+  hashed. So, then, does an approval's working only once. A fingerprint leaves out `downloaded` and
+  `located`, so those may be out of date when the change is made. It never expires by age.
 
 **Checked at every save, but not proved:** a grant is made only to a contractor. The proof about
 approvals relies on that.
@@ -179,6 +220,8 @@ approvals relies on that.
   change is saved, and whom `would_reveal` names: against a plain model, and in races.
 - That an approval outlasts a change to another grant or patch, and retries with an idempotency key.
 - A contractor's list of downloads, with its `first_at` and `still_licensed`.
-- The summaries' figures (against a plain model), and that each borehole is inside its district.
+- The summaries' figures (against a plain model), which districts a shape's summaries are of, and
+  that each borehole is inside its district.
+- Which searches and selections are refused.
 - Who may call each route, including who may make a steward or disable an account.
 - What survives a crash or a failing disk.

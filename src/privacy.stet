@@ -105,7 +105,7 @@ proof fn lists_start_alike(one: [Id], other: [Id], count: Int) {
   if count > 0 { lists_start_alike(one, other, count - 1) }
 }
 
-// Any ids, from a search or a download, are answered with the same records.
+// Any ids, from a search or a single download, are answered with the same records.
 pub fn hand_over_sends_the_same(
   edit one: State,
   edit other: State,
