@@ -1,14 +1,17 @@
 # Notes
 
 ## Open questions about the spec
-- **Should what a contractor can work out about a licensed borehole be marked?** Here only what's
-  sent is. Looks with different `soils` tell which soils a borehole has, and it isn't downloaded. A
-  page's `next` tells that a later borehole matches too, so many shapes could place that one, and it
-  isn't located.
+- **Should a contractor's own list place a borehole that they're no longer licensed for?** The
+  ticket asks for every entry's current `position`. That would tell them exactly where an unlicensed
+  borehole is, even after a correction moves it off their ground or under a patch, which rules 1, 3
+  and 13 are there to prevent. So such an entry is listed with a null `position`, and they don't
+  hear of its corrections until it's licensed again. It's null even if the borehole hasn't moved,
+  since anything else would tell whether it had.
 
 ## Rules that must always hold
 1. A contractor is sent a record, in full or in a look, only while its borehole is inside one of
-   their unexpired grants, and outside every patch that's withdrawn from them.
+   their unexpired grants, and outside every patch that's withdrawn from them. The same goes for a
+   position in their list of downloads.
 2. A point on a granted boundary is inside, and a point on an excluded boundary is excluded, with no
    rounding.
 3. No search reveals the exact position of a borehole that the searcher isn't licensed for, within
@@ -27,6 +30,8 @@
     rounding.
 13. No shape, filter or selection makes a reply depend on where in its district an unlicensed
     borehole is.
+14. A contractor's list has each of their own downloads exactly once, and nobody else's.
+15. Reading that list changes nothing.
 
 ## Other rules
 - A grant ends at `expires_at` itself, by the machine's clock. It starts when it's made, and its
@@ -41,6 +46,10 @@
   contractor's list of downloads has any later downloads.
 - Every full record that a contractor is sent counts as downloaded, even by a search. A look isn't a
   download, and a refused request marks nothing.
+- The marks record what was sent, and not what a contractor could work out about a licensed borehole
+  from filters or `next`.
+- A list of downloads starts again from its first page if `from` isn't one of that list's own
+  `next`s.
 - Making a change ends every approval so far of that type for that grant or patch, even one with
   another outline or expiry. Approvals of other types, or for other ids, are left alone.
 - A patch beats every grant, old or new, until a steward restores it.
