@@ -62,6 +62,7 @@ Bodies are JSON. A refusal is `{"error": code, "message": text}`, with the `fiel
 | `POST /password` | Takes `old_password` and `new_password` |
 | `GET /districts` | Every district's name and boundary |
 | `GET /me/grants` | The caller's own grants |
+| `GET /me/downloads` | Each borehole that the caller has ever downloaded, in id order: its `borehole`, `first_at`, `still_licensed`, and the `position` where the survey has it now. That's null while it isn't licensed |
 | `POST /search` | Takes one shape, and optionally filters, `limit` and `after`. Returns the licensed `boreholes` that match, summaries of the shape's `districts`, and `next`, which is the following page's `after` |
 | `POST /look` | The same, but it isn't a download. Each borehole has only `id`, `district`, `position`, `drilled_on`, `depth_cm` and whether the caller has `downloaded` it |
 | `POST /downloads` | Takes 1 to 200 `ids`. Returns the licensed `boreholes` among them, and the other ids as `unavailable`, both in id order and without repeats |
@@ -197,7 +198,7 @@ a tight trim,** since contractors see their own trims, and never see a patch.
   contractor's grants cover all of a district but one point, its summary's count tells them whether
   there's a borehole at that point. "Pinned boreholes", above, says how that can still come about.
 - The marks record what was sent, and not what a contractor could work out about their licensed
-  boreholes from filters or `next` (see the open question in NOTES.md).
+  boreholes from filters or `next`.
 - The proof about hidden positions says nothing of how long a reply takes, and nor does any test.
 - Apart from the rules for every route, the proofs are of the functions that the handlers call. That
   a handler passes them the real caller, shape, filters and time, and sends what they return, is

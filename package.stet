@@ -19,4 +19,4 @@ limits src/main.stet
   only src/access may use src/survey.Survey.find
   only src/preview, src/pins, src/survey_edits may use src/survey.Survey.sites_in
   only src/pins may use src/survey.Survey.site
-  only src/state, src/boundary_routes may use src/survey.Survey.position
+  only src/access, src/state may use src/survey.Survey.position

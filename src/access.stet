@@ -1,10 +1,12 @@
 // The one way by which a contractor gets a borehole's record, or its position.
 import json { Json }
 import server/saved_state { Tx }
+import server/store
 import ./borehole { Record, Sighting }
 import ./criteria { any_borehole, Criteria }
+import ./grid { Point }
 import ./id { Id }
-import ./state { may_see, State }
+import ./state { Marks, may_see, State }
 import ./tally { Summary }
 
 pub type PageSize = Int where 1 <= it <= 200
@@ -254,4 +256,39 @@ fn still_matching(state: State, tx: Tx, ids: [Id], criteria: Criteria) -> List<R
   }
 
   records
+}
+
+// `position` is where the borehole is now. It's none unless that's still licensed, or a contractor
+// could follow a borehole into ground that's hidden from them.
+pub data Download { borehole: Id, first_at: Moment, still_licensed: Bool, position: Point? }
+pub Download is Json { writes_null = true }
+
+// Returns a page of what the contractor has downloaded, in the order of the boreholes' ids.
+pub fn list_downloads(
+  state: State,
+  contractor: Str,
+  cursor: Str,
+  limit: Int,
+  now: Moment,
+) -> store.Page<Download> {
+  license = state.boundaries.license(contractor)
+  page = page_of_marks(state.downloads, contractor, cursor, limit)
+  items = page.items.map(((borehole, first_at)) => {
+    place = state.survey.position(borehole) else panic("boreholes are never removed")
+    still_licensed = license.covers(place, now)
+    position: Point? = if still_licensed { place } else { none }
+    Download { borehole, first_at, still_licensed, position }
+  })
+
+  store.Page { items, next: page.next }
+}
+
+// This isn't given the boreholes, so where a page ends can't depend on where they are.
+fn page_of_marks(
+  marks: Marks,
+  contractor: Str,
+  cursor: Str,
+  limit: Int,
+) -> store.Page<(Id, Moment)> {
+  marks.all().under(contractor).page(cursor, limit, ((_, borehole), at) => (borehole, at))
 }

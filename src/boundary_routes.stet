@@ -1,8 +1,9 @@
-// The routes by which stewards change boundaries, and see what has been downloaded.
+// The routes by which stewards change boundaries, and the lists of what has been downloaded.
 import error
 import json { Json }
-import server/http { Request, Response, Staff }
+import server/http { Request, Response, SignedIn, Staff }
 import server/verbs { Verbs }
+import ./access
 import ./boundaries { Change }
 import ./id { Id }
 import ./preview { Preview }
@@ -17,6 +18,7 @@ pub fn add_routes(edit router: http.Router<Text>) {
   })
 
   router.read("GET /contractors/:id/downloads", list_downloads)
+  router.read("GET /me/downloads", list_own_downloads)
 }
 
 data Proposal is Json { change: Change }
@@ -52,13 +54,24 @@ fn list_downloads(_: Staff<Text>, request: Request, id: Str, wanted: Wanted) -> 
   database.read(request, state => {
     if not state.contractors.has(id) { fail error.not_found() }
 
-    license = state.boundaries.license(id)
-    rows = state.downloads.all().under(id)
-    page = rows.page(wanted.from, wanted.limit, ((_, borehole), first_at) => {
-      position = state.survey.position(borehole) else panic("boreholes are never removed")
-      Download { borehole, first_at, still_licensed: license.covers(position, now) }
+    page = access.list_downloads(state, id, wanted.from, wanted.limit, now)
+    downloads = page.items.map(it => {
+      Download { borehole: it.borehole, first_at: it.first_at, still_licensed: it.still_licensed }
     })
 
-    DownloadList { downloads: page.items, next: page.next }
+    DownloadList { downloads, next: page.next }
+  })
+}
+
+data OwnDownloadList { downloads: List<access.Download>, next: Text? }
+OwnDownloadList is Json { writes_null = true }
+
+fn list_own_downloads(caller: SignedIn<Text>, request: Request, wanted: Wanted) -> OwnDownloadList {
+  // The clock is read second, so a grant can't show a correction that was made after it expired.
+  state = database.state()
+  now = Clock.now()
+  request.compute(() => {
+    page = access.list_downloads(state, caller.id, wanted.from, wanted.limit, now)
+    OwnDownloadList { downloads: page.items, next: page.next }
   })
 }

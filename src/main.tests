@@ -1962,6 +1962,178 @@ test "no shape, filter or selection tells where an unlicensed borehole is" with 
   })
 }
 
+// Drills A to D in E, and licenses Acme and Bora for them. Returns the head steward and the two.
+fn share_e() -> (TestClient, Firm, Firm) {
+  head = draw_e()
+  for (id, x, y) in [("A", 10, 10), ("B", 40, 30), ("C", 37, 34), ("D", 38, 35)] {
+    drill(head, id, x, y)
+  }
+
+  (acme, bora) = (add_firm(head, "Acme"), add_firm(head, "Bora"))
+  _ = make(head, grant("g", acme, rectangle(0, 0, 60, 100)))
+  _ = make(head, grant("h", bora, rectangle(0, 0, 60, 100)))
+  (head, acme, bora)
+}
+
+fn download_one(firm: Firm, id: Str) {
+  expect firm.client.post("/boreholes/{id}/download", "").status() == 200
+}
+
+// Writes a page of the caller's own downloads as in "+A(10,10) -B", where a plus marks a record
+// that's still licensed, and a null position is left out.
+fn placed(page: Reply) -> Text {
+  words = List.filled_by(page.int_at("downloads.size"), i => {
+    entry = "downloads.{i}"
+    sign = if page.json_at("{entry}.still_licensed") == "true" { "+" } else { "-" }
+    place = if page.json_at("{entry}.position") == "null" {
+      ""
+    } else {
+      "({page.int_at("{entry}.position.x")},{page.int_at("{entry}.position.y")})"
+    }
+
+    "{sign}{page.text_at("{entry}.borehole")}{place}"
+  })
+
+  words.join(" ")
+}
+
+fn own_list(firm: Firm) -> Reply { firm.client.get("/me/downloads") }
+
+const no_downloads = `{"downloads":[],"next":null}`
+
+test "a contractor's own list is empty at first, and a look adds nothing to it" with scenarios {
+  with_server(() => {
+    (_, acme, _) = share_e()
+    expect own_list(acme).body == no_downloads
+    expect ids_in(look_for(acme.client, [all_of_e])) == "A B C D"
+    expect own_list(acme).body == no_downloads
+  })
+}
+
+test "a contractor's own list is the steward's with positions, whichever way they downloaded"
+    with scenarios {
+  with_server(() => {
+    (head, acme, _) = share_e()
+    _ = download_all(acme.client, ["C"])
+    wait(1m)
+    download_one(acme, "B")
+    wait(1m)
+    _ = search_in(acme.client, window(0, 0, 20, 20))
+
+    (own, stewards) = (own_list(acme), head.get("/contractors/{acme.id}/downloads"))
+    expect placed(own) == "+A(10,10) +B(40,30) +C(37,34)"
+    for i, id in ["A", "B", "C"] {
+      first_at = stewards.json_at("downloads.{i}.first_at")
+      fields = "\"borehole\":\"{id}\",\"first_at\":{first_at},\"still_licensed\":true"
+      position = head.get("/boreholes/{id}").json_at("position")
+      expect stewards.json_at("downloads.{i}") == "\{{fields}}"
+      expect own.json_at("downloads.{i}") == "\{{fields},\"position\":{position}}"
+    }
+
+    first = acme.client.get("/me/downloads?limit=2")
+    expect placed(first) == "+A(10,10) +B(40,30)"
+    second = acme.client.get("/me/downloads?limit=2&from={first.text_at("next")}")
+    expect placed(second) == "+C(37,34)" and second.json_at("next") == "null"
+  })
+}
+
+test "a contractor's own list shows a correction, and keeps the first download's time"
+    with scenarios {
+  with_server(() => {
+    (head, acme, _) = share_e()
+    download_one(acme, "B")
+    first_at = own_list(acme).text_at("downloads.0.first_at")
+    wait(1m)
+    expect correct(head, "B", "E", 42, 31).status() == 204
+    corrected = own_list(acme)
+    expect placed(corrected) == "+B(42,31)"
+      and corrected.text_at("downloads.0.first_at") == first_at
+
+    download_one(acme, "B")
+    expect own_list(acme).body == corrected.body
+
+    kill()
+    start([])
+    expect own_list(acme).body == corrected.body
+  })
+}
+
+test "a contractor's own list has nobody else's downloads, and a steward's is empty"
+    with scenarios {
+  with_server(() => {
+    (head, acme, bora) = share_e()
+    download_one(acme, "A")
+    download_one(bora, "D")
+    expect placed(own_list(acme)) == "+A(10,10)" and placed(own_list(bora)) == "+D(38,35)"
+    for id in ["A", "B", "C", "D"] { expect head.get("/boreholes/{id}").status() == 200 }
+
+    expect head.get("/me/downloads").body == no_downloads
+
+    // Nor does another list's cursor lead into that list, whichever account sorts first.
+    download_one(acme, "B")
+    download_one(bora, "C")
+    for (firm, other) in [(acme, bora), (bora, acme)] {
+      for from in [other.client.get("/me/downloads?limit=1").text_at("next"), "nonsense"] {
+        expect firm.client.get("/me/downloads?from={from}").body == own_list(firm).body
+      }
+    }
+  })
+}
+
+test "reading their own list marks nothing, and doesn't spoil an approval" with scenarios {
+  with_server(() => {
+    (head, acme, _) = share_e()
+    download_one(acme, "A")
+    previewed = preview_of(head, revoke("g"))
+    expect placed(own_list(acme)) == "+A(10,10)"
+
+    again = preview_of(head, revoke("g"))
+    expect again.body == previewed.body and listed(again) == "Acme -A* -B -C -D"
+    expect approve(head, revoke("g"), previewed).status() == 204
+  })
+}
+
+test "a contractor's own list needs an account, and a limit of 1 to 1,000" with scenarios {
+  with_server(() => {
+    (_, acme, _) = share_e()
+    expect anonymous().get("/me/downloads").status() == 401
+    for limit in [0, 1_001] {
+      expect_refusal(acme.client.get("/me/downloads?limit={limit}"), "bad_request")
+    }
+
+    expect acme.client.get("/me/downloads?limit=1000").body == no_downloads
+    expect acme.client.get("/contractors/{acme.id}/downloads").status() == 403
+  })
+}
+
+test "a download stays listed when its license ends, but has no position until it's licensed again"
+    with scenarios {
+  with_server(() => {
+    (head, acme, _) = share_e()
+    download_one(acme, "B")
+    licensed = own_list(acme).body
+    match each("correction", "patch", "trim", "revocation", "expiry") {
+      "correction" => expect correct(head, "B", "E", 61, 30).status() == 204
+      "patch" => _ = make(head, withdraw("p", acme, rectangle(40, 30, 50, 40)))
+      "trim" => _ = make(head, trim("g", rectangle(0, 0, 39, 100)))
+      "revocation" => _ = make(head, revoke("g"))
+      else => {
+        _ = make(head, set_expiry("g", "2027-03-01T10:00:00Z"))
+        wait(1h)
+      }
+    }
+
+    unlicensed = licensed.replace(`true,"position":{"x":40,"y":30}`, `false,"position":null`)
+    expect own_list(acme).body == unlicensed and placed(own_list(acme)) == "-B"
+
+    expect correct(head, "B", "E", 77, 88).status() == 204
+    expect own_list(acme).body == unlicensed
+
+    _ = make(head, grant("anew", acme, rectangle(70, 80, 77, 88)))
+    expect placed(own_list(acme)) == "+B(77,88)"
+  })
+}
+
 // Makes a contractor with ground of their own, for the next two tests. Those find every route by
 // themselves, and this sends one working request to each that they couldn't guess.
 fn set_up_customer(name: Str) -> Customer {
