@@ -865,6 +865,7 @@ test "previews, searches and downloads match a plain model" (seed: u64) with sce
       expect search_pages(firms[firm], window(x, y - 2, x + 2, y)) == in_window.join(" ")
       for id in in_window { plain.downloaded.add((firm, id)) }
       expect downloads_of(head, firms[firm], page_size: 20) == plain.downloads(firm)
+      expect own_pages(firms[firm], page_size: 5) == plain.own_downloads(firm)
     }
   })
 }
@@ -1929,6 +1930,10 @@ test "shapes, filters, looks and selections match a plain model" (seed: u64) wit
       }
     }
 
+    for i, firm in firms {
+      expect own_pages(firm, page_size: 5) == plain.own_downloads(i)
+    }
+
     // Withdrawing everything shows the marks on every licensed borehole.
     before = copy plain
     plain.holes["all"] = Hole { firm: none, spots: Set.of(model.all_spots()) }
@@ -1998,6 +2003,18 @@ fn placed(page: Reply) -> Text {
 }
 
 fn own_list(firm: Firm) -> Reply { firm.client.get("/me/downloads") }
+
+// Follows a contractor's own list through its pages.
+fn own_pages(firm: Firm, page_size: Int) -> Text {
+  var pages = List<Text>(), from = ""
+  loop {
+    page = firm.client.get("/me/downloads?limit={page_size}&from={from}")
+    pages.push(placed(page))
+    if page.json_at("next") == "null" { return pages.join(" ") }
+    expect page.int_at("downloads.size") == page_size
+    from = page.text_at("next")
+  }
+}
 
 const no_downloads = `{"downloads":[],"next":null}`
 
@@ -2131,6 +2148,59 @@ test "a download stays listed when its license ends, but has no position until i
 
     _ = make(head, grant("anew", acme, rectangle(70, 80, 77, 88)))
     expect placed(own_list(acme)) == "+B(77,88)"
+  })
+}
+
+// B ends up under a patch or off the grant, and C may or may not have stayed where it was sent.
+test "a contractor's own list doesn't tell where an unlicensed download has gone" with scenarios {
+  set_time_limit(2m)
+  two_worlds.run(with_server, worlds => {
+    (head, acme, _) = share_e()
+    _ = download_all(acme.client, ["A", "B", "C", "D"])
+    _ = make(head, withdraw("p", acme, rectangle(30, 30, 37, 40)))
+    _ = worlds.secretly_either(
+      owner: head,
+      outsiders: [acme.client],
+      () => move_b_and_c(head, (30, 30), (37, 34)),
+      () => move_b_and_c(head, (77, 88), (31, 39)),
+    )
+
+    expect own_pages(acme, page_size: 1) == "+A(10,10) -B -C +D(38,35)"
+  })
+}
+
+fn move_b_and_c(steward: TestClient, b: (Int, Int), c: (Int, Int)) -> Reply {
+  expect correct(steward, "B", "E", b.0, b.1).status() == 204
+  correct(steward, "C", "E", c.0, c.1)
+}
+
+test "a list that races with downloads and a correction is right for some moment" with scenarios {
+  with_server(() => {
+    (head, acme, bora) = share_e()
+    download_one(acme, "B")
+    replies = simulate(only: [], () => tasks.map_index(5, i => match i {
+      1 => correct(head, "B", "E", 77, 88)
+      2 => download_all(acme.client, ["A"])
+      3 => download_all(bora.client, ["C"])
+      else => own_list(acme)
+    }))
+
+    for reply in [replies[0], replies[4]] {
+      expect placed(reply) is "+B(40,30)" | "-B" | "+A(10,10) +B(40,30)" | "+A(10,10) -B"
+    }
+
+    expect placed(own_list(acme)) == "+A(10,10) -B" and placed(own_list(bora)) == "+C(37,34)"
+  })
+}
+
+test "paging through their own list while it grows skips and repeats nothing" with scenarios {
+  with_server(() => {
+    (_, acme, _) = share_e()
+    _ = download_all(acme.client, ["B", "D"])
+    first = acme.client.get("/me/downloads?limit=1")
+    _ = download_all(acme.client, ["A", "B", "C"])
+    rest = acme.client.get("/me/downloads?from={first.text_at("next")}")
+    expect placed(first) == "+B(40,30)" and placed(rest) == "+C(37,34) +D(38,35)"
   })
 }
 

@@ -125,6 +125,18 @@ pub fn Model.downloads(self, firm: Int) -> Text {
   ids.map(id => "{if licensed.has(id) { "+" } else { "-" }}{id}").join(" ")
 }
 
+// The firm's own list of the same, written as in "+0_1(3,4) -2_2". It places only what's licensed.
+pub fn Model.own_downloads(self, firm: Int) -> Text {
+  licensed = @licensed(firm)
+  ids = @boreholes.keys().filter(id => @downloaded.has((firm, id))).sorted()
+  words = ids.map(id => {
+    (x, y) = @boreholes[id]
+    if licensed.has(id) { "+{id}({x},{y})" } else { "-{id}" }
+  })
+
+  words.join(" ")
+}
+
 // Whether the borehole is outside the firm's grants, and has no alternative among `places`.
 fn Model.is_pinned(self, firm: Int, id: Str, places: Set<Spot>) -> Bool {
   (at, district, granted) = (@boreholes[id], @districts[@homes[id]], @granted(firm))
