@@ -174,9 +174,12 @@ a tight trim,** since contractors see their own trims, and never see a patch.
   others, and saves no download.
 - *Selections.* A selection returns the stored records of exactly its licensed ids, and the rest as
   unavailable, once each and in order. It saves just those records as downloaded.
+- *Lists of downloads.* Each entry is one of that contractor's own downloads, with its first time,
+  and says rightly whether it's still licensed. If so, it has the borehole's current position, and
+  if not, it has none. That the pages have every download, once, is only tested.
 - *Hidden positions.* With any shape and filters, the boreholes, `next` and summaries of a search or
   a look are the same wherever in their districts the unlicensed boreholes were put. So is the
-  answer to a download or a selection (src/privacy.stet).
+  answer to a download or a selection, and each page of their own list (src/privacy.stet).
 - *Previews.* A preview lists exactly the boreholes that each contractor would gain and lose at that
   moment, once each and in order, and marks exactly those that they've downloaded and those that
   they've located. The same goes for what they'd lose at a shortened grant's new expiry.
@@ -211,6 +214,8 @@ a tight trim,** since contractors see their own trims, and never see a patch.
 **Checked at every save, but not proved:** a grant is made only to a contractor. The proof about
 approvals relies on that.
 
+**Checked by the compiler:** reading a list of downloads saves nothing.
+
 **Only tested:**
 - That counting a ray's crossings finds a polygon's interior (against Pick's theorem), and which
   outlines are refused.
@@ -220,7 +225,8 @@ approvals relies on that.
 - That a redraw is saved only if its check passed, that a check for pinning still holds when its
   change is saved, and whom `would_reveal` names: against a plain model, and in races.
 - That an approval outlasts a change to another grant or patch, and retries with an idempotency key.
-- A contractor's list of downloads, with its `first_at` and `still_licensed`.
+- That the pages of a list of downloads have each of them once and in order, against a plain model,
+  and that a steward's list leaves out positions.
 - The summaries' figures (against a plain model), which districts a shape's summaries are of, and
   that each borehole is inside its district.
 - Which searches and selections are refused.

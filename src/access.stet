@@ -271,6 +271,24 @@ pub fn list_downloads(
   limit: Int,
   now: Moment,
 ) -> store.Page<Download> {
+  claim every entry in result.items {
+    state.downloads.row((contractor, entry.borehole)) == some(entry.first_at)
+  }
+
+  claim every entry in result.items {
+    is_licensed = may_see(state.survey, state.boundaries, contractor, entry.borehole, now)
+    entry.still_licensed == is_licensed
+      and entry.position == if is_licensed { state.survey.place_of(entry.borehole) } else { none }
+  }
+
+  // No position is sent that's off their ground, or that isn't remembered as located.
+  claim every entry in result.items {
+    if entry.position is some(position) {
+      state.boundaries.allow(contractor, position, now)
+        and state.has_located(contractor, entry.borehole)
+    }
+  }
+
   license = state.boundaries.license(contractor)
   page = page_of_marks(state.downloads, contractor, cursor, limit)
   items = page.items.map(((borehole, first_at)) => {

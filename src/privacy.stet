@@ -163,3 +163,20 @@ proof fn same_members_same_list(one: [Id], other: [Id]) {
   lists_start_alike(one, other, min(one.size, other.size))
   prove one.size == other.size
 }
+
+// Any page of their own downloads is the same, for a contractor who has downloaded the same.
+pub fn own_list_is_the_same(
+  one: State,
+  other: State,
+  contractor: Str,
+  cursor: Str,
+  limit: Int,
+  now: Moment,
+) -> Bool fails nothing {
+  proved require look_alike(one, other, contractor, now)
+  proved require identical(one.downloads, other.downloads)
+  claim result
+
+  access.list_downloads(one, contractor, cursor, limit, now)
+    == access.list_downloads(other, contractor, cursor, limit, now)
+}
