@@ -1,5 +1,5 @@
 // Runs the built server, for what a simulation can't show: real sockets and files, a city's worth
-// of boreholes, and the largest polygons, corridors, batches, pages and selections.
+// of boreholes, and the largest polygons, corridors, batches, pages, selections and lists.
 import exec
 import json { Json }
 import web
@@ -20,7 +20,11 @@ data Route is Json { corridor: Corridor }
 data Selection is Json { ids: List<Text> }
 data Delivery is Json { boreholes: List<Record>, unavailable: List<Text> }
 
+data Download { borehole: Text, position: Point? }
+data DownloadList is Json { downloads: List<Download>, next: Text? }
+
 const city_size = 100_000
+const download_count = 1_200
 
 // A parabola with the most corners allowed, which is closed along the top of the grid.
 fn bowl() -> Outline {
@@ -69,10 +73,19 @@ fn longest_route_to(contractor: web.Client, verb: Str, number: Int) -> List<Reco
   contractor.post_json<Results>("/{verb}", json.encode(route)).boreholes
 }
 
-fn largest_selection(contractor: web.Client) -> Delivery {
-  selection = json.encode(Selection { ids: List.filled_by(200, i => i.zero_pad(6)) })
+fn largest_selection(contractor: web.Client, first: Int) -> Delivery {
+  selection = json.encode(Selection { ids: List.filled_by(200, i => (first + i).zero_pad(6)) })
   request = web.Request { method: "POST", body: :json(selection), max_body: 200 << 20 }
   json.decode<Delivery>(contractor.request("/downloads", request).body)
+}
+
+// The contractor has downloaded more than the largest page holds, but less than two.
+fn own_downloads(contractor: web.Client) -> List<Download> {
+  first = contractor.get_json<DownloadList>("/me/downloads?limit=1000")
+  from = first.next else panic("the list ends early")
+  second = contractor.get_json<DownloadList>("/me/downloads?limit=1000&from={from}")
+  if first.downloads.size != 1_000 or second.next is not none { panic("the pages are wrong") }
+  first.downloads + second.downloads
 }
 
 fn main() {
@@ -108,7 +121,15 @@ fn main() {
 
   acme = log_in("acme")
   if largest_page(acme).boreholes.size != 200 { panic("the page isn't full") }
-  if largest_selection(acme).boreholes.size != 200 { panic("the selection isn't whole") }
+  for first in 0..download_count by 200 {
+    if largest_selection(acme, first).boreholes.size != 200 { panic("the selection isn't whole") }
+  }
+
+  placed = List.filled_by(download_count, i => {
+    Download { borehole: i.zero_pad(6), position: Point { x: i * 1_000, y: 200_000_000 } }
+  })
+
+  if own_downloads(acme) != placed { panic("the list of downloads is wrong") }
 
   // The search's borehole is already downloaded, and the look's isn't.
   for (verb, number) in [("search", 0), ("look", city_size - 1)] {
@@ -125,8 +146,11 @@ fn main() {
   server = start()
   losses = make_change(steward, Change { kind: "withdraw", id: "p", area: bowl() }).losses
   if losses.size != city_size { panic("the patch misses a borehole") }
-  if losses.count(entry => entry.downloaded) != 200 { panic("a download was forgotten") }
-  if losses.count(entry => entry.located) != 201 { panic("a look was forgotten") }
+  if losses.count(entry => entry.downloaded) != download_count { panic("a download was forgotten") }
+  if losses.count(entry => entry.located) != download_count + 1 { panic("a look was forgotten") }
+
+  unplaced = placed.map(it => Download { ..it, position: none })
+  if own_downloads(acme) != unplaced { panic("a withdrawn borehole was placed") }
 
   left = largest_page(log_in("acme"))
   if not left.boreholes.is_empty() { panic("a withdrawn record was sent") }
