@@ -96,7 +96,8 @@ or a download that's repeated is judged afresh, even with the same `Idempotency-
 | `GET /contractors/:id/grants`, `GET /patches` | The boundaries as they stand |
 | `GET /contractors/:id/downloads` | What they've been sent, when, and whether it's still licensed |
 
-The lists of boreholes and downloads take `?limit=`, and `?from=` with the last page's `next`.
+The lists of boreholes and downloads take `?limit=`, and `?from=` with the last page's `next`. A page
+has up to 1,000 downloads. Reading a contractor's own list isn't a download or a look.
 
 | A change's `type` | Its fields | What it does |
 |-|-|-|
@@ -174,9 +175,9 @@ a tight trim,** since contractors see their own trims, and never see a patch.
   others, and saves no download.
 - *Selections.* A selection returns the stored records of exactly its licensed ids, and the rest as
   unavailable, once each and in order. It saves just those records as downloaded.
-- *Lists of downloads.* Each entry is one of that contractor's own downloads, with its first time,
-  and says rightly whether it's still licensed. If so, it has the borehole's current position, and
-  if not, it has none. That the pages have every download, once, is only tested.
+- *A contractor's own list.* Each entry is one of their own downloads, with its first time, and says
+  rightly whether it's still licensed. If so, it has the borehole's current position, and if not, it
+  has none. That the pages have every download, once, is only tested.
 - *Hidden positions.* With any shape and filters, the boreholes, `next` and summaries of a search or
   a look are the same wherever in their districts the unlicensed boreholes were put. So is the
   answer to a download or a selection, and each page of their own list (src/privacy.stet).
@@ -225,8 +226,8 @@ approvals relies on that.
 - That a redraw is saved only if its check passed, that a check for pinning still holds when its
   change is saved, and whom `would_reveal` names: against a plain model, and in races.
 - That an approval outlasts a change to another grant or patch, and retries with an idempotency key.
-- That the pages of a list of downloads have each of them once and in order, against a plain model,
-  and that a steward's list leaves out positions.
+- That the pages of a list of downloads have each of them once and in order, against a plain model.
+  A steward's list is made from the contractor's, without the positions.
 - The summaries' figures (against a plain model), which districts a shape's summaries are of, and
   that each borehole is inside its district.
 - Which searches and selections are refused.
