@@ -162,10 +162,10 @@ a tight trim,** since contractors see their own trims, and never see a patch.
 - *Licenses.* A license covers a point exactly when one of the contractor's unexpired grants holds
   it, with all of its trims, and no patch that's withdrawn from them does. No grant opens a point on
   a patch's boundary.
-- *Changes.* Each of the six gives and takes exactly the ground that the table above says, for the
-  contractor that it says. One is refused only for its id, outline or expiry, an unknown contractor,
-  a borehole that it would pin or a stale preview, and then changes nothing. Any change to the
-  survey or the boundaries during its check counts as making the preview stale.
+- *Changes.* Each of the six gives and takes exactly the access that the table above says, for the
+  contractor that it says. That a patch also holds against a later grant is only tested. A change is
+  refused only for its id, outline or expiry, an unknown contractor, a borehole that it would pin or
+  a stale preview, and then changes nothing.
 - *Searches.* A page finds exactly the next licensed boreholes that are in its shape and pass its
   filters, each once, and has a `next` just when there are more. Of those, it hands over the stored
   records that are still licensed and still match, saves each as downloaded, and saves no others. A
@@ -178,29 +178,36 @@ a tight trim,** since contractors see their own trims, and never see a patch.
 - *A contractor's own list.* Each entry is one of their own downloads, with its first time, and says
   rightly whether it's still licensed. If so, it has the borehole's current position, and if not, it
   has none. That the pages have every download, once, is only tested.
-- *Hidden positions.* With any shape and filters, the boreholes, `next` and summaries of a search or
-  a look are the same wherever in their districts the unlicensed boreholes were put. So is the
-  answer to a download or a selection, and each page of their own list (src/privacy.stet).
+- *Hidden positions.* A contractor gets the same answers wherever in their districts the unlicensed
+  boreholes are. That goes for every search, look, download and selection, with its `next` and
+  summaries, and for their own list (src/privacy.stet).
 - *Previews.* A preview lists exactly the boreholes that each contractor would gain and lose at that
   moment, once each and in order, and marks exactly those that they've downloaded and those that
   they've located. The same goes for what they'd lose at a shortened grant's new expiry.
 - *Approvals.* A change is made only if previewing it again gives the fingerprint that the steward
-  sent, and it then has exactly those gains and losses, whatever is saved or expires in between. If
-  nothing has happened since a preview, its fingerprint is accepted (src/preview_promise.stet). A
-  shortened grant takes nothing at its new expiry that wasn't listed. A fingerprint is accepted only
-  if it covers how many times its change has been made so far, and making the change raises that
-  count.
+  sent. It then has exactly those gains and losses, whatever is saved or expires in between, and a
+  shortened grant takes nothing at its new expiry that wasn't listed. If nothing has happened since
+  a preview, its fingerprint is accepted (src/preview_promise.stet).
+- *Stale approvals.* Making a change uses up its approval. A change is also refused if, while it's
+  being checked, a grant or patch changes, a grant expires, or a borehole is added or moved. That a
+  redraw in that time stops it too is only tested.
 - *Pinning.* A grant, a renewal, or a borehole that's added or corrected inside its district, is
   refused for pinning just when "Pinned boreholes" says. The check of a redraw finds just what that
-  says too. Of the six changes, only a trim or a revocation can newly pin a borehole.
+  says too. Of the six changes, only a trim or a revocation can newly pin a borehole at once. Any
+  expiry can pin one later, including one that was brought forward.
 - *Every route.* Only stewards add contractors, or change districts, boreholes and boundaries. A
   download or a look is saved only for a licensed caller. No download, look, contractor or borehole
-  is ever removed, and no count of changes goes back.
+  is ever removed, and it's never forgotten that a change was made.
 
 **Where the proofs stop:**
-- **A hidden borehole is hidden only among the unlicensed grid points of its district.** If a
-  contractor's grants cover all of a district but one point, its summary's count tells them whether
-  there's a borehole at that point. "Pinned boreholes", above, says how that can still come about.
+- **A contractor may still work out where a hidden borehole is, if it has nowhere else to be.** If
+  their grants cover all of a district but one point, its summary's count tells them whether there's
+  a borehole at that point. They can also rule out any point where the service would have refused
+  one. So a borehole that isn't pinned can be placed, if its only alternative is such a point.
+  "Pinned boreholes", above, gives the other ways.
+- **Each preview is of one change, so two changes can take a borehole without either listing it.**
+  If two grants hold it, shortening one lists nothing. Nor does revoking the other before the first
+  has ended. The contractor then loses it at the shortened expiry.
 - The marks record what was sent, and not what a contractor could work out about their licensed
   boreholes from filters or `next`.
 - The proof about hidden positions says nothing of how long a reply takes, and nor does any test.
@@ -208,9 +215,10 @@ a tight trim,** since contractors see their own trims, and never see a patch.
   a handler passes them the real caller, shape, filters and time, and sends what they return, is
   only tested.
 - The proofs suppose that a request doesn't run out of time or memory (see Speed, above).
-- That the same fingerprint means the same lists and count rests on SHA-256, and on a test of what's
-  hashed. So, then, does an approval's working only once. A fingerprint leaves out `downloaded` and
-  `located`, so those may be out of date when the change is made. It never expires by age.
+- That a fingerprint fits only its own change and lists, and works only once, rests on SHA-256 and
+  on a test of what's hashed. It leaves out `downloaded` and `located`, so those may be out of date
+  when the change is made. An unused one never expires by age, and may still work on a later grant
+  or patch with the same id.
 
 **Checked at every save, but not proved:** a grant is made only to a contractor. The proof about
 approvals relies on that.
