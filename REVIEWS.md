@@ -67,3 +67,68 @@ Each of these follows the rules as they're written, and each was seen. District 
 7. **A body is limited to 64 KiB, except for boreholes, which README.md doesn't say.** A 1,000-corner
    grant with seven-digit coordinates gets 413 if its JSON is indented by four spaces. It's accepted
    with two.
+
+## 2027-01-07, second review, of 6e0d539
+
+Two bugs, both of speed, on one input. Neither loses data or sends a wrong record. The first
+review's bugs and questions weren't tried again, and the code hasn't changed since.
+
+**Tried,** through the built server on 4 cores, where the first review didn't look:
+- Data saved by three earlier builds (df6d87c, 4b8cdd3 and 8a97b6f), after a kill and after a clean
+  stop. Records, boundaries, marks, sessions and retries all carried over.
+- The data folder behind a link, or moved, removed or replaced while in use (see 4, below), a disk
+  that refuses writes and then recovers, and twelve 20 MB searches at once in 256 MB of memory.
+  Four of those got a 500 that says "it may have been done", and were marked as downloaded.
+- A steward who's disabled during their own change, SIGTERM during a change, and three city-wide
+  previews at once.
+- Ten million downloads, with a preview and a restart, 4,000 grants of 1,000 corners, the largest
+  records, and grants that are long, thin routes.
+- 20,000 random outlines against a separate exact test of which are refused. All agreed.
+- Timing. A look along a 1,000-point corridor took the same time, within 1%, over 10,000 hidden
+  boreholes as beside them.
+- Turkish names, expiries with offsets and leap seconds, wrong methods, and README.md's example.
+
+### Bugs
+
+*Input for both.* District E is the square within ±1,000,000, with 100,000 boreholes scattered within
+±700,000. There are 100 contractors and no patches. Each grant is a winding route across the city,
+with 1,000 corners, and holds about 0.4% of the boreholes. For i from 0 to 499, its middle is at
+x = 3,000i − 750,000 and y = ±0.9x + 60,000 sin(p + i/25), and its sides are 3,000 above and below
+that. Each grant has its own sign and p. The runs with one and two routes each had up to 8,000 more
+boreholes, from trying batches.
+
+**1. With a few routes each, a city-wide patch takes minutes to preview, or can't be previewed.**
+- *Input.* Preview withdrawing the square E from everyone.
+- *Right answer.* The list in seconds. It takes 5 s when each contractor holds all of E as a square,
+  and that list is over 100 times as long.
+- *What it did.* With two routes each, it took 87 s. With eight each, it answered 504 after 300 s on
+  an idle server. So there's no fingerprint, and that patch can't be made.
+
+**2. With the same routes, a redraw takes minutes, or can't be made.**
+- *Input.* Redraw E as a square that's up to five steps larger on each side.
+- *Right answer.* 204 in seconds. Nothing is pinned, and no borehole or grant is near either outline.
+- *What it did.* It took 46 s with one route each, and 96 s with two. With eight each, it answered
+  503 after 300 s on an idle server, and E kept its old outline. README.md does give 46 s and a limit
+  of CPU time, but not that the time grows with each grant, and a redraw can't be sent in parts.
+
+### For the owner to decide
+
+Each of these was seen. None breaks a rule as it's written.
+
+1. **Nobody can shut out the head steward's account.** If a thief gets its password and changes it,
+   they keep every record and boundary. Restarting with another `STEWARD_PASSWORD` doesn't reset it.
+   Restarting with another `STEWARD_NAME` makes a second head, who gets 403 `outranked` for disabling
+   the first. Should there be a way back?
+2. **A contractor who forgets their password loses their account.** No route resets one, and the name
+   stays taken. A new account needs new grants, and its previews mark what the firm already has as
+   neither downloaded nor located. Should a steward be able to set a new password?
+3. **Two contracts in a row can place a hidden borehole,** as README.md warns. E is (0,0)-(100,100),
+   with H at (50,50). Acme's grants leave out only (50,50) and (0,0). After those expire, their new
+   ones leave out only (50,50) and (100,100). All are accepted, and both times the summary counts one
+   hidden borehole, so it's at (50,50).
+4. **Swapping the data folder under a running server can lose a download's mark.** The folder was
+   moved aside, and a copy put in its place. The next download got 200, and later ones 503. After a
+   restart on the copy, that download wasn't listed. That's the store's way, but README.md doesn't
+   say to stop the server first, or how to back it up.
+5. **A full batch is refused once there are many such routes.** With six each, 1,000 boreholes got
+   422 `over_cpu`, as README.md's 2 s allows. The refusal says to send fewer, and 300 were accepted.
