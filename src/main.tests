@@ -1347,6 +1347,56 @@ test "an old approval can't undo a revocation, or a new grant" with scenarios {
   })
 }
 
+test "an approval for a revoked grant can't change another firm's grant that has its id"
+    with scenarios {
+  with_server(() => {
+    head = draw_e()
+    drill(head, "A", 10, 10)
+    (acme, bora) = (add_firm(head, "Acme"), add_firm(head, "Bora"))
+    _ = make(head, grant("g", acme, rectangle(0, 0, 50, 50), new_year(2040)))
+    renewal = set_expiry("g", new_year(2045))
+    changes = [copy renewal, trim("g", rectangle(0, 0, 70, 70))]
+    previews = changes.map(change => preview_of(head, change))
+    _ = make(head, revoke("g"))
+    for i, change in changes {
+      expect_refusal(approve(head, change, previews[i]), "unknown_grant")
+    }
+
+    _ = make(head, grant("g", bora, rectangle(60, 60, 90, 90), new_year(2028)))
+    for i, change in changes { expect_stale(approve(head, change, previews[i])) }
+
+    kill()
+    start([])
+    for i, change in changes { expect_stale(approve(head, change, previews[i])) }
+
+    own = bora.client.get("/me/grants")
+    expect own.text_at("grants.0.expires_at") == "2028-01-01T00:00:00.000Z"
+    expect own.json_at("grants.0.trims") == "[]"
+    _ = make(head, renewal)
+  })
+}
+
+test "an approval ends with its grant, even if that's made again exactly, and not with another"
+    with scenarios {
+  with_server(() => {
+    head = draw_e()
+    drill(head, "A", 10, 10)
+    acme = add_firm(head, "Acme")
+    original = grant("g", acme, rectangle(0, 0, 50, 50), new_year(2040))
+    _ = make(head, original)
+    previewed = preview_of(head, set_expiry("g", new_year(2045)))
+    _ = make(head, revoke("g"))
+    _ = make(head, original)
+    expect_stale(approve(head, set_expiry("g", new_year(2045)), previewed))
+
+    anew = preview_of(head, set_expiry("g", new_year(2046)))
+    _ = make(head, trim("g", rectangle(0, 0, 40, 40)))
+    _ = make(head, grant("h", acme, rectangle(60, 60, 70, 70), new_year(2040)))
+    _ = make(head, revoke("h"))
+    expect approve(head, set_expiry("g", new_year(2046)), anew).status() == 204
+  })
+}
+
 // The ids are few, so that the same change keeps becoming possible again.
 test "in any run of changes, an approval works once, and a new one always does" (seed: u64)
     with scenarios {
