@@ -1432,6 +1432,70 @@ test "in any run of changes, an approval works once, and a new one always does" 
   })
 }
 
+// A change, and the name of the grant or patch that it's to.
+data Proposed { change: Text, target: Text, does: Effect }
+type Effect = add | alter | remove
+
+// The steps are those that made its grant or patch, and that last made its change, if any did.
+data Unused { proposed: Proposed, previewed: Reply, steps: (Int?, Int?) }
+
+// There are no boreholes, so every list is empty, and can't be why an approval is stale.
+test "an unused approval lasts just until its grant or patch is gone, or its change is made" (
+  seed: u64,
+) with scenarios {
+  set_time_limit(120s)
+  with_server(() => {
+    head = draw_e()
+    (acme, area) = (add_firm(head, "acme"), rectangle(0, 0, 20, 20))
+    choices = ["x", "y"].flat_map(id => [
+      Proposed { change: grant(id, acme, area), target: "grant {id}", does: :add },
+      Proposed { change: trim(id, area), target: "grant {id}", does: :alter },
+      Proposed { change: set_expiry(id, april), target: "grant {id}", does: :alter },
+      Proposed { change: revoke(id), target: "grant {id}", does: :remove },
+      Proposed { change: withdraw(id, none, area), target: "patch {id}", does: :add },
+      Proposed {
+        change: change_of("restore", [("patch", id)]),
+        target: "patch {id}",
+        does: :remove,
+      },
+    ])
+
+    var rng = random.new(seed), unused = List<Unused>()
+    var added_at = Map<Text, Int>(), made_at = Map<Text, Int>()
+    for step in 0..60 {
+      possible = choices.filter(it => added_at.has(it.target) != (it.does is :add))
+      proposed = possible[rng.below(possible.size)]
+      (change, target) = (proposed.change, proposed.target)
+      steps: (Int?, Int?) = (added_at.get(target), made_at.get(change))
+      for it in possible {
+        if rng.below(4) > 0 { continue }
+        steps_now: (Int?, Int?) = (added_at.get(it.target), made_at.get(it.change))
+        unused.push(Unused {
+          proposed: it,
+          previewed: preview_of(head, it.change),
+          steps: steps_now,
+        })
+      }
+
+      // The change is made by the oldest approval that's still good, or else by a new one.
+      var is_made = false
+      for it in unused.filter(it => it.proposed == proposed) {
+        if is_made { break }
+        reply = approve(head, change, it.previewed)
+        is_made = it.steps == steps
+        if is_made { expect reply.status() == 204 } else { expect_stale(reply) }
+      }
+
+      unused.retain(it => it.proposed != proposed)
+      if not is_made { _ = make(head, change) }
+
+      made_at[change] = step
+      if proposed.does is :add { added_at[target] = step }
+      if proposed.does is :remove { _ = added_at.swap_remove(target) }
+    }
+  })
+}
+
 test "an approval outlasts any change of another type, or to another grant or patch"
     with scenarios {
   with_server(() => {
