@@ -32,6 +32,7 @@
     borehole is.
 14. A contractor's list has each of their own downloads exactly once, and nobody else's.
 15. Reading that list changes nothing.
+16. An approval changes only the grant that was previewed.
 
 ## Other rules
 - A grant ends at `expires_at` itself, by the machine's clock. It starts when it's made, and its
@@ -51,7 +52,8 @@
 - A list of downloads starts again from its first page if `from` isn't one of that list's own
   `next`s.
 - Making a change ends every approval so far of that type for that grant or patch, even one with
-  another outline or expiry. Approvals of other types, or for other ids, are left alone.
+  another outline or expiry. A revocation ends those of every type for its grant. Other approvals
+  are left alone.
 - A patch beats every grant, old or new, until a steward restores it.
 - Contractors see their own grants and trims, and never a patch.
 - A trim's boundary is a granted boundary, so it counts as inside. To enlarge an area, add a grant.

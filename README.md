@@ -92,7 +92,7 @@ or a download that's repeated is judged afresh, even with the same `Idempotency-
 | `POST /boreholes`, `PUT /boreholes/:id` | Adds a batch, all or none, or corrects one (sent without its `id`) |
 | `GET /boreholes`, `GET /boreholes/:id` | Any record |
 | `POST /changes/preview` | Takes a `change`. Returns each contractor's `gains`, `losses` and `losses_at_expiry`, and a `fingerprint` |
-| `POST /changes` | Takes the `change` and its `fingerprint`. It's refused with 409 `stale_preview` if any list's boreholes now differ, or if the change has been made since that preview |
+| `POST /changes` | Takes the `change` and its `fingerprint`. It's refused with 409 `stale_preview` if any list's boreholes now differ, or if the change has been made or its grant revoked since that preview |
 | `GET /contractors/:id/grants`, `GET /patches` | The boundaries as they stand |
 | `GET /contractors/:id/downloads` | What they've been sent, when, and whether it's still licensed |
 
@@ -119,6 +119,9 @@ at the new expiry. A borehole under a patch that's withdrawn from them isn't lis
 `stale_preview`, even after a restart, and a new preview gives one that works. A change to a
 different grant or patch doesn't spoil an approval whose lists are right. A change that's repeated
 with the same `Idempotency-Key` header gets its first reply, and changes nothing.
+
+**An approval ends with its grant.** Once a grant is revoked, its approvals get `unknown_grant`, and
+then `stale_preview` if a later grant has its id, even an identical one.
 
 A soil is `fill`, `topsoil`, `peat`, `clay`, `silt`, `sand`, `gravel` or `rock`.
 
@@ -188,9 +191,10 @@ a tight trim,** since contractors see their own trims, and never see a patch.
   sent. It then has exactly those gains and losses, whatever is saved or expires in between, and a
   shortened grant takes nothing at its new expiry that wasn't listed. If nothing has happened since
   a preview, its fingerprint is accepted (src/preview_promise.stet).
-- *Stale approvals.* Making a change uses up its approval. A change is also refused if, while it's
-  being checked, a grant or patch changes, a grant expires, or a borehole is added or moved. That a
-  redraw in that time stops it too is only tested.
+- *Stale approvals.* Making a change uses up its approval, and removing a grant or a patch ends
+  every approval for it. A change is also refused if, while it's being checked, a grant or patch
+  changes, a grant expires, or a borehole is added or moved. That a redraw in that time stops it too
+  is only tested.
 - *Pinning.* A grant, a renewal, or a borehole that's added or corrected inside its district, is
   refused for pinning just when "Pinned boreholes" says. The check of a redraw finds just what that
   says too. Of the six changes, only a trim or a revocation can newly pin a borehole at once. Any
@@ -217,8 +221,7 @@ a tight trim,** since contractors see their own trims, and never see a patch.
 - The proofs suppose that a request doesn't run out of time or memory (see Speed, above).
 - That a fingerprint fits only its own change and lists, and works only once, rests on SHA-256 and
   on a test of what's hashed. It leaves out `downloaded` and `located`, so those may be out of date
-  when the change is made. An unused one never expires by age, and may still work on a later grant
-  or patch with the same id.
+  when the change is made. An unused one never expires by age.
 
 **Checked at every save, but not proved:** a grant is made only to a contractor. The proof about
 approvals relies on that.

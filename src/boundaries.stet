@@ -70,8 +70,29 @@ pub Boundaries is store.Tables
 
 pub fn Boundaries.new() -> Boundaries { Boundaries {} }
 
-// How many changes of this one's type have been made to its grant or patch.
-pub fn Boundaries.times_made(self, change: Change) -> Int { @counts.get(change.key()) else 0 }
+fn Boundaries.times_made(self, change: Change) -> Int { @counts.get(change.key()) else 0 }
+
+// How many times the approvals of this change have been ended, either by making one of its type to
+// its grant or patch, or by revoking its grant.
+pub fn Boundaries.times_ended(self, change: Change) -> Int {
+  @times_made(change) + match change {
+    :trim(Trim { grant, .. }) | :set_expiry(NewExpiry { grant, .. }) => {
+      @times_made(:revoke(Revocation { grant }))
+    }
+    :grant(_) | :revoke(_) | :withdraw(_) | :restore(_) => 0
+  }
+}
+
+// Whether the change is to a grant or a patch that's there already.
+spec fn Boundaries.have_target_of(self, change: Change) -> Bool {
+  match change {
+    :trim(trim) => @grants.row(trim.grant) is not none
+    :set_expiry(new) => @grants.row(new.grant) is not none
+    :revoke(revocation) => @grants.row(revocation.grant) is not none
+    :restore(restoration) => @patches.row(restoration.patch) is not none
+    :grant(_) | :withdraw(_) => false
+  }
+}
 
 pub fn Boundaries.grants_of(self, contractor: Str) -> List<(Id, Grant)> {
   @grants.all_with_key(it => it.contractor, contractor).to_list()
@@ -231,7 +252,7 @@ pub spec fn Boundaries.accept(self, change: Change, now: Moment) -> Bool {
 pub fn Boundaries.apply(edit self, change: Change, now: Moment) -> Rectangle {
   claim succeeds == (old self).accept(change, now)
   claim if fails { identical(self, old self) }
-  claim if succeeds { @times_made(change) == (old self).times_made(change) + 1 }
+  claim if succeeds { @times_ended(change) == (old self).times_ended(change) + 1 }
   claim if succeeds {
     every contractor: Text, point: Point, at: Moment {
       @allow(contractor, point, at) == (old self).would_allow(change, contractor, point, at)
@@ -262,6 +283,13 @@ pub fn Boundaries.apply(edit self, change: Change, now: Moment) -> Rectangle {
       (old self).would_cut_short(change, contractor, point, now)
         == ((old self).allow(contractor, point, new.expires_at)
           and not @allow(contractor, point, new.expires_at))
+    }
+  }
+
+  // No approval outlasts its grant or patch, so none can reach a later one with the same id.
+  claim every other: Change {
+    if (old self).have_target_of(other) and not @have_target_of(other) {
+      @times_ended(other) > (old self).times_ended(other)
     }
   }
 

@@ -30,7 +30,7 @@ fn Impact.is_empty(self) -> Bool {
 }
 
 // A contractor who would gain and lose nothing is left out. The fingerprint identifies the change
-// together with its lists, and is good until that change is made.
+// together with its lists, and is good until that change is made or its grant is revoked.
 pub data Preview is Json { contractors: List<Impact>, fingerprint: Text }
 
 // Makes the change to a copy of the boundaries, so that a preview can't disagree with the real one.
@@ -42,7 +42,7 @@ pub fn preview(state: State, change: Change, now: Moment) -> Preview {
   claim if succeeds { is_well_formed(result.contractors, state) }
   claim if succeeds {
     result.fingerprint
-      == fingerprint_of(change, state.boundaries.times_made(change), result.contractors)
+      == fingerprint_of(change, state.boundaries.times_ended(change), result.contractors)
   }
 
   claim if succeeds {
@@ -78,7 +78,7 @@ pub fn preview(state: State, change: Change, now: Moment) -> Preview {
   pins.check_change(state, change, changed, reach, now)
 
   contractors = impacts(state, changed, reach, now, change.new_expiry())
-  fingerprint = fingerprint_of(change, state.boundaries.times_made(change), contractors)
+  fingerprint = fingerprint_of(change, state.boundaries.times_ended(change), contractors)
   Preview { contractors, fingerprint }
 }
 
@@ -264,12 +264,12 @@ spec fn lists(
   }
 }
 
-// Making the change raises `times_made`, which ends every fingerprint issued for it until then.
+// Raising `times_ended` ends every fingerprint that was issued for the change until then.
 // This leaves out what's been downloaded or located, or a contractor could hold off a change by
 // asking for one more record after each preview.
-fn fingerprint_of(change: Change, times_made: Int, contractors: [Impact]) -> Text {
+fn fingerprint_of(change: Change, times_ended: Int, contractors: [Impact]) -> Text {
   var hash = sha256.Sha256()
-  hash.add(json.encode((change, times_made)))
+  hash.add(json.encode((change, times_ended)))
   for impact in contractors {
     gains = impact.gains.map(entry => entry.borehole)
     losses = impact.losses.map(entry => entry.borehole)
@@ -311,8 +311,8 @@ pub fn commit(edit state: State, reviewed: Review, now: Moment) {
   claim if fails { identical(state, old state) }
   claim identical(state.survey, old state.survey)
   claim if succeeds {
-    state.boundaries.times_made(reviewed.change)
-      == (old state.boundaries).times_made(reviewed.change) + 1
+    state.boundaries.times_ended(reviewed.change)
+      == (old state.boundaries).times_ended(reviewed.change) + 1
   }
 
   claim if succeeds {

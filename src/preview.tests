@@ -130,9 +130,9 @@ fn entries_from(bits: Int) -> List<Entry> {
 
 test "a fingerprint differs with the change, its count, and who gains or loses which borehole" {
   var fingerprints = Set<Text>()
-  for (change, times_made) in [(patch("p"), 0), (patch("p"), 1), (patch("q"), 0)] {
+  for (change, times_ended) in [(patch("p"), 0), (patch("p"), 1), (patch("q"), 0)] {
     for bits in 0..4_096 {
-      fingerprints.add(fingerprint_of(change, times_made, impacts_from(bits)))
+      fingerprints.add(fingerprint_of(change, times_ended, impacts_from(bits)))
     }
   }
 

@@ -58,12 +58,12 @@ pub fn commit_uses_up_its_approval(
   proved require current.revision != seen.revision or current.has_same_map(seen)
   claim result
 
-  count = current.boundaries.times_made(change)
+  count = current.boundaries.times_ended(change)
   commit(edit current, review(seen, change, fingerprint, reviewed_at), now) catch _ { return true }
 
   listed = preview(seen, change, reviewed_at) catch _ { return false }
   fingerprint == fingerprint_of(change, count, listed.contractors)
-    and current.boundaries.times_made(change) > count
+    and current.boundaries.times_ended(change) > count
 }
 
 // Whatever a change cuts short when it's committed was in the list that was approved.
