@@ -1316,6 +1316,59 @@ test "shortening a grant lists what will be lost when it ends" with scenarios {
   })
 }
 
+test "a change lists a borehole that another grant keeps, but not for as long" with scenarios {
+  with_server(() => {
+    head = draw_e()
+    drill(head, "A", 10, 10)
+    acme = add_firm(head, "Acme")
+    for id in ["g", "h"] {
+      _ = make(head, grant(id, acme, rectangle(0, 0, 50, 50), new_year(2040)))
+    }
+
+    download_one(acme, "A")
+    previewed = preview_of(head, revoke("h"))
+    expect listed(previewed) == ""
+    expect make(head, set_expiry("g", new_year(2030))) == ""
+    expect_stale(approve(head, revoke("h"), previewed))
+
+    for change in [
+      revoke("h"),
+      trim("h", rectangle(20, 20, 50, 50)),
+      set_expiry("h", new_year(2029)),
+      set_expiry("h", new_year(2035)),
+    ] {
+      expect listed(preview_of(head, change)) == "Acme ~A*"
+    }
+
+    expect listed(preview_of(head, revoke("g"))) == ""
+  })
+}
+
+test "a borehole is lost either at once or at an expiry, and never from under a patch"
+    with scenarios {
+  with_server(() => {
+    head = draw_e()
+    acme = add_firm(head, "Acme")
+    for (id, at) in [("A", 10), ("B", 40), ("C", 45), ("D", 20), ("F", 35)] {
+      drill(head, id, at, at)
+    }
+
+    _ = make(head, grant("g", acme, rectangle(0, 0, 50, 50), new_year(2040)))
+    _ = make(head, grant("h", acme, rectangle(30, 30, 42, 42), new_year(2035)))
+    _ = make(head, withdraw("p", none, rectangle(15, 15, 25, 25)))
+    _ = make(head, withdraw("q", none, rectangle(34, 34, 36, 36)))
+    for (change, expected) in [
+      (revoke("g"), "Acme -A -C ~B"),
+      (set_expiry("g", new_year(2030)), "Acme ~A ~B ~C"),
+      (set_expiry("g", new_year(2045)), ""),
+      (revoke("h"), ""),
+      (withdraw("r", none, rectangle(39, 39, 41, 41)), "Acme -B"),
+    ] {
+      expect listed(preview_of(head, change)) == expected
+    }
+  })
+}
+
 fn expect_stale(reply: Reply) {
   expect reply.status() == 409 and reply.text_at("error") == "stale_preview"
 }
