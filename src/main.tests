@@ -278,7 +278,7 @@ fn starred(entry: Entry) -> Text {
 }
 
 // Writes a preview as in "acme +a -b* ~c^", where a star marks a record that was downloaded, a
-// caret one that's only located, and a tilde is a loss at the new expiry.
+// caret one that's only located, and a tilde is a loss at an expiry.
 fn listed(reply: Reply) -> Text {
   var words = List<Text>()
   previewed = json.try_decode<Preview>(reply.body) else panic("that is no preview")
@@ -835,6 +835,13 @@ test "previews, searches and downloads match a plain model" (seed: u64) with sce
       before = copy plain
       if draw_change(edit rng, edit plain, firms, "n{step}") is some(change) {
         expect make(head, change) == plain.listing(before, names)
+      }
+
+      // Few changes leave a borehole to a shorter grant, so every step previews each revocation.
+      for id in plain.deals.keys() {
+        var revoked = copy plain
+        _ = revoked.deals.swap_remove(id)
+        expect listed(preview_of(head, revoke(id))) == revoked.listing(plain, names)
       }
 
       // Few changes shorten a grant, so every step also previews a new expiry.

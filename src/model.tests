@@ -80,31 +80,20 @@ pub fn Model.new() -> Model {
   Model { boreholes: Map.of(all_spots(), spot => ("{spot.0}_{spot.1}", spot)) }
 }
 
-// For a deal whose end has been brought forward since `before`, the boreholes that it licenses now
-// and that no other deal of the firm's will hold once it ends.
-fn Model.cut_short(self, before: Model, firm: Int) -> Set<Text> {
-  var ids = Set<Text>()
-  for name, deal in @deals {
-    earlier = before.deals.get(name) else continue
-    if deal.firm != firm or deal.last_day >= earlier.last_day { continue }
-
-    outlasting = @deals.values().filter(it => it.firm == firm and it.last_day > deal.last_day)
-    for id in before.licensed(firm) {
-      at = @boreholes[id]
-      if deal.spots.has(at) and not outlasting.any(it => it.spots.has(at)) { ids.add(id) }
-    }
-  }
-
-  ids
+// The last day of the longest of the firm's deals that cover the borehole.
+fn Model.held_until(self, firm: Int, id: Str) -> Int {
+  covering = @deals.values().filter(it => it.firm == firm and it.spots.has(@boreholes[id]))
+  covering.map(it => it.last_day).max() else panic("the borehole isn't licensed")
 }
 
 // What the step from `before` gives and takes, written as in "acme +0_1 -2_2* ~3_0", where a tilde
-// is a loss at the new expiry.
+// is a borehole that's kept, but for less long.
 pub fn Model.listing(self, before: Model, names: [Text]) -> Text {
   var words = List<Text>()
   for firm, name in names {
     (had, has) = (before.licensed(firm), @licensed(firm))
-    later = @cut_short(before, firm)
+    var later = had.intersection(has)
+    later.retain(id => @held_until(firm, id) < before.held_until(firm, id))
     if had != has or not later.is_empty() { words.push(name) }
     for (sign, ids) in [("+", has.difference(had)), ("-", had.difference(has)), ("~", later)] {
       for id in ids.keys().sorted() { words.push("{sign}{id}{@mark(firm, id)}") }

@@ -66,8 +66,9 @@ pub fn commit_uses_up_its_approval(
     and current.boundaries.times_ended(change) > count
 }
 
-// Whatever a change cuts short when it's committed was in the list that was approved.
-pub fn commit_cuts_short_only_what_was_listed(
+// No change of any type takes a borehole, at once or at any later moment, unless it was in a list
+// that was approved.
+pub fn commit_takes_only_what_was_listed(
   seen: State,
   edit current: State,
   change: Change,
@@ -84,14 +85,15 @@ pub fn commit_cuts_short_only_what_was_listed(
     return proof_only(true)
   }
 
-  end = change.new_expiry() else return proof_only(true)
   listed = preview(seen, change, reviewed_at) catch _ { return proof_only(false) }
   proof_only(
-    every contractor: Text,
-    id: Id {
-      if may_see(before.survey, before.boundaries, contractor, id, end)
-          and not may_see(current.survey, current.boundaries, contractor, id, end) {
-        has_loss_at_expiry(listed.contractors, contractor, id)
+    every contractor: Text, id: Id,
+    at: Moment {
+      if now <= at
+          and may_see(before.survey, before.boundaries, contractor, id, at)
+          and not may_see(current.survey, current.boundaries, contractor, id, at) {
+        has_loss(listed.contractors, contractor, id)
+          or has_loss_at_expiry(listed.contractors, contractor, id)
       }
     },
   )
