@@ -24,7 +24,8 @@
 7. Only stewards change boreholes, districts and boundaries.
 8. Every grant is to a contractor, and no contractor or borehole is ever removed.
 9. Only ground that's taken away or expires can newly pin a borehole.
-10. Nobody's grant is cut short until a steward has been shown what they'll lose.
+10. No change to a grant or patch makes a contractor lose a borehole, at once or sooner than they
+    would have, unless its preview listed it.
 11. An approval makes one change at most.
 12. A search and a look agree on exactly which licensed boreholes match, each once, with no
     rounding.
@@ -38,8 +39,6 @@
 - A grant ends at `expires_at` itself, by the machine's clock. It starts when it's made, and its
   expiry has to be in the future. Expiring needs no preview.
 - A preview's `gains` and `losses` compare access at that moment.
-- A preview doesn't list a borehole that another grant keeps, however briefly. That grant ends when
-  it was agreed to.
 - A change gets `stale_preview` if the survey or a boundary changes, or any grant expires, while its
   list is being checked. So a large change can't be made while an import is running.
 - A redraw isn't refused for such an edit or expiry. It's checked again while other writes wait.

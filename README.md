@@ -111,9 +111,9 @@ has up to 1,000 downloads. Reading a contractor's own list isn't a download or a
 Each entry in a preview's lists has its `borehole`, and whether that contractor has `downloaded` and
 `located` it. It's located, for good, once it's been sent to them in a look or in full.
 
-`losses_at_expiry` is empty unless `set_expiry` brings an unexpired grant's end forward. Then it has
-each borehole that the grant licenses now, and that no other grant of that contractor's would hold
-at the new expiry. A borehole under a patch that's withdrawn from them isn't listed.
+A contractor holds a licensed borehole until the latest expiry among their grants that cover it,
+trims included. For every type of change, `losses_at_expiry` has the boreholes that they're licensed
+for both before and just after it, and would hold until an earlier moment than before.
 
 **An approval works once.** After a change is made, every fingerprint issued for it until then gets
 `stale_preview`, even after a restart, and a new preview gives one that works. A change to a
@@ -186,11 +186,11 @@ a tight trim,** since contractors see their own trims, and never see a patch.
   summaries, and for their own list (src/privacy.stet).
 - *Previews.* A preview lists exactly the boreholes that each contractor would gain and lose at that
   moment, once each and in order, and marks exactly those that they've downloaded and those that
-  they've located. The same goes for what they'd lose at a shortened grant's new expiry.
+  they've located. The same goes for what they'd keep, but lose sooner than they would have.
 - *Approvals.* A change is made only if previewing it again gives the fingerprint that the steward
-  sent. It then has exactly those gains and losses, whatever is saved or expires in between, and a
-  shortened grant takes nothing at its new expiry that wasn't listed. If nothing has happened since
-  a preview, its fingerprint is accepted (src/preview_promise.stet).
+  sent. It then has exactly those gains and losses, whatever is saved or expires in between, and
+  takes nothing at any later moment that wasn't listed. If nothing has happened since a preview, its
+  fingerprint is accepted (src/preview_promise.stet).
 - *Stale approvals.* Making a change uses up its approval, and removing a grant or a patch ends
   every approval for it. A change is also refused if, while it's being checked, a grant or patch
   changes, a grant expires, or a borehole is added or moved. That a redraw in that time stops it too
@@ -209,9 +209,6 @@ a tight trim,** since contractors see their own trims, and never see a patch.
   a borehole at that point. They can also rule out any point where the service would have refused
   one. So a borehole that isn't pinned can be placed, if its only alternative is such a point.
   "Pinned boreholes", above, gives the other ways.
-- **Each preview is of one change, so two changes can take a borehole without either listing it.**
-  If two grants hold it, shortening one lists nothing. Nor does revoking the other before the first
-  has ended. The contractor then loses it at the shortened expiry.
 - The marks record what was sent, and not what a contractor could work out about their licensed
   boreholes from filters or `next`.
 - The proof about hidden positions says nothing of how long a reply takes, and nor does any test.

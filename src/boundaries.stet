@@ -33,11 +33,6 @@ pub fn Change.contractor(self) -> Text? {
   }
 }
 
-// The moment to which the change moves a grant's end, if it moves one.
-pub fn Change.new_expiry(self) -> Moment? {
-  if self is :set_expiry(new) { new.expires_at } else { none }
-}
-
 // The change's type, and the grant or patch that it's to. Changes that share these are counted
 // together, so it makes no difference how an outline was written. The types' names are saved.
 fn Change.key(self) -> (Text, Id) {
@@ -214,8 +209,7 @@ spec fn Boundaries.would_withdraw(self, change: Change, contractor: Str, point: 
   }
 }
 
-// Whether the change brings forward the end of a grant that now licenses the point, and no other
-// grant of the contractor's would hold it then.
+// Whether the point is licensed both before and just after the change, but would be for less long.
 pub spec fn Boundaries.would_cut_short(
   self,
   change: Change,
@@ -223,16 +217,10 @@ pub spec fn Boundaries.would_cut_short(
   point: Point,
   now: Moment,
 ) -> Bool {
-  change is :set_expiry(new)
-    and @grants.row(new.grant) is some(grant)
-    and now < grant.expires_at
-    and new.expires_at < grant.expires_at
-    and holds(grant, contractor, point)
-    and not @have_withdrawn(contractor, point)
-    and every id: Id {
-      if id != new.grant and @grants.row(id) is some(other) and holds(other, contractor, point) {
-        other.expires_at <= new.expires_at
-      }
+  @allow(contractor, point, now)
+    and @would_allow(change, contractor, point, now)
+    and any at: Moment {
+      @allow(contractor, point, at) and not @would_allow(change, contractor, point, at)
     }
 }
 
@@ -274,15 +262,6 @@ pub fn Boundaries.apply(edit self, change: Change, now: Moment) -> Rectangle {
       is_granted == (old self).would_grant(change, contractor, point, now)
         and (result.contains(point)
           or is_granted == (old self).have_granted(contractor, point, now))
-    }
-  }
-
-  // What's cut short is just what they'd have had at the new expiry, and now won't.
-  claim if succeeds and change is :set_expiry(new) {
-    every contractor: Text, point: Point {
-      (old self).would_cut_short(change, contractor, point, now)
-        == ((old self).allow(contractor, point, new.expires_at)
-          and not @allow(contractor, point, new.expires_at))
     }
   }
 

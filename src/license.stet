@@ -37,3 +37,31 @@ pub fn License.covers(self, point: Point, now: Moment) -> Bool {
   @grants.any(grant => grant.covers(point, now))
     and not @patches.any(patch => patch.area.contains(point))
 }
+
+// Whether both licenses cover the point now, and this one will stop covering it first.
+pub fn License.ends_before(self, other: License, point: Point, now: Moment) -> Bool {
+  claim result
+    == (@covers(point, now)
+      and other.covers(point, now)
+      and any at: Moment { other.covers(point, at) and not @covers(point, at) })
+
+  end = @granted_until(point, now)
+  now < end and other.covers(point, end) and @covers(point, now)
+}
+
+// The latest expiry among the unexpired grants that cover the point, or `now` if there are none.
+fn License.granted_until(self, point: Point, now: Moment) -> Moment {
+  claim now <= result
+  claim every at: Moment {
+    if now <= at {
+      (at < result) == @grants.any(grant => grant.covers(point, at))
+    }
+  }
+
+  var end = now
+  for grant in @grants {
+    if grant.covers(point, end) { end = grant.expires_at }
+  }
+
+  end
+}

@@ -386,7 +386,7 @@ test "a preview is out of date once an overlapping grant has expired" with scena
     _ = make(head, grant("long", acme, rectangle(0, 0, 20, 20)))
     _ = make(head, grant("short", acme, rectangle(0, 0, 20, 20), "2027-03-02T00:00:00Z"))
     previewed = preview_of(head, revoke("long"))
-    expect listed(previewed) == ""
+    expect listed(previewed) == "acme ~a ~b"
 
     wait(day)
     expect approve(head, revoke("long"), previewed).text_at("error") == "stale_preview"
@@ -1303,16 +1303,16 @@ test "shortening a grant lists what will be lost when it ends" with scenarios {
     expect previewed.int_at("contractors.size") == 1
     expect previewed.json_at("contractors.0.gains") == "[]"
     expect previewed.json_at("contractors.0.losses") == "[]"
-    expect previewed.json_at("contractors.0.losses_at_expiry") == "[{a},{c}]"
+    expect previewed.json_at("contractors.0.losses_at_expiry") == "[{a},{b},{c}]"
 
-    // "h" ends at that very moment, so it doesn't keep B.
+    // "h" ends at that very moment, and B was held for longer.
     tied = preview_of(head, set_expiry("g", new_year(2035)))
     expect tied.json_at("contractors.0.losses_at_expiry") == "[{a},{b},{c}]"
     for year in [2040, 2045] {
       expect preview_of(head, set_expiry("g", new_year(year))).json_at("contractors") == "[]"
     }
 
-    expect preview_of(head, revoke("g")).json_at("contractors.0.losses_at_expiry") == "[]"
+    expect preview_of(head, revoke("g")).json_at("contractors.0.losses_at_expiry") == "[{b}]"
 
     drill(head, "F", 5, 5)
     expect approve(head, shortening, previewed).text_at("error") == "stale_preview"

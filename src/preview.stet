@@ -16,7 +16,7 @@ import ./survey { are_in_order, Site, Survey }
 pub data Entry { borehole: Id, downloaded: Bool, located: Bool }
 
 // What one contractor would gain and lose, in the order of the boreholes' ids. The last list is
-// what they'd lose once a shortened grant had ended.
+// what they'd keep for now, but lose sooner than they would have.
 pub data Impact {
   contractor: Text,
   name: Text,
@@ -77,7 +77,7 @@ pub fn preview(state: State, change: Change, now: Moment) -> Preview {
   reach = changed.apply(change, now)
   pins.check_change(state, change, changed, reach, now)
 
-  contractors = impacts(state, changed, reach, now, change.new_expiry())
+  contractors = impacts(state, changed, reach, now)
   fingerprint = fingerprint_of(change, state.boundaries.times_ended(change), contractors)
   Preview { contractors, fingerprint }
 }
@@ -135,13 +135,7 @@ spec fn are_well_formed(entries: [Entry], state: State, contractor: Str) -> Bool
 }
 
 // Compares the boundaries with `changed`, which differ from them only within `reach`.
-fn impacts(
-  state: State,
-  changed: Boundaries,
-  reach: Rectangle,
-  now: Moment,
-  new_expiry: Moment?,
-) -> List<Impact> {
+fn impacts(state: State, changed: Boundaries, reach: Rectangle, now: Moment) -> List<Impact> {
   proved require every contractor: Text, point: Point, at: Moment {
     if not reach.contains(point) {
       changed.allow(contractor, point, at) == state.boundaries.allow(contractor, point, at)
@@ -155,11 +149,7 @@ fn impacts(
   }
 
   claim every impact in result {
-    if new_expiry is some(end) {
-      lists(impact.losses_at_expiry, state, state.boundaries, changed, impact.contractor, end)
-    } else {
-      impact.losses_at_expiry.is_empty()
-    }
+    lists_cut_short(impact.losses_at_expiry, state, changed, impact.contractor, now)
   }
 
   claim every contractor: Text {
@@ -167,11 +157,7 @@ fn impacts(
       (any impact in result { impact.contractor == contractor })
         or (lists([], state, changed, state.boundaries, contractor, now)
           and lists([], state, state.boundaries, changed, contractor, now)
-          and if new_expiry is some(end) {
-            lists([], state, state.boundaries, changed, contractor, end)
-          } else {
-            true
-          })
+          and lists_cut_short([], state, changed, contractor, now))
     }
   }
 
@@ -186,10 +172,7 @@ fn impacts(
     name: account.name,
     gains: only_under(changed, state.boundaries, state, contractor, sites, now),
     losses: only_under(state.boundaries, changed, state, contractor, sites, now),
-    losses_at_expiry: match new_expiry {
-      some(end) => only_under(state.boundaries, changed, state, contractor, sites, end)
-      none => []
-    },
+    losses_at_expiry: cut_short(state, changed, contractor, sites, now),
   })
 
   prove are_by_contractor(all)
@@ -221,6 +204,30 @@ fn only_under(
 
   sites
     .filter(site => license.covers(site.position, now) and not other.covers(site.position, now))
+    .map(site => entry_for(state, contractor, site.id))
+}
+
+// Lists the boreholes that the contractor would keep under `changed`, but not for as long.
+fn cut_short(
+  state: State,
+  changed: Boundaries,
+  contractor: Str,
+  sites: [Site],
+  now: Moment,
+) -> List<Entry> {
+  proved require every at: Moment {
+    has_every_difference(sites, state.survey, state.boundaries, changed, contractor, at)
+  }
+
+  proved require are_in_order(sites)
+  claim lists_cut_short(result, state, changed, contractor, now)
+  claim are_well_formed(result, state, contractor)
+
+  (before, after) = (state.boundaries.license(contractor), changed.license(contractor))
+  if before.grants == after.grants { return [] }
+
+  sites
+    .filter(site => after.ends_before(before, site.position, now))
     .map(site => entry_for(state, contractor, site.id))
 }
 
@@ -261,6 +268,26 @@ spec fn lists(
     (any entry in listed { entry.borehole == id })
       == (may_see(state.survey, these, contractor, id, now)
         and not may_see(state.survey, those, contractor, id, now))
+  }
+}
+
+// Whether the entries are exactly the boreholes that the contractor may see both now and under
+// `changed`, and that `changed` takes from them at some other moment.
+spec fn lists_cut_short(
+  listed: [Entry],
+  state: State,
+  changed: Boundaries,
+  contractor: Str,
+  now: Moment,
+) -> Bool {
+  every id: Id {
+    (any entry in listed { entry.borehole == id })
+      == (may_see(state.survey, state.boundaries, contractor, id, now)
+        and may_see(state.survey, changed, contractor, id, now)
+        and any at: Moment {
+          may_see(state.survey, state.boundaries, contractor, id, at)
+            and not may_see(state.survey, changed, contractor, id, at)
+        })
   }
 }
 
