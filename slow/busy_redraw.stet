@@ -1,4 +1,4 @@
-// Redraws a whole city while a borehole is added and a contractor searches. The district and every
+// Redraws a whole city while boreholes are added and a contractor searches. The district and every
 // grant are circles of 1,000 corners.
 import exec
 import tasks
@@ -26,5 +26,6 @@ fn main() {
   )
 
   _ = steward.request("/boreholes/{city.id_of(count)}", web.Request {})
+  city.redraw_amid_work(steward, circle(1_000_010), count + 1)
   if exec.stop(server, :term, 10s) is not :exited(0) { panic("the server didn't stop cleanly") }
 }

@@ -2,6 +2,7 @@
 import json { Json }
 import math { tau }
 import random
+import tasks
 import web
 import ../test/client { Borehole, Change, Outline, Point, Proposal }
 
@@ -99,4 +100,48 @@ pub fn search(contractor: web.Client) -> Duration {
   window = `{"window":{"min_x":0,"min_y":0,"max_x":20000,"max_y":20000}}`
   _ = contractor.post("/search", :json(window))
   Clock.monotonic() - started
+}
+
+// Redraws the city while others work on it without a pause, and expects it to hold nobody up for
+// long. `count` is how many boreholes there are.
+pub fn redraw_amid_work(steward: web.Client, boundary: Outline, count: Int) {
+  contractor = web.Client { ..client.log_in("firm0"), timeout: 6m }
+  (took, added, longest) = tasks.race(
+    () => redraw(steward, boundary) catch e { panic("the redraw was refused: {e}") },
+    () => keep_editing(steward, count) catch e { panic("an edit was refused: {e}") },
+    () => keep_searching(contractor) catch e { panic("a search was refused: {e}") },
+  )
+
+  Console.print("Amid {added} new boreholes, a redraw took {took}, and a search up to {longest}.")
+  if longest > 3s { panic("a search was held up") }
+}
+
+// Draws single boreholes, full batches and changes to a grant. Returns how many boreholes it added.
+fn keep_editing(steward: web.Client, first: Int) -> Int {
+  var rng = random.new(2), added = 0
+  while not tasks.is_canceled() {
+    size = if rng.below(2) == 0 { 1 } else { 1_000 }
+    tasks.uncanceled(6m, () => add_batch(steward, first + added, scatter(edit rng, size)))
+    added += size
+    if rng.below(8) > 0 { continue }
+
+    expires_at = "{9000 + rng.below(999)}-01-01T00:00:00Z"
+    change = Change { kind: "set_expiry", grant: "g{rng.below(contractor_count)}.0", expires_at }
+    tasks.uncanceled(6m, () => approve(steward, change, preview(steward, change))) catch e {
+      // The redraw makes a change stale, if it's saved during that change's check.
+      if tasks.sleep(1s) is :woke { fail e }
+    }
+  }
+
+  added
+}
+
+// Returns the longest that a search took.
+fn keep_searching(contractor: web.Client) -> Duration {
+  var longest = 0s
+  while tasks.sleep(100ms) is :woke {
+    longest = max(longest, tasks.uncanceled(6m, () => search(contractor)))
+  }
+
+  longest
 }
