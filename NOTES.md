@@ -34,6 +34,7 @@
 14. A contractor's list has each of their own downloads exactly once, and nobody else's.
 15. Reading that list changes nothing.
 16. An approval changes only the grant that was previewed.
+17. A redraw that breaks no rule isn't refused because others are adding boreholes or searching.
 
 ## Other rules
 - A grant ends at `expires_at` itself, by the machine's clock. It starts when it's made, and its
@@ -41,7 +42,8 @@
 - A preview's `gains` and `losses` compare access at that moment.
 - A change gets `stale_preview` if the survey or a boundary changes, or any grant expires, while its
   list is being checked. So a large change can't be made while an import is running.
-- A redraw isn't refused for such an edit or expiry. It's checked again while other writes wait.
+- A redraw isn't refused for such an edit or expiry. It's judged as things stand when it's saved,
+  and other writes wait only while what has just changed is checked.
 - A download or a look after a preview doesn't cancel it. Its marks are as of that moment, and the
   contractor's list of downloads has any later downloads.
 - Every full record that a contractor is sent counts as downloaded, even by a search. A look isn't a

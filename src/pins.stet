@@ -195,14 +195,27 @@ pub spec fn would_pin_at(
   }
 
   has_no_candidate or any contractor: Text {
-    state.contractors.row(contractor) is not none
-      and is_pinned_at(state.boundaries, contractor, position, district, former, now)
-      and not (state.survey.place_of(id) == some(position)
-        and is_pinned(state.survey, state.boundaries, contractor, id, now))
+    would_pin_for(state, contractor, id, position, district, former, now)
   }
 }
 
-// Refuses a position, or a district's outline, that would pin the borehole.
+spec fn would_pin_for(
+  state: State,
+  contractor: Str,
+  id: Id,
+  position: Point,
+  district: Polygon,
+  former: Polygon,
+  now: Moment,
+) -> Bool {
+  state.contractors.row(contractor) is not none
+    and is_pinned_at(state.boundaries, contractor, position, district, former, now)
+    and not (state.survey.place_of(id) == some(position)
+      and is_pinned(state.survey, state.boundaries, contractor, id, now))
+}
+
+// Refuses a position, or a district's outline, that would pin the borehole. `holdings` may leave
+// out anyone who's known not to be concerned.
 pub fn check_position(
   state: State,
   holdings: [Holding],
@@ -212,7 +225,16 @@ pub fn check_position(
   former: Polygon,
   now: Moment,
 ) {
-  proved require are_all_holdings(holdings, state)
+  proved require every holding in holdings {
+    holding.is_from(state.boundaries) and state.contractors.row(holding.contractor) is not none
+  }
+
+  proved require every contractor: Text {
+    if would_pin_for(state, contractor, id, position, district, former, now) {
+      any holding in holdings { holding.contractor == contractor }
+    }
+  }
+
   claim fails == would_pin_at(state, id, position, district, former, now)
 
   // One alternative does for nearly everyone, which saves testing the outlines again for each.
@@ -227,6 +249,109 @@ pub fn check_position(
   if spare is none or not concerned.is_empty() {
     fail would_reveal(state, id, concerned.map(holding => holding.contractor))
   }
+}
+
+// What the check of a redraw has found so far, so that another check needn't repeat it.
+pub type Clearance {
+  boundary: Polygon,
+  former: Polygon,
+  holdings: List<Holding>,
+  at: Moment,
+  positions: Set<Point>,
+}
+  claim every position: Point {
+    if @positions.has(position) {
+      every holding in @holdings {
+        not holding.is_newly_pinned(position, @boundary, @former, @at)
+      }
+    }
+  }
+
+spec fn Holding.is_newly_pinned(
+  self,
+  position: Point,
+  boundary: Polygon,
+  former: Polygon,
+  now: Moment,
+) -> Bool {
+  @is_pinned_at(position, boundary, former, now)
+    and not @is_pinned_at(position, former, former, now)
+}
+
+spec fn Holding.is_pinned_at(
+  self,
+  position: Point,
+  district: Polygon,
+  former: Polygon,
+  now: Moment,
+) -> Bool {
+  not @covers(position, now) and every other: Point {
+    if is_candidate(other, position, district) and former.contains(other) { @covers(other, now) }
+  }
+}
+
+// Whether what was found still goes for these outlines and this holding.
+fn Clearance.applies(
+  self,
+  boundary: Polygon,
+  former: Polygon,
+  holding: Holding,
+  now: Moment,
+) -> Bool {
+  claim if result {
+    every position: Point {
+      if @positions.has(position) { not holding.is_newly_pinned(position, boundary, former, now) }
+    }
+  }
+
+  @boundary == boundary
+    and @former == former
+    and @holdings.has(holding)
+    and holding.grants.all(grant => grant.is_live(@at) == grant.is_live(now))
+}
+
+// Checks each borehole of a district that's redrawn, until it finds one to refuse. Where `earlier`
+// has cleared a position, that's tested only against the holdings that have changed since.
+pub fn check_redraw(
+  state: State,
+  district: Id,
+  boundary: Polygon,
+  former: Polygon,
+  earlier: Clearance?,
+  now: Moment,
+) -> (error.Error?, Clearance) {
+  proved require state.survey.districts.row(district)?.boundary == some(former)
+  proved require every id: Id {
+    if state.survey.stored(id) is some(borehole) and borehole.district == district {
+      boundary.bounds.contains(borehole.position)
+    }
+  }
+
+  claim (result.0 is not none) == any id: Id {
+    state.survey.stored(id) is some(borehole)
+      and borehole.district == district
+      and would_pin_at(state, id, borehole.position, boundary, former, now)
+  }
+
+  holdings = all_holdings(state)
+  changed = holdings.filter(holding => {
+    not (earlier is some(it) and it.applies(boundary, former, holding, now))
+  })
+
+  var positions = Set<Point>()
+  for site in state.survey.sites_in(boundary.bounds) {
+    if site.district != district { continue }
+
+    is_cleared = earlier is some(it) and it.positions.has(site.position)
+    due = if is_cleared { changed } else { holdings }
+    check_position(state, due, site.id, site.position, boundary, former, now) catch refusal {
+      return (refusal, Clearance { boundary, former, holdings, at: now, positions })
+    }
+
+    positions.add(site.position)
+  }
+
+  (none, Clearance { boundary, former, holdings, at: now, positions })
 }
 
 // Whether the survey has the borehole at this position, and it's pinned there.

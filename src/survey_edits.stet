@@ -2,7 +2,7 @@
 import error
 import ./borehole { Borehole }
 import ./id { Id }
-import ./pins { are_all_holdings, Holding, would_pin_at }
+import ./pins { are_all_holdings, Clearance, Holding, would_pin_at }
 import ./polygon { Polygon }
 import ./state { State }
 import ./survey { District }
@@ -33,22 +33,28 @@ pub fn put_borehole(
 // A district as a steward drew it, and whether that would have pinned a borehole at one revision
 // and time. Finding that out can take longer than other writers should wait, so it's done before
 // the store's change begins.
-pub type Drawing { id: Id, district: District, revision: Int, at: Moment, refusal: error.Error? }
-
-pub fn review_drawing(state: State, id: Id, district: District, now: Moment) -> Drawing {
-  refusal = refusal_of_redraw(state, id, district.boundary, now)
-  Drawing { id, district, revision: state.revision, at: now, refusal }
+pub type Drawing {
+  id: Id,
+  district: District,
+  revision: Int,
+  at: Moment,
+  refusal: error.Error?,
+  cleared: Clearance?,
 }
 
-// Adds a district, or redraws one. If its review is out of date, it's done again.
-pub fn put_district(edit state: State, drawing: Drawing, now: Moment) {
-  refusal = if state.is_unchanged_since(drawing.revision, drawing.at, now) {
-    drawing.refusal
-  } else {
-    refusal_of_redraw(state, drawing.id, drawing.district.boundary, now)
-  }
+pub fn review_drawing(state: State, id: Id, district: District, now: Moment) -> Drawing {
+  review(state, id, district, none, now)
+}
 
-  if refusal is some(reason) { fail reason }
+// Brings the review up to date, by checking what has changed since.
+pub fn Drawing.caught_up(self, state: State, now: Moment) -> Drawing {
+  if state.is_unchanged_since(@revision, @at, now) { return self }
+  review(state, @id, @district, @cleared, now)
+}
+
+// Adds a district, or redraws one.
+pub fn put_district(edit state: State, drawing: Drawing, now: Moment) {
+  if drawing.caught_up(state, now).refusal is some(reason) { fail reason }
   state.survey.put_district(drawing.id, drawing.district)
 }
 
@@ -62,24 +68,25 @@ spec fn would_redraw_pin(state: State, district: Id, boundary: Polygon, now: Mom
 }
 
 // A boundary that leaves out a borehole passes here, since the survey has its own refusal for that.
-fn refusal_of_redraw(state: State, district: Id, boundary: Polygon, now: Moment) -> error.Error? {
-  claim (result is not none)
-    == (state.survey.districts.row(district)?.boundary != some(boundary)
-      and not state.survey.would_strand(district, boundary)
-      and would_redraw_pin(state, district, boundary, now))
+fn review(state: State, id: Id, district: District, earlier: Clearance?, now: Moment) -> Drawing {
+  claim (result.refusal is not none)
+    == (state.survey.districts.row(id)?.boundary != some(district.boundary)
+      and not state.survey.would_strand(id, district.boundary)
+      and would_redraw_pin(state, id, district.boundary, now))
 
-  former = (try state.survey.districts.get(district)).boundary
-  if boundary == former or state.survey.would_strand(district, boundary) { return none }
-
-  holdings = pins.all_holdings(state)
-  for site in state.survey.sites_in(boundary.bounds) {
-    if site.district != district { continue }
-    pins.check_position(
-      state, holdings, site.id, site.position, boundary, former, now,
-    ) catch refusal {
-      return refusal
-    }
+  boundary = district.boundary
+  drawing = Drawing {
+    id,
+    district,
+    revision: state.revision,
+    at: now,
+    refusal: none,
+    cleared: none,
   }
 
-  none
+  District { boundary: former, .. } = state.survey.districts.get(id) else return drawing
+  if boundary == former or state.survey.would_strand(id, boundary) { return drawing }
+
+  (refusal, cleared) = pins.check_redraw(state, id, boundary, former, earlier, now)
+  Drawing { ..drawing, refusal, cleared }
 }

@@ -12,15 +12,22 @@ fn square(side: Coordinate) -> District {
   District { name: "E", boundary: Polygon([(0, 0), (side, 0), (side, side), (0, side)]) }
 }
 
+// Adds or moves a borehole, and counts the revision as the store would.
+fn drill(edit state: State, id: Id, x: Coordinate, y: Coordinate) {
+  before = copy state
+  layers: List<Layer> = [Layer { soil: :clay, bottom_cm: 100 }]
+  position = Point { x, y }
+  borehole = Borehole { district: "E", position, drilled_on: time.date(start), layers }
+  state.survey.put_borehole(id, borehole)
+  state.count_revision(before)
+}
+
 // The one borehole is at (9, 9), well inside its district.
 fn example() -> State {
   var state = State()
   state.contractors.put("acme", Contractor { name: "acme" })
   state.survey.put_district("E", square(20))
-  layers: List<Layer> = [Layer { soil: :clay, bottom_cm: 100 }]
-  position = Point { x: 9, y: 9 }
-  borehole = Borehole { district: "E", position, drilled_on: time.date(start), layers }
-  state.survey.put_borehole("E1", borehole)
+  drill(edit state, "E1", 9, 9)
   state
 }
 
@@ -52,4 +59,58 @@ test "a redraw isn't refused for a grant that expires after its review" {
   expect put_district(edit state, drawing, start + 999ms) fails error.Error { status: 409, .. }
   put_district(edit state, drawing, start + 1s)
   expect state.survey.districts.get("E") == square(9)
+}
+
+fn refusal_of(state: State, drawing: Drawing, now: Moment = start) -> Text {
+  var draft = copy state
+
+  // allow(lost-edit): this is a dry run
+  put_district(edit draft, drawing, now) catch refusal { return copy refusal.client_code() }
+  "accepted"
+}
+
+test "a redraw is judged by where each borehole is when it's saved" {
+  var state = example_with_grant()
+  drill(edit state, "E1", 5, 5)
+  var drawing = review_drawing(state, "E", square(9), start)
+  (id, catches_up) = (each("E0", "E1", "E2"), each(false, true))
+  for (at, expected) in [
+    (9, "would_reveal"),
+    (10, "stranded"),
+    (9, "would_reveal"),
+    (8, "accepted"),
+  ] {
+    drill(edit state, Id.of(id) else panic("an id"), at, at)
+    expect refusal_of(state, drawing) == expected
+    if catches_up { drawing = drawing.caught_up(state, start) }
+  }
+}
+
+test "a redraw is refused if a grant's expiry after its review leaves a borehole pinned" {
+  var state = example_with_grant()
+  before = copy state
+  brief = NewGrant {
+    id: "brief",
+    contractor: "acme",
+    area: square(9).boundary.outline(),
+    expires_at: start + 500ms,
+  }
+
+  _ = state.boundaries.apply(:grant(brief), start)
+  state.count_revision(before)
+  drawing = review_drawing(state, "E", square(9), start)
+  expect refusal_of(state, drawing, start + 499ms) == "accepted"
+  expect refusal_of(state, drawing, start + 500ms) == "would_reveal"
+}
+
+test "a redraw is judged against the outline that another has saved since its review" {
+  var state = example()
+  beyond = District { name: "E", boundary: Polygon([(9, 9), (20, 9), (20, 20), (9, 20)]) }
+  drawing = review_drawing(state, "E", beyond, start)
+  expect refusal_of(state, drawing) == "accepted"
+
+  before = copy state
+  put_district(edit state, review_drawing(before, "E", square(9), start), start)
+  state.count_revision(before)
+  expect refusal_of(state, drawing) == "would_reveal"
 }

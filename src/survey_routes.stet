@@ -47,12 +47,26 @@ data NewDistrict is Json { name: Name, boundary: Outline }
 
 fn put_district(steward: Staff<Text>, request: Request, id: Id, new: NewDistrict) -> Response {
   district = District { name: new.name, boundary: Polygon(new.boundary) }
-  now = Clock.now()
-  drawing = database.read(request, state => survey_edits.review_drawing(state, id, district, now))
+  drawing = review_drawing(request, id, district)
   database.write(request, steward, (state, tx) => {
     survey_edits.put_district(edit state, drawing, tx.now)
     http.empty(204)
   })
+}
+
+// Other writers wait while the store's change checks whatever was saved during the last review. So
+// this catches up until a review is brief, or is no briefer than the one before.
+fn review_drawing(request: Request, id: Id, district: District) -> survey_edits.Drawing {
+  var now = Clock.now(), before = forever
+  var drawing =
+    database.read(request, state => survey_edits.review_drawing(state, id, district, now))
+  loop {
+    took = Clock.now() - now
+    if took < 500ms or took >= before { return drawing }
+
+    (now, before) = (Clock.now(), took)
+    drawing = database.read(request, state => drawing.caught_up(state, now))
+  }
 }
 
 type PageSize = Int where 1 <= it <= 500
