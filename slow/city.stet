@@ -8,7 +8,7 @@ import ../test/client { Borehole, Change, Outline, Point, Proposal }
 
 pub const contractor_count = 100
 
-fn rounded(n: F64) -> Int { n.round().to_int() else panic("that is off the grid") }
+pub fn rounded(n: F64) -> Int { n.round().to_int() else panic("that is off the grid") }
 
 // It has 1,000 corners.
 pub fn circle(radius: Int) -> Outline {
