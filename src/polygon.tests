@@ -1,4 +1,6 @@
+import math { tau }
 import random
+import tasks
 
 const far = 1_000_000_000
 
@@ -84,4 +86,42 @@ test "a polygon holds as many points as Pick's theorem says" (seed: u64) {
   }
 
   expect 2 * held == twice_area.abs() + on_boundary + 2
+}
+
+fn rounded(n: F64) -> Coordinate {
+  n.round().to_int(-far, far) else panic("that is off the grid")
+}
+
+// A winding route, a wavy ring or a comb of 1,000 corners, which is turned to any angle.
+fn draw_long_outline(edit rng: random.Rng) -> Outline {
+  (kind, phase, turn) = (rng.below(3), tau * rng.float(), tau * rng.float())
+  List.filled_by(1_000, i => {
+    (along, side) = (F64(min(i, 999 - i)), F64(i / 500))
+    (x, y) = match kind {
+      0 => (3e3 * along, 6e4 * (phase + along / 25.0).sin() + 6e3 * side)
+      1 => {
+        (angle, radius) = (tau * F64(i) / 1e3, 1e6 + 5e4 * (phase + F64(i) / 8.0).sin())
+        (radius * angle.cos(), radius * angle.sin())
+      }
+      else => (3e3 * along, 5e5 * side + 5e4 * F64(i % 2))
+    }
+
+    (rounded(x * turn.cos() - y * turn.sin()), rounded(x * turn.sin() + y * turn.cos()))
+  })
+}
+
+// Every preview, redraw, batch and search spends its time on this. A test's CPU time is counted in
+// calls and loop passes, so it's the same on any machine.
+test "a point is tested against only a small part of a long outline" (seed: u64) {
+  var rng = random.new(seed)
+  polygon = Polygon(draw_long_outline(edit rng))
+  Rectangle { min_x, min_y, max_x, max_y } = polygon.bounds
+  points = List.filled_by(2_000, _ => {
+    Point { x: min_x + rng.below(max_x - min_x), y: min_y + rng.below(max_y - min_y) }
+  })
+
+  // Passing over every edge would take several times this long.
+  limits = tasks.Limits { cpu: :total(10ms) }
+  held = tasks.isolated(limits: limits, () => points.count(point => polygon.contains(point)))
+  expect held < points.size
 }
