@@ -240,8 +240,7 @@ pub fn check_position(
   // One alternative does for nearly everyone, which saves testing the outlines again for each.
   spare = find_alternative(position, district, former, _ => true)
   concerned = holdings.filter(holding => {
-    not holding.covers(position, now)
-      and not (spare is some(other) and not holding.covers(other, now))
+    not (spare is some(other) and not holding.covers(other, now))
       and holding.pins(position, district, former, now)
       and not holding.already_pins(state.survey, id, position, now)
   })

@@ -8,12 +8,56 @@ const max_corners = 1_000
 // A polygon's corners as [x, y] pairs, which is how clients send and receive them.
 pub type Outline = List<(Coordinate, Coordinate)>
 
-// `ring` has the corners in order, and then the first one again.
-pub type Polygon { ring: List<Point>, pub readonly bounds: Rectangle }
+// About the square root of `max_corners`, which balances the runs against the edges in one. Runs
+// are saved, so changing this takes a new version of Polygon.
+const run_length = 32
+
+// `ring` has the corners in order, and then the first one again. `runs` has the bounds of each
+// `run_length` edges in turn, so that a point needn't be tested against those that are far from it.
+pub type Polygon { ring: List<Point>, pub readonly bounds: Rectangle, runs: List<Rectangle> }
+  claim @ring.size >= 1 and @ring[0] == @ring[@ring.size - 1]
+  claim every corner in @ring { @bounds.contains(corner) }
+  claim are_runs_of(@runs, @ring)
+
+spec fn are_runs_of(runs: [Rectangle], ring: [Point]) -> Bool {
+  runs.size == (ring.size + run_length - 2) / run_length and every n, run in runs {
+    every i in n * run_length..min((n + 1) * run_length + 1, ring.size) { run.contains(ring[i]) }
+  }
+}
+
+fn runs_of(ring: [Point]) -> List<Rectangle> {
+  require ring.size >= 1
+  claim are_runs_of(result, ring)
+
+  List.filled_by((ring.size + run_length - 2) / run_length, n => {
+    bounds_of(ring[n * run_length..min((n + 1) * run_length + 1, ring.size)])
+  })
+}
+
+fn bounds_of(corners: [Point]) -> Rectangle {
+  require corners.size >= 1
+  claim every corner in corners { result.contains(corner) }
+
+  var bounds = corners[0].bounds()
+  for corner in corners { bounds = bounds.including(corner) }
+
+  bounds
+}
+
+pub Polygon is store.Row {
+  version = 2
+
+  fn upgrade(take old: PolygonV1) -> Polygon {
+    Polygon { ring: old.ring, bounds: old.bounds, runs: runs_of(old.ring) }
+  }
+}
+
+// A polygon as it was saved before it had runs.
+type PolygonV1 { ring: List<Point>, bounds: Rectangle }
   claim @ring.size >= 1 and @ring[0] == @ring[@ring.size - 1]
   claim every corner in @ring { @bounds.contains(corner) }
 
-pub Polygon is store.Row
+pub PolygonV1 is store.Row
 pub Polygon is Equal
 
 // The corners may go either way around, and the first may be repeated at the end. An outline that
@@ -34,10 +78,7 @@ pub fn Polygon.new(outline: Outline) -> Polygon {
   ring.push(first)
   if touches_itself(ring) { fail bad_polygon("a polygon can't cross or touch itself") }
 
-  var bounds = first.bounds()
-  for corner in ring { bounds = bounds.including(corner) }
-
-  Polygon { ring, bounds }
+  Polygon { ring, bounds: bounds_of(ring), runs: runs_of(ring) }
 }
 
 pub spec fn is_polygon(outline: Outline) -> Bool { Polygon.new(outline) succeeds }
@@ -104,31 +145,57 @@ pub fn Polygon.contains(self, point: Point) -> Bool {
   claim if result { @bounds.contains(point) }
 
   if not @bounds.contains(point) {
-    proof crossings_outside_bounds(self, point, @ring.size)
+    proof crossings_outside(self, @bounds, point, 0, @ring.size - 1)
     return false
   }
 
   var is_inside = false
-  for i in 1..@ring.size {
+  for n, run in @runs {
     // `is_inside` is the parity of the edges so far, and none of them holds the point.
-    invariant is_inside == @has_odd_crossings(point, i)
-    invariant every j in 1..i { not @edge(j).contains(point) }
+    invariant is_inside == @has_odd_crossings(point, min(n * run_length + 1, @ring.size))
+    invariant every j in 1..min(n * run_length + 1, @ring.size) { not @edge(j).contains(point) }
 
-    edge = Edge { start: @ring[i - 1], end: @ring[i] }
-    if edge.contains(point) { return true }
-    if edge.passes_east_of(point) { is_inside = not is_inside }
+    (first, last) = (n * run_length, min((n + 1) * run_length, @ring.size - 1))
+    proof crossings_outside(self, run, point, first, last)
+    if point.y < run.min_y or run.max_y < point.y or run.max_x < point.x { continue }
+    if point.x < run.min_x {
+      if passes_level(@ring[first], @ring[last], point) { is_inside = not is_inside }
+      continue
+    }
+
+    for i in first + 1..last + 1 {
+      invariant is_inside == @has_odd_crossings(point, i)
+      invariant every j in 1..i { not @edge(j).contains(point) }
+
+      edge = Edge { start: @ring[i - 1], end: @ring[i] }
+      if edge.contains(point) { return true }
+      if edge.passes_east_of(point) { is_inside = not is_inside }
+    }
   }
 
   is_inside
 }
 
-// Only a ray from the west of the bounds meets any edge, and it meets each one that passes its
-// level. So the count is even once the ring is back where it began.
-proof fn crossings_outside_bounds(polygon: Polygon, point: Point, end: Int) {
-  require not polygon.bounds.contains(point), 1 <= end <= polygon.ring.size
-  claim polygon.has_odd_crossings(point, end)
-    == (point.x < polygon.bounds.min_x
-      and (polygon.ring[0].y > point.y) != (polygon.ring[end - 1].y > point.y))
+// Whether a path between these corners passes the point's level an odd number of times.
+fn passes_level(start: Point, end: Point, point: Point) -> Bool {
+  (start.y > point.y) != (end.y > point.y)
+}
 
-  if end > 1 { crossings_outside_bounds(polygon, point, end - 1) }
+// From outside the bounds of some edges, only a ray from the west meets any, and it meets each one
+// that passes its level. So whether it crosses an odd number depends only on the two ends.
+proof fn crossings_outside(
+  polygon: Polygon,
+  bounds: Rectangle,
+  point: Point,
+  first: Int,
+  last: Int,
+) {
+  require 0 <= first <= last < polygon.ring.size
+  require every i in first..last + 1 { bounds.contains(polygon.ring[i]) }
+  claim if not bounds.contains(point) {
+    (polygon.has_odd_crossings(point, first + 1) != polygon.has_odd_crossings(point, last + 1))
+      == (point.x < bounds.min_x and passes_level(polygon.ring[first], polygon.ring[last], point))
+  }
+
+  if last > first { crossings_outside(polygon, bounds, point, first, last - 1) }
 }
