@@ -167,12 +167,8 @@ fn impacts(state: State, changed: Boundaries, reach: Rectangle, now: Moment) -> 
       and has_every_difference(sites, state.survey, state.boundaries, changed, contractor, at)
   }
 
-  all = state.contractors.all().to_list().map(((contractor, account)) => Impact {
-    contractor,
-    name: account.name,
-    gains: only_under(changed, state.boundaries, state, contractor, sites, now),
-    losses: only_under(state.boundaries, changed, state, contractor, sites, now),
-    losses_at_expiry: cut_short(state, changed, contractor, sites, now),
+  all = state.contractors.all().to_list().map(((contractor, account)) => {
+    impact_on(contractor, account.name, state, changed, sites, now)
   })
 
   prove are_by_contractor(all)
@@ -185,50 +181,57 @@ proof fn filter_keeps_order(all: [Impact]) {
   claim are_by_contractor(all.filter(impact => not impact.is_empty()))
 }
 
-// Lists the boreholes that the contractor may see under `these` boundaries and not under `those`.
-fn only_under(
-  these: Boundaries,
-  those: Boundaries,
-  state: State,
+fn impact_on(
   contractor: Str,
-  sites: [Site],
-  now: Moment,
-) -> List<Entry> {
-  proved require has_every_difference(sites, state.survey, these, those, contractor, now)
-  proved require are_in_order(sites)
-  claim lists(result, state, these, those, contractor, now)
-  claim are_well_formed(result, state, contractor)
-
-  (license, other) = (these.license(contractor), those.license(contractor))
-  if license == other { return [] }
-
-  sites
-    .filter(site => license.covers(site.position, now) and not other.covers(site.position, now))
-    .map(site => entry_for(state, contractor, site.id))
-}
-
-// Lists the boreholes that the contractor would keep under `changed`, but not for as long.
-fn cut_short(
+  name: Str,
   state: State,
   changed: Boundaries,
-  contractor: Str,
   sites: [Site],
   now: Moment,
-) -> List<Entry> {
-  proved require every at: Moment {
-    has_every_difference(sites, state.survey, state.boundaries, changed, contractor, at)
+) -> Impact {
+  proved require are_in_order(sites) and every at: Moment {
+    has_every_difference(sites, state.survey, changed, state.boundaries, contractor, at)
+      and has_every_difference(sites, state.survey, state.boundaries, changed, contractor, at)
   }
 
-  proved require are_in_order(sites)
-  claim lists_cut_short(result, state, changed, contractor, now)
-  claim are_well_formed(result, state, contractor)
+  claim result.contractor == contractor and result.name == name
+  claim lists(result.gains, state, changed, state.boundaries, contractor, now)
+  claim lists(result.losses, state, state.boundaries, changed, contractor, now)
+  claim lists_cut_short(result.losses_at_expiry, state, changed, contractor, now)
+  claim are_well_formed(result.gains, state, contractor)
+    and are_well_formed(result.losses, state, contractor)
+    and are_well_formed(result.losses_at_expiry, state, contractor)
 
   (before, after) = (state.boundaries.license(contractor), changed.license(contractor))
-  if before.grants == after.grants { return [] }
+  var impact = Impact { contractor, name, gains: [], losses: [], losses_at_expiry: [] }
+  if before == after { return impact }
 
-  sites
-    .filter(site => after.ends_before(before, site.position, now))
-    .map(site => entry_for(state, contractor, site.id))
+  impact.gains =
+    entries(state, contractor, sites, at => after.covers(at, now) and not before.covers(at, now))
+  impact.losses =
+    entries(state, contractor, sites, at => before.covers(at, now) and not after.covers(at, now))
+  if before.grants != after.grants {
+    impact.losses_at_expiry =
+      entries(state, contractor, sites, at => after.ends_before(before, at, now))
+  }
+
+  impact
+}
+
+fn entries(
+  state: State,
+  contractor: Str,
+  sites: [Site],
+  is_listed: pure fn(Point) -> Bool,
+) -> List<Entry> {
+  proved require are_in_order(sites)
+  claim are_well_formed(result, state, contractor)
+  claim every id: Id {
+    (any entry in result { entry.borehole == id })
+      == any site in sites { site.id == id and is_listed(site.position) }
+  }
+
+  sites.filter(site => is_listed(site.position)).map(site => entry_for(state, contractor, site.id))
 }
 
 // A full record has the position too, so what's downloaded is located with no look.
@@ -237,7 +240,8 @@ fn entry_for(state: State, contractor: Str, id: Id) -> Entry {
   Entry { borehole: id, downloaded, located: downloaded or state.looks.has((contractor, id)) }
 }
 
-// Whether the sites are real, and include each borehole that `only_under` has to list.
+// Whether the sites are real, and include each borehole that the contractor may see under
+// `these` boundaries and not under `those`.
 spec fn has_every_difference(
   sites: [Site],
   survey: Survey,
