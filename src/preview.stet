@@ -206,32 +206,42 @@ fn impact_on(
   var impact = Impact { contractor, name, gains: [], losses: [], losses_at_expiry: [] }
   if before == after { return impact }
 
-  impact.gains =
-    entries(state, contractor, sites, at => after.covers(at, now) and not before.covers(at, now))
-  impact.losses =
-    entries(state, contractor, sites, at => before.covers(at, now) and not after.covers(at, now))
+  had = sites.map(site => before.covers(site.position, now))
+  has = sites.map(site => after.covers(site.position, now))
+  impact.gains = entries(state, contractor, sites, i => has[i] and not had[i])
+  impact.losses = entries(state, contractor, sites, i => had[i] and not has[i])
   if before.grants != after.grants {
-    impact.losses_at_expiry =
-      entries(state, contractor, sites, at => after.ends_before(before, at, now))
+    impact.losses_at_expiry = entries(
+      state,
+      contractor,
+      sites,
+      i => has[i] and after.ends_before(before, sites[i].position, now),
+    )
   }
 
   impact
 }
 
+// Lists the sites at the chosen indexes.
 fn entries(
   state: State,
   contractor: Str,
   sites: [Site],
-  is_listed: pure fn(Point) -> Bool,
+  is_listed: pure fn(Size) -> Bool,
 ) -> List<Entry> {
   proved require are_in_order(sites)
   claim are_well_formed(result, state, contractor)
   claim every id: Id {
     (any entry in result { entry.borehole == id })
-      == any site in sites { site.id == id and is_listed(site.position) }
+      == any i, site in sites { site.id == id and is_listed(i) }
   }
 
-  sites.filter(site => is_listed(site.position)).map(site => entry_for(state, contractor, site.id))
+  var listed = List<Entry>()
+  for i, site in sites {
+    if is_listed(i) { listed.push(entry_for(state, contractor, site.id)) }
+  }
+
+  listed
 }
 
 // A full record has the position too, so what's downloaded is located with no look.
