@@ -1,8 +1,9 @@
 // What can happen between a drawing's review and its save, which is too brief for a scene to aim
 // at.
+import tasks
 import time
 import ./borehole { Layer }
-import ./boundaries { NewGrant }
+import ./boundaries { NewGrant, Revocation }
 import ./grid { Coordinate, Point }
 import ./state { Contractor }
 
@@ -113,4 +114,32 @@ test "a redraw is judged against the outline that another has saved since its re
   put_district(edit state, review_drawing(before, "E", square(9), start), start)
   state.count_revision(before)
   expect refusal_of(state, drawing) == "would_reveal"
+}
+
+// A test's CPU time is counted in calls and loop passes, so it's the same on any machine.
+test "saving a redraw doesn't repeat its review, whatever has changed since" {
+  var state = example()
+  area = square(20).boundary.outline()
+  for i in 0..1_000 { drill(edit state, "E{i}", i % 20, i / 50) }
+  for i in 0..100 {
+    state.contractors.put("f{i}", Contractor { name: "f{i}" })
+    grant = NewGrant { id: "g{i}", contractor: "f{i}", area, expires_at: start + 1s * (i + 1) }
+    _ = state.boundaries.apply(:grant(grant), start)
+  }
+
+  drawing = review_drawing(state, "E", square(25), start)
+  (before, meanwhile) = (copy state, each("batch", "correction", "revocation", "expiry"))
+  match meanwhile {
+    "batch" => for i in 0..10 { drill(edit state, "new{i}", i, 20) }
+    "correction" => drill(edit state, "E1", 20, 20)
+    "revocation" => _ = state.boundaries.apply(:revoke(Revocation { grant: "g0" }), start)
+    else => {}
+  }
+
+  state.count_revision(before)
+  now = if meanwhile == "expiry" { start + 1s } else { start }
+
+  // The review took several times this long.
+  limits = tasks.Limits { cpu: :total(10ms) }
+  expect tasks.isolated(limits: limits, () => refusal_of(state, drawing, now)) == "accepted"
 }

@@ -14,8 +14,9 @@ import ./survey_edits
 pub fn add_routes(edit router: http.Router<Text>) {
   router.read("GET /districts", list_districts)
 
-  // Redrawing a whole city tests each borehole against each contractor's grants.
-  router.with(http.Options { time_limit: 5m, cpu: 60s }, group => {
+  // Redrawing a whole city tests each borehole against each contractor's grants. A review
+  // keeps a copy of them all, and catching up holds several such copies at once.
+  router.with(http.Options { time_limit: 5m, cpu: 60s, memory: 1 << 30 }, group => {
     group.write("PUT /districts/:id", put_district)
   })
 
