@@ -1,12 +1,7 @@
 # Notes
 
 ## Open questions about the spec
-- **Should a contractor's own list place a borehole that they're no longer licensed for?** The
-  ticket asks for every entry's current `position`. That would tell them exactly where an unlicensed
-  borehole is, even after a correction moves it off their ground or under a patch, which rules 1, 3
-  and 13 are there to prevent. So such an entry is listed with a null `position`, and they don't
-  hear of its corrections until it's licensed again. It's null even if the borehole hasn't moved,
-  since anything else would tell whether it had.
+None.
 
 ## Rules that must always hold
 1. A contractor is sent a record, in full or in a look, only while its borehole is inside one of
@@ -14,8 +9,8 @@
    position in their list of downloads.
 2. A point on a granted boundary is inside, and a point on an excluded boundary is excluded, with no
    rounding.
-3. No search reveals the exact position of a borehole that the searcher isn't licensed for, within
-   the limit that README.md gives under "Pinned boreholes".
+3. No search reveals the exact position of a borehole that the searcher isn't licensed for. A
+   borehole can still be placed within the limit that README.md gives under "Pinned boreholes".
 4. A search returns each record once, however many grants cover it.
 5. No boundary changes until a steward has been given the exact list of the boreholes that each
    contractor would gain or lose, with those already downloaded or located marked.
@@ -44,12 +39,14 @@
   list is being checked. So a large change can't be made while an import is running.
 - A redraw isn't refused for such an edit or expiry. It's judged as things stand when it's saved,
   and other writes wait only while what has just changed is checked.
-- A download or a look after a preview doesn't cancel it. Its marks are as of that moment, and the
+- A download or a look after a preview doesn't cancel it. The marks are as of the preview, and the
   contractor's list of downloads has any later downloads.
 - Every full record that a contractor is sent counts as downloaded, even by a search. A look isn't a
   download, and a refused request marks nothing.
 - The marks record what was sent, and not what a contractor could work out about a licensed borehole
   from filters or `next`.
+- An entry in a contractor's own list has a null `position` while it isn't licensed, moved or not,
+  since anything else would tell whether it had moved.
 - A list of downloads starts again from its first page if `from` isn't one of that list's own
   `next`s.
 - Making a change ends every approval so far of that type for that grant or patch, even one with

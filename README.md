@@ -6,7 +6,7 @@ areas, and only district summaries elsewhere. They can also look first, and down
 choose. Before a boundary changes, the steward is given the boreholes that each contractor would
 gain or lose, with those already downloaded or located marked.
 
-SPEC.md has the brief, and NOTES.md has the rules and the open questions.
+SPEC.md has the brief, and NOTES.md has the rules.
 
 ## Running it
 
@@ -15,6 +15,7 @@ SPEC.md has the brief, and NOTES.md has the rules and the open questions.
 
 That makes the head steward's account, and listens on 127.0.0.1:8080. `HOST` and `PORT` change the
 address, `HOSTS` lists the names that it answers to, and `DATA` is its folder (`data` by default).
+**Stop the server before you move or replace that folder,** or what it saves meanwhile can be lost.
 
 In another shell, draw a district, and add two boreholes and a contractor:
 
@@ -96,6 +97,9 @@ or a download that's repeated is judged afresh, even with the same `Idempotency-
 | `GET /contractors/:id/grants`, `GET /patches` | The boundaries as they stand |
 | `GET /contractors/:id/downloads` | What they've been sent, when, and whether it's still licensed |
 
+No password can be reset, so one that's forgotten loses its account. The head steward can't be
+disabled.
+
 The lists of boreholes and downloads take `?limit=`, and `?from=` with the last page's `next`. A page
 has up to 1,000 downloads. Reading a contractor's own list isn't a download or a look.
 
@@ -128,15 +132,31 @@ A soil is `fill`, `topsoil`, `peat`, `clay`, `silt`, `sand`, `gravel` or `rock`.
 **Sizes.** Coordinates are whole numbers within ±1,000,000,000, and a polygon has 3 to 1,000
 corners. A record has up to 200 layers, each with up to 500 bytes of description, down to 20 km. A
 batch has up to 1,000 records and 4 MiB, and a search's page has up to 200 records. A corridor's
-line has 1 to 1,000 points, and its `within` is 0 to 1,000,000.
+line has 1 to 1,000 points, and its `within` is 0 to 1,000,000. A body is limited to 64 KiB, except
+for boreholes, so send a long outline without indentation.
 
-**Speed.** A search scans the boreholes. With 100,000 of them it took up to 35 ms, or 0.2 s under a
-1,000-corner grant of the whole city. Under that grant, a search or a look along a 1,000-point
-corridor took 0.6 s, and may use 10 s of CPU time. Previewing a patch that takes them all from 100
-contractors took 8 s and 3 GB with the longest ids, and takes about 50 s if it has 1,000 corners. A
-preview may use 60 s of CPU time and 4 GiB.
-Under 100 contractors' grants, redrawing that city took 0.5 s and a full batch 0.02 s, or 46 s and
-0.5 s if every polygon had 1,000 corners. A redraw may use 60 s of CPU time, and a batch 2 s.
+**Speed.** These times are for 100,000 boreholes and 100 contractors, on four cores. Each circle and
+each winding route has 1,000 corners, and spans the city.
+
+| Each contractor holds | Previewing a city-wide patch | Redrawing the city | A full batch |
+|-|-|-|-|
+| One square | 8 s | 0.5 s | 0.02 s |
+| One circle, as do the district and the patch | 10 s | 1 s | 0.03 s |
+| Eight routes | 10 s | 8 s | 0.1 s |
+
+- All three grow with the number of boreholes times the number of grants and trims whose bounding
+  rectangles hold them. Corners count for little, unless many long edges pass close to the same
+  boreholes. One star of 500 spikes costs about as much as ten routes.
+- A preview also grows with its lists, which took 3 GB for every borehole and contractor with the
+  longest ids. Making the change takes as long again.
+- **Thousands of patches slow a city-wide preview** to minutes, since each licensed borehole is
+  tested against each patch. With 500 small ones, the first row's preview took 23 s.
+- A redraw also checks what's added while it runs, and others wait only for the last of that. Among
+  the routes it took 25 s while another 100,000 boreholes were imported, and no search waited 1 s.
+- A search scans the boreholes, which took up to 35 ms, or 0.4 s along a 1,000-point corridor.
+
+A preview or a change may take 5 minutes and 4 GiB, and a redraw 5 minutes and 1 GiB. A search or a
+look may use 10 s of CPU time, and a batch 2 s.
 
 ## Pinned boreholes
 
@@ -152,8 +172,9 @@ for an imagined contractor with no grants. Taking ground away and restoring a pa
 refused for this.
 
 **The limit:** a borehole can still be placed after ground is taken away or expires, or by combining
-successive grants, corrections or redraws. **Stewards should hide a borehole by a patch, and not by
-a tight trim,** since contractors see their own trims, and never see a patch.
+successive grants, corrections or redraws. So can one whose only alternative is a point where the
+service would have refused a borehole. **Stewards should hide a borehole by a patch, and not by a
+tight trim,** since contractors see their own trims, and never see a patch.
 
 ## What's checked
 
@@ -197,8 +218,9 @@ a tight trim,** since contractors see their own trims, and never see a patch.
   is only tested.
 - *Pinning.* A grant, a renewal, or a borehole that's added or corrected inside its district, is
   refused for pinning just when "Pinned boreholes" says. The check of a redraw finds just what that
-  says too. Of the six changes, only a trim or a revocation can newly pin a borehole at once. Any
-  expiry can pin one later, including one that was brought forward.
+  says too, even where it builds on an earlier check. Of the six changes, only a trim or a
+  revocation can newly pin a borehole at once. Any expiry can pin one later, including one that was
+  brought forward.
 - *Every route.* Only stewards add contractors, or change districts, boreholes and boundaries. A
   download or a look is saved only for a licensed caller. No download, look, contractor or borehole
   is ever removed, and it's never forgotten that a change was made.
@@ -241,3 +263,8 @@ approvals relies on that.
 - Which searches and selections are refused.
 - Who may call each route, including who may make a steward or disable an account.
 - What survives a crash or a failing disk.
+- That a redraw is made while others add boreholes and search, and the times under "Speed". The
+  scripts in slow/ try those on a whole city, and `stet test` leaves them out. After `stet build`,
+  run each of slow/busy_redraw.stet and slow/routes.stet like this:
+
+      PROGRAM=$PWD/tmp/main DATA=$(mktemp -d) PORT=8099 URL=http://127.0.0.1:8099 stet run slow/routes.stet
