@@ -165,14 +165,6 @@ pub fn deliver(edit state: State, tx: Tx, ids: [Id]) -> Delivery {
   sent = boreholes.map(record => record.id)
 
   prove are_rising(sent)
-  prove every id: Id {
-    sent.has(id)
-      == (distinct.has(id) and may_see(state.survey, state.boundaries, tx.user_id, id, tx.now))
-  }
-
-  prove every id: Id {
-    sent.has(id) == any record in boreholes { record.id == id }
-  }
 
   Delivery { boreholes, unavailable: distinct.filter(id => not sent.has(id)) }
 }

@@ -102,8 +102,9 @@ proof fn foot_is_near(x: Int, y: Int, east: Int, north: Int, within: Int, part: 
   require square(east * y - north * x) <= square(within) * whole
   claim is_close(x, y, east, north, within, part, whole)
 
-  // The gap to that place is at right angles to the edge.
   aside = east * y - north * x
+
+  // The gap to that place is at right angles to the edge.
   prove x * whole - east * part == -north * aside and y * whole - north * part == east * aside
   mul_monotonic(square(aside), square(within) * whole, whole)
 }
