@@ -125,3 +125,9 @@ test "a point is tested against only a small part of a long outline" (seed: u64)
   held = tasks.isolated(limits: limits, () => points.count(point => polygon.contains(point)))
   expect held < points.size
 }
+
+test "a polygon that was saved without runs is read as the same polygon" (seed: u64) {
+  var rng = random.new(seed)
+  polygon = Polygon(draw_long_outline(edit rng))
+  expect Polygon.upgrade(PolygonV1 { ring: polygon.ring, bounds: polygon.bounds }) == polygon
+}
