@@ -277,6 +277,8 @@ spec fn Holding.is_newly_pinned(
     and not @is_pinned_at(position, former, former, now)
 }
 
+// This is `is_pinned_at` in terms of a holding, which outlasts the boundaries that it was read
+// from.
 spec fn Holding.is_pinned_at(
   self,
   position: Point,

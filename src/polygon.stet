@@ -157,6 +157,8 @@ pub fn Polygon.contains(self, point: Point) -> Bool {
 
     (first, last) = (n * run_length, min((n + 1) * run_length, @ring.size - 1))
     proof crossings_outside(self, run, point, first, last)
+
+    // The ray misses the run, or passes right through it, or else starts within it.
     if point.y < run.min_y or run.max_y < point.y or run.max_x < point.x { continue }
     if point.x < run.min_x {
       if passes_level(@ring[first], @ring[last], point) { is_inside = not is_inside }
