@@ -104,15 +104,16 @@ fn rectangle(min_x: Int, min_y: Int, max_x: Int, max_y: Int) -> Text {
   json.encode([(min_x, min_y), (max_x, min_y), (max_x, max_y), (min_x, max_y)])
 }
 
-fn district(name: Str, boundary: Str) -> Text { "\{\"name\":\"{name}\",\"boundary\":{boundary}}" }
+fn put_district(steward: TestClient, id: Str, name: Str, boundary: Str) -> Reply {
+  steward.put("/districts/{id}", "\{\"name\":\"{name}\",\"boundary\":{boundary}}")
+}
 
 test "a steward draws districts, which everyone with an account can see" with scenarios {
   with_server(() => {
     head = log_in("head")
     acme = add_firm(head, "acme").client
-    sisli = district("Şişli", rectangle(0, 0, 9, 9))
-    expect acme.put("/districts/sisli", sisli).status() == 403
-    expect head.put("/districts/sisli", sisli).status() == 204
+    expect put_district(acme, "sisli", "Şişli", rectangle(0, 0, 9, 9)).status() == 403
+    expect put_district(head, "sisli", "Şişli", rectangle(0, 0, 9, 9)).status() == 204
     expect acme.get("/districts").json_at("districts")
       == `[{"id":"sisli","name":"Şişli","boundary":[[0,0],[9,0],[9,9],[0,9]]}]`
     expect anonymous().get("/districts").status() == 401
@@ -123,24 +124,25 @@ test "a corner that's off the grid is refused, and never rounded" with scenarios
   with_server(() => {
     head = log_in("head")
     for corner in ["[0,9.5]", "[0,1000000001]", "[0]", "[0,9,9]", "[5,0]"] {
-      reply = head.put("/districts/sisli", district("Şişli", "[[0,0],[9,0],{corner}]"))
+      reply = put_district(head, "sisli", "Şişli", "[[0,0],[9,0],{corner}]")
       expect reply.status() == 400
     }
   })
 }
 
-// A borehole's fields as JSON, without the braces.
-fn borehole_fields(district_id: Str, x: Int, y: Int) -> Text {
-  `"district":"`
-    + district_id
-    + `","position":`
-    + json.object().put("x", x).put("y", y).finish()
-    + `,"drilled_on":"2026-05-04","groundwater_cm":420,"layers":[`
-    + `{"soil":"fill","bottom_cm":150},{"soil":"clay","bottom_cm":1200,"description":"stiff"}]`
+// What a record says was found, as JSON members.
+const usual_findings = `"drilled_on":"2026-05-04","groundwater_cm":420,"layers":[`
+  + `{"soil":"fill","bottom_cm":150},{"soil":"clay","bottom_cm":1200,"description":"stiff"}]`
+
+// Other findings, with none of the optional fields. Each layer is a soil and its bottom.
+fn findings(date: Str, layers: [(Text, Int)]) -> Text {
+  strata = layers.map(((soil, bottom)) => "\{\"soil\":\"{soil}\",\"bottom_cm\":{bottom}}")
+  "\"drilled_on\":\"{date}\",\"layers\":[{strata.join(",")}]"
 }
 
-fn record(id: Str, district_id: Str, x: Int, y: Int) -> Text {
-  "\{\"id\":\"{id}\",{borehole_fields(district_id, x, y)}}"
+// A record, exactly as the server sends it back.
+fn record(id: Str, district: Str, x: Int, y: Int, found: Str = usual_findings) -> Text {
+  "\{\"id\":\"{id}\",\"district\":\"{district}\",\"position\":\{\"x\":{x},\"y\":{y}},{found}}"
 }
 
 fn add_boreholes(steward: TestClient, records: [Text]) -> Reply {
@@ -150,9 +152,8 @@ fn add_boreholes(steward: TestClient, records: [Text]) -> Reply {
 // Draws two districts, which meet along x = 100, and returns the head steward.
 fn draw_city() -> TestClient {
   head = log_in("head")
-  expect head.put("/districts/west", district("Fatih", rectangle(0, 0, 100, 100))).status() == 204
-  expect head.put("/districts/east", district("Üsküdar", rectangle(100, 0, 200, 100))).status()
-    == 204
+  expect put_district(head, "west", "Fatih", rectangle(0, 0, 100, 100)).status() == 204
+  expect put_district(head, "east", "Üsküdar", rectangle(100, 0, 200, 100)).status() == 204
   head
 }
 
@@ -167,14 +168,14 @@ test "a steward adds, lists and corrects boreholes, and a contractor can do none
     next = head.get("/boreholes?limit=1").text_at("next")
     expect head.get("/boreholes?from={next}").json_at("boreholes") == "[{records[1]}]"
 
-    moved = "\{{borehole_fields("east", 150, 7)}}"
-    expect head.put("/boreholes/a", moved).status() == 204
-    expect head.put("/boreholes/c", moved).status() == 404
-    expect head.get("/boreholes/a").body == record("a", "east", 150, 7)
+    moved = record("a", "east", 150, 7)
+    expect correct(head, moved).status() == 204
+    expect correct(head, record("c", "east", 150, 7)).status() == 404
+    expect head.get("/boreholes/a").body == moved
 
     acme = add_firm(head, "acme").client
     expect acme.get("/boreholes").status() == 403 and acme.get("/boreholes/a").status() == 403
-    expect acme.put("/boreholes/a", moved).status() == 403
+    expect correct(acme, moved).status() == 403
     expect add_boreholes(acme, [record("c", "west", 1, 1)]).status() == 403
   })
 }
@@ -202,8 +203,8 @@ test "a district can't be redrawn to leave out one of its boreholes" with scenar
   with_server(() => {
     head = draw_city()
     _ = add_boreholes(head, [record("0", "west", 50, 50), record("b", "east", 150, 50)])
-    expect head.put("/districts/west", district("Fatih", rectangle(0, 0, 49, 99))).status() == 409
-    expect head.put("/districts/west", district("Fatih", rectangle(0, 0, 50, 99))).status() == 204
+    expect put_district(head, "west", "Fatih", rectangle(0, 0, 49, 99)).status() == 409
+    expect put_district(head, "west", "Fatih", rectangle(0, 0, 50, 99)).status() == 204
   })
 }
 
@@ -235,7 +236,7 @@ test "a search summarizes whole districts, wherever its window falls in them" wi
     expect search_in(acme, window(6, 6, 5, 6)).status() == 400
 
     // A correction moves the borehole from one summary to the other.
-    _ = head.put("/boreholes/a", "\{{borehole_fields("east", 150, 7)}}")
+    _ = correct(head, record("a", "east", 150, 7))
     both = search_in(acme, window(0, 0, 200, 100))
     expect both.int_at("districts.0.boreholes") == 1 and both.int_at("districts.1.boreholes") == 1
   })
@@ -573,11 +574,6 @@ test "whatever fails, a record that was sent is on record" with scenarios {
   })
 }
 
-// Corrects a borehole in the west district to this position.
-fn move(steward: TestClient, id: Str, x: Int, y: Int) {
-  expect steward.put("/boreholes/{id}", "\{{borehole_fields("west", x, y)}}").status() == 204
-}
-
 // Follows a contractor's list of downloads through its pages, and writes it as in "+a -b", where a
 // plus marks a record that's still licensed.
 fn downloads_of(steward: TestClient, firm: Firm, page_size: Int = 2) -> Text {
@@ -633,7 +629,7 @@ test "a download keeps the time when its record was first sent" with scenarios {
       spans.push((asked_at, Clock.now()))
     }
 
-    move(head, "a", 11, 11)
+    expect correct(head, record("a", "west", 11, 11)).status() == 204
     kill()
     start([])
     on_record = head.get("/contractors/{acme.id}/downloads")
@@ -655,9 +651,9 @@ test "searches, previews and downloads follow a borehole that's corrected across
     restoration = change_of("restore", [("patch", "p")])
     expect visible_to(acme) == "a b c"
 
-    move(head, "a", 10, 20)  // onto the patch's corner
-    move(head, "c", 31, 10)  // just off the grant
-    move(head, "d", 30, 30)  // onto the grant's corner
+    expect correct(head, record("a", "west", 10, 20)).status() == 204  // onto the patch's corner
+    expect correct(head, record("c", "west", 31, 10)).status() == 204  // just off the grant
+    expect correct(head, record("d", "west", 30, 30)).status() == 204  // onto the grant's corner
     expect downloads_of(head, acme) == "-a +b -c"
     expect listed(preview_of(head, revoke("g"))) == "acme -b* -d"
     expect listed(preview_of(head, restoration)) == "acme +a*"
@@ -667,8 +663,8 @@ test "searches, previews and downloads follow a borehole that's corrected across
       expect acme.client.post("/boreholes/{id}/download", "").status() == 404
     }
 
-    move(head, "a", 11, 20)  // just off the patch
-    move(head, "c", 30, 10)  // back onto the grant's edge
+    expect correct(head, record("a", "west", 11, 20)).status() == 204  // just off the patch
+    expect correct(head, record("c", "west", 30, 10)).status() == 204  // back onto the grant's edge
     expect downloads_of(head, acme) == "+a +b +c +d"
     expect listed(preview_of(head, revoke("g"))) == "acme -a* -b* -c* -d*"
     expect listed(preview_of(head, restoration)) == ""
@@ -684,15 +680,15 @@ test "a correction cancels a preview only if it alters the list" with scenarios 
     _ = make(head, grant("g", add_firm(head, "acme"), rectangle(0, 0, 20, 20)))
     previewed = preview_of(head, revoke("g"))
 
-    move(head, "b", 21, 10)
+    expect correct(head, record("b", "west", 21, 10)).status() == 204
     expect approve(head, revoke("g"), previewed).text_at("error") == "stale_preview"
 
     // The list is as long as it was, but has another borehole.
-    move(head, "c", 20, 10)
+    expect correct(head, record("c", "west", 20, 10)).status() == 204
     expect approve(head, revoke("g"), previewed).text_at("error") == "stale_preview"
 
-    move(head, "b", 5, 5)
-    move(head, "c", 30, 10)
+    expect correct(head, record("b", "west", 5, 5)).status() == 204
+    expect correct(head, record("c", "west", 30, 10)).status() == 204
     expect approve(head, revoke("g"), previewed).status() == 204
   })
 }
@@ -706,7 +702,7 @@ test "a search that races with a correction never sends the position that's out 
     _ = make(head, grant("g", acme, rectangle(0, 0, 10, 10)))
     replies = simulate(only: [], () => tasks.map_index(3, i => {
       if i == 1 {
-        head.put("/boreholes/a", "\{{borehole_fields("west", 77, 88)}}")
+        correct(head, record("a", "west", 77, 88))
       } else {
         search_in(acme.client, window(0, 0, 99, 99))
       }
@@ -728,7 +724,7 @@ test "a search that races with a correction never sends a record that's outside 
     _ = make(head, grant("g", acme, rectangle(0, 0, 99, 99)))
     replies = simulate(only: [], () => tasks.map_index(3, i => {
       if i == 1 {
-        head.put("/boreholes/a", "\{{borehole_fields("west", 77, 88)}}")
+        correct(head, record("a", "west", 77, 88))
       } else {
         search_in(acme.client, window(0, 0, 10, 10))
       }
@@ -859,7 +855,7 @@ test "previews, searches and downloads match a plain model" (seed: u64) with sce
       if rng.below(2) == 0 {
         id = plain.boreholes.keys()[rng.below(plain.boreholes.size)]
         to = (rng.below(model.side), rng.below(model.side))
-        move(head, id, to.0, to.1)
+        expect correct(head, record(id, "west", to.0, to.1)).status() == 204
         plain.boreholes[id] = to
       }
 
@@ -920,11 +916,15 @@ test "nor can they tell which way hidden boreholes were moved, whatever hides th
     hidden: List<(Int, Int)> = [(30, 21), (60, 60), (85, 85), (5, 5), (100, 50)]
     ids: List<Text> = ["a1", "b1", "c1", "c2", "z"]
     _ = add_boreholes(head, ids.map(id => record(id, "west", 99, 99)))
+    placings = [copy hidden, hidden[1..] + hidden[..1]].map(places => {
+      List.filled_by(ids.size, i => record(ids[i], "west", places[i].0, places[i].1))
+    })
+
     _ = worlds.secretly_either(
       owner: head,
       outsiders: [acme.client],
-      () => move_all(head, ids, hidden),
-      () => move_all(head, ids, hidden[1..] + hidden[..1]),
+      () => correct_all(head, placings[0]),
+      () => correct_all(head, placings[1]),
     )
 
     for (x, y) in hidden { _ = search_in(acme.client, window(x, y, x, y)) }
@@ -933,8 +933,9 @@ test "nor can they tell which way hidden boreholes were moved, whatever hides th
   })
 }
 
-fn move_all(steward: TestClient, ids: [Text], places: [(Int, Int)]) -> Reply {
-  for i, (x, y) in places { move(steward, ids[i], x, y) }
+// Makes each correction, and returns the steward's list of boreholes.
+fn correct_all(steward: TestClient, records: [Text]) -> Reply {
+  for corrected in records { expect correct(steward, corrected).status() == 204 }
   steward.get("/boreholes")
 }
 
@@ -956,20 +957,18 @@ test "a summary counts a borehole even at the one point of its district that's u
 // The district "E" is the square from (0, 0) to (100, 100). Returns the head steward.
 fn draw_e() -> TestClient {
   head = log_in("head")
-  expect redraw_e(head, rectangle(0, 0, 100, 100)).status() == 204
+  expect put_district(head, "E", "E", rectangle(0, 0, 100, 100)).status() == 204
   head
-}
-
-fn redraw_e(steward: TestClient, boundary: Str, name: Str = "E") -> Reply {
-  steward.put("/districts/E", district(name, boundary))
 }
 
 fn drill(steward: TestClient, id: Str, x: Int, y: Int) {
   expect add_boreholes(steward, [record(id, "E", x, y)]).status() == 201
 }
 
-fn correct(steward: TestClient, id: Str, district_id: Str, x: Int, y: Int) -> Reply {
-  steward.put("/boreholes/{id}", "\{{borehole_fields(district_id, x, y)}}")
+// Replaces the record that has this one's id. The id goes in the path, and not in the body.
+fn correct(steward: TestClient, corrected: Str) -> Reply {
+  id = json.parse(corrected).at("id").text() catch _ { panic("that is no record") }
+  steward.put("/boreholes/{id}", corrected.replace("\"id\":\"{id}\",", ""))
 }
 
 fn set_expiry(id: Str, expiry: Str) -> Text {
@@ -1076,7 +1075,8 @@ test "a borehole can't be added or moved to where it's pinned, even for a disabl
     expect add_boreholes(head, batch).text_at("field") == "boreholes[1]"
 
     drill(head, "E1", 10, 10)
-    expect_would_reveal(head, ["E1", "Acme", "Bora"], () => correct(head, "E1", "E", 100, 100))
+    moved = record("E1", "E", 100, 100)
+    expect_would_reveal(head, ["E1", "Acme", "Bora"], () => correct(head, moved))
   })
 }
 
@@ -1100,8 +1100,9 @@ test "a redrawn district has to share more than a borehole's point with its old 
   with_server(() => {
     head = draw_e()
     drill(head, "E1", 100, 100)
-    expect_would_reveal(head, ["E1"], () => redraw_e(head, rectangle(100, 100, 200, 200)))
-    expect redraw_e(head, rectangle(99, 99, 200, 200)).status() == 204
+    beyond = rectangle(100, 100, 200, 200)
+    expect_would_reveal(head, ["E1"], () => put_district(head, "E", "E", beyond))
+    expect put_district(head, "E", "E", rectangle(99, 99, 200, 200)).status() == 204
   })
 }
 
@@ -1115,9 +1116,9 @@ test "taking ground away may pin a borehole, and that holds up nothing else" wit
 
     kill()
     start([])
-    deeper = "\{{borehole_fields("E", 100, 100).replace("1200", "1300")}}"
-    expect head.put("/boreholes/E1", deeper).status() == 204
-    expect redraw_e(head, rectangle(0, 0, 100, 100), name: "Eyüp").status() == 204
+    deeper = record("E1", "E", 100, 100, usual_findings.replace("1200", "1300"))
+    expect correct(head, deeper).status() == 204
+    expect put_district(head, "E", "Eyüp", rectangle(0, 0, 100, 100)).status() == 204
     _ = make(head, grant("h", acme, rectangle(0, 0, 10, 10)))
 
     // Another borehole isn't pinned there already.
@@ -1144,7 +1145,7 @@ test "a borehole in the grid's corner has no alternative beyond it" with scenari
   with_server(() => {
     (head, far) = (log_in("head"), each(1_000_000_000, -1_000_000_000))
     acme = add_firm(head, "Acme")
-    expect redraw_e(head, rectangle(0, 0, far, far)).status() == 204
+    expect put_district(head, "E", "E", rectangle(0, 0, far, far)).status() == 204
     drill(head, "E1", far, far)
     near = far - far.sign()
     area = json.encode([(0, 0), (far, 0), (far, near), (near, far), (0, far)])
@@ -1158,10 +1159,10 @@ test "when a grant races with an edit that it would pin, only one is made" with 
     acme = add_firm(head, "Acme")
     kind = each("batch", "correction", "redraw")
     if kind == "redraw" {
-      _ = redraw_e(head, rectangle(0, 0, 200, 200))
+      _ = put_district(head, "E", "E", rectangle(0, 0, 200, 200))
       drill(head, "E1", 100, 100)
     } else {
-      _ = head.put("/districts/F", district("F", rectangle(200, 0, 300, 100)))
+      _ = put_district(head, "F", "F", rectangle(200, 0, 300, 100))
       _ = add_boreholes(head, [record("E1", "F", 250, 50)])
     }
 
@@ -1170,8 +1171,8 @@ test "when a grant races with an edit that it would pin, only one is made" with 
     replies = simulate(only: [], () => tasks.map_index(2, i => match (i, kind) {
       (0, _) => approve(head, change, previewed)
       (_, "batch") => add_boreholes(head, [record("E2", "E", 100, 100)])
-      (_, "correction") => correct(head, "E1", "E", 100, 100)
-      else => redraw_e(head, rectangle(0, 0, 100, 100))
+      (_, "correction") => correct(head, record("E1", "E", 100, 100))
+      else => put_district(head, "E", "E", rectangle(0, 0, 100, 100))
     }))
 
     expect replies.map(reply => reply.status()).sorted() is [201 | 204, 409]
@@ -1228,8 +1229,8 @@ fn Attempt.send(self, steward: TestClient) -> Reply {
     :batch(ids) => {
       add_boreholes(steward, ids.map(id => record(id, homes[id], boreholes[id].0, boreholes[id].1)))
     }
-    :correction(id) => correct(steward, id, homes[id], boreholes[id].0, boreholes[id].1)
-    :redraw(id) => steward.put("/districts/{id}", district(id, json.encode(districts[id].corners)))
+    :correction(id) => correct(steward, record(id, homes[id], boreholes[id].0, boreholes[id].1))
+    :redraw(id) => put_district(steward, id, id, json.encode(districts[id].corners))
   }
 }
 
@@ -1622,26 +1623,16 @@ test "an approval that's sent three times at once works once, even if it alters 
   })
 }
 
-// A record in the district "E". Each layer is a soil and its bottom.
-fn drilled(id: Str, x: Int, y: Int, date: Str, layers: [(Text, Int)]) -> Text {
-  strata = layers.map(((soil, bottom)) => "\{\"soil\":\"{soil}\",\"bottom_cm\":{bottom}}")
-  "\{\"id\":\"{id}\",\"district\":\"E\",\"position\":\{\"x\":{x},\"y\":{y}},"
-    + "\"drilled_on\":\"{date}\",\"layers\":[{strata.join(",")}]}"
-}
-
-// A record as a correction sends it.
-fn without_id(whole: Str) -> Text { "\{{whole.cut(',').1 else panic("that is no record")}" }
-
 // Drills six boreholes in E, and licenses Acme for all but H. Returns the head steward and Acme.
 fn survey_e() -> (TestClient, Firm) {
   head = draw_e()
   records = [
-    drilled("A", 10, 10, "2020-01-01", [("clay", 1200)]),
-    drilled("B", 40, 30, "2024-06-30", [("fill", 200), ("rock", 3000)]),
-    drilled("C", 37, 34, "2024-07-01", [("sand", 2000)]),
-    drilled("D", 38, 35, "2025-03-01", [("clay", 1999)]),
-    drilled("F", 50, 5, "2019-05-05", [("peat", 300), ("clay", 2500)]),
-    drilled("H", 72, 54, "2025-01-01", [("rock", 4000)]),
+    record("A", "E", 10, 10, findings("2020-01-01", [("clay", 1200)])),
+    record("B", "E", 40, 30, findings("2024-06-30", [("fill", 200), ("rock", 3000)])),
+    record("C", "E", 37, 34, findings("2024-07-01", [("sand", 2000)])),
+    record("D", "E", 38, 35, findings("2025-03-01", [("clay", 1999)])),
+    record("F", "E", 50, 5, findings("2019-05-05", [("peat", 300), ("clay", 2500)])),
+    record("H", "E", 72, 54, findings("2025-01-01", [("rock", 4000)])),
   ]
 
   expect add_boreholes(head, records).status() == 201
@@ -1767,7 +1758,7 @@ test "the widest corridor across the whole grid isn't rounded" with scenarios {
   with_server(() => {
     (head, far) = (log_in("head"), 1_000_000_000)
     acme = add_firm(head, "Acme")
-    expect redraw_e(head, rectangle(-far, -far, far, far)).status() == 204
+    expect put_district(head, "E", "E", rectangle(-far, -far, far, far)).status() == 204
     _ = make(head, grant("g", acme, rectangle(-far, -far, far, far)))
     drill(head, "P", -600_000, 800_000)
     drill(head, "Q", -599_999, 800_001)
@@ -1825,16 +1816,12 @@ test "a search that races with a correction never sends a record that has stoppe
     with scenarios {
   with_server(() => {
     (head, acme) = survey_e()
-    matching = drilled("C", 37, 34, "2024-07-01", [("sand", 2000)])
+    matching = record("C", "E", 37, 34, findings("2024-07-01", [("sand", 2000)]))
     (was, now) = each(("37", "36"), ("2000", "1999"), ("sand", "silt"), ("07-01", "06-30"))
-    correction = without_id(matching).replace(was, now)
+    correction = matching.replace(was, now)
     filters = `"min_depth_cm":2000,"soils":["sand"],"drilled_since":"2024-07-01"`
     replies = simulate(only: [], () => tasks.map_index(3, i => {
-      if i == 1 {
-        head.put("/boreholes/C", correction)
-      } else {
-        search_for(acme.client, [route, filters])
-      }
+      if i == 1 { correct(head, correction) } else { search_for(acme.client, [route, filters]) }
     }))
 
     expect replies[1].status() == 204
@@ -1906,7 +1893,7 @@ test "only what was sent is located, for that contractor, in every list and afte
 
     // This looks ahead to C, to see if there's another page, but doesn't send it.
     expect look_for(acme.client, [route, `"limit":2`]).text_at("next") == "B"
-    expect correct(head, "B", "E", 5, 90).status() == 204
+    expect correct(head, record("B", "E", 5, 90)).status() == 204
 
     shortening = set_expiry("g", "2027-03-02T00:00:00Z")
     expect listed(preview_of(head, shortening)) == "Acme ~A^ ~B^ ~C ~D ~F"
@@ -1937,12 +1924,13 @@ test "a look that races with a revocation or a correction locates just what it s
     (head, acme) = survey_e()
     previewed = preview_of(head, revoke("g"))
     rival = each("revocation", "off the license", "off the route", "too shallow")
-    shallow = without_id(drilled("B", 40, 30, "2024-06-30", [("rock", 2999)]))
+    deep = findings("2024-06-30", [("fill", 200), ("rock", 3000)])
+    shallow = findings("2024-06-30", [("rock", 2999)])
     replies = simulate(only: [], () => tasks.map_index(3, i => match (i, rival) {
       (1, "revocation") => approve(head, revoke("g"), previewed)
-      (1, "off the license") => head.put("/boreholes/B", moved_b(64, 48))
-      (1, "off the route") => head.put("/boreholes/B", moved_b(40, 90))
-      (1, _) => head.put("/boreholes/B", shallow)
+      (1, "off the license") => correct(head, record("B", "E", 64, 48, deep))
+      (1, "off the route") => correct(head, record("B", "E", 40, 90, deep))
+      (1, _) => correct(head, record("B", "E", 40, 30, shallow))
       else => look_for(acme.client, [route, `"min_depth_cm":3000`])
     }))
 
@@ -1956,10 +1944,6 @@ test "a look that races with a revocation or a correction locates just what it s
     b = if sent.all(it => it == "[]") { "B" } else { "B^" }
     expect make(head, withdraw("p", acme, rectangle(0, 0, 100, 100))) == "Acme -A -{b} -C -D -F -H"
   })
-}
-
-fn moved_b(x: Int, y: Int) -> Text {
-  without_id(drilled("B", x, y, "2024-06-30", [("fill", 200), ("rock", 3000)]))
 }
 
 fn download_all(client: TestClient, ids: [Text]) -> Reply {
@@ -2043,7 +2027,8 @@ test "whatever fails, a selection that races with a revocation is on record if i
 // A modeled borehole's record.
 fn logged(plain: Model, id: Str) -> Text {
   (at, log) = (plain.boreholes[id], plain.logs[id])
-  drilled(id, at.0, at.1, log.date, List.filled_by(log.soils.size, i => (log.soils[i], i + 1)))
+  layers = List.filled_by(log.soils.size, i => (log.soils[i], i + 1))
+  record(id, "E", at.0, at.1, findings(log.date, layers))
 }
 
 // Follows a search or a look through all of its pages, and checks that they hold just these ids.
@@ -2096,7 +2081,7 @@ test "shapes, filters, looks and selections match a plain model" (seed: u64) wit
       id = ids[rng.below(ids.size)]
       plain.boreholes[id] = (rng.below(model.side), rng.below(model.side))
       plain.logs[id] = model.draw_log(edit rng)
-      expect head.put("/boreholes/{id}", without_id(logged(plain, id))).status() == 204
+      expect correct(head, logged(plain, id)).status() == 204
 
       before = copy plain
       if draw_change(edit rng, edit plain, firms, "n{step}") is some(change) {
@@ -2121,12 +2106,12 @@ test "no shape, filter or selection tells where an unlicensed borehole is" with 
   two_worlds.run(with_server, worlds => {
     (head, acme) = survey_e()
     _ = make(head, withdraw("p", acme, rectangle(48, 36, 50, 40)))
-    layers: List<(Text, Int)> = [("sand", 2000)]
+    found = findings("2024-07-01", [("sand", 2000)])
     _ = worlds.secretly_either(
       owner: head,
       outsiders: [acme.client],
-      () => add_boreholes(head, [drilled("B2", 48, 36, "2024-07-01", layers)]),  // under the patch
-      () => add_boreholes(head, [drilled("B2", 90, 10, "2024-07-01", layers)]),  // off the grant
+      () => add_boreholes(head, [record("B2", "E", 48, 36, found)]),  // under the patch
+      () => add_boreholes(head, [record("B2", "E", 90, 10, found)]),  // off the grant
     )
 
     filters = `"min_depth_cm":2000,"soils":["sand","rock"],"drilled_since":"2024-01-01","limit":1`
@@ -2235,7 +2220,7 @@ test "a contractor's own list shows a correction, and keeps the first download's
     download_one(acme, "B")
     first_at = own_list(acme).text_at("downloads.0.first_at")
     wait(1m)
-    expect correct(head, "B", "E", 42, 31).status() == 204
+    expect correct(head, record("B", "E", 42, 31)).status() == 204
     corrected = own_list(acme)
     expect placed(corrected) == "+B(42,31)"
       and corrected.text_at("downloads.0.first_at") == first_at
@@ -2304,7 +2289,7 @@ test "a download stays listed when its license ends, but has no position until i
     download_one(acme, "B")
     licensed = own_list(acme).body
     match each("correction", "patch", "trim", "revocation", "expiry") {
-      "correction" => expect correct(head, "B", "E", 61, 30).status() == 204
+      "correction" => expect correct(head, record("B", "E", 61, 30)).status() == 204
       "patch" => _ = make(head, withdraw("p", acme, rectangle(40, 30, 50, 40)))
       "trim" => _ = make(head, trim("g", rectangle(0, 0, 39, 100)))
       "revocation" => _ = make(head, revoke("g"))
@@ -2317,7 +2302,7 @@ test "a download stays listed when its license ends, but has no position until i
     unlicensed = licensed.replace(`true,"position":{"x":40,"y":30}`, `false,"position":null`)
     expect own_list(acme).body == unlicensed and placed(own_list(acme)) == "-B"
 
-    expect correct(head, "B", "E", 77, 88).status() == 204
+    expect correct(head, record("B", "E", 77, 88)).status() == 204
     expect own_list(acme).body == unlicensed
 
     _ = make(head, grant("anew", acme, rectangle(70, 80, 77, 88)))
@@ -2335,17 +2320,12 @@ test "a contractor's own list doesn't tell where an unlicensed download has gone
     _ = worlds.secretly_either(
       owner: head,
       outsiders: [acme.client],
-      () => move_b_and_c(head, (30, 30), (37, 34)),
-      () => move_b_and_c(head, (77, 88), (31, 39)),
+      () => correct_all(head, [record("B", "E", 30, 30), record("C", "E", 37, 34)]),
+      () => correct_all(head, [record("B", "E", 77, 88), record("C", "E", 31, 39)]),
     )
 
     expect own_pages(acme, page_size: 1) == "+A(10,10) -B -C +D(38,35)"
   })
-}
-
-fn move_b_and_c(steward: TestClient, b: (Int, Int), c: (Int, Int)) -> Reply {
-  expect correct(steward, "B", "E", b.0, b.1).status() == 204
-  correct(steward, "C", "E", c.0, c.1)
 }
 
 test "a list that races with downloads and a correction is right for some moment" with scenarios {
@@ -2353,7 +2333,7 @@ test "a list that races with downloads and a correction is right for some moment
     (head, acme, bora) = share_e()
     download_one(acme, "B")
     replies = simulate(only: [], () => tasks.map_index(5, i => match i {
-      1 => correct(head, "B", "E", 77, 88)
+      1 => correct(head, record("B", "E", 77, 88))
       2 => download_all(acme.client, ["A"])
       3 => download_all(bora.client, ["C"])
       else => own_list(acme)
@@ -2385,7 +2365,7 @@ fn set_up_customer(name: Str) -> Customer {
   (firm, other) = (add_firm(head, name), add_firm(head, "{name}2"))
   y = if name == access_test.names[0] { 10 } else { 50 }
   _ = add_boreholes(head, [record("{name}-hole", "west", 10, y)])
-  _ = head.put("/boreholes/{name}-hole", "\{{borehole_fields("west", 11, y)}}")
+  _ = correct(head, record("{name}-hole", "west", 11, y))
   _ = make(head, grant("{name}-grant", firm, rectangle(0, y, 20, y + 10)))
   _ = make(head, withdraw("{name}-patch", firm, rectangle(0, y, 5, y + 5)))
   _ = make(head, trim("{name}-grant", rectangle(0, y, 15, y + 10)))
