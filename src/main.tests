@@ -7,6 +7,7 @@ import server/access_test { Customer }
 import server/request_search
 import server/scenarios { Reply, TestClient, anonymous, as_user, day, kill, start, wait }
 import server/two_worlds
+import ./grid { Point }
 import ./model { Deal, Hole, Model }
 import ./preview { Entry, Preview }
 
@@ -28,6 +29,10 @@ data Firm { id: Text, client: TestClient }
 fn add_firm(steward: TestClient, name: Str) -> Firm {
   id = steward.post("/contractors", credentials(name)).text_at("id")
   Firm { id, client: log_in(name) }
+}
+
+fn set_disabled(steward: TestClient, account: Str, is_disabled: Bool) -> Reply {
+  steward.put("/accounts/{account}/disabled", "\{\"disabled\":{is_disabled}}")
 }
 
 test "only a steward adds a contractor, whose account survives a crash" with scenarios {
@@ -53,14 +58,14 @@ test "a steward disables a contractor, and only the head steward disables a stew
     acme = add_firm(deniz, "acme")
     expect deniz.get("/accounts").int_at("accounts.size") == 4
 
-    expect deniz.put("/accounts/{acme.id}/disabled", `{"disabled":true}`).status() == 204
+    expect set_disabled(deniz, acme.id, true).status() == 204
     expect acme.client.post("/logout", "").status() == 401
     expect anonymous().post("/login", credentials("acme")).status() == 403
-    expect deniz.put("/accounts/{acme.id}/disabled", `{"disabled":false}`).status() == 204
+    expect set_disabled(deniz, acme.id, false).status() == 204
     expect anonymous().post("/login", credentials("acme")).status() == 200
 
-    expect emre.put("/accounts/{deniz_id}/disabled", `{"disabled":true}`).status() == 403
-    expect head.put("/accounts/{deniz_id}/disabled", `{"disabled":true}`).status() == 204
+    expect set_disabled(emre, deniz_id, true).status() == 403
+    expect set_disabled(head, deniz_id, true).status() == 204
     expect deniz.get("/accounts").status() == 401
   })
 }
@@ -69,7 +74,7 @@ test "the list of accounts says which are disabled" with scenarios {
   with_server(() => {
     head = log_in("head")
     acme = add_firm(head, "acme")
-    _ = head.put("/accounts/{acme.id}/disabled", `{"disabled":true}`)
+    _ = set_disabled(head, acme.id, true)
     listing = head.get("/accounts")
     expect listing.json_at("accounts.0.disabled") == "false"
     expect listing.json_at("accounts.1.disabled") == "true"
@@ -208,17 +213,9 @@ test "a district can't be redrawn to leave out one of its boreholes" with scenar
   })
 }
 
+// A search's members are written without their braces, so that they can be combined.
 fn window(min_x: Int, min_y: Int, max_x: Int, max_y: Int) -> Text {
-  json.object()
-    .put("min_x", min_x)
-    .put("min_y", min_y)
-    .put("max_x", max_x)
-    .put("max_y", max_y)
-    .finish()
-}
-
-fn search_in(client: TestClient, area: Str) -> Reply {
-  client.post("/search", "\{\"window\":{area}}")
+  "\"window\":\{\"min_x\":{min_x},\"min_y\":{min_y},\"max_x\":{max_x},\"max_y\":{max_y}}"
 }
 
 test "a search summarizes whole districts, wherever its window falls in them" with scenarios {
@@ -229,15 +226,15 @@ test "a search summarizes whole districts, wherever its window falls in them" wi
 
     fatih = `{"id":"west","name":"Fatih","boreholes":2,"mean_depth_m":12,"main_soil":"clay"}`
     uskudar = `{"id":"east","name":"Üsküdar","boreholes":0,"mean_depth_m":null,"main_soil":null}`
-    expect search_in(acme, window(5, 5, 5, 5)).json_at("districts") == "[{fatih}]"
-    expect search_in(acme, window(6, 6, 6, 6)).json_at("districts") == "[{fatih}]"
-    expect search_in(acme, window(100, 0, 100, 0)).json_at("districts") == "[{uskudar},{fatih}]"
-    expect search_in(acme, window(201, 0, 300, 0)).json_at("districts") == "[]"
-    expect search_in(acme, window(6, 6, 5, 6)).status() == 400
+    expect search_for(acme, [window(5, 5, 5, 5)]).json_at("districts") == "[{fatih}]"
+    expect search_for(acme, [window(6, 6, 6, 6)]).json_at("districts") == "[{fatih}]"
+    expect search_for(acme, [window(100, 0, 100, 0)]).json_at("districts") == "[{uskudar},{fatih}]"
+    expect search_for(acme, [window(201, 0, 300, 0)]).json_at("districts") == "[]"
+    expect search_for(acme, [window(6, 6, 5, 6)]).status() == 400
 
     // A correction moves the borehole from one summary to the other.
     _ = correct(head, record("a", "east", 150, 7))
-    both = search_in(acme, window(0, 0, 200, 100))
+    both = search_for(acme, [window(0, 0, 200, 100)])
     expect both.int_at("districts.0.boreholes") == 1 and both.int_at("districts.1.boreholes") == 1
   })
 }
@@ -323,6 +320,8 @@ fn withdraw(id: Str, firm: Firm?, area: Str) -> Text {
   change_of("withdraw", fields, ",\"area\":{area}")
 }
 
+fn restore(id: Str) -> Text { change_of("restore", [("patch", id)]) }
+
 fn approve(steward: TestClient, change: Str, previewed: Reply) -> Reply {
   steward.post(
     "/changes",
@@ -349,11 +348,11 @@ test "each kind of change lists what every contractor gains or loses, allowing f
     expect make(head, trim("a1", rectangle(0, 0, 10, 10))) == "acme -b"
     expect make(head, withdraw("p", none, rectangle(40, 10, 50, 20))) == "acme -d bora -d -e"
     expect make(head, withdraw("q", bora, rectangle(0, 0, 40, 10))) == "bora -c"
-    expect make(head, change_of("restore", [("patch", "p")])) == "acme +d bora +e"
+    expect make(head, restore("p")) == "acme +d bora +e"
     expect make(head, revoke("a2")) == "acme -c -d"
 
     wait(31 * day)
-    renewal = change_of("set_expiry", [("grant", "a1"), ("expires_at", "2028-01-01T00:00:00Z")])
+    renewal = set_expiry("a1", "2028-01-01T00:00:00Z")
     expect make(log_in("head"), renewal) == "acme +a"
   })
 }
@@ -370,7 +369,7 @@ test "a change is refused unless its own list was previewed, and is still right"
     expect approve(head, grant("g", acme, rectangle(0, 0, 21, 20)), previewed).status() == 409
 
     _ = add_boreholes(head, [record("f", "west", 1, 1)])
-    expect approve(head, change, previewed).text_at("error") == "stale_preview"
+    expect_stale(approve(head, change, previewed))
 
     // A borehole that isn't on the list makes no difference.
     again = preview_of(head, change)
@@ -390,7 +389,7 @@ test "a preview is out of date once an overlapping grant has expired" with scena
     expect listed(previewed) == "acme ~a ~b"
 
     wait(day)
-    expect approve(head, revoke("long"), previewed).text_at("error") == "stale_preview"
+    expect_stale(approve(head, revoke("long"), previewed))
   })
 }
 
@@ -431,7 +430,7 @@ fn ids_in(reply: Reply) -> Text {
 }
 
 // The ids of all the records that a search of the whole city returns.
-fn visible_to(firm: Firm) -> Text { ids_in(search_in(firm.client, window(0, 0, 200, 100))) }
+fn visible_to(firm: Firm) -> Text { ids_in(search_for(firm.client, [window(0, 0, 200, 100)])) }
 
 test "a search returns each licensed record in its window once, in full" with scenarios {
   with_server(() => {
@@ -443,7 +442,7 @@ test "a search returns each licensed record in its window once, in full" with sc
     expect visible_to(acme) == "a b c d"
     expect visible_to(bora) == ""
 
-    reply = search_in(acme.client, window(40, 10, 50, 10))
+    reply = search_for(acme.client, [window(40, 10, 50, 10)])
     expect reply.json_at("boreholes") == "[{record("d", "west", 40, 10)}]"
     expect reply.int_at("districts.0.boreholes") == 5
 
@@ -458,11 +457,10 @@ test "a search comes in pages, and the last licensed record ends them" with scen
     drill_a_row(head)
     acme = add_firm(head, "acme")
     _ = make(head, grant("g", acme, rectangle(0, 0, 40, 20)))
-    first = acme.client.post("/search", "\{\"window\":{window(0, 0, 99, 99)},\"limit\":2}")
+    first = search_for(acme.client, [window(0, 0, 99, 99), `"limit":2`])
     expect ids_in(first) == "a b" and first.text_at("next") == "b"
 
-    rest = "\{\"window\":{window(0, 0, 99, 99)},\"limit\":2,\"after\":\"b\"}"
-    second = acme.client.post("/search", rest)
+    second = search_for(acme.client, [window(0, 0, 99, 99), `"limit":2`, `"after":"b"`])
     expect ids_in(second) == "c d" and second.json_at("next") == "null"
   })
 }
@@ -473,11 +471,11 @@ test "a download by id can't tell an unlicensed borehole from a missing one" wit
     drill_a_row(head)
     acme = add_firm(head, "acme")
     _ = make(head, grant("g", acme, rectangle(0, 0, 10, 10)))
-    expect acme.client.post("/boreholes/a/download", "").body == record("a", "west", 10, 10)
+    expect download(acme.client, "a").body == record("a", "west", 10, 10)
 
-    hidden = acme.client.post("/boreholes/b/download", "")
+    hidden = download(acme.client, "b")
     expect hidden.status() == 404
-    expect hidden.body == acme.client.post("/boreholes/z/download", "").body
+    expect hidden.body == download(acme.client, "z").body
   })
 }
 
@@ -493,7 +491,7 @@ test "access ends when a contract expires, even for a repeated request" with sce
 
     wait(10m)
     expect visible_to(repeater) == ""
-    expect acme.client.post("/boreholes/a/download", "").status() == 404
+    expect download(acme.client, "a").status() == 404
   })
 }
 
@@ -522,11 +520,11 @@ test "a preview marks what that contractor has downloaded, by a search or by id"
     _ = make(head, grant("b1", bora, rectangle(0, 0, 30, 20)))
 
     // This search looks ahead to "b", to see if there's another page, but doesn't send it.
-    _ = acme.client.post("/search", "\{\"window\":{window(0, 0, 99, 99)},\"limit\":1}")
-    _ = bora.client.post("/boreholes/c/download", "")
+    _ = search_for(acme.client, [window(0, 0, 99, 99), `"limit":1`])
+    _ = download(bora.client, "c")
     expect make(head, withdraw("p", none, rectangle(0, 0, 99, 99)))
       == "acme -a* -b -c bora -a -b -c*"
-    expect make(head, change_of("restore", [("patch", "p")])) == "acme +a* +b +c bora +a +b +c*"
+    expect make(head, restore("p")) == "acme +a* +b +c bora +a +b +c*"
   })
 }
 
@@ -542,7 +540,7 @@ test "a download that races with a revocation doesn't stop it, and is on record 
       if i == 1 {
         approve(head, revoke("g"), previewed)
       } else {
-        search_in(acme.client, window(0, 0, 99, 99))
+        search_for(acme.client, [window(0, 0, 99, 99)])
       }
     }))
 
@@ -564,7 +562,8 @@ test "whatever fails, a record that was sent is on record" with scenarios {
     _ = make(head, grant("g", acme, rectangle(0, 0, 20, 20)))
 
     // The later search has nothing to save, but still mustn't answer until the earlier one's saved.
-    replies = simulate(() => tasks.map_index(2, _ => search_in(acme.client, window(0, 0, 99, 99))))
+    replies =
+      simulate(() => tasks.map_index(2, _ => search_for(acme.client, [window(0, 0, 99, 99)])))
     for reply in replies {
       if reply.end is :status(200) {
         expect ids_in(reply) == "a b"
@@ -574,20 +573,22 @@ test "whatever fails, a record that was sent is on record" with scenarios {
   })
 }
 
-// Follows a contractor's list of downloads through its pages, and writes it as in "+a -b", where a
-// plus marks a record that's still licensed.
-fn downloads_of(steward: TestClient, firm: Firm, page_size: Int = 2) -> Text {
-  var words = List<Text>(), from = ""
+// Follows a list through its pages, of which all but the last have to be full.
+fn pages_of(client: TestClient, path: Str, field: Str, page_size: Int) -> List<Reply> {
+  var pages = List<Reply>(), from = ""
   loop {
-    page = steward.get("/contractors/{firm.id}/downloads?limit={page_size}&from={from}")
-    for i in 0..page.int_at("downloads.size") {
-      sign = if page.json_at("downloads.{i}.still_licensed") == "true" { "+" } else { "-" }
-      words.push("{sign}{page.text_at("downloads.{i}.borehole")}")
-    }
-
-    if page.json_at("next") == "null" { return words.join(" ") }
+    page = client.get("{path}?limit={page_size}&from={from}")
+    pages.push(page)
+    if page.json_at("next") == "null" { return pages }
+    expect page.int_at("{field}.size") == page_size
     from = page.text_at("next")
   }
+}
+
+// A steward's list of what the firm has downloaded, as `downloads_in` writes it.
+fn downloads_of(steward: TestClient, firm: Firm, page_size: Int = 2) -> Text {
+  pages = pages_of(steward, "/contractors/{firm.id}/downloads", "downloads", page_size)
+  pages.map(page => downloads_in(page)).join(" ")
 }
 
 test "a list of downloads has one contractor's records, and says which are still licensed"
@@ -601,7 +602,7 @@ test "a list of downloads has one contractor's records, and says which are still
     expect downloads_of(head, acme) == ""
 
     _ = visible_to(acme)
-    _ = bora.client.post("/boreholes/e/download", "")
+    _ = download(bora.client, "e")
     expect downloads_of(head, acme) == "+a +b +c" and downloads_of(head, bora) == "+e"
 
     _ = make(head, withdraw("p", acme, rectangle(20, 10, 25, 20)))
@@ -625,7 +626,7 @@ test "a download keeps the time when its record was first sent" with scenarios {
     for max_x in [10, 20] {
       wait(1h)
       asked_at = Clock.now()
-      _ = search_in(acme.client, window(0, 0, max_x, 20))
+      _ = search_for(acme.client, [window(0, 0, max_x, 20)])
       spans.push((asked_at, Clock.now()))
     }
 
@@ -648,7 +649,6 @@ test "searches, previews and downloads follow a borehole that's corrected across
     acme = add_firm(head, "acme")
     _ = make(head, grant("g", acme, rectangle(0, 0, 30, 30)))
     _ = make(head, withdraw("p", acme, rectangle(0, 20, 10, 30)))
-    restoration = change_of("restore", [("patch", "p")])
     expect visible_to(acme) == "a b c"
 
     expect correct(head, record("a", "west", 10, 20)).status() == 204  // onto the patch's corner
@@ -656,20 +656,18 @@ test "searches, previews and downloads follow a borehole that's corrected across
     expect correct(head, record("d", "west", 30, 30)).status() == 204  // onto the grant's corner
     expect downloads_of(head, acme) == "-a +b -c"
     expect listed(preview_of(head, revoke("g"))) == "acme -b* -d"
-    expect listed(preview_of(head, restoration)) == "acme +a*"
+    expect listed(preview_of(head, restore("p"))) == "acme +a*"
     expect visible_to(acme) == "b d"
-    expect ids_in(search_in(acme.client, window(30, 30, 30, 30))) == "d"
-    for id in ["a", "c"] {
-      expect acme.client.post("/boreholes/{id}/download", "").status() == 404
-    }
+    expect ids_in(search_for(acme.client, [window(30, 30, 30, 30)])) == "d"
+    for id in ["a", "c"] { expect download(acme.client, id).status() == 404 }
 
     expect correct(head, record("a", "west", 11, 20)).status() == 204  // just off the patch
     expect correct(head, record("c", "west", 30, 10)).status() == 204  // back onto the grant's edge
     expect downloads_of(head, acme) == "+a +b +c +d"
     expect listed(preview_of(head, revoke("g"))) == "acme -a* -b* -c* -d*"
-    expect listed(preview_of(head, restoration)) == ""
+    expect listed(preview_of(head, restore("p"))) == ""
     expect visible_to(acme) == "a b c d"
-    expect acme.client.post("/boreholes/a/download", "").body == record("a", "west", 11, 20)
+    expect download(acme.client, "a").body == record("a", "west", 11, 20)
   })
 }
 
@@ -681,11 +679,11 @@ test "a correction cancels a preview only if it alters the list" with scenarios 
     previewed = preview_of(head, revoke("g"))
 
     expect correct(head, record("b", "west", 21, 10)).status() == 204
-    expect approve(head, revoke("g"), previewed).text_at("error") == "stale_preview"
+    expect_stale(approve(head, revoke("g"), previewed))
 
     // The list is as long as it was, but has another borehole.
     expect correct(head, record("c", "west", 20, 10)).status() == 204
-    expect approve(head, revoke("g"), previewed).text_at("error") == "stale_preview"
+    expect_stale(approve(head, revoke("g"), previewed))
 
     expect correct(head, record("b", "west", 5, 5)).status() == 204
     expect correct(head, record("c", "west", 30, 10)).status() == 204
@@ -704,7 +702,7 @@ test "a search that races with a correction never sends the position that's out 
       if i == 1 {
         correct(head, record("a", "west", 77, 88))
       } else {
-        search_in(acme.client, window(0, 0, 99, 99))
+        search_for(acme.client, [window(0, 0, 99, 99)])
       }
     }))
 
@@ -726,7 +724,7 @@ test "a search that races with a correction never sends a record that's outside 
       if i == 1 {
         correct(head, record("a", "west", 77, 88))
       } else {
-        search_in(acme.client, window(0, 0, 10, 10))
+        search_for(acme.client, [window(0, 0, 10, 10)])
       }
     }))
 
@@ -795,7 +793,7 @@ fn draw_change(edit rng: random.Rng, edit plain: Model, firms: [Firm], new_id: S
     else => {
       id = copy try rng.choice(plain.holes.keys())
       _ = plain.holes.swap_remove(id)
-      change_of("restore", [("patch", id)])
+      restore(id)
     }
   }
 }
@@ -805,17 +803,6 @@ fn draw_new_expiry(edit rng: random.Rng, edit plain: Model, last_day: Int) -> Te
   edit deal = try plain.deals.get(id)
   deal.last_day = last_day
   set_expiry(id, end_of_day(last_day))
-}
-
-// Follows a search through all of its pages.
-fn search_pages(firm: Firm, area: Str, limit: Int = 4) -> Text {
-  var pages = List<Text>(), after = "null"
-  loop {
-    reply = firm.client.post("/search", "\{\"window\":{area},\"limit\":{limit},\"after\":{after}}")
-    pages.push(ids_in(reply))
-    after = reply.json_at("next")
-    if after == "null" { return pages.join(" ") }
-  }
 }
 
 test "previews, searches and downloads match a plain model" (seed: u64) with scenarios {
@@ -865,10 +852,11 @@ test "previews, searches and downloads match a plain model" (seed: u64) with sce
         x <= at.0 <= x + 2 and y - 2 <= at.1 <= y
       })
 
-      expect search_pages(firms[firm], window(x, y - 2, x + 2, y)) == in_window.join(" ")
+      ground = window(x, y - 2, x + 2, y)
+      expect_pages(in_window, 4, paging => search_for(firms[firm].client, [ground, paging]))
       for id in in_window { plain.downloaded.add((firm, id)) }
       expect downloads_of(head, firms[firm], page_size: 20) == plain.downloads(firm)
-      expect own_pages(firms[firm], page_size: 5) == plain.own_downloads(firm)
+      expect own_downloads_of(firms[firm], page_size: 5) == plain.own_downloads(firm)
     }
   })
 }
@@ -890,11 +878,11 @@ test "a contractor can't tell where in its district an unlicensed borehole is" w
     )
 
     for area in [window(10, 20, 10, 20), window(77, 88, 77, 88), window(0, 0, 50, 50)] {
-      _ = search_in(acme.client, area)
-      _ = acme.client.post("/search", "\{\"window\":{area},\"limit\":1,\"after\":\"b\"}")
+      _ = search_for(acme.client, [area])
+      _ = search_for(acme.client, [area, `"limit":1`, `"after":"b"`])
     }
 
-    _ = acme.client.post("/boreholes/secret/download", "")
+    _ = download(acme.client, "secret")
   })
 }
 
@@ -927,9 +915,12 @@ test "nor can they tell which way hidden boreholes were moved, whatever hides th
       () => correct_all(head, placings[1]),
     )
 
-    for (x, y) in hidden { _ = search_in(acme.client, window(x, y, x, y)) }
-    expect search_pages(acme, window(0, 0, 30, 21), limit: 1) == "a b c"
-    for id in ids { _ = acme.client.post("/boreholes/{id}/download", "") }
+    for (x, y) in hidden { _ = search_for(acme.client, [window(x, y, x, y)]) }
+    expect_pages(["a", "b", "c"], 1, paging => {
+      search_for(acme.client, [window(0, 0, 30, 21), paging])
+    })
+
+    for id in ids { _ = download(acme.client, id) }
   })
 }
 
@@ -949,7 +940,7 @@ test "a summary counts a borehole even at the one point of its district that's u
     _ = make(head, grant("g", acme, rectangle(0, 0, 100, 100)))
     _ = make(head, trim("g", nicked))
 
-    reply = search_in(acme.client, window(0, 0, 99, 99))
+    reply = search_for(acme.client, [window(0, 0, 99, 99)])
     expect reply.int_at("districts.0.boreholes") == 1 and visible_to(acme) == ""
   })
 }
@@ -994,7 +985,7 @@ fn whole_map(steward: TestClient) -> List<Text> {
 fn expect_would_reveal(steward: TestClient, names: [Str], send: fn() -> Reply) {
   before = whole_map(steward)
   reply = send()
-  expect reply.status() == 409 and reply.text_at("error") == "would_reveal"
+  expect_refusal(reply, "would_reveal", 409)
   for name in names { expect reply.text_at("message").contains(name) }
 
   expect whole_map(steward) == before
@@ -1008,7 +999,7 @@ test "a grant has to leave a hidden borehole somewhere else to be" with scenario
     expect_would_reveal(head, ["E1", "Acme"], () => preview_of(head, grant("g", acme, nicked)))
 
     expect make(head, grant("g", acme, "[[0,0],[100,0],[100,98],[98,100],[0,100]]")) == ""
-    reply = search_in(acme.client, window(0, 0, 100, 100))
+    reply = search_for(acme.client, [window(0, 0, 100, 100)])
     expect ids_in(reply) == "" and reply.int_at("districts.0.boreholes") == 1
   })
 }
@@ -1068,7 +1059,7 @@ test "a borehole can't be added or moved to where it's pinned, even for a disabl
     (acme, bora) = (add_firm(head, "Acme"), add_firm(head, "Bora"))
     _ = make(head, grant("a", acme, nicked))
     _ = make(head, grant("b", bora, nicked))
-    expect head.put("/accounts/{bora.id}/disabled", `{"disabled":true}`).status() == 204
+    expect set_disabled(head, bora.id, true).status() == 204
 
     batch = [record("E1", "E", 10, 10), record("E2", "E", 100, 100)]
     expect_would_reveal(head, ["E2", "Acme", "Bora"], () => add_boreholes(head, batch))
@@ -1090,7 +1081,7 @@ test "a refusal names every contractor concerned, however many there are" with s
     }
 
     reply = add_boreholes(head, [record("E1", "E", 100, 100)])
-    expect reply.status() == 409 and reply.text_at("error") == "would_reveal"
+    expect_refusal(reply, "would_reveal", 409)
     expect names.filter(name => not reply.text_at("message").contains(name)) == []
   })
 }
@@ -1136,7 +1127,7 @@ test "a patch neither pins a borehole nor excuses a grant that does" with scenar
 
     _ = make(head, grant("g", acme, rectangle(0, 0, 100, 100)))
     _ = make(head, withdraw("tight", none, rectangle(100, 100, 101, 101)))
-    expect make(head, change_of("restore", [("patch", "p")])) == ""
+    expect make(head, restore("p")) == ""
     drill(head, "E2", 100, 100)
   })
 }
@@ -1269,7 +1260,7 @@ test "a request is refused just when a plain model says that it would pin a bore
         expect reply.status() == if attempt.request is :batch(_) { 201 } else { 204 }
         plain = copy attempt.outcome
       } else {
-        expect reply.status() == 409 and reply.text_at("error") == "would_reveal"
+        expect_refusal(reply, "would_reveal", 409)
         message = reply.text_at("message")
         named = pins.join([]).first_where(id => message.contains(id)) else panic("no id is named")
         for firm, name in names { expect message.contains(name) == pins[firm].has(named) }
@@ -1294,7 +1285,7 @@ test "shortening a grant lists what will be lost when it ends" with scenarios {
     _ = make(head, grant("g", acme, rectangle(0, 0, 50, 50), new_year(2040)))
     _ = make(head, grant("h", acme, rectangle(30, 30, 42, 42), new_year(2035)))
     _ = make(head, withdraw("p", none, rectangle(15, 15, 25, 25)))
-    _ = acme.client.post("/boreholes/A/download", "")
+    _ = download(acme.client, "A")
 
     a = `{"borehole":"A","downloaded":true,"located":true}`
     b = `{"borehole":"B","downloaded":false,"located":false}`
@@ -1316,10 +1307,10 @@ test "shortening a grant lists what will be lost when it ends" with scenarios {
     expect preview_of(head, revoke("g")).json_at("contractors.0.losses_at_expiry") == "[{b}]"
 
     drill(head, "F", 5, 5)
-    expect approve(head, shortening, previewed).text_at("error") == "stale_preview"
+    expect_stale(approve(head, shortening, previewed))
 
     again = preview_of(head, shortening)
-    _ = acme.client.post("/boreholes/C/download", "")
+    _ = download(acme.client, "C")
     expect approve(head, shortening, again).status() == 204
   })
 }
@@ -1333,7 +1324,7 @@ test "a change lists a borehole that another grant keeps, but not for as long" w
       _ = make(head, grant(id, acme, rectangle(0, 0, 50, 50), new_year(2040)))
     }
 
-    download_one(acme, "A")
+    expect download(acme.client, "A").status() == 200
     previewed = preview_of(head, revoke("h"))
     expect listed(previewed) == ""
     expect make(head, set_expiry("g", new_year(2030))) == ""
@@ -1377,9 +1368,7 @@ test "a borehole is lost either at once or at an expiry, and never from under a 
   })
 }
 
-fn expect_stale(reply: Reply) {
-  expect reply.status() == 409 and reply.text_at("error") == "stale_preview"
-}
+fn expect_stale(reply: Reply) { expect_refusal(reply, "stale_preview", 409) }
 
 test "an old approval can't undo a revocation, or a new grant" with scenarios {
   with_server(() => {
@@ -1472,7 +1461,7 @@ test "in any run of changes, an approval works once, and a new one always does" 
       set_expiry(id, april),
       revoke(id),
       withdraw(id, none, area),
-      change_of("restore", [("patch", id)]),
+      restore(id),
     ])
 
     var rng = random.new(seed), used = List<(Text, Reply)>()
@@ -1514,11 +1503,7 @@ test "an unused approval lasts just until its grant or patch is gone, or its cha
       Proposed { change: set_expiry(id, april), target: "grant {id}", does: :alter },
       Proposed { change: revoke(id), target: "grant {id}", does: :remove },
       Proposed { change: withdraw(id, none, area), target: "patch {id}", does: :add },
-      Proposed {
-        change: change_of("restore", [("patch", id)]),
-        target: "patch {id}",
-        does: :remove,
-      },
+      Proposed { change: restore(id), target: "patch {id}", does: :remove },
     ])
 
     var rng = random.new(seed), unused = List<Unused>()
@@ -1572,7 +1557,7 @@ test "an approval outlasts any change of another type, or to another grant or pa
       set_expiry(id, april),
       withdraw(id, none, area),
       revoke(id),
-      change_of("restore", [("patch", patch)]),
+      restore(patch),
     ])
 
     previews = changes.map(change => preview_of(head, change))
@@ -1643,15 +1628,14 @@ fn survey_e() -> (TestClient, Firm) {
 
 const summary_of_e = `[{"id":"E","name":"E","boreholes":6,"mean_depth_m":24,"main_soil":"rock"}]`
 
-// A search's members are written without their braces, so that they can be combined.
-const all_of_e = `"window":{"min_x":0,"min_y":0,"max_x":100,"max_y":100}`
+const all_of_e = window(0, 0, 100, 100)
 
 fn search_for(client: TestClient, members: [Text]) -> Reply {
   client.post("/search", "\{{members.join(",")}}")
 }
 
-fn expect_refusal(reply: Reply, code: Str) {
-  expect reply.status() == 400 and reply.text_at("error") == code
+fn expect_refusal(reply: Reply, code: Str, status: Int = 400) {
+  expect reply.status() == status and reply.text_at("error") == code
 }
 
 test "a search of an area includes its boundary, and downloads nothing else" with scenarios {
@@ -1841,8 +1825,8 @@ test "a look has no layers, says what the caller has downloaded, and isn't a dow
     (head, acme) = survey_e()
     bora = add_firm(head, "Bora")
     _ = make(head, grant("h", bora, rectangle(0, 0, 60, 100)))
-    _ = bora.client.post("/boreholes/B/download", "")
-    _ = acme.client.post("/boreholes/A/download", "")
+    _ = download(bora.client, "B")
+    _ = download(acme.client, "A")
 
     reply = look_for(acme.client, [route])
     expect reply.json_at("boreholes")
@@ -1871,7 +1855,7 @@ test "a preview marks what's located, even after a restart, and a later look doe
     with scenarios {
   with_server(() => {
     (head, acme) = survey_e()
-    _ = acme.client.post("/boreholes/A/download", "")
+    _ = download(acme.client, "A")
     _ = look_for(acme.client, [route])
 
     kill()
@@ -1899,7 +1883,7 @@ test "only what was sent is located, for that contractor, in every list and afte
     expect listed(preview_of(head, shortening)) == "Acme ~A^ ~B^ ~C ~D ~F"
     expect make(head, withdraw("p", none, rectangle(0, 0, 100, 100)))
       == "Acme -A^ -B^ -C -D -F Bora -A"
-    expect make(head, change_of("restore", [("patch", "p")])) == "Acme +A^ +B^ +C +D +F Bora +A"
+    expect make(head, restore("p")) == "Acme +A^ +B^ +C +D +F Bora +A"
   })
 }
 
@@ -2032,13 +2016,14 @@ fn logged(plain: Model, id: Str) -> Text {
 }
 
 // Follows a search or a look through all of its pages, and checks that they hold just these ids.
-fn expect_pages(client: TestClient, path: Str, members: List<Text>, ids: [Text]) {
+fn expect_pages(ids: [Text], limit: Size, send: fn(Text) -> Reply) {
   var after = "null"
-  for first in 0..max(ids.size, 1) by 4 {
-    reply = client.post(path, "\{{members.join(",")},\"limit\":4,\"after\":{after}}")
-    expect ids_in(reply) == ids[first..].first_items(4).join(" ")
+  for first in 0..max(ids.size, 1) by limit {
+    reply = send("\"limit\":{limit},\"after\":{after}")
+    expect ids_in(reply) == ids[first..].first_items(limit).join(" ")
     after = reply.json_at("next")
-    expect after == if first + 4 < ids.size { json.quote(ids[first + 3]) } else { "null" }
+    is_last = first + limit >= ids.size
+    expect after == if is_last { "null" } else { json.quote(ids[first + limit - 1]) }
   }
 }
 
@@ -2061,12 +2046,12 @@ test "shapes, filters, looks and selections match a plain model" (seed: u64) wit
       firm = rng.below(3) / 2
       (members, found) = plain.draw_search(edit rng, firm)
       if rng.below(3) > 0 {
-        expect_pages(firms[firm].client, "/look", members, found)
+        expect_pages(found, 4, paging => look_for(firms[firm].client, members + [paging]))
         for id in found { plain.looked_at.add((firm, id)) }
       }
 
       if rng.below(2) == 0 {
-        expect_pages(firms[firm].client, "/search", members, found)
+        expect_pages(found, 4, paging => search_for(firms[firm].client, members + [paging]))
         for id in found { plain.downloaded.add((firm, id)) }
       } else {
         chosen = List.filled_by(1 + rng.below(4), _ => "{rng.below(7)}_{rng.below(3)}")
@@ -2090,7 +2075,7 @@ test "shapes, filters, looks and selections match a plain model" (seed: u64) wit
     }
 
     for i, firm in firms {
-      expect own_pages(firm, page_size: 5) == plain.own_downloads(i)
+      expect own_downloads_of(firm, page_size: 5) == plain.own_downloads(i)
     }
 
     // Withdrawing everything shows the marks on every licensed borehole.
@@ -2139,23 +2124,19 @@ fn share_e() -> (TestClient, Firm, Firm) {
   (head, acme, bora)
 }
 
-fn download_one(firm: Firm, id: Str) {
-  expect firm.client.post("/boreholes/{id}/download", "").status() == 200
-}
+fn download(client: TestClient, id: Str) -> Reply { client.post("/boreholes/{id}/download", "") }
 
-// Writes a page of the caller's own downloads as in "+A(10,10) -B", where a plus marks a record
-// that's still licensed, and a null position is left out.
-fn placed(page: Reply) -> Text {
-  words = List.filled_by(page.int_at("downloads.size"), i => {
-    entry = "downloads.{i}"
-    sign = if page.json_at("{entry}.still_licensed") == "true" { "+" } else { "-" }
-    place = if page.json_at("{entry}.position") == "null" {
-      ""
-    } else {
-      "({page.int_at("{entry}.position.x")},{page.int_at("{entry}.position.y")})"
-    }
+data ListedDownload { borehole: Text, still_licensed: Bool, position: Point? }
+data DownloadPage is Json { downloads: List<ListedDownload> }
 
-    "{sign}{page.text_at("{entry}.borehole")}{place}"
+// Writes a page of downloads as in "+A(10,10) -B", where a plus marks a record that's still
+// licensed. An entry's position follows its id, if it has one.
+fn downloads_in(page: Reply) -> Text {
+  decoded = json.try_decode<DownloadPage>(page.body) else panic("that is no list of downloads")
+  words = decoded.downloads.map(entry => {
+    sign = if entry.still_licensed { "+" } else { "-" }
+    place = if entry.position is some(at) { "({at.x},{at.y})" } else { "" }
+    "{sign}{entry.borehole}{place}"
   })
 
   words.join(" ")
@@ -2163,16 +2144,10 @@ fn placed(page: Reply) -> Text {
 
 fn own_list(firm: Firm) -> Reply { firm.client.get("/me/downloads") }
 
-// Follows a contractor's own list through its pages.
-fn own_pages(firm: Firm, page_size: Int) -> Text {
-  var pages = List<Text>(), from = ""
-  loop {
-    page = firm.client.get("/me/downloads?limit={page_size}&from={from}")
-    pages.push(placed(page))
-    if page.json_at("next") == "null" { return pages.join(" ") }
-    expect page.int_at("downloads.size") == page_size
-    from = page.text_at("next")
-  }
+// The firm's own list of the same.
+fn own_downloads_of(firm: Firm, page_size: Int) -> Text {
+  pages = pages_of(firm.client, "/me/downloads", "downloads", page_size)
+  pages.map(page => downloads_in(page)).join(" ")
 }
 
 const no_downloads = `{"downloads":[],"next":null}`
@@ -2192,12 +2167,12 @@ test "a contractor's own list is the steward's with positions, whichever way the
     (head, acme, _) = share_e()
     _ = download_all(acme.client, ["C"])
     wait(1m)
-    download_one(acme, "B")
+    expect download(acme.client, "B").status() == 200
     wait(1m)
-    _ = search_in(acme.client, window(0, 0, 20, 20))
+    _ = search_for(acme.client, [window(0, 0, 20, 20)])
 
     (own, stewards) = (own_list(acme), head.get("/contractors/{acme.id}/downloads"))
-    expect placed(own) == "+A(10,10) +B(40,30) +C(37,34)"
+    expect downloads_in(own) == "+A(10,10) +B(40,30) +C(37,34)"
     for i, id in ["A", "B", "C"] {
       first_at = stewards.json_at("downloads.{i}.first_at")
       fields = "\"borehole\":\"{id}\",\"first_at\":{first_at},\"still_licensed\":true"
@@ -2207,9 +2182,9 @@ test "a contractor's own list is the steward's with positions, whichever way the
     }
 
     first = acme.client.get("/me/downloads?limit=2")
-    expect placed(first) == "+A(10,10) +B(40,30)"
+    expect downloads_in(first) == "+A(10,10) +B(40,30)"
     second = acme.client.get("/me/downloads?limit=2&from={first.text_at("next")}")
-    expect placed(second) == "+C(37,34)" and second.json_at("next") == "null"
+    expect downloads_in(second) == "+C(37,34)" and second.json_at("next") == "null"
   })
 }
 
@@ -2217,15 +2192,15 @@ test "a contractor's own list shows a correction, and keeps the first download's
     with scenarios {
   with_server(() => {
     (head, acme, _) = share_e()
-    download_one(acme, "B")
+    expect download(acme.client, "B").status() == 200
     first_at = own_list(acme).text_at("downloads.0.first_at")
     wait(1m)
     expect correct(head, record("B", "E", 42, 31)).status() == 204
     corrected = own_list(acme)
-    expect placed(corrected) == "+B(42,31)"
+    expect downloads_in(corrected) == "+B(42,31)"
       and corrected.text_at("downloads.0.first_at") == first_at
 
-    download_one(acme, "B")
+    expect download(acme.client, "B").status() == 200
     expect own_list(acme).body == corrected.body
 
     kill()
@@ -2238,16 +2213,17 @@ test "a contractor's own list has nobody else's downloads, and a steward's is em
     with scenarios {
   with_server(() => {
     (head, acme, bora) = share_e()
-    download_one(acme, "A")
-    download_one(bora, "D")
-    expect placed(own_list(acme)) == "+A(10,10)" and placed(own_list(bora)) == "+D(38,35)"
+    expect download(acme.client, "A").status() == 200
+    expect download(bora.client, "D").status() == 200
+    expect downloads_in(own_list(acme)) == "+A(10,10)"
+      and downloads_in(own_list(bora)) == "+D(38,35)"
     for id in ["A", "B", "C", "D"] { expect head.get("/boreholes/{id}").status() == 200 }
 
     expect head.get("/me/downloads").body == no_downloads
 
     // Nor does another list's cursor lead into that list, whichever account sorts first.
-    download_one(acme, "B")
-    download_one(bora, "C")
+    expect download(acme.client, "B").status() == 200
+    expect download(bora.client, "C").status() == 200
     for (firm, other) in [(acme, bora), (bora, acme)] {
       for from in [other.client.get("/me/downloads?limit=1").text_at("next"), "nonsense"] {
         expect firm.client.get("/me/downloads?from={from}").body == own_list(firm).body
@@ -2259,9 +2235,9 @@ test "a contractor's own list has nobody else's downloads, and a steward's is em
 test "reading their own list marks nothing, and doesn't spoil an approval" with scenarios {
   with_server(() => {
     (head, acme, _) = share_e()
-    download_one(acme, "A")
+    expect download(acme.client, "A").status() == 200
     previewed = preview_of(head, revoke("g"))
-    expect placed(own_list(acme)) == "+A(10,10)"
+    expect downloads_in(own_list(acme)) == "+A(10,10)"
 
     again = preview_of(head, revoke("g"))
     expect again.body == previewed.body and listed(again) == "Acme -A* -B -C -D"
@@ -2286,7 +2262,7 @@ test "a download stays listed when its license ends, but has no position until i
     with scenarios {
   with_server(() => {
     (head, acme, _) = share_e()
-    download_one(acme, "B")
+    expect download(acme.client, "B").status() == 200
     licensed = own_list(acme).body
     match each("correction", "patch", "trim", "revocation", "expiry") {
       "correction" => expect correct(head, record("B", "E", 61, 30)).status() == 204
@@ -2300,13 +2276,13 @@ test "a download stays listed when its license ends, but has no position until i
     }
 
     unlicensed = licensed.replace(`true,"position":{"x":40,"y":30}`, `false,"position":null`)
-    expect own_list(acme).body == unlicensed and placed(own_list(acme)) == "-B"
+    expect own_list(acme).body == unlicensed and downloads_in(own_list(acme)) == "-B"
 
     expect correct(head, record("B", "E", 77, 88)).status() == 204
     expect own_list(acme).body == unlicensed
 
     _ = make(head, grant("anew", acme, rectangle(70, 80, 77, 88)))
-    expect placed(own_list(acme)) == "+B(77,88)"
+    expect downloads_in(own_list(acme)) == "+B(77,88)"
   })
 }
 
@@ -2324,14 +2300,14 @@ test "a contractor's own list doesn't tell where an unlicensed download has gone
       () => correct_all(head, [record("B", "E", 77, 88), record("C", "E", 31, 39)]),
     )
 
-    expect own_pages(acme, page_size: 1) == "+A(10,10) -B -C +D(38,35)"
+    expect own_downloads_of(acme, page_size: 1) == "+A(10,10) -B -C +D(38,35)"
   })
 }
 
 test "a list that races with downloads and a correction is right for some moment" with scenarios {
   with_server(() => {
     (head, acme, bora) = share_e()
-    download_one(acme, "B")
+    expect download(acme.client, "B").status() == 200
     replies = simulate(only: [], () => tasks.map_index(5, i => match i {
       1 => correct(head, record("B", "E", 77, 88))
       2 => download_all(acme.client, ["A"])
@@ -2340,10 +2316,11 @@ test "a list that races with downloads and a correction is right for some moment
     }))
 
     for reply in [replies[0], replies[4]] {
-      expect placed(reply) is "+B(40,30)" | "-B" | "+A(10,10) +B(40,30)" | "+A(10,10) -B"
+      expect downloads_in(reply) is "+B(40,30)" | "-B" | "+A(10,10) +B(40,30)" | "+A(10,10) -B"
     }
 
-    expect placed(own_list(acme)) == "+A(10,10) -B" and placed(own_list(bora)) == "+C(37,34)"
+    expect downloads_in(own_list(acme)) == "+A(10,10) -B"
+      and downloads_in(own_list(bora)) == "+C(37,34)"
   })
 }
 
@@ -2354,7 +2331,7 @@ test "paging through their own list while it grows skips and repeats nothing" wi
     first = acme.client.get("/me/downloads?limit=1")
     _ = download_all(acme.client, ["A", "B", "C"])
     rest = acme.client.get("/me/downloads?from={first.text_at("next")}")
-    expect placed(first) == "+B(40,30)" and placed(rest) == "+C(37,34) +D(38,35)"
+    expect downloads_in(first) == "+B(40,30)" and downloads_in(rest) == "+C(37,34) +D(38,35)"
   })
 }
 
@@ -2369,13 +2346,11 @@ fn set_up_customer(name: Str) -> Customer {
   _ = make(head, grant("{name}-grant", firm, rectangle(0, y, 20, y + 10)))
   _ = make(head, withdraw("{name}-patch", firm, rectangle(0, y, 5, y + 5)))
   _ = make(head, trim("{name}-grant", rectangle(0, y, 15, y + 10)))
-  _ = make(head, change_of("set_expiry", [("grant", "{name}-grant"), ("expires_at", april)]))
-  _ = make(head, change_of("restore", [("patch", "{name}-patch")]))
+  _ = make(head, set_expiry("{name}-grant", april))
+  _ = make(head, restore("{name}-patch"))
   _ = make(head, grant("{name}-spare", firm, rectangle(0, y, 5, y + 5)))
   _ = make(head, revoke("{name}-spare"))
-  for state in [true, false] {
-    _ = head.put("/accounts/{other.id}/disabled", json.object().put("disabled", state).finish())
-  }
+  for is_disabled in [true, false] { _ = set_disabled(head, other.id, is_disabled) }
 
   filters = `"min_depth_cm":100,"soils":["clay"],"drilled_since":"2026-01-01"`
   _ = visible_to(firm)
@@ -2388,7 +2363,7 @@ fn set_up_customer(name: Str) -> Customer {
     _ = search_for(firm.client, [shape, filters])
   }
 
-  _ = firm.client.post("/boreholes/{name}-hole/download", "")
+  _ = download(firm.client, "{name}-hole")
   _ = download_all(firm.client, ["{name}-hole"])
 
   spare = log_in(name)
