@@ -691,6 +691,19 @@ test "a correction cancels a preview only if it alters the list" with scenarios 
   })
 }
 
+// Two searches race with a correction that takes their one record away. Expects each to send that
+// record as it was, or nothing, and returns whether either sent it.
+fn race_correction(steward: TestClient, firm: Firm, members: [Text], was: Str, now: Str) -> Bool {
+  replies = simulate(only: [], () => tasks.map_index(3, i => {
+    if i == 1 { correct(steward, now) } else { search_for(firm.client, members) }
+  }))
+
+  expect replies[1].status() == 204
+  sent = [replies[0].json_at("boreholes"), replies[2].json_at("boreholes")]
+  expect sent.all(it => it == "[]" or it == "[{was}]")
+  sent.any(it => it != "[]")
+}
+
 test "a search that races with a correction never sends the position that's out of bounds"
     with scenarios {
   with_server(() => {
@@ -698,18 +711,9 @@ test "a search that races with a correction never sends the position that's out 
     drill_a_row(head)
     acme = add_firm(head, "acme")
     _ = make(head, grant("g", acme, rectangle(0, 0, 10, 10)))
-    replies = simulate(only: [], () => tasks.map_index(3, i => {
-      if i == 1 {
-        correct(head, record("a", "west", 77, 88))
-      } else {
-        search_for(acme.client, [window(0, 0, 99, 99)])
-      }
-    }))
-
-    expect replies[1].status() == 204
-    sent = [replies[0].json_at("boreholes"), replies[2].json_at("boreholes")]
-    expect sent.all(it => it == "[]" or it == "[{record("a", "west", 10, 10)}]")
-    expect downloads_of(head, acme) == if sent.all(it => it == "[]") { "" } else { "-a" }
+    (was, now) = (record("a", "west", 10, 10), record("a", "west", 77, 88))
+    was_sent = race_correction(head, acme, [window(0, 0, 99, 99)], was, now)
+    expect downloads_of(head, acme) == if was_sent { "-a" } else { "" }
   })
 }
 
@@ -720,18 +724,9 @@ test "a search that races with a correction never sends a record that's outside 
     drill_a_row(head)
     acme = add_firm(head, "acme")
     _ = make(head, grant("g", acme, rectangle(0, 0, 99, 99)))
-    replies = simulate(only: [], () => tasks.map_index(3, i => {
-      if i == 1 {
-        correct(head, record("a", "west", 77, 88))
-      } else {
-        search_for(acme.client, [window(0, 0, 10, 10)])
-      }
-    }))
-
-    expect replies[1].status() == 204
-    sent = [replies[0].json_at("boreholes"), replies[2].json_at("boreholes")]
-    expect sent.all(it => it == "[]" or it == "[{record("a", "west", 10, 10)}]")
-    expect downloads_of(head, acme) == if sent.all(it => it == "[]") { "" } else { "+a" }
+    (was, now) = (record("a", "west", 10, 10), record("a", "west", 77, 88))
+    was_sent = race_correction(head, acme, [window(0, 0, 10, 10)], was, now)
+    expect downloads_of(head, acme) == if was_sent { "+a" } else { "" }
   })
 }
 
@@ -1800,18 +1795,11 @@ test "a search that races with a correction never sends a record that has stoppe
     with scenarios {
   with_server(() => {
     (head, acme) = survey_e()
-    matching = record("C", "E", 37, 34, findings("2024-07-01", [("sand", 2000)]))
-    (was, now) = each(("37", "36"), ("2000", "1999"), ("sand", "silt"), ("07-01", "06-30"))
-    correction = matching.replace(was, now)
+    was = record("C", "E", 37, 34, findings("2024-07-01", [("sand", 2000)]))
+    (from, to) = each(("37", "36"), ("2000", "1999"), ("sand", "silt"), ("07-01", "06-30"))
     filters = `"min_depth_cm":2000,"soils":["sand"],"drilled_since":"2024-07-01"`
-    replies = simulate(only: [], () => tasks.map_index(3, i => {
-      if i == 1 { correct(head, correction) } else { search_for(acme.client, [route, filters]) }
-    }))
-
-    expect replies[1].status() == 204
-    sent = [replies[0].json_at("boreholes"), replies[2].json_at("boreholes")]
-    expect sent.all(it => it == "[]" or it == "[{matching}]")
-    expect downloads_of(head, acme) == if sent.all(it => it == "[]") { "" } else { "+C" }
+    was_sent = race_correction(head, acme, [route, filters], was, was.replace(from, to))
+    expect downloads_of(head, acme) == if was_sent { "+C" } else { "" }
   })
 }
 
