@@ -8,7 +8,7 @@ import server/request_search
 import server/scenarios { Reply, TestClient, anonymous, as_user, day, kill, start, wait }
 import server/two_worlds
 import ./grid { Point }
-import ./model { Deal, Hole, Model }
+import ./model { Deal, Patch, Model }
 import ./preview { Entry, Preview }
 
 fn with_server(scene: fn()) {
@@ -782,12 +782,12 @@ fn draw_change(edit rng: random.Rng, edit plain: Model, firms: [Firm], new_id: S
     }
     6 => {
       only: Int? = if rng.below(2) == 0 { firm } else { none }
-      plain.holes[new_id] = Hole { firm: only, spots: shape.spots }
+      plain.patches[new_id] = Patch { firm: only, spots: shape.spots }
       withdraw(new_id, only.map(i => firms[i]), area)
     }
     else => {
-      id = copy try rng.choice(plain.holes.keys())
-      _ = plain.holes.swap_remove(id)
+      id = copy try rng.choice(plain.patches.keys())
+      _ = plain.patches.swap_remove(id)
       restore(id)
     }
   }
@@ -1185,8 +1185,9 @@ fn draw_attempt(edit rng: random.Rng, plain: Model, firms: [Firm], new_id: Str) 
     }
     2 => {
       (id, shape) = (copy try rng.choice(plain.districts.keys()), model.draw_district(edit rng))
-      is_stranded =
-        plain.boreholes.any((hole, at) => { plain.homes[hole] == id and not shape.spots.has(at) })
+      is_stranded = plain.boreholes.any(
+        (borehole, at) => plain.homes[borehole] == id and not shape.spots.has(at)
+      )
 
       if is_stranded { return none }
       outcome.districts[id] = shape
@@ -2068,7 +2069,7 @@ test "shapes, filters, looks and selections match a plain model" (seed: u64) wit
 
     // Withdrawing everything shows the marks on every licensed borehole.
     before = copy plain
-    plain.holes["all"] = Hole { firm: none, spots: Set.of(model.all_spots()) }
+    plain.patches["all"] = Patch { firm: none, spots: Set.of(model.all_spots()) }
     expect make(head, withdraw("all", none, rectangle(0, 0, 9, 9))) == plain.listing(before, names)
   })
 }
@@ -2329,8 +2330,8 @@ fn set_up_customer(name: Str) -> Customer {
   head = draw_city()
   (firm, other) = (add_firm(head, name), add_firm(head, "{name}2"))
   y = if name == access_test.names[0] { 10 } else { 50 }
-  _ = add_boreholes(head, [record("{name}-hole", "west", 10, y)])
-  _ = correct(head, record("{name}-hole", "west", 11, y))
+  _ = add_boreholes(head, [record("{name}-borehole", "west", 10, y)])
+  _ = correct(head, record("{name}-borehole", "west", 11, y))
   _ = make(head, grant("{name}-grant", firm, rectangle(0, y, 20, y + 10)))
   _ = make(head, withdraw("{name}-patch", firm, rectangle(0, y, 5, y + 5)))
   _ = make(head, trim("{name}-grant", rectangle(0, y, 15, y + 10)))
@@ -2351,8 +2352,8 @@ fn set_up_customer(name: Str) -> Customer {
     _ = search_for(firm.client, [shape, filters])
   }
 
-  _ = download(firm.client, "{name}-hole")
-  _ = download_all(firm.client, ["{name}-hole"])
+  _ = download(firm.client, "{name}-borehole")
+  _ = download_all(firm.client, ["{name}-borehole"])
 
   spare = log_in(name)
   Customer {

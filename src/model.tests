@@ -42,12 +42,12 @@ pub fn draw_district(edit rng: random.Rng) -> Shape {
 
 // Firms are numbered, and time is counted in whole days.
 pub data Deal { firm: Int, spots: Set<Spot>, last_day: Int }
-pub data Hole { firm: Int?, spots: Set<Spot> }
+pub data Patch { firm: Int?, spots: Set<Spot> }
 
 pub data Model {
   today: Int = 0,
   deals: Map<Text, Deal> = Map(),
-  holes: Map<Text, Hole> = Map(),
+  patches: Map<Text, Patch> = Map(),
   boreholes: Map<Text, Spot> = Map(),
   downloaded: Set<(Int, Text)> = Set(),
   looked_at: Set<(Int, Text)> = Set(),
@@ -68,8 +68,8 @@ fn Model.granted(self, firm: Int) -> Set<Spot> {
 // The ids of the boreholes that the firm may see.
 pub fn Model.licensed(self, firm: Int) -> Set<Text> {
   var spots = @granted(firm)
-  for _, hole in @holes {
-    if (hole.firm else firm) == firm { spots = spots.difference(hole.spots) }
+  for _, patch in @patches {
+    if (patch.firm else firm) == firm { spots = spots.difference(patch.spots) }
   }
 
   Set.of(@boreholes.keys().filter(id => spots.has(@boreholes[id])))
