@@ -1,13 +1,9 @@
 // What can happen between a review and its commit, which is too brief for a scene to aim at.
-import time
-import ./borehole { Borehole, Layer }
 import ./boundaries { NewGrant, NewPatch, Revocation }
-import ./grid { Coordinate }
 import ./polygon { Polygon }
+import ./samples { change_state, drill, start }
 import ./state { Contractor }
 import ./survey { District }
-
-const start = Moment.epoch()
 
 fn patch(id: Id) -> Change { :withdraw(NewPatch { id, area: [(0, 0), (9, 0), (0, 9)] }) }
 
@@ -15,27 +11,8 @@ fn reviewed_at_start(state: State, change: Change) -> Review {
   review(state, change, preview(state, change, start).fingerprint, start)
 }
 
-// Edits the state as the store would, which counts the revision.
-fn change_state<E>(edit state: State, make_edit: fn(edit State) fails E) {
-  before = copy state
-  make_edit(edit state)
-  state.count_revision(before)
-}
-
 fn save(edit state: State, reviewed: Review, now: Moment) {
   change_state(edit state, draft => commit(edit draft, reviewed, now))
-}
-
-fn drill(edit state: State, id: Id, x: Coordinate) {
-  layers: List<Layer> = [Layer { soil: :clay, bottom_cm: 100 }]
-  borehole = Borehole {
-    district: "fatih",
-    position: Point { x, y: 0 },
-    drilled_on: time.date(start),
-    layers,
-  }
-
-  change_state(edit state, draft => draft.survey.put_borehole(id, borehole))
 }
 
 // For one second, Acme's grant "g" reaches to x = 9. It holds the borehole "near", and not "far".
@@ -43,9 +20,9 @@ fn example() -> State {
   var state = State()
   state.contractors.put("acme", Contractor { name: "acme" })
   boundary = Polygon([(0, 0), (99, 0), (0, 99)])
-  state.survey.put_district("fatih", District { name: "Fatih", boundary })
-  drill(edit state, "near", 9)
-  drill(edit state, "far", 10)
+  state.survey.put_district("E", District { name: "E", boundary })
+  drill(edit state, "near", 9, 0)
+  drill(edit state, "far", 10, 0)
 
   grant = NewGrant {
     id: "g",
@@ -78,9 +55,9 @@ test "a review lapses when a borehole is added, or corrected into or out of its 
   var state = example()
   reviewed = reviewed_at_start(state, revocation)
   match each(0..3) {
-    0 => drill(edit state, "new", 9)
-    1 => drill(edit state, "far", 9)
-    else => drill(edit state, "near", 10)
+    0 => drill(edit state, "new", 9, 0)
+    1 => drill(edit state, "far", 9, 0)
+    else => drill(edit state, "near", 10, 0)
   }
 
   expect save(edit state, reviewed, start) fails error.Error { status: 409, .. }

@@ -1,23 +1,19 @@
 // These tests break each rule in `State.rules` on purpose. The routes never do, so nothing else
 // would notice if a rule were weakened or removed.
-import time
-import ./borehole { Borehole, Layer }
-import ./grid { Coordinate, Point }
 import ./boundaries { Change, NewGrant, NewPatch, Revocation }
 import ./polygon { Outline, Polygon }
+import ./samples { borehole_at, start }
 import ./survey { District }
-
-const start = Moment.epoch()
 
 // Ann is licensed for "near" and "seen" for an hour, and has downloaded "seen" after a look.
 fn example() -> State {
   var state = State {}
   state.contractors.put("ann", Contractor { name: "ann" })
   boundary = Polygon([(0, 0), (99, 0), (0, 99)])
-  state.survey.put_district("fatih", District { name: "Fatih", boundary })
-  state.survey.put_borehole("near", borehole_at(1))
-  state.survey.put_borehole("seen", borehole_at(2))
-  state.survey.put_borehole("far", borehole_at(20))
+  state.survey.put_district("E", District { name: "E", boundary })
+  state.survey.put_borehole("near", borehole_at(1, 0))
+  state.survey.put_borehole("seen", borehole_at(2, 0))
+  state.survey.put_borehole("far", borehole_at(20, 0))
 
   area: Outline = [(0, 0), (9, 0), (0, 9)]
   grant = NewGrant { id: "first", contractor: "ann", area, expires_at: start + 1h }
@@ -25,11 +21,6 @@ fn example() -> State {
   state.looks.put(("ann", "seen"), start - 2h)
   state.downloads.put(("ann", "seen"), start - 1h)
   state
-}
-
-fn borehole_at(x: Coordinate) -> Borehole {
-  layers: List<Layer> = [Layer { soil: :clay, bottom_cm: 100 }]
-  Borehole { district: "fatih", position: Point { x, y: 0 }, drilled_on: time.date(start), layers }
 }
 
 fn is_allowed(user_id: Str, role: Int, make_edit: fn(edit State), now: Moment = start) -> Bool {
@@ -48,10 +39,10 @@ test "only a steward changes the contractors" {
 
 test "only a steward changes the survey" {
   role = each(0, steward_role)
-  district = District { name: "Fatih", boundary: Polygon([(0, 0), (50, 0), (0, 50)]) }
-  allowed = is_allowed("ann", role, state => state.survey.put_district("fatih", district))
+  district = District { name: "E", boundary: Polygon([(0, 0), (50, 0), (0, 50)]) }
+  allowed = is_allowed("ann", role, state => state.survey.put_district("E", district))
   expect allowed == (role == steward_role)
-  expect is_allowed("ann", role, state => state.survey.put_borehole("far", borehole_at(3)))
+  expect is_allowed("ann", role, state => state.survey.put_borehole("far", borehole_at(3, 0)))
     == allowed
 }
 

@@ -1,26 +1,13 @@
 // What can happen between a drawing's review and its save, which is too brief for a scene to aim
 // at.
 import tasks
-import time
-import ./borehole { Layer }
 import ./boundaries { NewGrant, Revocation }
-import ./grid { Coordinate, Point }
+import ./grid { Coordinate }
+import ./samples { change_state, drill, start }
 import ./state { Contractor }
-
-const start = Moment.epoch()
 
 fn square(side: Coordinate) -> District {
   District { name: "E", boundary: Polygon([(0, 0), (side, 0), (side, side), (0, side)]) }
-}
-
-// Adds or moves a borehole, and counts the revision as the store would.
-fn drill(edit state: State, id: Id, x: Coordinate, y: Coordinate) {
-  before = copy state
-  layers: List<Layer> = [Layer { soil: :clay, bottom_cm: 100 }]
-  position = Point { x, y }
-  borehole = Borehole { district: "E", position, drilled_on: time.date(start), layers }
-  state.survey.put_borehole(id, borehole)
-  state.count_revision(before)
 }
 
 // The one borehole is at (9, 9), well inside its district.
@@ -34,7 +21,7 @@ fn example() -> State {
 
 // For one second, Acme holds all of `square(9)` but the borehole's corner.
 fn example_with_grant() -> State {
-  before = example()
+  var state = example()
   grant = NewGrant {
     id: "g",
     contractor: "acme",
@@ -42,9 +29,7 @@ fn example_with_grant() -> State {
     expires_at: start + 1s,
   }
 
-  var state = copy before
-  _ = state.boundaries.apply(:grant(grant), start)
-  state.count_revision(before)
+  change_state(edit state, draft => { _ = draft.boundaries.apply(:grant(grant), start) })
   state
 }
 
@@ -89,7 +74,6 @@ test "a redraw is judged by where each borehole is when it's saved" {
 
 test "a redraw is refused if a grant's expiry after its review leaves a borehole pinned" {
   var state = example_with_grant()
-  before = copy state
   brief = NewGrant {
     id: "brief",
     contractor: "acme",
@@ -97,8 +81,7 @@ test "a redraw is refused if a grant's expiry after its review leaves a borehole
     expires_at: start + 500ms,
   }
 
-  _ = state.boundaries.apply(:grant(brief), start)
-  state.count_revision(before)
+  change_state(edit state, draft => { _ = draft.boundaries.apply(:grant(brief), start) })
   drawing = review_drawing(state, "E", square(9), start)
   expect refusal_of(state, drawing, start + 499ms) == "accepted"
   expect refusal_of(state, drawing, start + 500ms) == "would_reveal"
@@ -110,9 +93,8 @@ test "a redraw is judged against the outline that another has saved since its re
   drawing = review_drawing(state, "E", beyond, start)
   expect refusal_of(state, drawing) == "accepted"
 
-  before = copy state
-  put_district(edit state, review_drawing(before, "E", square(9), start), start)
-  state.count_revision(before)
+  other = review_drawing(state, "E", square(9), start)
+  change_state(edit state, draft => put_district(edit draft, other, start))
   expect refusal_of(state, drawing) == "would_reveal"
 }
 
