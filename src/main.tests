@@ -5,26 +5,24 @@ import tasks
 import time
 import server/access_test { Customer }
 import server/request_search
-import server/scenarios { Reply, TestClient, anonymous, as_user, day, kill, start, wait }
+import server/scenarios { anonymous, as_user, day, kill, Reply, start, TestClient, wait }
 import server/two_worlds
-import ./grid { Point }
-import ./model { Deal, Patch, Model }
-import ./preview { Entry, Preview }
+import ./model { Deal, Model, Patch }
+import ./scenes/helpers/bodies {
+  all_of_e, april, change_of, corridor, credentials, findings, Firm, grant, new_year, nicked,
+  record, rectangle, restore, revoke, set_expiry, trim, usual_findings, window, withdraw,
+}
+import ./scenes/helpers/replies {
+  downloads_in, expect_pages, expect_refusal, expect_stale, ids_in, listed,
+}
 
 fn with_server(scene: fn()) {
   scenarios.run(main, settings: ["STEWARD_NAME=head", "STEWARD_PASSWORD=head password"], scene)
 }
 
-fn credentials(name: Str) -> Text {
-  json.object().put("name", name).put("password", "{name} password").finish()
-}
-
 fn log_in(name: Str) -> TestClient {
   as_user(name).with_login(anonymous().post("/login", credentials(name)))
 }
-
-// A contractor who is signed in.
-data Firm { id: Text, client: TestClient }
 
 fn add_firm(steward: TestClient, name: Str) -> Firm {
   id = steward.post("/contractors", credentials(name)).text_at("id")
@@ -104,11 +102,6 @@ test "a contractor replaces the password that the steward chose" with scenarios 
   })
 }
 
-// The outline of a rectangle, as JSON.
-fn rectangle(min_x: Int, min_y: Int, max_x: Int, max_y: Int) -> Text {
-  json.encode([(min_x, min_y), (max_x, min_y), (max_x, max_y), (min_x, max_y)])
-}
-
 fn put_district(steward: TestClient, id: Str, name: Str, boundary: Str) -> Reply {
   steward.put("/districts/{id}", "\{\"name\":\"{name}\",\"boundary\":{boundary}}")
 }
@@ -133,21 +126,6 @@ test "a corner that's off the grid is refused, and never rounded" with scenarios
       expect reply.status() == 400
     }
   })
-}
-
-// What a record says was found, as JSON members.
-const usual_findings = `"drilled_on":"2026-05-04","groundwater_cm":420,"layers":[`
-  + `{"soil":"fill","bottom_cm":150},{"soil":"clay","bottom_cm":1200,"description":"stiff"}]`
-
-// Other findings, with none of the optional fields. Each layer is a soil and its bottom.
-fn findings(date: Str, layers: [(Text, Int)]) -> Text {
-  strata = layers.map(((soil, bottom)) => "\{\"soil\":\"{soil}\",\"bottom_cm\":{bottom}}")
-  "\"drilled_on\":\"{date}\",\"layers\":[{strata.join(",")}]"
-}
-
-// A record, exactly as the server sends it back.
-fn record(id: Str, district: Str, x: Int, y: Int, found: Str = usual_findings) -> Text {
-  "\{\"id\":\"{id}\",\"district\":\"{district}\",\"position\":\{\"x\":{x},\"y\":{y}},{found}}"
 }
 
 fn add_boreholes(steward: TestClient, records: [Text]) -> Reply {
@@ -213,11 +191,6 @@ test "a district can't be redrawn to leave out one of its boreholes" with scenar
   })
 }
 
-// A search's members are written without their braces, so that they can be combined.
-fn window(min_x: Int, min_y: Int, max_x: Int, max_y: Int) -> Text {
-  "\"window\":\{\"min_x\":{min_x},\"min_y\":{min_y},\"max_x\":{max_x},\"max_y\":{max_y}}"
-}
-
 test "a search summarizes whole districts, wherever its window falls in them" with scenarios {
   with_server(() => {
     head = draw_city()
@@ -239,22 +212,6 @@ test "a search summarizes whole districts, wherever its window falls in them" wi
   })
 }
 
-// A scene begins on 2027-03-01, so this is a month later.
-const april = "2027-04-01T00:00:00Z"
-
-fn change_of(kind: Str, fields: [(Text, Text)], shape: Str = "") -> Text {
-  members = fields.map(((name, value)) => ",{json.quote(name)}:{json.quote(value)}").join("")
-  "\{\"type\":\"{kind}\"{members}{shape}}"
-}
-
-fn grant(id: Str, firm: Firm, area: Str, expiry: Str = april) -> Text {
-  change_of(
-    "grant",
-    [("id", id), ("contractor", firm.id), ("expires_at", expiry)],
-    ",\"area\":{area}",
-  )
-}
-
 fn preview_of(steward: TestClient, change: Str) -> Reply {
   steward.post("/changes/preview", "\{\"change\":{change}}")
 }
@@ -264,30 +221,6 @@ fn drill_a_row(steward: TestClient) {
   ids: List<Text> = ["a", "b", "c", "d", "e"]
   records = List.filled_by(5, i => record(ids[i], "west", 10 * (i + 1), 10))
   expect add_boreholes(steward, records).status() == 201
-}
-
-fn starred(entry: Entry) -> Text {
-  match (entry.downloaded, entry.located) {
-    (true, true) => "{entry.borehole}*"
-    (false, true) => "{entry.borehole}^"
-    (false, false) => "{entry.borehole}"
-    (true, false) => panic("a download isn't located")
-  }
-}
-
-// Writes a preview as in "acme +a -b* ~c^", where a star marks a record that was downloaded, a
-// caret one that's only located, and a tilde is a loss at an expiry.
-fn listed(reply: Reply) -> Text {
-  var words = List<Text>()
-  previewed = json.try_decode<Preview>(reply.body) else panic("that is no preview")
-  for impact in previewed.contractors {
-    words.push(impact.name)
-    for entry in impact.gains { words.push("+{starred(entry)}") }
-    for entry in impact.losses { words.push("-{starred(entry)}") }
-    for entry in impact.losses_at_expiry { words.push("~{starred(entry)}") }
-  }
-
-  words.join(" ")
 }
 
 test "a preview lists what a grant would give, and changes nothing" with scenarios {
@@ -309,18 +242,6 @@ test "a preview lists what a grant would give, and changes nothing" with scenari
     expect preview_of(head, misspelled).status() == 400
   })
 }
-
-fn trim(id: Str, keep: Str) -> Text { change_of("trim", [("grant", id)], ",\"keep\":{keep}") }
-
-fn revoke(id: Str) -> Text { change_of("revoke", [("grant", id)]) }
-
-fn withdraw(id: Str, firm: Firm?, area: Str) -> Text {
-  var fields: List<(Text, Text)> = [("id", id)]
-  if firm is some(only) { fields.push(("contractor", only.id)) }
-  change_of("withdraw", fields, ",\"area\":{area}")
-}
-
-fn restore(id: Str) -> Text { change_of("restore", [("patch", id)]) }
 
 fn approve(steward: TestClient, change: Str, previewed: Reply) -> Reply {
   steward.post(
@@ -423,10 +344,6 @@ test "whatever fails, an acknowledged change is kept and a retry succeeds" with 
     expect approve(retrier, change, previewed).status() == 204
     expect listed(preview_of(head, revoke("g"))) == "acme -a -b"
   })
-}
-
-fn ids_in(reply: Reply) -> Text {
-  List.filled_by(reply.int_at("boreholes.size"), i => reply.text_at("boreholes.{i}.id")).join(" ")
 }
 
 // The ids of all the records that a search of the whole city returns.
@@ -957,13 +874,6 @@ fn correct(steward: TestClient, corrected: Str) -> Reply {
   steward.put("/boreholes/{id}", corrected.replace("\"id\":\"{id}\",", ""))
 }
 
-fn set_expiry(id: Str, expiry: Str) -> Text {
-  change_of("set_expiry", [("grant", id), ("expires_at", expiry)])
-}
-
-// All of E but the point (100, 100).
-const nicked = "[[0,0],[100,0],[100,99],[99,100],[0,100]]"
-
 // The districts, the boreholes and every account's grants, as a steward sees them.
 fn whole_map(steward: TestClient) -> List<Text> {
   var paths: List<Text> = ["/districts", "/boreholes", "/patches"]
@@ -1270,8 +1180,6 @@ test "a request is refused just when a plain model says that it would pin a bore
   })
 }
 
-fn new_year(year: Int) -> Text { "{year}-01-01T00:00:00Z" }
-
 test "shortening a grant lists what will be lost when it ends" with scenarios {
   with_server(() => {
     head = draw_e()
@@ -1363,8 +1271,6 @@ test "a borehole is lost either at once or at an expiry, and never from under a 
     }
   })
 }
-
-fn expect_stale(reply: Reply) { expect_refusal(reply, "stale_preview", 409) }
 
 test "an old approval can't undo a revocation, or a new grant" with scenarios {
   with_server(() => {
@@ -1624,14 +1530,8 @@ fn survey_e() -> (TestClient, Firm) {
 
 const summary_of_e = `[{"id":"E","name":"E","boreholes":6,"mean_depth_m":24,"main_soil":"rock"}]`
 
-const all_of_e = window(0, 0, 100, 100)
-
 fn search_for(client: TestClient, members: [Text]) -> Reply {
   client.post("/search", "\{{members.join(",")}}")
-}
-
-fn expect_refusal(reply: Reply, code: Str, status: Int = 400) {
-  expect reply.status() == status and reply.text_at("error") == code
 }
 
 test "a search of an area includes its boundary, and downloads nothing else" with scenarios {
@@ -1670,10 +1570,6 @@ test "a search takes one shape, and its area is refused like a grant's" with sce
     expect downloads_of(head, acme) == ""
     expect ids_in(search_for(acme.client, [all_of_e, `"area":null`])) == "A B C D F"
   })
-}
-
-fn corridor(line: [(Int, Int)], within: Int) -> Text {
-  "\"corridor\":\{\"line\":{json.encode(line)},\"within\":{within}}"
 }
 
 // B and H are on its line. C is exactly 5 from it, and D is 5.2.
@@ -2004,18 +1900,6 @@ fn logged(plain: Model, id: Str) -> Text {
   record(id, "E", at.0, at.1, findings(log.date, layers))
 }
 
-// Follows a search or a look through all of its pages, and checks that they hold just these ids.
-fn expect_pages(ids: [Text], limit: Size, send: fn(Text) -> Reply) {
-  var after = "null"
-  for first in 0..max(ids.size, 1) by limit {
-    reply = send("\"limit\":{limit},\"after\":{after}")
-    expect ids_in(reply) == ids[first..].first_items(limit).join(" ")
-    after = reply.json_at("next")
-    is_last = first + limit >= ids.size
-    expect after == if is_last { "null" } else { json.quote(ids[first + limit - 1]) }
-  }
-}
-
 test "shapes, filters, looks and selections match a plain model" (seed: u64) with scenarios {
   set_time_limit(120s)
   with_server(() => {
@@ -2114,22 +1998,6 @@ fn share_e() -> (TestClient, Firm, Firm) {
 }
 
 fn download(client: TestClient, id: Str) -> Reply { client.post("/boreholes/{id}/download", "") }
-
-data ListedDownload { borehole: Text, still_licensed: Bool, position: Point? }
-data DownloadPage is Json { downloads: List<ListedDownload> }
-
-// Writes a page of downloads as in "+A(10,10) -B", where a plus marks a record that's still
-// licensed. An entry's position follows its id, if it has one.
-fn downloads_in(page: Reply) -> Text {
-  decoded = json.try_decode<DownloadPage>(page.body) else panic("that is no list of downloads")
-  words = decoded.downloads.map(entry => {
-    sign = if entry.still_licensed { "+" } else { "-" }
-    place = if entry.position is some(at) { "({at.x},{at.y})" } else { "" }
-    "{sign}{entry.borehole}{place}"
-  })
-
-  words.join(" ")
-}
 
 fn own_list(firm: Firm) -> Reply { firm.client.get("/me/downloads") }
 
