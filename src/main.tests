@@ -5,7 +5,7 @@ import tasks
 import time
 import server/access_test { Customer }
 import server/request_search
-import server/scenarios { anonymous, as_user, day, kill, Reply, start, TestClient, wait }
+import server/scenarios { anonymous, day, kill, Reply, start, TestClient, wait }
 import server/two_worlds
 import ./model { Deal, Model, Patch }
 import ./scenes/helpers/bodies {
@@ -15,22 +15,16 @@ import ./scenes/helpers/bodies {
 import ./scenes/helpers/replies {
   downloads_in, expect_pages, expect_refusal, expect_stale, ids_in, listed,
 }
+import ./scenes/helpers/requests {
+  add_boreholes, add_firm, approve, correct, download, download_all, downloads_of, log_in, look_for,
+  make, own_downloads_of, own_list, preview_of, put_district, search_for, set_disabled, visible_to,
+}
+import ./scenes/helpers/setups {
+  draw_city, draw_e, drill, drill_a_row, route, share_e, summary_of_e, survey_e,
+}
 
 fn with_server(scene: fn()) {
   scenarios.run(main, settings: ["STEWARD_NAME=head", "STEWARD_PASSWORD=head password"], scene)
-}
-
-fn log_in(name: Str) -> TestClient {
-  as_user(name).with_login(anonymous().post("/login", credentials(name)))
-}
-
-fn add_firm(steward: TestClient, name: Str) -> Firm {
-  id = steward.post("/contractors", credentials(name)).text_at("id")
-  Firm { id, client: log_in(name) }
-}
-
-fn set_disabled(steward: TestClient, account: Str, is_disabled: Bool) -> Reply {
-  steward.put("/accounts/{account}/disabled", "\{\"disabled\":{is_disabled}}")
 }
 
 test "only a steward adds a contractor, whose account survives a crash" with scenarios {
@@ -102,10 +96,6 @@ test "a contractor replaces the password that the steward chose" with scenarios 
   })
 }
 
-fn put_district(steward: TestClient, id: Str, name: Str, boundary: Str) -> Reply {
-  steward.put("/districts/{id}", "\{\"name\":\"{name}\",\"boundary\":{boundary}}")
-}
-
 test "a steward draws districts, which everyone with an account can see" with scenarios {
   with_server(() => {
     head = log_in("head")
@@ -126,18 +116,6 @@ test "a corner that's off the grid is refused, and never rounded" with scenarios
       expect reply.status() == 400
     }
   })
-}
-
-fn add_boreholes(steward: TestClient, records: [Text]) -> Reply {
-  steward.post("/boreholes", "\{\"boreholes\":[{records.join(",")}]}")
-}
-
-// Draws two districts, which meet along x = 100, and returns the head steward.
-fn draw_city() -> TestClient {
-  head = log_in("head")
-  expect put_district(head, "west", "Fatih", rectangle(0, 0, 100, 100)).status() == 204
-  expect put_district(head, "east", "Üsküdar", rectangle(100, 0, 200, 100)).status() == 204
-  head
 }
 
 test "a steward adds, lists and corrects boreholes, and a contractor can do none of that"
@@ -212,17 +190,6 @@ test "a search summarizes whole districts, wherever its window falls in them" wi
   })
 }
 
-fn preview_of(steward: TestClient, change: Str) -> Reply {
-  steward.post("/changes/preview", "\{\"change\":{change}}")
-}
-
-// Adds the boreholes "a" to "e", at x = 10, 20, 30, 40 and 50 along y = 10.
-fn drill_a_row(steward: TestClient) {
-  ids: List<Text> = ["a", "b", "c", "d", "e"]
-  records = List.filled_by(5, i => record(ids[i], "west", 10 * (i + 1), 10))
-  expect add_boreholes(steward, records).status() == 201
-}
-
 test "a preview lists what a grant would give, and changes nothing" with scenarios {
   with_server(() => {
     head = draw_city()
@@ -241,20 +208,6 @@ test "a preview lists what a grant would give, and changes nothing" with scenari
       change_of("withdraw", [("id", "p"), ("contracter", acme.id)], `,"area":[[0,0],[1,0],[0,1]]`)
     expect preview_of(head, misspelled).status() == 400
   })
-}
-
-fn approve(steward: TestClient, change: Str, previewed: Reply) -> Reply {
-  steward.post(
-    "/changes",
-    "\{\"change\":{change},\"fingerprint\":{previewed.json_at("fingerprint")}}",
-  )
-}
-
-// Previews the change and makes it, and returns what was listed.
-fn make(steward: TestClient, change: Str) -> Text {
-  previewed = preview_of(steward, change)
-  expect approve(steward, change, previewed).status() == 204
-  listed(previewed)
 }
 
 test "each kind of change lists what every contractor gains or loses, allowing for overlaps"
@@ -345,9 +298,6 @@ test "whatever fails, an acknowledged change is kept and a retry succeeds" with 
     expect listed(preview_of(head, revoke("g"))) == "acme -a -b"
   })
 }
-
-// The ids of all the records that a search of the whole city returns.
-fn visible_to(firm: Firm) -> Text { ids_in(search_for(firm.client, [window(0, 0, 200, 100)])) }
 
 test "a search returns each licensed record in its window once, in full" with scenarios {
   with_server(() => {
@@ -488,24 +438,6 @@ test "whatever fails, a record that was sent is on record" with scenarios {
       }
     }
   })
-}
-
-// Follows a list through its pages, of which all but the last have to be full.
-fn pages_of(client: TestClient, path: Str, field: Str, page_size: Int) -> List<Reply> {
-  var pages = List<Reply>(), from = ""
-  loop {
-    page = client.get("{path}?limit={page_size}&from={from}")
-    pages.push(page)
-    if page.json_at("next") == "null" { return pages }
-    expect page.int_at("{field}.size") == page_size
-    from = page.text_at("next")
-  }
-}
-
-// A steward's list of what the firm has downloaded, as `downloads_in` writes it.
-fn downloads_of(steward: TestClient, firm: Firm, page_size: Int = 2) -> Text {
-  pages = pages_of(steward, "/contractors/{firm.id}/downloads", "downloads", page_size)
-  pages.map(page => downloads_in(page)).join(" ")
 }
 
 test "a list of downloads has one contractor's records, and says which are still licensed"
@@ -855,23 +787,6 @@ test "a summary counts a borehole even at the one point of its district that's u
     reply = search_for(acme.client, [window(0, 0, 99, 99)])
     expect reply.int_at("districts.0.boreholes") == 1 and visible_to(acme) == ""
   })
-}
-
-// The district "E" is the square from (0, 0) to (100, 100). Returns the head steward.
-fn draw_e() -> TestClient {
-  head = log_in("head")
-  expect put_district(head, "E", "E", rectangle(0, 0, 100, 100)).status() == 204
-  head
-}
-
-fn drill(steward: TestClient, id: Str, x: Int, y: Int) {
-  expect add_boreholes(steward, [record(id, "E", x, y)]).status() == 201
-}
-
-// Replaces the record that has this one's id. The id goes in the path, and not in the body.
-fn correct(steward: TestClient, corrected: Str) -> Reply {
-  id = json.parse(corrected).at("id").text() catch _ { panic("that is no record") }
-  steward.put("/boreholes/{id}", corrected.replace("\"id\":\"{id}\",", ""))
 }
 
 // The districts, the boreholes and every account's grants, as a steward sees them.
@@ -1510,30 +1425,6 @@ test "an approval that's sent three times at once works once, even if it alters 
   })
 }
 
-// Drills six boreholes in E, and licenses Acme for all but H. Returns the head steward and Acme.
-fn survey_e() -> (TestClient, Firm) {
-  head = draw_e()
-  records = [
-    record("A", "E", 10, 10, findings("2020-01-01", [("clay", 1200)])),
-    record("B", "E", 40, 30, findings("2024-06-30", [("fill", 200), ("rock", 3000)])),
-    record("C", "E", 37, 34, findings("2024-07-01", [("sand", 2000)])),
-    record("D", "E", 38, 35, findings("2025-03-01", [("clay", 1999)])),
-    record("F", "E", 50, 5, findings("2019-05-05", [("peat", 300), ("clay", 2500)])),
-    record("H", "E", 72, 54, findings("2025-01-01", [("rock", 4000)])),
-  ]
-
-  expect add_boreholes(head, records).status() == 201
-  acme = add_firm(head, "Acme")
-  _ = make(head, grant("g", acme, rectangle(0, 0, 60, 100)))
-  (head, acme)
-}
-
-const summary_of_e = `[{"id":"E","name":"E","boreholes":6,"mean_depth_m":24,"main_soil":"rock"}]`
-
-fn search_for(client: TestClient, members: [Text]) -> Reply {
-  client.post("/search", "\{{members.join(",")}}")
-}
-
 test "a search of an area includes its boundary, and downloads nothing else" with scenarios {
   with_server(() => {
     (head, acme) = survey_e()
@@ -1571,9 +1462,6 @@ test "a search takes one shape, and its area is refused like a grant's" with sce
     expect ids_in(search_for(acme.client, [all_of_e, `"area":null`])) == "A B C D F"
   })
 }
-
-// B and H are on its line. C is exactly 5 from it, and D is 5.2.
-const route = `"corridor":{"line":[[0,0],[80,60]],"within":5}`
 
 test "a search along a route finds what's within its width, and downloads nothing else"
     with scenarios {
@@ -1700,10 +1588,6 @@ test "a search that races with a correction never sends a record that has stoppe
   })
 }
 
-fn look_for(client: TestClient, members: [Text]) -> Reply {
-  client.post("/look", "\{{members.join(",")}}")
-}
-
 test "a look has no layers, says what the caller has downloaded, and isn't a download"
     with scenarios {
   with_server(() => {
@@ -1813,10 +1697,6 @@ test "a look that races with a revocation or a correction locates just what it s
     b = if sent.all(it => it == "[]") { "B" } else { "B^" }
     expect make(head, withdraw("p", acme, rectangle(0, 0, 100, 100))) == "Acme -A -{b} -C -D -F -H"
   })
-}
-
-fn download_all(client: TestClient, ids: [Text]) -> Reply {
-  client.post("/downloads", "\{\"ids\":{json.encode(ids)}}")
 }
 
 test "a selection gives its licensed records in order, and downloads only those" with scenarios {
@@ -1982,29 +1862,6 @@ test "no shape, filter or selection tells where an unlicensed borehole is" with 
 
     expect download_all(acme.client, ["B", "B2"]).json_at("unavailable") == `["B2"]`
   })
-}
-
-// Drills A to D in E, and licenses Acme and Bora for them. Returns the head steward and the two.
-fn share_e() -> (TestClient, Firm, Firm) {
-  head = draw_e()
-  for (id, x, y) in [("A", 10, 10), ("B", 40, 30), ("C", 37, 34), ("D", 38, 35)] {
-    drill(head, id, x, y)
-  }
-
-  (acme, bora) = (add_firm(head, "Acme"), add_firm(head, "Bora"))
-  _ = make(head, grant("g", acme, rectangle(0, 0, 60, 100)))
-  _ = make(head, grant("h", bora, rectangle(0, 0, 60, 100)))
-  (head, acme, bora)
-}
-
-fn download(client: TestClient, id: Str) -> Reply { client.post("/boreholes/{id}/download", "") }
-
-fn own_list(firm: Firm) -> Reply { firm.client.get("/me/downloads") }
-
-// The firm's own list of the same.
-fn own_downloads_of(firm: Firm, page_size: Int) -> Text {
-  pages = pages_of(firm.client, "/me/downloads", "downloads", page_size)
-  pages.map(page => downloads_in(page)).join(" ")
 }
 
 const no_downloads = `{"downloads":[],"next":null}`
