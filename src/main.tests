@@ -23,150 +23,8 @@ import ./scenes/helpers/setups {
   draw_city, draw_e, drill, drill_a_row, route, share_e, summary_of_e, survey_e,
 }
 
-fn with_server(scene: fn()) {
+pub fn with_server(scene: fn()) {
   scenarios.run(main, settings: ["STEWARD_NAME=head", "STEWARD_PASSWORD=head password"], scene)
-}
-
-test "only a steward adds a contractor, whose account survives a crash" with scenarios {
-  with_server(() => {
-    acme = add_firm(log_in("head"), "acme")
-    expect acme.client.post("/contractors", credentials("bora")).status() == 403
-    expect anonymous().post("/contractors", credentials("bora")).status() == 401
-
-    kill()
-    start([])
-    expect log_in("head").post("/contractors", credentials("acme")).status() == 409
-    expect log_in("acme").post("/logout", "").status() == 204
-  })
-}
-
-test "a steward disables a contractor, and only the head steward disables a steward"
-    with scenarios {
-  with_server(() => {
-    head = log_in("head")
-    deniz_id = head.post("/stewards", credentials("deniz")).text_at("id")
-    _ = head.post("/stewards", credentials("emre"))
-    (deniz, emre) = (log_in("deniz"), log_in("emre"))
-    acme = add_firm(deniz, "acme")
-    expect deniz.get("/accounts").int_at("accounts.size") == 4
-
-    expect set_disabled(deniz, acme.id, true).status() == 204
-    expect acme.client.post("/logout", "").status() == 401
-    expect anonymous().post("/login", credentials("acme")).status() == 403
-    expect set_disabled(deniz, acme.id, false).status() == 204
-    expect anonymous().post("/login", credentials("acme")).status() == 200
-
-    expect set_disabled(emre, deniz_id, true).status() == 403
-    expect set_disabled(head, deniz_id, true).status() == 204
-    expect deniz.get("/accounts").status() == 401
-  })
-}
-
-test "the list of accounts says which are disabled" with scenarios {
-  with_server(() => {
-    head = log_in("head")
-    acme = add_firm(head, "acme")
-    _ = set_disabled(head, acme.id, true)
-    listing = head.get("/accounts")
-    expect listing.json_at("accounts.0.disabled") == "false"
-    expect listing.json_at("accounts.1.disabled") == "true"
-  })
-}
-
-test "an account reads the same when it's made, listed or logged in to" with scenarios {
-  with_server(() => {
-    head = log_in("head")
-    made = head.post(each("/contractors", "/stewards"), credentials("deniz"))
-    expect made.status() == 201
-    expect head.get("/accounts").json_at("accounts.1") == made.body
-
-    session = anonymous().post("/login", credentials("deniz"))
-    expect session.body.replace(`,"token":` + session.json_at("token"), "") == made.body
-  })
-}
-
-test "a contractor replaces the password that the steward chose" with scenarios {
-  with_server(() => {
-    acme = add_firm(log_in("head"), "acme").client
-    change = `{"old_password":"acme password","new_password":"only we know it"}`
-    expect acme.post("/password", change).status() == 200
-    expect anonymous().post("/login", credentials("acme")).status() == 401
-    expect anonymous().post("/login", `{"name":"acme","password":"only we know it"}`).status()
-      == 200
-  })
-}
-
-test "a steward draws districts, which everyone with an account can see" with scenarios {
-  with_server(() => {
-    head = log_in("head")
-    acme = add_firm(head, "acme").client
-    expect put_district(acme, "sisli", "Şişli", rectangle(0, 0, 9, 9)).status() == 403
-    expect put_district(head, "sisli", "Şişli", rectangle(0, 0, 9, 9)).status() == 204
-    expect acme.get("/districts").json_at("districts")
-      == `[{"id":"sisli","name":"Şişli","boundary":[[0,0],[9,0],[9,9],[0,9]]}]`
-    expect anonymous().get("/districts").status() == 401
-  })
-}
-
-test "a corner that's off the grid is refused, and never rounded" with scenarios {
-  with_server(() => {
-    head = log_in("head")
-    for corner in ["[0,9.5]", "[0,1000000001]", "[0]", "[0,9,9]", "[5,0]"] {
-      reply = put_district(head, "sisli", "Şişli", "[[0,0],[9,0],{corner}]")
-      expect reply.status() == 400
-    }
-  })
-}
-
-test "a steward adds, lists and corrects boreholes, and a contractor can do none of that"
-    with scenarios {
-  with_server(() => {
-    head = draw_city()
-    records = [record("a", "west", 100, 5), record("b", "east", 100, 5)]
-    expect add_boreholes(head, records).int_at("added") == 2
-    expect head.get("/boreholes/a").body == records[0]
-
-    next = head.get("/boreholes?limit=1").text_at("next")
-    expect head.get("/boreholes?from={next}").json_at("boreholes") == "[{records[1]}]"
-
-    moved = record("a", "east", 150, 7)
-    expect correct(head, moved).status() == 204
-    expect correct(head, record("c", "east", 150, 7)).status() == 404
-    expect head.get("/boreholes/a").body == moved
-
-    acme = add_firm(head, "acme").client
-    expect acme.get("/boreholes").status() == 403 and acme.get("/boreholes/a").status() == 403
-    expect correct(acme, moved).status() == 403
-    expect add_boreholes(acme, [record("c", "west", 1, 1)]).status() == 403
-  })
-}
-
-test "a batch with one bad borehole adds none, and says which it was" with scenarios {
-  with_server(() => {
-    head = draw_city()
-    good = record("a", "west", 1, 1)
-    for (bad, code) in [
-      (record("a", "west", 2, 2), "id_taken"),
-      (record("b", "north", 2, 2), "unknown_district"),
-      (record("b", "west", 101, 2), "outside_district"),
-    ] {
-      reply = add_boreholes(head, [good, bad])
-      expect reply.text_at("error") == code and reply.text_at("field") == "boreholes[1]"
-    }
-
-    upside_down = record("b", "west", 2, 2).replace("1200", "150")
-    expect add_boreholes(head, [good, upside_down]).text_at("field") == "boreholes[1].layers"
-    expect head.get("/boreholes").int_at("boreholes.size") == 0
-  })
-}
-
-test "a district can't be redrawn to leave out one of its boreholes" with scenarios {
-  with_server(() => {
-    head = draw_city()
-    _ = add_boreholes(head, [record("0", "west", 50, 50), record("b", "east", 150, 50)])
-    expect put_district(head, "west", "Fatih", rectangle(0, 0, 49, 99)).status() == 409
-    expect put_district(head, "west", "Fatih", rectangle(0, 0, 50, 99)).status() == 204
-  })
 }
 
 test "a search summarizes whole districts, wherever its window falls in them" with scenarios {
@@ -346,38 +204,6 @@ test "a download by id can't tell an unlicensed borehole from a missing one" wit
   })
 }
 
-test "access ends when a contract expires, even for a repeated request" with scenarios {
-  with_server(() => {
-    head = draw_city()
-    drill_a_row(head)
-    acme = add_firm(head, "acme")
-    repeater = Firm { ..acme, client: acme.client.with_header("idempotency-key", "k") }
-    _ = make(head, grant("g", acme, rectangle(0, 0, 20, 20), "2027-03-01T13:00:00+03:00"))
-    wait(50m)
-    expect visible_to(repeater) == "a b"
-
-    wait(10m)
-    expect visible_to(repeater) == ""
-    expect download(acme.client, "a").status() == 404
-  })
-}
-
-test "an expiry that's as late as a client can write is kept, and can be read back" with scenarios {
-  with_server(() => {
-    head = draw_city()
-    drill_a_row(head)
-    acme = add_firm(head, "acme")
-    expiry = each("9999-12-31T23:59:59.999999Z", "9999-12-31T23:59:59-23:59")
-    expect make(head, grant("g", acme, rectangle(0, 0, 10, 10), expiry)) == "acme +a"
-
-    kill()
-    start([])
-    expect visible_to(acme) == "a"
-    expect time.parse(acme.client.get("/me/grants").text_at("grants.0.expires_at"))
-      == time.parse(expiry)
-  })
-}
-
 test "a preview marks what that contractor has downloaded, by a search or by id" with scenarios {
   with_server(() => {
     head = draw_city()
@@ -490,36 +316,6 @@ test "a download keeps the time when its record was first sent" with scenarios {
   })
 }
 
-test "searches, previews and downloads follow a borehole that's corrected across a boundary"
-    with scenarios {
-  with_server(() => {
-    head = draw_city()
-    drill_a_row(head)
-    acme = add_firm(head, "acme")
-    _ = make(head, grant("g", acme, rectangle(0, 0, 30, 30)))
-    _ = make(head, withdraw("p", acme, rectangle(0, 20, 10, 30)))
-    expect visible_to(acme) == "a b c"
-
-    expect correct(head, record("a", "west", 10, 20)).status() == 204  // onto the patch's corner
-    expect correct(head, record("c", "west", 31, 10)).status() == 204  // just off the grant
-    expect correct(head, record("d", "west", 30, 30)).status() == 204  // onto the grant's corner
-    expect downloads_of(head, acme) == "-a +b -c"
-    expect listed(preview_of(head, revoke("g"))) == "acme -b* -d"
-    expect listed(preview_of(head, restore("p"))) == "acme +a*"
-    expect visible_to(acme) == "b d"
-    expect ids_in(search_for(acme.client, [window(30, 30, 30, 30)])) == "d"
-    for id in ["a", "c"] { expect download(acme.client, id).status() == 404 }
-
-    expect correct(head, record("a", "west", 11, 20)).status() == 204  // just off the patch
-    expect correct(head, record("c", "west", 30, 10)).status() == 204  // back onto the grant's edge
-    expect downloads_of(head, acme) == "+a +b +c +d"
-    expect listed(preview_of(head, revoke("g"))) == "acme -a* -b* -c* -d*"
-    expect listed(preview_of(head, restore("p"))) == ""
-    expect visible_to(acme) == "a b c d"
-    expect download(acme.client, "a").body == record("a", "west", 11, 20)
-  })
-}
-
 test "a correction cancels a preview only if it alters the list" with scenarios {
   with_server(() => {
     head = draw_city()
@@ -537,69 +333,6 @@ test "a correction cancels a preview only if it alters the list" with scenarios 
     expect correct(head, record("b", "west", 5, 5)).status() == 204
     expect correct(head, record("c", "west", 30, 10)).status() == 204
     expect approve(head, revoke("g"), previewed).status() == 204
-  })
-}
-
-// Two searches race with a correction that takes their one record away. Expects each to send that
-// record as it was, or nothing, and returns whether either sent it.
-fn race_correction(steward: TestClient, firm: Firm, members: [Text], was: Str, now: Str) -> Bool {
-  replies = simulate(only: [], () => tasks.map_index(3, i => {
-    if i == 1 { correct(steward, now) } else { search_for(firm.client, members) }
-  }))
-
-  expect replies[1].status() == 204
-  sent = [replies[0].json_at("boreholes"), replies[2].json_at("boreholes")]
-  expect sent.all(it => it == "[]" or it == "[{was}]")
-  sent.any(it => it != "[]")
-}
-
-test "a search that races with a correction never sends the position that's out of bounds"
-    with scenarios {
-  with_server(() => {
-    head = draw_city()
-    drill_a_row(head)
-    acme = add_firm(head, "acme")
-    _ = make(head, grant("g", acme, rectangle(0, 0, 10, 10)))
-    (was, now) = (record("a", "west", 10, 10), record("a", "west", 77, 88))
-    was_sent = race_correction(head, acme, [window(0, 0, 99, 99)], was, now)
-    expect downloads_of(head, acme) == if was_sent { "-a" } else { "" }
-  })
-}
-
-test "a search that races with a correction never sends a record that's outside its window"
-    with scenarios {
-  with_server(() => {
-    head = draw_city()
-    drill_a_row(head)
-    acme = add_firm(head, "acme")
-    _ = make(head, grant("g", acme, rectangle(0, 0, 99, 99)))
-    (was, now) = (record("a", "west", 10, 10), record("a", "west", 77, 88))
-    was_sent = race_correction(head, acme, [window(0, 0, 10, 10)], was, now)
-    expect downloads_of(head, acme) == if was_sent { "+a" } else { "" }
-  })
-}
-
-test "a contractor sees their own grants, and only stewards see patches" with scenarios {
-  with_server(() => {
-    head = draw_city()
-    (acme, bora) = (add_firm(head, "acme"), add_firm(head, "bora"))
-    _ = make(head, grant("g", acme, "[[0,0],[9,0],[0,9]]", "2027-03-02T00:00:00Z"))
-    _ = make(head, trim("g", "[[0,0],[5,0],[0,5]]"))
-    _ = make(head, withdraw("p", none, "[[0,0],[1,0],[0,1]]"))
-
-    own = acme.client.get("/me/grants")
-    expect own.json_at("grants")
-      == `[{"id":"g","area":[[0,0],[9,0],[0,9]],`
-        + `"trims":[[[0,0],[5,0],[0,5]]],"expires_at":"2027-03-02T00:00:00.000Z","expired":false}]`
-    expect head.get("/contractors/{acme.id}/grants").body == own.body
-    expect bora.client.get("/me/grants").json_at("grants") == "[]"
-    expect bora.client.get("/contractors/{acme.id}/grants").status() == 403
-
-    expect head.get("/patches").json_at("patches") == `[{"id":"p","area":[[0,0],[1,0],[0,1]]}]`
-    expect acme.client.get("/patches").status() == 403
-
-    wait(day)
-    expect acme.client.get("/me/grants").json_at("grants.0.expired") == "true"
   })
 }
 
@@ -1573,18 +1306,6 @@ test "a filter that's outside the rules is refused" with scenarios {
     // If a misspelled filter were ignored, everything would be downloaded.
     expect_refusal(search_for(acme.client, [all_of_e, `"soil":["clay"]`]), "unknown_name")
     expect downloads_of(head, acme) == ""
-  })
-}
-
-test "a search that races with a correction never sends a record that has stopped matching"
-    with scenarios {
-  with_server(() => {
-    (head, acme) = survey_e()
-    was = record("C", "E", 37, 34, findings("2024-07-01", [("sand", 2000)]))
-    (from, to) = each(("37", "36"), ("2000", "1999"), ("sand", "silt"), ("07-01", "06-30"))
-    filters = `"min_depth_cm":2000,"soils":["sand"],"drilled_since":"2024-07-01"`
-    was_sent = race_correction(head, acme, [route, filters], was, was.replace(from, to))
-    expect downloads_of(head, acme) == if was_sent { "+C" } else { "" }
   })
 }
 
