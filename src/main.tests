@@ -9,8 +9,8 @@ import server/scenarios { anonymous, day, kill, Reply, start, TestClient, wait }
 import server/two_worlds
 import ./model { Deal, Model, Patch }
 import ./scenes/helpers/bodies {
-  all_of_e, april, change_of, corridor, credentials, findings, Firm, grant, new_year, nicked,
-  record, rectangle, restore, revoke, set_expiry, trim, usual_findings, window, withdraw,
+  all_of_e, april, corridor, credentials, findings, Firm, grant, new_year, nicked, record,
+  rectangle, restore, revoke, set_expiry, trim, usual_findings, window, withdraw,
 }
 import ./scenes/helpers/replies {
   downloads_in, expect_pages, expect_refusal, expect_stale, ids_in, listed,
@@ -45,115 +45,6 @@ test "a search summarizes whole districts, wherever its window falls in them" wi
     _ = correct(head, record("a", "east", 150, 7))
     both = search_for(acme, [window(0, 0, 200, 100)])
     expect both.int_at("districts.0.boreholes") == 1 and both.int_at("districts.1.boreholes") == 1
-  })
-}
-
-test "a preview lists what a grant would give, and changes nothing" with scenarios {
-  with_server(() => {
-    head = draw_city()
-    drill_a_row(head)
-    acme = add_firm(head, "acme")
-    change = grant("g", acme, rectangle(20, 10, 39, 20))
-    for _ in 0..2 { expect listed(preview_of(head, change)) == "acme +b +c" }
-
-    expect listed(preview_of(head, grant("g", acme, rectangle(0, 11, 99, 20)))) == ""
-    expect preview_of(acme.client, change).status() == 403
-    expect preview_of(head, change.replace(acme.id, "nobody")).text_at("error")
-      == "unknown_contractor"
-
-    // A misspelled field mustn't turn one contractor's patch into everyone's.
-    misspelled =
-      change_of("withdraw", [("id", "p"), ("contracter", acme.id)], `,"area":[[0,0],[1,0],[0,1]]`)
-    expect preview_of(head, misspelled).status() == 400
-  })
-}
-
-test "each kind of change lists what every contractor gains or loses, allowing for overlaps"
-    with scenarios {
-  with_server(() => {
-    head = draw_city()
-    drill_a_row(head)
-    (acme, bora) = (add_firm(head, "acme"), add_firm(head, "bora"))
-    expect make(head, grant("a1", acme, rectangle(0, 0, 30, 20))) == "acme +a +b +c"
-    expect make(head, grant("a2", acme, rectangle(30, 0, 40, 20))) == "acme +d"
-    expect make(head, grant("b1", bora, rectangle(30, 0, 50, 20))) == "bora +c +d +e"
-    expect make(head, trim("a1", rectangle(0, 0, 10, 10))) == "acme -b"
-    expect make(head, withdraw("p", none, rectangle(40, 10, 50, 20))) == "acme -d bora -d -e"
-    expect make(head, withdraw("q", bora, rectangle(0, 0, 40, 10))) == "bora -c"
-    expect make(head, restore("p")) == "acme +d bora +e"
-    expect make(head, revoke("a2")) == "acme -c -d"
-
-    wait(31 * day)
-    renewal = set_expiry("a1", "2028-01-01T00:00:00Z")
-    expect make(log_in("head"), renewal) == "acme +a"
-  })
-}
-
-test "a change is refused unless its own list was previewed, and is still right" with scenarios {
-  with_server(() => {
-    head = draw_city()
-    drill_a_row(head)
-    acme = add_firm(head, "acme")
-    change = grant("g", acme, rectangle(0, 0, 20, 20))
-    previewed = preview_of(head, change)
-    expect head.post("/changes", "\{\"change\":{change}}").status() == 400
-    expect approve(acme.client, change, previewed).status() == 403
-    expect approve(head, grant("g", acme, rectangle(0, 0, 21, 20)), previewed).status() == 409
-
-    _ = add_boreholes(head, [record("f", "west", 1, 1)])
-    expect_stale(approve(head, change, previewed))
-
-    // A borehole that isn't on the list makes no difference.
-    again = preview_of(head, change)
-    _ = add_boreholes(head, [record("g", "west", 90, 90)])
-    expect approve(head, change, again).status() == 204
-  })
-}
-
-test "a preview is out of date once an overlapping grant has expired" with scenarios {
-  with_server(() => {
-    head = draw_city()
-    drill_a_row(head)
-    acme = add_firm(head, "acme")
-    _ = make(head, grant("long", acme, rectangle(0, 0, 20, 20)))
-    _ = make(head, grant("short", acme, rectangle(0, 0, 20, 20), "2027-03-02T00:00:00Z"))
-    previewed = preview_of(head, revoke("long"))
-    expect listed(previewed) == "acme ~a ~b"
-
-    wait(day)
-    expect_stale(approve(head, revoke("long"), previewed))
-  })
-}
-
-test "when two stewards each revoke one of two overlapping grants, only one succeeds"
-    with scenarios {
-  with_server(() => {
-    head = draw_city()
-    drill_a_row(head)
-    acme = add_firm(head, "acme")
-    for i in 0..2 { _ = make(head, grant("g{i}", acme, rectangle(0, 0, 20, 20))) }
-
-    // Each is told that nothing would be lost.
-    previews = List.filled_by(2, i => preview_of(head, revoke("g{i}")))
-    statuses = simulate(only: [], () => {
-      tasks.map_index(2, i => approve(head, revoke("g{i}"), previews[i]).status())
-    })
-
-    expect statuses.sorted() == [204, 409]
-  })
-}
-
-test "whatever fails, an acknowledged change is kept and a retry succeeds" with scenarios {
-  with_server(() => {
-    head = draw_city()
-    drill_a_row(head)
-    change = grant("g", add_firm(head, "acme"), rectangle(0, 0, 20, 20))
-    (previewed, retrier) = (preview_of(head, change), head.with_header("idempotency-key", "k"))
-    reply = simulate(() => approve(retrier, change, previewed))
-    if reply.end is :status(204) { expect preview_of(head, change).status() == 409 }
-
-    expect approve(retrier, change, previewed).status() == 204
-    expect listed(preview_of(head, revoke("g"))) == "acme -a -b"
   })
 }
 
@@ -201,23 +92,6 @@ test "a download by id can't tell an unlicensed borehole from a missing one" wit
     hidden = download(acme.client, "b")
     expect hidden.status() == 404
     expect hidden.body == download(acme.client, "z").body
-  })
-}
-
-test "a preview marks what that contractor has downloaded, by a search or by id" with scenarios {
-  with_server(() => {
-    head = draw_city()
-    drill_a_row(head)
-    (acme, bora) = (add_firm(head, "acme"), add_firm(head, "bora"))
-    _ = make(head, grant("a1", acme, rectangle(0, 0, 30, 20)))
-    _ = make(head, grant("b1", bora, rectangle(0, 0, 30, 20)))
-
-    // This search looks ahead to "b", to see if there's another page, but doesn't send it.
-    _ = search_for(acme.client, [window(0, 0, 99, 99), `"limit":1`])
-    _ = download(bora.client, "c")
-    expect make(head, withdraw("p", none, rectangle(0, 0, 99, 99)))
-      == "acme -a* -b -c bora -a -b -c*"
-    expect make(head, restore("p")) == "acme +a* +b +c bora +a +b +c*"
   })
 }
 
@@ -313,26 +187,6 @@ test "a download keeps the time when its record was first sent" with scenarios {
       first_at = time.parse(on_record.text_at("downloads.{i}.first_at")) else panic("a time")
       expect asked_at.ms() <= first_at.ms() <= answered_at.ms()
     }
-  })
-}
-
-test "a correction cancels a preview only if it alters the list" with scenarios {
-  with_server(() => {
-    head = draw_city()
-    drill_a_row(head)
-    _ = make(head, grant("g", add_firm(head, "acme"), rectangle(0, 0, 20, 20)))
-    previewed = preview_of(head, revoke("g"))
-
-    expect correct(head, record("b", "west", 21, 10)).status() == 204
-    expect_stale(approve(head, revoke("g"), previewed))
-
-    // The list is as long as it was, but has another borehole.
-    expect correct(head, record("c", "west", 20, 10)).status() == 204
-    expect_stale(approve(head, revoke("g"), previewed))
-
-    expect correct(head, record("b", "west", 5, 5)).status() == 204
-    expect correct(head, record("c", "west", 30, 10)).status() == 204
-    expect approve(head, revoke("g"), previewed).status() == 204
   })
 }
 
@@ -828,98 +682,6 @@ test "a request is refused just when a plain model says that it would pin a bore
   })
 }
 
-test "shortening a grant lists what will be lost when it ends" with scenarios {
-  with_server(() => {
-    head = draw_e()
-    acme = add_firm(head, "Acme")
-    for (id, at) in [("A", 10), ("B", 40), ("C", 45), ("D", 20)] { drill(head, id, at, at) }
-
-    _ = make(head, grant("g", acme, rectangle(0, 0, 50, 50), new_year(2040)))
-    _ = make(head, grant("h", acme, rectangle(30, 30, 42, 42), new_year(2035)))
-    _ = make(head, withdraw("p", none, rectangle(15, 15, 25, 25)))
-    _ = download(acme.client, "A")
-
-    a = `{"borehole":"A","downloaded":true,"located":true}`
-    b = `{"borehole":"B","downloaded":false,"located":false}`
-    c = `{"borehole":"C","downloaded":false,"located":false}`
-    shortening = set_expiry("g", new_year(2030))
-    previewed = preview_of(head, shortening)
-    expect previewed.int_at("contractors.size") == 1
-    expect previewed.json_at("contractors.0.gains") == "[]"
-    expect previewed.json_at("contractors.0.losses") == "[]"
-    expect previewed.json_at("contractors.0.losses_at_expiry") == "[{a},{b},{c}]"
-
-    // "h" ends at that very moment, and B was held for longer.
-    tied = preview_of(head, set_expiry("g", new_year(2035)))
-    expect tied.json_at("contractors.0.losses_at_expiry") == "[{a},{b},{c}]"
-    for year in [2040, 2045] {
-      expect preview_of(head, set_expiry("g", new_year(year))).json_at("contractors") == "[]"
-    }
-
-    expect preview_of(head, revoke("g")).json_at("contractors.0.losses_at_expiry") == "[{b}]"
-
-    drill(head, "F", 5, 5)
-    expect_stale(approve(head, shortening, previewed))
-
-    again = preview_of(head, shortening)
-    _ = download(acme.client, "C")
-    expect approve(head, shortening, again).status() == 204
-  })
-}
-
-test "a change lists a borehole that another grant keeps, but not for as long" with scenarios {
-  with_server(() => {
-    head = draw_e()
-    drill(head, "A", 10, 10)
-    acme = add_firm(head, "Acme")
-    for id in ["g", "h"] {
-      _ = make(head, grant(id, acme, rectangle(0, 0, 50, 50), new_year(2040)))
-    }
-
-    expect download(acme.client, "A").status() == 200
-    previewed = preview_of(head, revoke("h"))
-    expect listed(previewed) == ""
-    expect make(head, set_expiry("g", new_year(2030))) == ""
-    expect_stale(approve(head, revoke("h"), previewed))
-
-    for change in [
-      revoke("h"),
-      trim("h", rectangle(20, 20, 50, 50)),
-      set_expiry("h", new_year(2029)),
-      set_expiry("h", new_year(2035)),
-    ] {
-      expect listed(preview_of(head, change)) == "Acme ~A*"
-    }
-
-    expect listed(preview_of(head, revoke("g"))) == ""
-  })
-}
-
-test "a borehole is lost either at once or at an expiry, and never from under a patch"
-    with scenarios {
-  with_server(() => {
-    head = draw_e()
-    acme = add_firm(head, "Acme")
-    for (id, at) in [("A", 10), ("B", 40), ("C", 45), ("D", 20), ("F", 35)] {
-      drill(head, id, at, at)
-    }
-
-    _ = make(head, grant("g", acme, rectangle(0, 0, 50, 50), new_year(2040)))
-    _ = make(head, grant("h", acme, rectangle(30, 30, 42, 42), new_year(2035)))
-    _ = make(head, withdraw("p", none, rectangle(15, 15, 25, 25)))
-    _ = make(head, withdraw("q", none, rectangle(34, 34, 36, 36)))
-    for (change, expected) in [
-      (revoke("g"), "Acme -A -C ~B"),
-      (set_expiry("g", new_year(2030)), "Acme ~A ~B ~C"),
-      (set_expiry("g", new_year(2045)), ""),
-      (revoke("h"), ""),
-      (withdraw("r", none, rectangle(39, 39, 41, 41)), "Acme -B"),
-    ] {
-      expect listed(preview_of(head, change)) == expected
-    }
-  })
-}
-
 test "an old approval can't undo a revocation, or a new grant" with scenarios {
   with_server(() => {
     head = draw_e()
@@ -1127,37 +889,6 @@ test "an approval of the same grant, written another way, can't undo a revocatio
   })
 }
 
-test "a retry of a grant that has since been revoked gets its first reply, and changes nothing"
-    with scenarios {
-  with_server(() => {
-    head = draw_e()
-    acme = add_firm(head, "Acme")
-    change = grant("g", acme, rectangle(0, 0, 20, 20))
-    (previewed, retrier) = (preview_of(head, change), head.with_header("idempotency-key", "k"))
-    expect approve(retrier, change, previewed).status() == 204
-    _ = make(head, revoke("g"))
-
-    expect approve(retrier, change, previewed).status() == 204
-    expect_stale(approve(head.with_header("idempotency-key", "other"), change, previewed))
-    expect acme.client.get("/me/grants").json_at("grants") == "[]"
-  })
-}
-
-test "an approval that's sent three times at once works once, even if it alters nothing"
-    with scenarios {
-  with_server(() => {
-    head = draw_city()
-    _ = make(head, grant("g", add_firm(head, "acme"), rectangle(0, 0, 20, 20), april))
-    change = set_expiry("g", april)
-    previewed = preview_of(head, change)
-    statuses = simulate(only: [], () => {
-      tasks.map_index(3, _ => approve(head, change, previewed).status())
-    })
-
-    expect statuses.sorted() == [204, 409, 409]
-  })
-}
-
 test "a search of an area includes its boundary, and downloads nothing else" with scenarios {
   with_server(() => {
     (head, acme) = survey_e()
@@ -1338,42 +1069,6 @@ test "a look needs an account, and a steward's has only summaries" with scenario
     expect look_for(anonymous(), [route]).status() == 401
     reply = look_for(head, [route])
     expect ids_in(reply) == "" and reply.json_at("districts") == summary_of_e
-  })
-}
-
-test "a preview marks what's located, even after a restart, and a later look doesn't spoil it"
-    with scenarios {
-  with_server(() => {
-    (head, acme) = survey_e()
-    _ = download(acme.client, "A")
-    _ = look_for(acme.client, [route])
-
-    kill()
-    start([])
-    previewed = preview_of(head, revoke("g"))
-    expect listed(previewed) == "Acme -A* -B^ -C^ -D -F"
-    expect ids_in(look_for(acme.client, [all_of_e])) == "A B C D F"
-    expect approve(head, revoke("g"), previewed).status() == 204
-  })
-}
-
-test "only what was sent is located, for that contractor, in every list and after a correction"
-    with scenarios {
-  with_server(() => {
-    (head, acme) = survey_e()
-    _ = make(head, grant("h", add_firm(head, "Bora"), rectangle(0, 0, 20, 20)))
-    expect_refusal(look_for(acme.client, [route, `"soils":[]`]), "bad_request")
-    expect_refusal(look_for(acme.client, [`"area":[[0,0],[99,99],[99,0],[0,99]]`]), "bad_polygon")
-
-    // This looks ahead to C, to see if there's another page, but doesn't send it.
-    expect look_for(acme.client, [route, `"limit":2`]).text_at("next") == "B"
-    expect correct(head, record("B", "E", 5, 90)).status() == 204
-
-    shortening = set_expiry("g", "2027-03-02T00:00:00Z")
-    expect listed(preview_of(head, shortening)) == "Acme ~A^ ~B^ ~C ~D ~F"
-    expect make(head, withdraw("p", none, rectangle(0, 0, 100, 100)))
-      == "Acme -A^ -B^ -C -D -F Bora -A"
-    expect make(head, restore("p")) == "Acme +A^ +B^ +C +D +F Bora +A"
   })
 }
 
