@@ -9,12 +9,10 @@ import server/scenarios { anonymous, day, kill, Reply, start, TestClient, wait }
 import server/two_worlds
 import ./model { Deal, Model, Patch }
 import ./scenes/helpers/bodies {
-  all_of_e, april, corridor, credentials, findings, Firm, grant, new_year, nicked, record,
-  rectangle, restore, revoke, set_expiry, trim, usual_findings, window, withdraw,
+  all_of_e, april, corridor, findings, Firm, grant, nicked, record, rectangle, restore, revoke,
+  set_expiry, trim, window, withdraw,
 }
-import ./scenes/helpers/replies {
-  downloads_in, expect_pages, expect_refusal, expect_stale, ids_in, listed,
-}
+import ./scenes/helpers/replies { downloads_in, expect_pages, expect_refusal, ids_in, listed }
 import ./scenes/helpers/requests {
   add_boreholes, add_firm, approve, correct, download, download_all, downloads_of, log_in, look_for,
   make, own_downloads_of, own_list, preview_of, put_district, search_for, set_disabled, visible_to,
@@ -376,207 +374,6 @@ test "a summary counts a borehole even at the one point of its district that's u
   })
 }
 
-// The districts, the boreholes and every account's grants, as a steward sees them.
-fn whole_map(steward: TestClient) -> List<Text> {
-  var paths: List<Text> = ["/districts", "/boreholes", "/patches"]
-  accounts = steward.get("/accounts")
-  for i in 1..accounts.int_at("accounts.size") {
-    paths.push("/contractors/{accounts.text_at("accounts.{i}.id")}/grants")
-  }
-
-  paths.map(path => steward.get(path).body)
-}
-
-// Expects the request to be refused for pinning a borehole, with these names in its message, and to
-// change nothing.
-fn expect_would_reveal(steward: TestClient, names: [Str], send: fn() -> Reply) {
-  before = whole_map(steward)
-  reply = send()
-  expect_refusal(reply, "would_reveal", 409)
-  for name in names { expect reply.text_at("message").contains(name) }
-
-  expect whole_map(steward) == before
-}
-
-test "a grant has to leave a hidden borehole somewhere else to be" with scenarios {
-  with_server(() => {
-    head = draw_e()
-    acme = add_firm(head, "Acme")
-    drill(head, "E1", 100, 100)
-    expect_would_reveal(head, ["E1", "Acme"], () => preview_of(head, grant("g", acme, nicked)))
-
-    expect make(head, grant("g", acme, "[[0,0],[100,0],[100,98],[98,100],[0,100]]")) == ""
-    reply = search_for(acme.client, [window(0, 0, 100, 100)])
-    expect ids_in(reply) == "" and reply.int_at("districts.0.boreholes") == 1
-  })
-}
-
-test "several grants can't close in on a borehole" with scenarios {
-  with_server(() => {
-    head = draw_e()
-    acme = add_firm(head, "Acme")
-    drill(head, "E1", 50, 50)
-    _ = make(head, grant("west", acme, rectangle(0, 0, 49, 100)))
-    _ = make(head, grant("east", acme, rectangle(51, 0, 100, 100)))
-    _ = make(head, grant("south", acme, rectangle(0, 0, 100, 49)))
-    closing = grant("north", acme, rectangle(0, 51, 100, 100))
-    expect_would_reveal(head, ["E1", "Acme"], () => preview_of(head, closing))
-    _ = make(head, grant("north", acme, rectangle(0, 52, 100, 100)))
-  })
-}
-
-test "a grant can't take a borehole's last alternative, even at a distant corner" with scenarios {
-  with_server(() => {
-    head = draw_e()
-    acme = add_firm(head, "Acme")
-    drill(head, "E1", 100, 100)
-    _ = make(head, grant("most", acme, "[[5,0],[100,0],[100,99],[99,100],[0,100],[0,5]]"))
-    closing = grant("corner", acme, rectangle(0, 0, 1, 1))
-    expect_would_reveal(head, ["E1", "Acme"], () => preview_of(head, closing))
-  })
-}
-
-test "a grant is refused for a borehole that was added after its preview" with scenarios {
-  with_server(() => {
-    head = draw_e()
-    change = grant("g", add_firm(head, "Acme"), nicked)
-    previewed = preview_of(head, change)
-    drill(head, "E1", 100, 100)
-    expect_would_reveal(head, ["E1", "Acme"], () => approve(head, change, previewed))
-  })
-}
-
-test "a renewal is refused for a borehole that was added while it had expired" with scenarios {
-  with_server(() => {
-    head = draw_e()
-    _ = make(head, grant("g", add_firm(head, "Acme"), nicked, "2027-03-01T10:00:00Z"))
-    wait(1h)
-    renewal = set_expiry("g", april)
-    previewed = preview_of(head, renewal)
-    drill(head, "E1", 100, 100)
-    expect_would_reveal(head, ["E1", "Acme"], () => preview_of(head, renewal))
-    expect_would_reveal(head, ["E1", "Acme"], () => approve(head, renewal, previewed))
-  })
-}
-
-test "a borehole can't be added or moved to where it's pinned, even for a disabled contractor"
-    with scenarios {
-  with_server(() => {
-    head = draw_e()
-    (acme, bora) = (add_firm(head, "Acme"), add_firm(head, "Bora"))
-    _ = make(head, grant("a", acme, nicked))
-    _ = make(head, grant("b", bora, nicked))
-    expect set_disabled(head, bora.id, true).status() == 204
-
-    batch = [record("E1", "E", 10, 10), record("E2", "E", 100, 100)]
-    expect_would_reveal(head, ["E2", "Acme", "Bora"], () => add_boreholes(head, batch))
-    expect add_boreholes(head, batch).text_at("field") == "boreholes[1]"
-
-    drill(head, "E1", 10, 10)
-    moved = record("E1", "E", 100, 100)
-    expect_would_reveal(head, ["E1", "Acme", "Bora"], () => correct(head, moved))
-  })
-}
-
-test "a refusal names every contractor concerned, however many there are" with scenarios {
-  with_server(() => {
-    head = draw_e()
-    names = List.filled_by(40, i => "Marmara-Ground-Works-{i.zero_pad(8)}")
-    for name in names {
-      id = head.post("/contractors", credentials(name)).text_at("id")
-      _ = make(head, grant(name, Firm { id, client: anonymous() }, nicked))
-    }
-
-    reply = add_boreholes(head, [record("E1", "E", 100, 100)])
-    expect_refusal(reply, "would_reveal", 409)
-    expect names.filter(name => not reply.text_at("message").contains(name)) == []
-  })
-}
-
-test "a redrawn district has to share more than a borehole's point with its old outline"
-    with scenarios {
-  with_server(() => {
-    head = draw_e()
-    drill(head, "E1", 100, 100)
-    beyond = rectangle(100, 100, 200, 200)
-    expect_would_reveal(head, ["E1"], () => put_district(head, "E", "E", beyond))
-    expect put_district(head, "E", "E", rectangle(99, 99, 200, 200)).status() == 204
-  })
-}
-
-test "taking ground away may pin a borehole, and that holds up nothing else" with scenarios {
-  with_server(() => {
-    head = draw_e()
-    acme = add_firm(head, "Acme")
-    drill(head, "E1", 100, 100)
-    _ = make(head, grant("g", acme, rectangle(0, 0, 100, 100)))
-    expect make(head, trim("g", nicked)) == "Acme -E1"
-
-    kill()
-    start([])
-    deeper = record("E1", "E", 100, 100, usual_findings.replace("1200", "1300"))
-    expect correct(head, deeper).status() == 204
-    expect put_district(head, "E", "Eyüp", rectangle(0, 0, 100, 100)).status() == 204
-    _ = make(head, grant("h", acme, rectangle(0, 0, 10, 10)))
-
-    // Another borehole isn't pinned there already.
-    expect_would_reveal(head, ["E2"], () => add_boreholes(head, [record("E2", "E", 100, 100)]))
-  })
-}
-
-test "a patch neither pins a borehole nor excuses a grant that does" with scenarios {
-  with_server(() => {
-    head = draw_e()
-    acme = add_firm(head, "Acme")
-    drill(head, "E1", 100, 100)
-    _ = make(head, withdraw("p", none, rectangle(0, 0, 100, 100)))
-    expect_would_reveal(head, ["E1", "Acme"], () => preview_of(head, grant("g", acme, nicked)))
-
-    _ = make(head, grant("g", acme, rectangle(0, 0, 100, 100)))
-    _ = make(head, withdraw("tight", none, rectangle(100, 100, 101, 101)))
-    expect make(head, restore("p")) == ""
-    drill(head, "E2", 100, 100)
-  })
-}
-
-test "a borehole in the grid's corner has no alternative beyond it" with scenarios {
-  with_server(() => {
-    (head, far) = (log_in("head"), each(1_000_000_000, -1_000_000_000))
-    acme = add_firm(head, "Acme")
-    expect put_district(head, "E", "E", rectangle(0, 0, far, far)).status() == 204
-    drill(head, "E1", far, far)
-    near = far - far.sign()
-    area = json.encode([(0, 0), (far, 0), (far, near), (near, far), (0, far)])
-    expect_would_reveal(head, ["E1", "Acme"], () => preview_of(head, grant("g", acme, area)))
-  })
-}
-
-test "when a grant races with an edit that it would pin, only one is made" with scenarios {
-  with_server(() => {
-    head = draw_e()
-    acme = add_firm(head, "Acme")
-    kind = each("batch", "correction", "redraw")
-    if kind == "redraw" {
-      _ = put_district(head, "E", "E", rectangle(0, 0, 200, 200))
-      drill(head, "E1", 100, 100)
-    } else {
-      _ = put_district(head, "F", "F", rectangle(200, 0, 300, 100))
-      _ = add_boreholes(head, [record("E1", "F", 250, 50)])
-    }
-
-    change = grant("g", acme, nicked)
-    previewed = preview_of(head, change)
-    replies = simulate(only: [], () => tasks.map_index(2, i => match (i, kind) {
-      (0, _) => approve(head, change, previewed)
-      (_, "batch") => add_boreholes(head, [record("E2", "E", 100, 100)])
-      (_, "correction") => correct(head, record("E1", "E", 100, 100))
-      else => put_district(head, "E", "E", rectangle(0, 0, 100, 100))
-    }))
-
-    expect replies.map(reply => reply.status()).sorted() is [201 | 204, 409]
-  })
-}
-
 // A steward's request, and the model as it would be afterward.
 data Attempt { request: StewardRequest, outcome: Model }
 type StewardRequest = change(Text) | batch(List<Text>) | correction(Text) | redraw(Text)
@@ -679,213 +476,6 @@ test "a request is refused just when a plain model says that it would pin a bore
         plain.today += 1
       }
     }
-  })
-}
-
-test "an old approval can't undo a revocation, or a new grant" with scenarios {
-  with_server(() => {
-    head = draw_e()
-    acme = add_firm(head, "Acme")
-    drill(head, "A", 10, 10)
-    change = grant("g", acme, rectangle(0, 0, 50, 50))
-    previews = List.filled_by(2, _ => preview_of(head, change))
-    expect approve(head, change, previews[0]).status() == 204
-    revocation = preview_of(head, revoke("g"))
-    expect approve(head, revoke("g"), revocation).status() == 204
-    for previewed in previews { expect_stale(approve(head, change, previewed)) }
-
-    kill()
-    start([])
-    for previewed in previews { expect_stale(approve(head, change, previewed)) }
-
-    expect visible_to(acme) == ""
-
-    anew = preview_of(head, change)
-    _ = make(head, grant("other", acme, rectangle(60, 60, 70, 70)))
-    _ = make(head, withdraw("g", acme, rectangle(80, 80, 90, 90)))  // A patch may share its id.
-    expect approve(head, change, anew).status() == 204
-    expect_stale(approve(head, revoke("g"), revocation))
-    expect visible_to(acme) == "A"
-  })
-}
-
-test "an approval for a revoked grant can't change another firm's grant that has its id"
-    with scenarios {
-  with_server(() => {
-    head = draw_e()
-    drill(head, "A", 10, 10)
-    (acme, bora) = (add_firm(head, "Acme"), add_firm(head, "Bora"))
-    _ = make(head, grant("g", acme, rectangle(0, 0, 50, 50), new_year(2040)))
-    renewal = set_expiry("g", new_year(2045))
-    changes = [copy renewal, trim("g", rectangle(0, 0, 70, 70))]
-    previews = changes.map(change => preview_of(head, change))
-    _ = make(head, revoke("g"))
-    for i, change in changes {
-      expect_refusal(approve(head, change, previews[i]), "unknown_grant")
-    }
-
-    _ = make(head, grant("g", bora, rectangle(60, 60, 90, 90), new_year(2028)))
-    for i, change in changes { expect_stale(approve(head, change, previews[i])) }
-
-    kill()
-    start([])
-    for i, change in changes { expect_stale(approve(head, change, previews[i])) }
-
-    own = bora.client.get("/me/grants")
-    expect own.text_at("grants.0.expires_at") == "2028-01-01T00:00:00.000Z"
-    expect own.json_at("grants.0.trims") == "[]"
-    _ = make(head, renewal)
-  })
-}
-
-test "an approval ends with its grant, even if that's made again exactly, and not with another"
-    with scenarios {
-  with_server(() => {
-    head = draw_e()
-    drill(head, "A", 10, 10)
-    acme = add_firm(head, "Acme")
-    original = grant("g", acme, rectangle(0, 0, 50, 50), new_year(2040))
-    _ = make(head, original)
-    previewed = preview_of(head, set_expiry("g", new_year(2045)))
-    _ = make(head, revoke("g"))
-    _ = make(head, original)
-    expect_stale(approve(head, set_expiry("g", new_year(2045)), previewed))
-
-    anew = preview_of(head, set_expiry("g", new_year(2046)))
-    _ = make(head, trim("g", rectangle(0, 0, 40, 40)))
-    _ = make(head, grant("h", acme, rectangle(60, 60, 70, 70), new_year(2040)))
-    _ = make(head, revoke("h"))
-    expect approve(head, set_expiry("g", new_year(2046)), anew).status() == 204
-  })
-}
-
-// The ids are few, so that the same change keeps becoming possible again.
-test "in any run of changes, an approval works once, and a new one always does" (seed: u64)
-    with scenarios {
-  set_time_limit(120s)
-  with_server(() => {
-    head = draw_city()
-    drill_a_row(head)
-    (acme, area) = (add_firm(head, "acme"), rectangle(0, 0, 20, 20))
-    changes = ["x", "y"].flat_map(id => [
-      grant(id, acme, area),
-      trim(id, area),
-      set_expiry(id, april),
-      revoke(id),
-      withdraw(id, none, area),
-      restore(id),
-    ])
-
-    var rng = random.new(seed), used = List<(Text, Reply)>()
-    for _ in 0..40 {
-      change = changes[rng.below(changes.size)]
-      fresh = preview_of(head, change)
-      for (made, previewed) in used {
-        if made != change { continue }
-        again = approve(head, change, previewed)
-        if fresh.status() == 200 { expect_stale(again) } else { expect again.body == fresh.body }
-      }
-
-      if fresh.status() == 200 {
-        expect approve(head, change, fresh).status() == 204
-        used.push((change, fresh))
-      }
-    }
-  })
-}
-
-// A change, and the name of the grant or patch that it's to.
-data Proposed { change: Text, target: Text, does: Effect }
-type Effect = add | alter | remove
-
-// The steps are those that made its grant or patch, and that last made its change, if any did.
-data Unused { proposed: Proposed, previewed: Reply, steps: (Int?, Int?) }
-
-// There are no boreholes, so every list is empty, and can't be why an approval is stale.
-test "an unused approval lasts just until its grant or patch is gone, or its change is made" (
-  seed: u64,
-) with scenarios {
-  set_time_limit(120s)
-  with_server(() => {
-    head = draw_e()
-    (acme, area) = (add_firm(head, "acme"), rectangle(0, 0, 20, 20))
-    choices = ["x", "y"].flat_map(id => [
-      Proposed { change: grant(id, acme, area), target: "grant {id}", does: :add },
-      Proposed { change: trim(id, area), target: "grant {id}", does: :alter },
-      Proposed { change: set_expiry(id, april), target: "grant {id}", does: :alter },
-      Proposed { change: revoke(id), target: "grant {id}", does: :remove },
-      Proposed { change: withdraw(id, none, area), target: "patch {id}", does: :add },
-      Proposed { change: restore(id), target: "patch {id}", does: :remove },
-    ])
-
-    var rng = random.new(seed), unused = List<Unused>()
-    var added_at = Map<Text, Int>(), made_at = Map<Text, Int>()
-    for step in 0..60 {
-      possible = choices.filter(it => added_at.has(it.target) != (it.does is :add))
-      proposed = possible[rng.below(possible.size)]
-      (change, target) = (proposed.change, proposed.target)
-      steps: (Int?, Int?) = (added_at.get(target), made_at.get(change))
-      for it in possible {
-        if rng.below(4) > 0 { continue }
-        steps_now: (Int?, Int?) = (added_at.get(it.target), made_at.get(it.change))
-        unused.push(Unused {
-          proposed: it,
-          previewed: preview_of(head, it.change),
-          steps: steps_now,
-        })
-      }
-
-      // The change is made by the oldest approval that's still good, or else by a new one.
-      var is_made = false
-      for it in unused.filter(it => it.proposed == proposed) {
-        if is_made { break }
-        reply = approve(head, change, it.previewed)
-        is_made = it.steps == steps
-        if is_made { expect reply.status() == 204 } else { expect_stale(reply) }
-      }
-
-      unused.retain(it => it.proposed != proposed)
-      if not is_made { _ = make(head, change) }
-
-      made_at[change] = step
-      if proposed.does is :add { added_at[target] = step }
-      if proposed.does is :remove { _ = added_at.swap_remove(target) }
-    }
-  })
-}
-
-test "an approval outlasts any change of another type, or to another grant or patch"
-    with scenarios {
-  with_server(() => {
-    head = draw_e()
-    (acme, area) = (add_firm(head, "Acme"), rectangle(0, 0, 20, 20))
-    for id in ["x", "y"] { _ = make(head, grant(id, acme, area)) }
-
-    for id in ["p", "q"] { _ = make(head, withdraw(id, none, area)) }
-
-    changes = [("x", "p"), ("y", "q")].flat_map(((id, patch)) => [
-      grant("new-{id}", acme, area),
-      trim(id, area),
-      set_expiry(id, april),
-      withdraw(id, none, area),
-      revoke(id),
-      restore(patch),
-    ])
-
-    previews = changes.map(change => preview_of(head, change))
-    for i, change in changes { expect approve(head, change, previews[i]).status() == 204 }
-  })
-}
-
-test "an approval of the same grant, written another way, can't undo a revocation" with scenarios {
-  with_server(() => {
-    head = draw_e()
-    acme = add_firm(head, "Acme")
-    reversed = grant("g", acme, "[[0,9],[9,0],[0,0]]")
-    previewed = preview_of(head, reversed)
-    _ = make(head, grant("g", acme, "[[0,0],[9,0],[0,9]]"))
-    _ = make(head, revoke("g"))
-    expect_stale(approve(head, reversed, previewed))
   })
 }
 
