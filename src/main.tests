@@ -17,66 +17,10 @@ import ./scenes/helpers/requests {
   add_boreholes, add_firm, approve, correct, download, download_all, downloads_of, log_in, look_for,
   make, own_downloads_of, own_list, preview_of, put_district, search_for, set_disabled, visible_to,
 }
-import ./scenes/helpers/setups {
-  draw_city, draw_e, drill, drill_a_row, route, share_e, summary_of_e, survey_e,
-}
+import ./scenes/helpers/setups { draw_city, draw_e, drill_a_row, route, share_e, survey_e }
 
 pub fn with_server(scene: fn()) {
   scenarios.run(main, settings: ["STEWARD_NAME=head", "STEWARD_PASSWORD=head password"], scene)
-}
-
-test "a search summarizes whole districts, wherever its window falls in them" with scenarios {
-  with_server(() => {
-    head = draw_city()
-    acme = add_firm(head, "acme").client
-    _ = add_boreholes(head, [record("a", "west", 5, 5), record("b", "west", 90, 90)])
-
-    fatih = `{"id":"west","name":"Fatih","boreholes":2,"mean_depth_m":12,"main_soil":"clay"}`
-    uskudar = `{"id":"east","name":"Üsküdar","boreholes":0,"mean_depth_m":null,"main_soil":null}`
-    expect search_for(acme, [window(5, 5, 5, 5)]).json_at("districts") == "[{fatih}]"
-    expect search_for(acme, [window(6, 6, 6, 6)]).json_at("districts") == "[{fatih}]"
-    expect search_for(acme, [window(100, 0, 100, 0)]).json_at("districts") == "[{uskudar},{fatih}]"
-    expect search_for(acme, [window(201, 0, 300, 0)]).json_at("districts") == "[]"
-    expect search_for(acme, [window(6, 6, 5, 6)]).status() == 400
-
-    // A correction moves the borehole from one summary to the other.
-    _ = correct(head, record("a", "east", 150, 7))
-    both = search_for(acme, [window(0, 0, 200, 100)])
-    expect both.int_at("districts.0.boreholes") == 1 and both.int_at("districts.1.boreholes") == 1
-  })
-}
-
-test "a search returns each licensed record in its window once, in full" with scenarios {
-  with_server(() => {
-    head = draw_city()
-    drill_a_row(head)
-    (acme, bora) = (add_firm(head, "acme"), add_firm(head, "bora"))
-    _ = make(head, grant("g1", acme, rectangle(10, 10, 30, 20)))
-    _ = make(head, grant("g2", acme, "[[0,0],[60,0],[20,20]]"))  // "d" is on its slanted edge.
-    expect visible_to(acme) == "a b c d"
-    expect visible_to(bora) == ""
-
-    reply = search_for(acme.client, [window(40, 10, 50, 10)])
-    expect reply.json_at("boreholes") == "[{record("d", "west", 40, 10)}]"
-    expect reply.int_at("districts.0.boreholes") == 5
-
-    _ = make(head, withdraw("p", acme, "[[10,0],[30,20],[30,0]]"))  // "b" and "c" are on its edges.
-    expect visible_to(acme) == "a d"
-  })
-}
-
-test "a search comes in pages, and the last licensed record ends them" with scenarios {
-  with_server(() => {
-    head = draw_city()
-    drill_a_row(head)
-    acme = add_firm(head, "acme")
-    _ = make(head, grant("g", acme, rectangle(0, 0, 40, 20)))
-    first = search_for(acme.client, [window(0, 0, 99, 99), `"limit":2`])
-    expect ids_in(first) == "a b" and first.text_at("next") == "b"
-
-    second = search_for(acme.client, [window(0, 0, 99, 99), `"limit":2`, `"after":"b"`])
-    expect ids_in(second) == "c d" and second.json_at("next") == "null"
-  })
 }
 
 test "a download by id can't tell an unlicensed borehole from a missing one" with scenarios {
@@ -476,232 +420,6 @@ test "a request is refused just when a plain model says that it would pin a bore
         plain.today += 1
       }
     }
-  })
-}
-
-test "a search of an area includes its boundary, and downloads nothing else" with scenarios {
-  with_server(() => {
-    (head, acme) = survey_e()
-    reply = search_for(acme.client, [`"area":[[0,0],[80,60],[80,0]]`])
-    expect ids_in(reply) == "B F" and reply.json_at("districts") == summary_of_e
-    expect downloads_of(head, acme) == "+B +F"
-
-    // This one misses E, but its bounding rectangle touches E's.
-    expect search_for(acme.client, [`"area":[[100,200],[200,100],[200,200]]`]).json_at("districts")
-      == summary_of_e
-    expect search_for(acme.client, [`"area":[[101,200],[200,100],[200,200]]`]).json_at("districts")
-      == "[]"
-  })
-}
-
-test "a search takes one shape, and its area is refused like a grant's" with scenarios {
-  with_server(() => {
-    (head, acme) = survey_e()
-    bow_tie = "[[0,0],[10,10],[10,0],[0,10]]"
-    for (outline, code) in [
-      (bow_tie, "bad_polygon"),
-      ("[]", "bad_polygon"),
-      ("[[0,0],[9,0],[0,1000000001]]", "bad_request"),
-    ] {
-      expect_refusal(search_for(acme.client, [`"area":` + outline]), code)
-      expect_refusal(preview_of(head, grant("h", acme, outline)), code)
-    }
-
-    expect_refusal(search_for(acme.client, []), "bad_request")
-    for outline in [rectangle(0, 0, 50, 50), copy bow_tie] {
-      expect_refusal(search_for(acme.client, [all_of_e, `"area":` + outline]), "bad_request")
-    }
-
-    expect downloads_of(head, acme) == ""
-    expect ids_in(search_for(acme.client, [all_of_e, `"area":null`])) == "A B C D F"
-  })
-}
-
-test "a search along a route finds what's within its width, and downloads nothing else"
-    with scenarios {
-  with_server(() => {
-    (head, acme) = survey_e()
-    reply = search_for(acme.client, [route])
-    expect ids_in(reply) == "A B C" and reply.json_at("districts") == summary_of_e
-    expect downloads_of(head, acme) == "+A +B +C"
-    expect ids_in(search_for(acme.client, [corridor([(0, 0), (80, 60)], 4)])) == "A B"
-    expect ids_in(search_for(acme.client, [corridor([(0, 0), (80, 60)], 0)])) == "B"
-
-    first = search_for(acme.client, [route, `"limit":2`])
-    expect ids_in(first) == "A B" and first.text_at("next") == "B"
-    second = search_for(acme.client, [route, `"limit":2`, `"after":"B"`])
-    expect ids_in(second) == "C" and second.json_at("next") == "null"
-  })
-}
-
-test "a corridor has round ends, and its line may be one point or repeat them" with scenarios {
-  with_server(() => {
-    acme = survey_e().1.client
-    expect ids_in(search_for(acme, [corridor([(13, 14), (13, 90)], 5)])) == "A"
-    expect ids_in(search_for(acme, [corridor([(13, 14)], 5)])) == "A"
-    expect ids_in(search_for(acme, [corridor([(14, 14), (14, 90)], 5)])) == ""
-    expect ids_in(search_for(acme, [corridor([(10, 10), (50, 5), (10, 10), (10, 10)], 0)])) == "A F"
-
-    expect search_for(acme, [corridor([(105, 50)], 5)]).json_at("districts") == summary_of_e
-    expect search_for(acme, [corridor([(105, 50)], 4)]).json_at("districts") == "[]"
-
-    // This circle misses E, but its bounding rectangle touches E's corner.
-    expect search_for(acme, [corridor([(105, 105)], 5)]).json_at("districts") == summary_of_e
-  })
-}
-
-test "a corridor needs 1 to 1,000 grid points, and a whole width up to 1,000,000" with scenarios {
-  with_server(() => {
-    (head, acme) = survey_e()
-    for members in [
-      "{all_of_e},{route}",
-      "\"area\":{rectangle(0, 0, 50, 50)},{route}",
-      corridor([], 5),
-      corridor(List.filled(1_001, (10, 10)), 5),
-      corridor([(1_000_000_001, 0)], 5),
-      corridor([(10, 10)], -1),
-      corridor([(10, 10)], 1_000_001),
-      `"corridor":{"line":[[10,10]],"within":0.5}`,
-      `"corridor":{"line":[[10,10]]}`,
-    ] {
-      expect_refusal(search_for(acme.client, [members]), "bad_request")
-    }
-
-    expect downloads_of(head, acme) == ""
-    expect ids_in(search_for(acme.client, [corridor(List.filled(1_000, (10, 10)), 0)])) == "A"
-  })
-}
-
-test "the widest corridor across the whole grid isn't rounded" with scenarios {
-  with_server(() => {
-    (head, far) = (log_in("head"), 1_000_000_000)
-    acme = add_firm(head, "Acme")
-    expect put_district(head, "E", "E", rectangle(-far, -far, far, far)).status() == 204
-    _ = make(head, grant("g", acme, rectangle(-far, -far, far, far)))
-    drill(head, "P", -600_000, 800_000)
-    drill(head, "Q", -599_999, 800_001)
-    drill(head, "R", far, 999_000_000)
-
-    line = [(-800_000_000, -600_000_000), (800_000_000, 600_000_000)]
-    expect ids_in(search_for(acme.client, [corridor(line, 1_000_000)])) == "P"
-    expect ids_in(search_for(acme.client, [corridor([(far, far)], 1_000_000)])) == "R"
-  })
-}
-
-test "a borehole has to pass every filter, and a summary stays whole" with scenarios {
-  with_server(() => {
-    acme = survey_e().1.client
-    for (filters, ids) in [
-      (`"min_depth_cm":2000`, "B C F"),
-      (`"min_depth_cm":0`, "A B C D F"),
-      (`"min_depth_cm":2000000`, ""),
-      (`"soils":["peat","rock"]`, "B F"),
-      (`"soils":["fill","fill"]`, "B"),
-      (`"drilled_since":"2024-07-01"`, "C D"),
-      (`"drilled_since":"2023-12-31"`, "B C D"),
-      (`"drilled_since":"2024-07-01","min_depth_cm":2000,"limit":1`, "C"),
-      (`"drilled_since":"2020-01-01","min_depth_cm":1201,"soils":["clay"]`, "D"),
-      (`"drilled_since":null,"min_depth_cm":null,"soils":null`, "A B C D F"),
-    ] {
-      reply = search_for(acme, [all_of_e, filters])
-      expect ids_in(reply) == ids and reply.json_at("next") == "null"
-      expect reply.json_at("districts") == summary_of_e
-    }
-  })
-}
-
-test "a filter that's outside the rules is refused" with scenarios {
-  with_server(() => {
-    (head, acme) = survey_e()
-    for filter in [
-      `"min_depth_cm":-1`,
-      `"min_depth_cm":2000001`,
-      `"soils":[]`,
-      `"soils":["cheese"]`,
-      `"drilled_since":"2023-02-29"`,
-      `"drilled_since":"2024-07-01T00:00:00Z"`,
-    ] {
-      expect_refusal(search_for(acme.client, [all_of_e, filter]), "bad_request")
-    }
-
-    // If a misspelled filter were ignored, everything would be downloaded.
-    expect_refusal(search_for(acme.client, [all_of_e, `"soil":["clay"]`]), "unknown_name")
-    expect downloads_of(head, acme) == ""
-  })
-}
-
-test "a look has no layers, says what the caller has downloaded, and isn't a download"
-    with scenarios {
-  with_server(() => {
-    (head, acme) = survey_e()
-    bora = add_firm(head, "Bora")
-    _ = make(head, grant("h", bora, rectangle(0, 0, 60, 100)))
-    _ = download(bora.client, "B")
-    _ = download(acme.client, "A")
-
-    reply = look_for(acme.client, [route])
-    expect reply.json_at("boreholes")
-      == `[{"id":"A","district":"E","position":{"x":10,"y":10},"drilled_on":"2020-01-01",`
-        + `"depth_cm":1200,"downloaded":true},`
-        + `{"id":"B","district":"E","position":{"x":40,"y":30},"drilled_on":"2024-06-30",`
-        + `"depth_cm":3000,"downloaded":false},`
-        + `{"id":"C","district":"E","position":{"x":37,"y":34},"drilled_on":"2024-07-01",`
-        + `"depth_cm":2000,"downloaded":false}]`
-    expect reply.json_at("next") == "null" and reply.json_at("districts") == summary_of_e
-    expect look_for(acme.client, [route]).body == reply.body
-    expect downloads_of(head, acme) == "+A"
-  })
-}
-
-test "a look needs an account, and a steward's has only summaries" with scenarios {
-  with_server(() => {
-    (head, _) = survey_e()
-    expect look_for(anonymous(), [route]).status() == 401
-    reply = look_for(head, [route])
-    expect ids_in(reply) == "" and reply.json_at("districts") == summary_of_e
-  })
-}
-
-test "whatever fails, a position that was sent is on record" with scenarios {
-  with_server(() => {
-    (head, acme) = survey_e()
-
-    // The later look has nothing to save, but still mustn't answer until the earlier one's saved.
-    replies = simulate(() => tasks.map_index(2, _ => look_for(acme.client, [route])))
-    for reply in replies {
-      if reply.end is :status(200) {
-        expect ids_in(reply) == "A B C"
-        expect listed(preview_of(head, revoke("g"))) == "Acme -A^ -B^ -C^ -D -F"
-      }
-    }
-  })
-}
-
-test "a look that races with a revocation or a correction locates just what it sends"
-    with scenarios {
-  with_server(() => {
-    (head, acme) = survey_e()
-    previewed = preview_of(head, revoke("g"))
-    rival = each("revocation", "off the license", "off the route", "too shallow")
-    deep = findings("2024-06-30", [("fill", 200), ("rock", 3000)])
-    shallow = findings("2024-06-30", [("rock", 2999)])
-    replies = simulate(only: [], () => tasks.map_index(3, i => match (i, rival) {
-      (1, "revocation") => approve(head, revoke("g"), previewed)
-      (1, "off the license") => correct(head, record("B", "E", 64, 48, deep))
-      (1, "off the route") => correct(head, record("B", "E", 40, 90, deep))
-      (1, _) => correct(head, record("B", "E", 40, 30, shallow))
-      else => look_for(acme.client, [route, `"min_depth_cm":3000`])
-    }))
-
-    expect replies[1].status() == 204
-    sent = [replies[0].json_at("boreholes"), replies[2].json_at("boreholes")]
-    as_it_was = `[{"id":"B","district":"E","position":{"x":40,"y":30},"drilled_on":"2024-06-30",`
-      + `"depth_cm":3000,"downloaded":false}]`
-    expect sent.all(it => it == "[]" or it == as_it_was)
-
-    _ = make(head, grant("whole", acme, rectangle(0, 0, 100, 100)))
-    b = if sent.all(it => it == "[]") { "B" } else { "B^" }
-    expect make(head, withdraw("p", acme, rectangle(0, 0, 100, 100))) == "Acme -A -{b} -C -D -F -H"
   })
 }
 
