@@ -1,5 +1,4 @@
 // Drawn runs of requests, whose replies are compared with the plain model in src/model.tests.
-// The last moment of a day, counted from the scene's first.
 import json
 import random
 import time
@@ -16,6 +15,7 @@ import ./helpers/requests {
 }
 import ./helpers/setups { draw_city, draw_e }
 
+// The last moment of a day, counted from the scene's first.
 fn end_of_day(number: Int) -> Text {
   "{(time.parse("2027-03-01T23:59:59Z") else panic("a time")) + day * number}"
 }

@@ -1,5 +1,4 @@
 // That a contractor's replies are the same wherever an unlicensed borehole is.
-// Acme is licensed for "a" to "c" apart from a patch, and "secret" is at one of two hidden places.
 import server/scenarios { anonymous, Reply, TestClient, wait }
 import server/two_worlds
 import ../main { with_server }
@@ -13,6 +12,7 @@ import ./helpers/requests {
 }
 import ./helpers/setups { draw_city, drill_a_row, route, share_e, survey_e }
 
+// Acme is licensed for "a" to "c" apart from a patch, and "secret" is at one of two hidden places.
 test "a contractor can't tell where in its district an unlicensed borehole is" with scenarios {
   set_time_limit(2m)
   two_worlds.run(with_server, worlds => {

@@ -1,5 +1,4 @@
 // Which grants and edits are refused because they would pin a borehole.
-// The districts, the boreholes and every account's grants, as a steward sees them.
 import json
 import tasks
 import server/scenarios { anonymous, kill, Reply, start, TestClient, wait }
@@ -15,6 +14,7 @@ import ./helpers/requests {
 }
 import ./helpers/setups { draw_e, drill }
 
+// The districts, the boreholes and every account's grants, as a steward sees them.
 fn whole_map(steward: TestClient) -> List<Text> {
   var paths: List<Text> = ["/districts", "/boreholes", "/patches"]
   accounts = steward.get("/accounts")

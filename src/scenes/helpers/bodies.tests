@@ -1,8 +1,8 @@
 // The JSON that the scenes send, and the contractors that it names.
-// A contractor who is signed in.
 import json
 import server/scenarios { TestClient }
 
+// A contractor who is signed in.
 pub data Firm { id: Text, client: TestClient }
 
 pub fn credentials(name: Str) -> Text {

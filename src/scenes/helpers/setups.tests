@@ -1,9 +1,9 @@
 // The districts, boreholes and grants that the scenes begin with.
-// Draws two districts, which meet along x = 100, and returns the head steward.
 import server/scenarios { TestClient }
 import ./bodies { findings, Firm, grant, record, rectangle }
 import ./requests { add_boreholes, add_firm, log_in, make, put_district }
 
+// Draws two districts, which meet along x = 100, and returns the head steward.
 pub fn draw_city() -> TestClient {
   head = log_in("head")
   expect put_district(head, "west", "Fatih", rectangle(0, 0, 100, 100)).status() == 204
