@@ -1,8 +1,10 @@
 // Who makes and disables accounts, and how they log in.
 import server/scenarios { anonymous, kill, start }
 import ../main { with_server }
-import ./helpers/bodies { credentials }
-import ./helpers/requests { add_firm, log_in, set_disabled }
+import ./helpers/bodies { all_of_e, credentials, grant, new_year, rectangle, revoke }
+import ./helpers/replies { expect_refusal, ids_in, listed }
+import ./helpers/requests { add_firm, download, log_in, make, preview_of, search_for, set_disabled }
+import ./helpers/setups { draw_e, drill }
 
 test "only a steward adds a contractor, whose account survives a crash" with scenarios {
   with_server(() => {
@@ -70,5 +72,34 @@ test "a contractor replaces the password that the steward chose" with scenarios 
     expect anonymous().post("/login", credentials("acme")).status() == 401
     expect anonymous().post("/login", `{"name":"acme","password":"only we know it"}`).status()
       == 200
+  })
+}
+
+test "nobody disables the head steward, who can't do it either" with scenarios {
+  with_server(() => {
+    head = log_in("head")
+    head_id = head.get("/accounts").text_at("accounts.0.id")
+    expect head.post("/stewards", credentials("deniz")).status() == 201
+    expect_refusal(set_disabled(log_in("deniz"), head_id, true), "outranked", 403)
+    expect_refusal(set_disabled(head, head_id, true), "outranked", 403)
+    expect head.get("/accounts").status() == 200
+  })
+}
+
+test "a disabled contractor keeps their grants, and still appears in previews" with scenarios {
+  with_server(() => {
+    head = draw_e()
+    acme = add_firm(head, "acme")
+    drill(head, "A", 10, 10)
+    drill(head, "B", 20, 20)
+    _ = make(head, grant("g", acme, rectangle(0, 0, 50, 50), new_year(2040)))
+    expect download(acme.client, "A").status() == 200
+
+    expect set_disabled(head, acme.id, true).status() == 204
+    expect head.get("/contractors/{acme.id}/grants").text_at("grants.0.id") == "g"
+    expect listed(preview_of(head, revoke("g"))) == "acme -A* -B"
+
+    expect set_disabled(head, acme.id, false).status() == 204
+    expect ids_in(search_for(log_in("acme"), [all_of_e])) == "A B"
   })
 }

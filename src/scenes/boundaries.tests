@@ -3,8 +3,9 @@ import time
 import server/scenarios { day, kill, start, wait }
 import ../main { with_server }
 import ./helpers/bodies { Firm, grant, rectangle, trim, withdraw }
+import ./helpers/replies { expect_refusal }
 import ./helpers/requests { add_firm, download, make, visible_to }
-import ./helpers/setups { draw_city, drill_a_row }
+import ./helpers/setups { draw_city, draw_e, drill_a_row }
 
 test "a contractor sees their own grants, and only stewards see patches" with scenarios {
   with_server(() => {
@@ -59,5 +60,18 @@ test "an expiry that's as late as a client can write is kept, and can be read ba
     expect visible_to(acme) == "a"
     expect time.parse(acme.client.get("/me/grants").text_at("grants.0.expires_at"))
       == time.parse(expiry)
+  })
+}
+
+test "an unknown contractor's grants aren't found" with scenarios {
+  with_server(() => expect_refusal(draw_e().get("/contractors/nobody/grants"), "not_found", 404))
+}
+
+test "a patch that's withdrawn from one contractor is listed with their id" with scenarios {
+  with_server(() => {
+    head = draw_e()
+    acme = add_firm(head, "acme")
+    _ = make(head, withdraw("p", acme, rectangle(0, 0, 50, 50)))
+    expect head.get("/patches").text_at("patches.0.contractor") == acme.id
   })
 }

@@ -4,8 +4,8 @@ import tasks
 import server/scenarios { anonymous, kill, Reply, start, TestClient, wait }
 import ../main { with_server }
 import ./helpers/bodies {
-  april, credentials, Firm, grant, nicked, record, rectangle, restore, set_expiry, trim,
-  usual_findings, window, withdraw,
+  all_of_e, april, credentials, Firm, grant, new_year, nicked, record, rectangle, restore,
+  set_expiry, trim, usual_findings, window, withdraw,
 }
 import ./helpers/replies { expect_refusal, ids_in }
 import ./helpers/requests {
@@ -212,5 +212,41 @@ test "when a grant races with an edit that it would pin, only one is made" with 
     }))
 
     expect replies.map(reply => reply.status()).sorted() is [201 | 204, 409]
+  })
+}
+
+test "a redraw's refusal names anyone only if no real contractor is concerned" with scenarios {
+  with_server(() => {
+    head = draw_e()
+    acme = add_firm(head, "acme")
+    drill(head, "A", 100, 100)
+    beyond = rectangle(100, 100, 200, 200)
+    ungranted = put_district(head, "E", "E", beyond)
+    expect_refusal(ungranted, "would_reveal", 409)
+    expect ungranted.text_at("message") == "that would reveal the position of A to acme"
+
+    _ = make(head, grant("g", acme, rectangle(0, 0, 100, 100), new_year(2040)))
+    granted = put_district(head, "E", "E", beyond)
+    expect_refusal(granted, "would_reveal", 409)
+    expect granted.text_at("message") == "that would reveal the position of A to anyone"
+  })
+}
+
+test "a pinned borehole may change its district, but another may not join it" with scenarios {
+  with_server(() => {
+    head = draw_e()
+    acme = add_firm(head, "acme")
+    drill(head, "A", 100, 100)
+    _ = make(head, grant("g", acme, rectangle(0, 0, 100, 100), new_year(2040)))
+    _ = make(head, trim("g", nicked))
+    expect put_district(head, "F", "F", rectangle(50, 50, 100, 100)).status() == 204
+
+    expect correct(head, record("A", "F", 100, 100)).status() == 204
+    reply = search_for(acme.client, [all_of_e])
+    expect reply.text_at("districts.0.id") == "E" and reply.int_at("districts.0.boreholes") == 0
+    expect reply.text_at("districts.1.id") == "F" and reply.int_at("districts.1.boreholes") == 1
+    expect_would_reveal(head, ["B", "acme"], () => add_boreholes(head, [
+      record("B", "F", 100, 100),
+    ]))
   })
 }

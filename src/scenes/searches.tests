@@ -1,12 +1,12 @@
 // A search's records, pages, summaries and filters.
 import server/scenarios
 import ../main { with_server }
-import ./helpers/bodies { all_of_e, grant, record, rectangle, window, withdraw }
-import ./helpers/replies { expect_refusal, ids_in }
+import ./helpers/bodies { all_of_e, grant, new_year, record, rectangle, window, withdraw }
+import ./helpers/replies { expect_pages, expect_refusal, ids_in }
 import ./helpers/requests {
-  add_boreholes, add_firm, correct, downloads_of, make, search_for, visible_to,
+  add_boreholes, add_firm, correct, downloads_of, make, own_downloads_of, search_for, visible_to,
 }
-import ./helpers/setups { draw_city, drill_a_row, summary_of_e, survey_e }
+import ./helpers/setups { draw_city, draw_e, drill_a_row, summary_of_e, survey_e }
 
 test "a search returns each licensed record in its window once, in full" with scenarios {
   with_server(() => {
@@ -101,5 +101,24 @@ test "a filter that's outside the rules is refused" with scenarios {
     // If a misspelled filter were ignored, everything would be downloaded.
     expect_refusal(search_for(acme.client, [all_of_e, `"soil":["clay"]`]), "unknown_name")
     expect downloads_of(head, acme) == ""
+  })
+}
+
+test "a search and every other list are in the order of the ids' bytes" with scenarios {
+  with_server(() => {
+    head = draw_e()
+    acme = add_firm(head, "acme")
+    records = ["a", "B", "A", "9", "10"].map(id => record(id, "E", 10, 10))
+    expect add_boreholes(head, records).status() == 201
+
+    expect make(head, grant("g", acme, rectangle(0, 0, 50, 50), new_year(2040)))
+      == "acme +10 +9 +A +B +a"
+    expect_pages(["10", "9", "A", "B", "a"], 2, paging => {
+      search_for(acme.client, [all_of_e, paging])
+    })
+
+    expect own_downloads_of(acme, page_size: 2)
+      == "+10(10,10) +9(10,10) +A(10,10) +B(10,10) +a(10,10)"
+    expect ids_in(head.get("/boreholes")) == "10 9 A B a"
   })
 }

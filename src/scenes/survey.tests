@@ -2,8 +2,9 @@
 import server/scenarios { anonymous }
 import ../main { with_server }
 import ./helpers/bodies { record, rectangle }
+import ./helpers/replies { expect_refusal }
 import ./helpers/requests { add_boreholes, add_firm, correct, log_in, put_district }
-import ./helpers/setups { draw_city }
+import ./helpers/setups { draw_city, draw_e }
 
 test "a steward draws districts, which everyone with an account can see" with scenarios {
   with_server(() => {
@@ -76,4 +77,8 @@ test "a batch with one bad borehole adds none, and says which it was" with scena
     expect add_boreholes(head, [good, upside_down]).text_at("field") == "boreholes[1].layers"
     expect head.get("/boreholes").int_at("boreholes.size") == 0
   })
+}
+
+test "an unknown borehole isn't found" with scenarios {
+  with_server(() => expect_refusal(draw_e().get("/boreholes/Z"), "not_found", 404))
 }
