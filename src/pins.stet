@@ -1,73 +1,44 @@
-// A summary counts hidden boreholes, so it would place one that had nowhere else to be. Such a
-// borehole is pinned, and these checks stop a steward from pinning one.
+// The checks that stop a steward from pinning a borehole. src/pinning.stet says what that means.
 import error
 import ./boundaries { Boundaries, Change }
 import ./grid { Point, Rectangle, whole_grid }
 import ./id { Id }
+import ./pinning {
+  is_candidate, is_pinned, is_pinned_at, would_pin, would_pin_at, would_pin_for, would_redraw_pin,
+}
 import ./polygon { Polygon }
 import ./state { State }
 import ./survey { Survey }
 import ./license { Grant }
 
-// Whether `other` would be an alternative to the position, if no grant held it.
-spec fn is_candidate(other: Point, position: Point, district: Polygon) -> Bool {
-  is_neighbor = -1 <= other.x - position.x <= 1 and -1 <= other.y - position.y <= 1
-  other != position and district.contains(other) and (is_neighbor or district.has_corner(other))
-}
-
-// Whether a borehole at this position is outside the contractor's grants, with no alternative
-// that's also in `former`. That's the old outline in a redraw, and otherwise the district itself.
-spec fn is_pinned_at(
-  boundaries: Boundaries,
-  contractor: Str,
-  position: Point,
-  district: Polygon,
-  former: Polygon,
-  now: Moment,
-) -> Bool {
-  not boundaries.have_granted(contractor, position, now) and every other: Point {
-    if is_candidate(other, position, district) and former.contains(other) {
-      boundaries.have_granted(contractor, other, now)
-    }
-  }
-}
-
-pub spec fn is_pinned(
-  survey: Survey,
-  boundaries: Boundaries,
-  contractor: Str,
-  id: Id,
-  now: Moment,
-) -> Bool {
-  survey.stored(id) is some(borehole)
-    and survey.districts.row(borehole.district) is some(home)
-    and is_pinned_at(boundaries, contractor, borehole.position, home.boundary, home.boundary, now)
-}
-
 // Returns an alternative to the position among the points that are free, if it has one.
 fn find_alternative(
   position: Point,
-  district: Polygon,
-  former: Polygon,
+  boundary: Polygon,
+  former: read Polygon?,
   is_free: pure fn(Point) -> Bool,
 ) -> Point? {
   claim if result is some(other) {
-    is_candidate(other, position, district) and former.contains(other) and is_free(other)
+    is_candidate(other, position, boundary, former) and is_free(other)
   }
 
   claim if result is none {
     every other: Point {
-      not (is_candidate(other, position, district) and former.contains(other) and is_free(other))
+      not (is_candidate(other, position, boundary, former) and is_free(other))
     }
   }
 
   for other in position.neighbors() {
-    if is_free(other) and district.contains(other) and former.contains(other) { return other }
+    if is_free(other) and is_within(other, boundary, former) { return other }
   }
 
-  district.find_corner(other => {
-    other != position and is_free(other) and district.contains(other) and former.contains(other)
-  })
+  boundary.find_corner(
+    other => other != position and is_free(other) and is_within(other, boundary, former)
+  )
+}
+
+fn is_within(point: Point, boundary: Polygon, former: read Polygon?) -> Bool {
+  boundary.contains(point) and if former is some(it) { it.contains(point) } else { true }
 }
 
 // One contractor's grants, which are read once and then tested against many points.
@@ -89,15 +60,27 @@ fn Holding.covers(self, point: Point, now: Moment) -> Bool {
   @grants.any(grant => grant.covers(point, now))
 }
 
-fn Holding.pins(self, position: Point, district: Polygon, former: Polygon, now: Moment) -> Bool {
+fn Holding.pins(
+  self,
+  position: Point,
+  boundary: Polygon,
+  now: Moment,
+  former: read Polygon? = none,
+) -> Bool {
+  claim result == is_pinned_at(position, boundary, former, point => @covers(point, now))
   claim every boundaries: Boundaries {
     if @is_from(boundaries) {
-      result == is_pinned_at(boundaries, @contractor, position, district, former, now)
+      result == is_pinned_at(
+        position,
+        boundary,
+        former,
+        point => boundaries.have_granted(@contractor, point, now),
+      )
     }
   }
 
   not @covers(position, now)
-    and find_alternative(position, district, former, other => not @covers(other, now)) is none
+    and find_alternative(position, boundary, former, other => not @covers(other, now)) is none
 }
 
 pub fn all_holdings(state: State) -> List<Holding> {
@@ -111,31 +94,6 @@ pub spec fn are_all_holdings(holdings: [Holding], state: State) -> Bool {
     (state.contractors.row(contractor) is not none)
       == any holding in holdings { holding.contractor == contractor }
   }
-}
-
-// Whether the change is a grant or a renewal that would pin a borehole that isn't pinned already.
-pub spec fn would_pin(state: State, change: Change, now: Moment) -> Bool {
-  change is :grant(_) | :set_expiry(_) and any contractor: Text, id: Id {
-    would_be_pinned(state, change, contractor, id, now)
-      and not is_pinned(state.survey, state.boundaries, contractor, id, now)
-  }
-}
-
-spec fn would_be_pinned(
-  state: State,
-  change: Change,
-  contractor: Str,
-  id: Id,
-  now: Moment,
-) -> Bool {
-  state.survey.stored(id) is some(borehole)
-    and state.survey.districts.row(borehole.district) is some(home)
-    and not state.boundaries.would_grant(change, contractor, borehole.position, now)
-    and every other: Point {
-      if is_candidate(other, borehole.position, home.boundary) {
-        state.boundaries.would_grant(change, contractor, other, now)
-      }
-    }
 }
 
 // Refuses a grant or a renewal that would pin a borehole. `changed` is what the change makes of the
@@ -172,76 +130,43 @@ pub fn check_change(
     // An alternative may be a distant corner, so it's the district that has to be within reach.
     is_newly_pinned = state.survey.districts.read(site.district, home => {
       reach.overlaps(home.boundary.bounds)
-        and after.pins(site.position, home.boundary, home.boundary, now)
-        and not before.pins(site.position, home.boundary, home.boundary, now)
+        and after.pins(site.position, home.boundary, now)
+        and not before.pins(site.position, home.boundary, now)
     })
 
     if is_newly_pinned is some(true) { fail would_reveal(state, site.id, [contractor]) }
   }
 }
 
-// Whether the borehole would be pinned at this position for someone with no grants, or for a
-// contractor for whom it isn't pinned there already.
-pub spec fn would_pin_at(
-  state: State,
-  id: Id,
-  position: Point,
-  district: Polygon,
-  former: Polygon,
-  now: Moment,
-) -> Bool {
-  has_no_candidate = every other: Point {
-    not (is_candidate(other, position, district) and former.contains(other))
-  }
-
-  has_no_candidate or any contractor: Text {
-    would_pin_for(state, contractor, id, position, district, former, now)
-  }
-}
-
-spec fn would_pin_for(
-  state: State,
-  contractor: Str,
-  id: Id,
-  position: Point,
-  district: Polygon,
-  former: Polygon,
-  now: Moment,
-) -> Bool {
-  state.contractors.row(contractor) is not none
-    and is_pinned_at(state.boundaries, contractor, position, district, former, now)
-    and not (state.survey.place_of(id) == some(position)
-      and is_pinned(state.survey, state.boundaries, contractor, id, now))
-}
-
-// Refuses a position, or a district's outline, that would pin the borehole. `holdings` may leave
-// out anyone who's known not to be concerned.
+// Refuses a position that would pin the borehole, in a district with this boundary. In a redraw,
+// `former` is the one that it replaces. `holdings` may leave out anyone who's known not to be
+// concerned.
 pub fn check_position(
   state: State,
   holdings: [Holding],
   id: Id,
   position: Point,
-  district: Polygon,
-  former: Polygon,
+  boundary: Polygon,
   now: Moment,
+  former: read Polygon? = none,
 ) {
   proved require every holding in holdings {
     holding.is_from(state.boundaries) and state.contractors.row(holding.contractor) is not none
   }
 
   proved require every contractor: Text {
-    if would_pin_for(state, contractor, id, position, district, former, now) {
+    if would_pin_for(state, contractor, id, position, boundary, former, now) {
       any holding in holdings { holding.contractor == contractor }
     }
   }
 
-  claim fails == would_pin_at(state, id, position, district, former, now)
+  claim fails == would_pin_at(state, id, position, boundary, former, now)
 
   // One alternative does for nearly everyone, which saves testing the outlines again for each.
-  spare = find_alternative(position, district, former, _ => true)
+  spare = find_alternative(position, boundary, former, _ => true)
   concerned = holdings.filter(holding => {
     not (spare is some(other) and not holding.covers(other, now))
-      and holding.pins(position, district, former, now)
+      and holding.pins(position, boundary, now, former)
       and not holding.already_pins(state.survey, id, position, now)
   })
 
@@ -273,22 +198,8 @@ spec fn Holding.is_newly_pinned(
   former: Polygon,
   now: Moment,
 ) -> Bool {
-  @is_pinned_at(position, boundary, former, now)
-    and not @is_pinned_at(position, former, former, now)
-}
-
-// This is `is_pinned_at` in terms of a holding, which outlasts the boundaries that it was read
-// from.
-spec fn Holding.is_pinned_at(
-  self,
-  position: Point,
-  district: Polygon,
-  former: Polygon,
-  now: Moment,
-) -> Bool {
-  not @covers(position, now) and every other: Point {
-    if is_candidate(other, position, district) and former.contains(other) { @covers(other, now) }
-  }
+  is_pinned_at(position, boundary, some(former), point => @covers(point, now))
+    and not is_pinned_at(position, former, none, point => @covers(point, now))
 }
 
 // Whether what was found still goes for these outlines and this holding.
@@ -328,11 +239,7 @@ pub fn check_redraw(
     }
   }
 
-  claim (result.0 is not none) == any id: Id {
-    state.survey.stored(id) is some(borehole)
-      and borehole.district == district
-      and would_pin_at(state, id, borehole.position, boundary, former, now)
-  }
+  claim (result.0 is not none) == would_redraw_pin(state, district, boundary, now)
 
   holdings = all_holdings(state)
   changed = holdings.filter(holding => {
@@ -340,12 +247,18 @@ pub fn check_redraw(
   })
 
   var positions = Set<Point>()
-  for site in state.survey.sites_in(boundary.bounds) {
+  sites = state.survey.sites_in(boundary.bounds)
+  for i, site in sites {
+    invariant every checked in sites[..i] {
+      checked.district != district
+        or not would_pin_at(state, checked.id, checked.position, boundary, former, now)
+    }
+
     if site.district != district { continue }
 
     is_cleared = earlier is some(it) and it.positions.has(site.position)
     due = if is_cleared { changed } else { holdings }
-    check_position(state, due, site.id, site.position, boundary, former, now) catch refusal {
+    check_position(state, due, site.id, site.position, boundary, now, former) catch refusal {
       return (refusal, Clearance { boundary, former, holdings, at: now, positions })
     }
 
@@ -367,9 +280,8 @@ fn Holding.already_pins(self, survey: Survey, id: Id, position: Point, now: Mome
 
   site = survey.site(id) else return false
   site.position == position
-    and survey.districts.read(site.district, home => {
-      @pins(position, home.boundary, home.boundary, now)
-    }) is some(true)
+    and survey.districts.read(site.district, home => { @pins(position, home.boundary, now) })
+      is some(true)
 }
 
 fn would_reveal(state: State, id: Id, contractors: [Text]) -> error.Error {

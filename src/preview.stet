@@ -9,7 +9,8 @@ import sha256
 import ./boundaries { Boundaries, Change }
 import ./grid { Point, Rectangle }
 import ./id { Id }
-import ./pins { would_pin }
+import ./pinning { would_pin }
+import ./pins
 import ./state { may_see, State }
 import ./survey { are_in_order, Site, Survey }
 

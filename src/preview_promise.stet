@@ -116,8 +116,8 @@ pub fn only_taking_ground_away_pins(
   proof_only(
     change is :trim(_) | :revoke(_) or every contractor: Text,
     id: Id {
-      if pins.is_pinned(state.survey, state.boundaries, contractor, id, now) {
-        pins.is_pinned(before.survey, before.boundaries, contractor, id, now)
+      if pinning.is_pinned(state.survey, state.boundaries, contractor, id, now) {
+        pinning.is_pinned(before.survey, before.boundaries, contractor, id, now)
       }
     },
   )

@@ -2,7 +2,8 @@
 import error
 import ./borehole { Borehole }
 import ./id { Id }
-import ./pins { are_all_holdings, Clearance, Holding, would_pin_at }
+import ./pinning { would_pin_at, would_redraw_pin }
+import ./pins { are_all_holdings, Clearance, Holding }
 import ./polygon { Polygon }
 import ./state { State }
 import ./survey { District }
@@ -19,12 +20,12 @@ pub fn put_borehole(
   claim succeeds
     == ((old state).survey.districts.row(borehole.district) is some(home)
       and home.boundary.contains(borehole.position)
-      and not would_pin_at(old state, id, borehole.position, home.boundary, home.boundary, now))
+      and not would_pin_at(old state, id, borehole.position, home.boundary, none, now))
 
   // The survey has its own refusals for a borehole that isn't in its district.
   if state.survey.districts.get(borehole.district) is some(District { boundary, .. })
       and boundary.contains(borehole.position) {
-    pins.check_position(state, holdings, id, borehole.position, boundary, boundary, now)
+    pins.check_position(state, holdings, id, borehole.position, boundary, now)
   }
 
   state.survey.put_borehole(id, borehole)
@@ -56,15 +57,6 @@ pub fn Drawing.caught_up(self, state: State, now: Moment) -> Drawing {
 pub fn put_district(edit state: State, drawing: Drawing, now: Moment) {
   if drawing.caught_up(state, now).refusal is some(reason) { fail reason }
   state.survey.put_district(drawing.id, drawing.district)
-}
-
-// Whether the new boundary would pin one of the district's boreholes.
-spec fn would_redraw_pin(state: State, district: Id, boundary: Polygon, now: Moment) -> Bool {
-  state.survey.districts.row(district) is some(former) and any id: Id {
-    state.survey.stored(id) is some(borehole)
-      and borehole.district == district
-      and would_pin_at(state, id, borehole.position, boundary, former.boundary, now)
-  }
 }
 
 // A boundary that leaves out a borehole passes here, since the survey has its own refusal for that.
