@@ -2,6 +2,7 @@
 import error
 import ./boundaries { Boundaries, Change }
 import ./grid { Point, Rectangle, whole_grid }
+import ./holding { all_holdings, find_alternative, Holding }
 import ./id { Id }
 import ./pinning {
   is_candidate, is_pinned, is_pinned_at, would_pin, would_pin_at, would_pin_for, would_redraw_pin,
@@ -10,91 +11,6 @@ import ./polygon { Polygon }
 import ./state { State }
 import ./survey { Survey }
 import ./license { Grant }
-
-// Returns an alternative to the position among the points that are free, if it has one.
-fn find_alternative(
-  position: Point,
-  boundary: Polygon,
-  former: read Polygon?,
-  is_free: pure fn(Point) -> Bool,
-) -> Point? {
-  claim if result is some(other) {
-    is_candidate(other, position, boundary, former) and is_free(other)
-  }
-
-  claim if result is none {
-    every other: Point {
-      not (is_candidate(other, position, boundary, former) and is_free(other))
-    }
-  }
-
-  for other in position.neighbors() {
-    if is_free(other) and is_within(other, boundary, former) { return other }
-  }
-
-  boundary.find_corner(
-    other => other != position and is_free(other) and is_within(other, boundary, former)
-  )
-}
-
-fn is_within(point: Point, boundary: Polygon, former: read Polygon?) -> Bool {
-  boundary.contains(point) and if former is some(it) { it.contains(point) } else { true }
-}
-
-// One contractor's grants, which are read once and then tested against many points.
-pub type Holding { contractor: Text, grants: List<Grant> }
-
-fn Holding.new(boundaries: Boundaries, contractor: Str) -> Holding {
-  claim result.contractor == contractor and result.is_from(boundaries)
-
-  Holding { contractor, grants: boundaries.grants_to(contractor) }
-}
-
-spec fn Holding.is_from(self, boundaries: Boundaries) -> Bool {
-  every point: Point, now: Moment {
-    @covers(point, now) == boundaries.have_granted(@contractor, point, now)
-  }
-}
-
-fn Holding.covers(self, point: Point, now: Moment) -> Bool {
-  @grants.any(grant => grant.covers(point, now))
-}
-
-fn Holding.pins(
-  self,
-  position: Point,
-  boundary: Polygon,
-  now: Moment,
-  former: read Polygon? = none,
-) -> Bool {
-  claim result == is_pinned_at(position, boundary, former, point => @covers(point, now))
-  claim every boundaries: Boundaries {
-    if @is_from(boundaries) {
-      result == is_pinned_at(
-        position,
-        boundary,
-        former,
-        point => boundaries.have_granted(@contractor, point, now),
-      )
-    }
-  }
-
-  not @covers(position, now)
-    and find_alternative(position, boundary, former, other => not @covers(other, now)) is none
-}
-
-pub fn all_holdings(state: State) -> List<Holding> {
-  claim are_all_holdings(result, state)
-
-  state.contractors.all().keys().map(contractor => Holding(state.boundaries, contractor))
-}
-
-pub spec fn are_all_holdings(holdings: [Holding], state: State) -> Bool {
-  (every holding in holdings { holding.is_from(state.boundaries) }) and every contractor: Text {
-    (state.contractors.row(contractor) is not none)
-      == any holding in holdings { holding.contractor == contractor }
-  }
-}
 
 // Refuses a grant or a renewal that would pin a borehole. `changed` is what the change makes of the
 // boundaries, and differs from them only within `reach`.
@@ -186,21 +102,10 @@ pub type Clearance {
   claim every position: Point {
     if @positions.has(position) {
       every holding in @holdings {
-        not holding.is_newly_pinned(position, @boundary, @former, @at)
+        not holding.is_pinned_by_redraw(position, @boundary, @former, @at)
       }
     }
   }
-
-spec fn Holding.is_newly_pinned(
-  self,
-  position: Point,
-  boundary: Polygon,
-  former: Polygon,
-  now: Moment,
-) -> Bool {
-  is_pinned_at(position, boundary, some(former), point => @covers(point, now))
-    and not is_pinned_at(position, former, none, point => @covers(point, now))
-}
 
 // Whether what was found still goes for these outlines and this holding.
 fn Clearance.applies(
@@ -212,14 +117,16 @@ fn Clearance.applies(
 ) -> Bool {
   claim if result {
     every position: Point {
-      if @positions.has(position) { not holding.is_newly_pinned(position, boundary, former, now) }
+      if @positions.has(position) {
+        not holding.is_pinned_by_redraw(position, boundary, former, now)
+      }
     }
   }
 
   @boundary == boundary
     and @former == former
     and @holdings.has(holding)
-    and holding.grants.all(grant => grant.is_live(@at) == grant.is_live(now))
+    and holding.is_same_at(@at, now)
 }
 
 // Checks each borehole of a district that's redrawn, until it finds one to refuse. Where `earlier`
@@ -266,22 +173,6 @@ pub fn check_redraw(
   }
 
   (none, Clearance { boundary, former, holdings, at: now, positions })
-}
-
-// Whether the survey has the borehole at this position, and it's pinned there.
-fn Holding.already_pins(self, survey: Survey, id: Id, position: Point, now: Moment) -> Bool {
-  claim every boundaries: Boundaries {
-    if @is_from(boundaries) {
-      result
-        == (survey.place_of(id) == some(position)
-          and is_pinned(survey, boundaries, @contractor, id, now))
-    }
-  }
-
-  site = survey.site(id) else return false
-  site.position == position
-    and survey.districts.read(site.district, home => { @pins(position, home.boundary, now) })
-      is some(true)
 }
 
 fn would_reveal(state: State, id: Id, contractors: [Text]) -> error.Error {

@@ -1,9 +1,10 @@
 // The one way by which a steward edits the survey. No edit may pin a borehole.
 import error
 import ./borehole { Borehole }
+import ./holding { are_all_holdings, Holding }
 import ./id { Id }
 import ./pinning { would_pin_at, would_redraw_pin }
-import ./pins { are_all_holdings, Clearance, Holding }
+import ./pins { Clearance }
 import ./polygon { Polygon }
 import ./state { State }
 import ./survey { District }

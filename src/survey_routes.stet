@@ -4,8 +4,8 @@ import json { Json }
 import server/http { Created, Request, Response, SignedIn, Staff }
 import server/verbs { Verbs }
 import ./borehole { Borehole, Record }
+import ./holding { all_holdings }
 import ./id { Id }
-import ./pins
 import ./polygon { Outline, Polygon }
 import ./state { database }
 import ./survey { District, Name }
@@ -94,7 +94,7 @@ data Added is Json { added: Int }
 // Adds all of the boreholes, or none. A refusal names the first one that's at fault.
 fn add_boreholes(steward: Staff<Text>, request: Request, new: NewBoreholes) -> Response {
   database.write(request, steward, (state, tx) => {
-    holdings = pins.all_holdings(state)
+    holdings = all_holdings(state)
     spec before = state.survey
     for i, record in new.boreholes {
       invariant state.survey.comes_from(before)
@@ -117,7 +117,7 @@ fn add_boreholes(steward: Staff<Text>, request: Request, new: NewBoreholes) -> R
 fn correct_borehole(steward: Staff<Text>, request: Request, id: Id, new: Borehole) -> Response {
   database.write(request, steward, (state, tx) => {
     if not state.survey.has_borehole(id) { fail error.not_found() }
-    survey_edits.put_borehole(edit state, id, new, pins.all_holdings(state), tx.now)
+    survey_edits.put_borehole(edit state, id, new, all_holdings(state), tx.now)
     http.empty(204)
   })
 }
