@@ -17,6 +17,6 @@ limits src/main.stet
   only src/access, src/survey_routes may use src/survey.Survey.record
   only src/survey_routes may use src/survey.Survey.page_of_records, src/survey.Survey.has_borehole
   only src/access may use src/survey.Survey.find
-  only src/preview, src/pins, src/survey_edits may use src/survey.Survey.sites_in
+  only src/preview, src/pins, src/redraw may use src/survey.Survey.sites_in
   only src/holding may use src/survey.Survey.site
   only src/access, src/state may use src/survey.Survey.position

@@ -1,16 +1,15 @@
-// The checks that stop a steward from pinning a borehole. src/pinning.stet says what that means.
+// The two checks that stop a steward from pinning a borehole: one of a change to a grant, and one
+// of a borehole's position. src/pinning.stet says what pinning means.
 import error
 import ./boundaries { Boundaries, Change }
 import ./grid { Point, Rectangle, whole_grid }
-import ./holding { all_holdings, find_alternative, Holding }
+import ./holding { find_alternative, Holding }
 import ./id { Id }
-import ./pinning {
-  is_candidate, is_pinned, is_pinned_at, would_pin, would_pin_at, would_pin_for, would_redraw_pin,
-}
+import ./pinning { would_pin, would_pin_at, would_pin_for }
 import ./polygon { Polygon }
 import ./state { State }
-import ./survey { Survey }
-import ./license { Grant }
+import ./survey
+import ./license
 
 // Refuses a grant or a renewal that would pin a borehole. `changed` is what the change makes of the
 // boundaries, and differs from them only within `reach`.
@@ -89,90 +88,6 @@ pub fn check_position(
   if spare is none or not concerned.is_empty() {
     fail would_reveal(state, id, concerned.map(holding => holding.contractor))
   }
-}
-
-// What the check of a redraw has found so far, so that another check needn't repeat it.
-pub type Clearance {
-  boundary: Polygon,
-  former: Polygon,
-  holdings: List<Holding>,
-  at: Moment,
-  positions: Set<Point>,
-}
-  claim every position: Point {
-    if @positions.has(position) {
-      every holding in @holdings {
-        not holding.is_pinned_by_redraw(position, @boundary, @former, @at)
-      }
-    }
-  }
-
-// Whether what was found still goes for these outlines and this holding.
-fn Clearance.applies(
-  self,
-  boundary: Polygon,
-  former: Polygon,
-  holding: Holding,
-  now: Moment,
-) -> Bool {
-  claim if result {
-    every position: Point {
-      if @positions.has(position) {
-        not holding.is_pinned_by_redraw(position, boundary, former, now)
-      }
-    }
-  }
-
-  @boundary == boundary
-    and @former == former
-    and @holdings.has(holding)
-    and holding.is_same_at(@at, now)
-}
-
-// Checks each borehole of a district that's redrawn, until it finds one to refuse. Where `earlier`
-// has cleared a position, that's tested only against the holdings that have changed since.
-pub fn check_redraw(
-  state: State,
-  district: Id,
-  boundary: Polygon,
-  former: Polygon,
-  earlier: Clearance?,
-  now: Moment,
-) -> (error.Error?, Clearance) {
-  proved require state.survey.districts.row(district)?.boundary == some(former)
-  proved require every id: Id {
-    if state.survey.stored(id) is some(borehole) and borehole.district == district {
-      boundary.bounds.contains(borehole.position)
-    }
-  }
-
-  claim (result.0 is not none) == would_redraw_pin(state, district, boundary, now)
-
-  holdings = all_holdings(state)
-  changed = holdings.filter(holding => {
-    not (earlier is some(it) and it.applies(boundary, former, holding, now))
-  })
-
-  var positions = Set<Point>()
-  sites = state.survey.sites_in(boundary.bounds)
-  for i, site in sites {
-    invariant every checked in sites[..i] {
-      checked.district != district
-        or not would_pin_at(state, checked.id, checked.position, boundary, former, now)
-    }
-
-    if site.district != district { continue }
-
-    is_cleared = earlier is some(it) and it.positions.has(site.position)
-    due = if is_cleared { changed } else { holdings }
-    check_position(state, due, site.id, site.position, boundary, now, former) catch refusal {
-      return (refusal, Clearance { boundary, former, holdings, at: now, positions })
-    }
-
-    positions.add(site.position)
-  }
-
-  (none, Clearance { boundary, former, holdings, at: now, positions })
 }
 
 fn would_reveal(state: State, id: Id, contractors: [Text]) -> error.Error {

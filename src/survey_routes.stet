@@ -7,6 +7,7 @@ import ./borehole { Borehole, Record }
 import ./holding { all_holdings }
 import ./id { Id }
 import ./polygon { Outline, Polygon }
+import ./redraw
 import ./state { database }
 import ./survey { District, Name }
 import ./survey_edits
@@ -48,25 +49,27 @@ data NewDistrict is Json { name: Name, boundary: Outline }
 
 fn put_district(steward: Staff<Text>, request: Request, id: Id, new: NewDistrict) -> Response {
   district = District { name: new.name, boundary: Polygon(new.boundary) }
-  drawing = review_drawing(request, id, district)
+  drawing = review_until_brief(request, id, district)
   database.write(request, steward, (state, tx) => {
     survey_edits.put_district(edit state, drawing, tx.now)
     http.empty(204)
   })
 }
 
+// A review that takes less than this leaves little to be checked while other writers wait.
+const brief_review = 500ms
+
 // Other writers wait while the store's change checks whatever was saved during the last review. So
 // this catches up until a review is brief, or is no briefer than the one before.
-fn review_drawing(request: Request, id: Id, district: District) -> survey_edits.Drawing {
-  var now = Clock.now(), before = forever
-  var drawing =
-    database.read(request, state => survey_edits.review_drawing(state, id, district, now))
+fn review_until_brief(request: Request, id: Id, district: District) -> redraw.Drawing {
+  var began_at = Clock.now(), previous_duration = forever
+  var drawing = database.read(request, state => redraw.review(state, id, district, began_at))
   loop {
-    took = Clock.now() - now
-    if took < 500ms or took >= before { return drawing }
+    duration = Clock.now() - began_at
+    if duration < brief_review or duration >= previous_duration { return drawing }
 
-    (now, before) = (Clock.now(), took)
-    drawing = database.read(request, state => drawing.caught_up(state, now))
+    (began_at, previous_duration) = (Clock.now(), duration)
+    drawing = database.read(request, state => drawing.caught_up(state, began_at))
   }
 }
 

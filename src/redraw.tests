@@ -5,6 +5,7 @@ import ./boundaries { NewGrant, Revocation }
 import ./grid { Coordinate }
 import ./samples { change_state, drill, start }
 import ./state { Contractor }
+import ./survey_edits { put_district }
 
 fn square(side: Coordinate) -> District {
   District { name: "E", boundary: Polygon([(0, 0), (side, 0), (side, side), (0, side)]) }
@@ -34,14 +35,14 @@ fn example_with_grant() -> State {
 }
 
 test "a redraw is refused for a grant that's made after its review" {
-  drawing = review_drawing(example(), "E", square(9), start)
+  drawing = review(example(), "E", square(9), start)
   var state = example_with_grant()
   expect put_district(edit state, drawing, start) fails error.Error { status: 409, .. }
 }
 
 test "a redraw isn't refused for a grant that expires after its review" {
   var state = example_with_grant()
-  drawing = review_drawing(state, "E", square(9), start)
+  drawing = review(state, "E", square(9), start)
   expect put_district(edit state, drawing, start + 999ms) fails error.Error { status: 409, .. }
   put_district(edit state, drawing, start + 1s)
   expect state.survey.districts.get("E") == square(9)
@@ -58,7 +59,7 @@ fn refusal_of(state: State, drawing: Drawing, now: Moment = start) -> Text {
 test "a redraw is judged by where each borehole is when it's saved" {
   var state = example_with_grant()
   drill(edit state, "E1", 5, 5)
-  var drawing = review_drawing(state, "E", square(9), start)
+  var drawing = review(state, "E", square(9), start)
   (id, catches_up) = (each("E0", "E1", "E2"), each(false, true))
   for (at, expected) in [
     (9, "would_reveal"),
@@ -82,7 +83,7 @@ test "a redraw is refused if a grant's expiry after its review leaves a borehole
   }
 
   change_state(edit state, draft => { _ = draft.boundaries.apply(:grant(brief), start) })
-  drawing = review_drawing(state, "E", square(9), start)
+  drawing = review(state, "E", square(9), start)
   expect refusal_of(state, drawing, start + 499ms) == "accepted"
   expect refusal_of(state, drawing, start + 500ms) == "would_reveal"
 }
@@ -90,10 +91,10 @@ test "a redraw is refused if a grant's expiry after its review leaves a borehole
 test "a redraw is judged against the outline that another has saved since its review" {
   var state = example()
   beyond = District { name: "E", boundary: Polygon([(9, 9), (20, 9), (20, 20), (9, 20)]) }
-  drawing = review_drawing(state, "E", beyond, start)
+  drawing = review(state, "E", beyond, start)
   expect refusal_of(state, drawing) == "accepted"
 
-  other = review_drawing(state, "E", square(9), start)
+  other = review(state, "E", square(9), start)
   change_state(edit state, draft => put_district(edit draft, other, start))
   expect refusal_of(state, drawing) == "would_reveal"
 }
@@ -109,7 +110,7 @@ test "saving a redraw doesn't repeat its review, whatever has changed since" {
     _ = state.boundaries.apply(:grant(grant), start)
   }
 
-  drawing = review_drawing(state, "E", square(25), start)
+  drawing = review(state, "E", square(25), start)
   (before, meanwhile) = (copy state, each("batch", "correction", "revocation", "expiry"))
   match meanwhile {
     "batch" => for i in 0..10 { drill(edit state, "new{i}", i, 20) }
