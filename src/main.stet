@@ -14,6 +14,7 @@ import server/saved_state
 import ./accounts
 import ./boundary_routes
 import ./license_routes
+import ./pinning_promise
 import ./privacy
 import ./search
 import ./state { database, steward_role }

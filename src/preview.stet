@@ -1,6 +1,6 @@
-// What a boundary change would do to each contractor. A change is made only through `commit`, for a
-// steward who shows that they were given that list.
-part preview_promise
+// The lists of what a boundary change would do to each contractor. The parts of this module have
+// their specs and their fingerprint, and make the change once a steward approves it.
+part preview_specs, preview_fingerprint, preview_approval, preview_promise
 
 import codec
 import error
@@ -81,58 +81,6 @@ pub fn preview(state: State, change: Change, now: Moment) -> Preview {
   contractors = impacts(state, changed, reach, now)
   fingerprint = fingerprint_of(change, state.boundaries.times_ended(change), contractors)
   Preview { contractors, fingerprint }
-}
-
-spec fn names_no_stranger(state: State, change: Change) -> Bool {
-  if change.contractor() is some(named) { state.contractors.row(named) is not none } else { true }
-}
-
-spec fn has_gain(listed: [Impact], contractor: Str, id: Id) -> Bool {
-  any impact in listed {
-    impact.contractor == contractor and any entry in impact.gains { entry.borehole == id }
-  }
-}
-
-spec fn has_loss(listed: [Impact], contractor: Str, id: Id) -> Bool {
-  any impact in listed {
-    impact.contractor == contractor and any entry in impact.losses { entry.borehole == id }
-  }
-}
-
-spec fn has_loss_at_expiry(listed: [Impact], contractor: Str, id: Id) -> Bool {
-  any impact in listed {
-    impact.contractor == contractor
-      and any entry in impact.losses_at_expiry { entry.borehole == id }
-  }
-}
-
-// Whether each contractor comes once, in order and by their own name, with something to list.
-spec fn is_well_formed(listed: [Impact], state: State) -> Bool {
-  are_by_contractor(listed) and every impact in listed {
-    state.contractors.row(impact.contractor)?.name == impact.name
-      and impact.gains.size + impact.losses.size + impact.losses_at_expiry.size > 0
-      and are_well_formed(impact.gains, state, impact.contractor)
-      and are_well_formed(impact.losses, state, impact.contractor)
-      and are_well_formed(impact.losses_at_expiry, state, impact.contractor)
-  }
-}
-
-spec fn are_by_contractor(listed: [Impact]) -> Bool {
-  every j in 0..listed.size {
-    every i in 0..j { listed[i].contractor < listed[j].contractor }
-  }
-}
-
-// Whether each borehole comes once and in order, and has the contractor's own marks.
-spec fn are_well_formed(entries: [Entry], state: State, contractor: Str) -> Bool {
-  is_in_order = every j in 0..entries.size {
-    every i in 0..j { entries[i].borehole < entries[j].borehole }
-  }
-
-  is_in_order and every entry in entries {
-    entry.downloaded == (state.downloads.row((contractor, entry.borehole)) is not none)
-      and entry.located == state.has_located(contractor, entry.borehole)
-  }
 }
 
 // Compares the boundaries with `changed`, which differ from them only within `reach`.
@@ -249,127 +197,4 @@ fn entries(
 fn entry_for(state: State, contractor: Str, id: Id) -> Entry {
   downloaded = state.downloads.has((contractor, id))
   Entry { borehole: id, downloaded, located: downloaded or state.looks.has((contractor, id)) }
-}
-
-// Whether the sites are real, and include each borehole that the contractor may see under
-// `these` boundaries and not under `those`.
-spec fn has_every_difference(
-  sites: [Site],
-  survey: Survey,
-  these: Boundaries,
-  those: Boundaries,
-  contractor: Str,
-  now: Moment,
-) -> Bool {
-  (every site in sites { survey.place_of(site.id) == some(site.position) }) and every id: Id {
-    if may_see(survey, these, contractor, id, now)
-        and not may_see(survey, those, contractor, id, now) {
-      any site in sites { site.id == id }
-    }
-  }
-}
-
-// Whether the entries are exactly the boreholes that the contractor may see under `these`
-// boundaries and not under `those`.
-spec fn lists(
-  listed: [Entry],
-  state: State,
-  these: Boundaries,
-  those: Boundaries,
-  contractor: Str,
-  now: Moment,
-) -> Bool {
-  every id: Id {
-    (any entry in listed { entry.borehole == id })
-      == (may_see(state.survey, these, contractor, id, now)
-        and not may_see(state.survey, those, contractor, id, now))
-  }
-}
-
-// Whether the entries are exactly the boreholes that the contractor may see both now and under
-// `changed`, and that `changed` takes from them at some other moment.
-spec fn lists_cut_short(
-  listed: [Entry],
-  state: State,
-  changed: Boundaries,
-  contractor: Str,
-  now: Moment,
-) -> Bool {
-  every id: Id {
-    (any entry in listed { entry.borehole == id })
-      == (may_see(state.survey, state.boundaries, contractor, id, now)
-        and may_see(state.survey, changed, contractor, id, now)
-        and any at: Moment {
-          may_see(state.survey, state.boundaries, contractor, id, at)
-            and not may_see(state.survey, changed, contractor, id, at)
-        })
-  }
-}
-
-// Raising `times_ended` ends every fingerprint that was issued for the change until then.
-// This leaves out what's been downloaded or located, or a contractor could hold off a change by
-// asking for one more record after each preview.
-fn fingerprint_of(change: Change, times_ended: Int, contractors: [Impact]) -> Text {
-  var hash = sha256.Sha256()
-  hash.add(json.encode((change, times_ended)))
-  for impact in contractors {
-    gains = impact.gains.map(entry => entry.borehole)
-    losses = impact.losses.map(entry => entry.borehole)
-    losses_at_expiry = impact.losses_at_expiry.map(entry => entry.borehole)
-    hash.add(json.encode((impact.contractor, gains, losses, losses_at_expiry)))
-  }
-
-  codec.hex(hash.digest())
-}
-
-// Whether a steward's fingerprint was still right at one revision and time. Finding that out can
-// take longer than other writers should wait, so it's done before the store's change begins.
-pub type Review { change: Change, revision: Int, at: Moment, verdict: Verdict }
-type Verdict = as_listed | different | refused(error.Error)
-
-pub fn review(state: State, change: Change, fingerprint: Str, now: Moment) -> Review {
-  claim result.change == change and result.revision == state.revision and result.at == now
-  claim (result.verdict is :as_listed)
-    == (preview(state, change, now) returns listed and listed.fingerprint == fingerprint)
-
-  // A refusal is put off until `commit`. A retry of a change that was already made would otherwise
-  // be refused here, before its idempotency key had been looked at.
-  verdict: Verdict = {
-    if preview(state, change, now).fingerprint == fingerprint { :as_listed } else { :different }
-  } catch refusal {
-    :refused(refusal)
-  }
-
-  Review { change, revision: state.revision, at: now, verdict }
-}
-
-// Makes the change, unless its list may differ from the one that the steward was given.
-pub fn commit(edit state: State, reviewed: Review, now: Moment) {
-  claim succeeds
-    == (reviewed.verdict is :as_listed
-      and reviewed.revision == old state.revision
-      and (old state.boundaries).have_same_live_grants(reviewed.at, now)
-      and (old state.boundaries).accept(reviewed.change, now))
-  claim if fails { identical(state, old state) }
-  claim identical(state.survey, old state.survey)
-  claim if succeeds {
-    state.boundaries.times_ended(reviewed.change)
-      == (old state.boundaries).times_ended(reviewed.change) + 1
-  }
-
-  claim if succeeds {
-    every contractor: Text, point: Point, at: Moment {
-      state.boundaries.allow(contractor, point, at)
-        == (old state.boundaries).would_allow(reviewed.change, contractor, point, at)
-    }
-  }
-
-  if reviewed.verdict is :refused(refusal) { fail refusal }
-
-  is_current = state.is_unchanged_since(reviewed.revision, reviewed.at, now)
-  if reviewed.verdict is :different or not is_current {
-    fail error.conflict("that preview is out of date, so get a new one", code: "stale_preview")
-  }
-
-  _ = state.boundaries.apply(reviewed.change, now)
 }

@@ -99,30 +99,6 @@ pub fn commit_takes_only_what_was_listed(
   )
 }
 
-// Of the six changes, only a trim or a revocation can newly pin a borehole.
-pub fn only_taking_ground_away_pins(
-  edit state: State,
-  change: Change,
-  fingerprint: Str,
-  now: Moment,
-) -> ProofOnly<Bool> fails nothing {
-  claim result
-
-  before = copy state
-  commit(edit state, review(state, change, fingerprint, now), now) catch _ {
-    return proof_only(true)
-  }
-
-  proof_only(
-    change is :trim(_) | :revoke(_) or every contractor: Text,
-    id: Id {
-      if pinning.is_pinned(state.survey, state.boundaries, contractor, id, now) {
-        pinning.is_pinned(before.survey, before.boundaries, contractor, id, now)
-      }
-    },
-  )
-}
-
 // A preview's own fingerprint is accepted, if nothing has happened since.
 pub fn current_preview_is_accepted(edit state: State, change: Change, now: Moment) -> Bool
     fails nothing {

@@ -1,6 +1,7 @@
 // What the tests that work on a `State` directly, with no server, share.
 import time
 import ./borehole { Borehole, Layer }
+import ./boundaries { Change, NewPatch }
 import ./grid { Coordinate, Point }
 import ./id { Id }
 import ./state { State }
@@ -12,6 +13,8 @@ pub fn borehole_at(x: Coordinate, y: Coordinate) -> Borehole {
   layers: List<Layer> = [Layer { soil: :clay, bottom_cm: 100 }]
   Borehole { district: "E", position: Point { x, y }, drilled_on: time.date(start), layers }
 }
+
+pub fn patch(id: Id) -> Change { :withdraw(NewPatch { id, area: [(0, 0), (9, 0), (0, 9)] }) }
 
 // Edits the state as the store would, which counts the revision.
 pub fn change_state<E>(edit state: State, make_edit: fn(edit State) fails E) {
