@@ -45,6 +45,9 @@ pub fn License.ends_before(self, other: License, point: Point, now: Moment) -> B
       and other.covers(point, now)
       and any at: Moment { other.covers(point, at) and not @covers(point, at) })
 
+  // A grant covers a point at every moment before its expiry, and patches never expire. So this
+  // license first lacks the point at `end`, and the other outlasts it just if it has the point
+  // then.
   end = @granted_until(point, now)
   now < end and other.covers(point, end) and @covers(point, now)
 }
@@ -60,6 +63,8 @@ fn License.granted_until(self, point: Point, now: Moment) -> Moment {
 
   var end = now
   for grant in @grants {
+    // A grant that's still live at `end` expires later. One that isn't couldn't raise `end`, and
+    // this skips it without testing its outlines.
     if grant.covers(point, end) { end = grant.expires_at }
   }
 

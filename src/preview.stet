@@ -153,44 +153,36 @@ fn impact_on(
 
   (before, after) = (state.boundaries.license(contractor), changed.license(contractor))
   var impact = Impact { contractor, name, gains: [], losses: [], losses_at_expiry: [] }
+
+  // Many changes are to one contractor's ground, and the others' lists need no borehole tested.
   if before == after { return impact }
 
-  had = sites.map(site => before.covers(site.position, now))
-  has = sites.map(site => after.covers(site.position, now))
-  impact.gains = entries(state, contractor, sites, i => has[i] and not had[i])
-  impact.losses = entries(state, contractor, sites, i => had[i] and not has[i])
-  if before.grants != after.grants {
-    impact.losses_at_expiry = entries(
-      state,
-      contractor,
-      sites,
-      i => has[i] and after.ends_before(before, sites[i].position, now),
-    )
+  // A patch never expires, so only a change to the grants can bring a loss forward.
+  may_end_sooner = before.grants != after.grants
+  for i, site in sites {
+    invariant lists_up_to(i, impact.gains, sites, state, contractor, point => {
+      not before.covers(point, now) and after.covers(point, now)
+    })
+
+    invariant lists_up_to(i, impact.losses, sites, state, contractor, point => {
+      before.covers(point, now) and not after.covers(point, now)
+    })
+
+    invariant lists_up_to(i, impact.losses_at_expiry, sites, state, contractor, point => {
+      may_end_sooner and after.ends_before(before, point, now)
+    })
+
+    match (before.covers(site.position, now), after.covers(site.position, now)) {
+      (false, true) => impact.gains.push(entry_for(state, contractor, site.id))
+      (true, false) => impact.losses.push(entry_for(state, contractor, site.id))
+      (true, true) => if may_end_sooner and after.ends_before(before, site.position, now) {
+        impact.losses_at_expiry.push(entry_for(state, contractor, site.id))
+      }
+      (false, false) => {}
+    }
   }
 
   impact
-}
-
-// Lists the sites at the chosen indexes.
-fn entries(
-  state: State,
-  contractor: Str,
-  sites: [Site],
-  is_listed: pure fn(Size) -> Bool,
-) -> List<Entry> {
-  proved require are_in_order(sites)
-  claim are_well_formed(result, state, contractor)
-  claim every id: Id {
-    (any entry in result { entry.borehole == id })
-      == any i, site in sites { site.id == id and is_listed(i) }
-  }
-
-  var listed = List<Entry>()
-  for i, site in sites {
-    if is_listed(i) { listed.push(entry_for(state, contractor, site.id)) }
-  }
-
-  listed
 }
 
 // A full record has the position too, so what's downloaded is located with no look.

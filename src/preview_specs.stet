@@ -53,6 +53,22 @@ spec fn are_well_formed(entries: [Entry], state: State, contractor: Str) -> Bool
   }
 }
 
+// Whether the entries are well formed, and are exactly those of the first `count` sites that
+// belong.
+spec fn lists_up_to(
+  count: Int,
+  entries: [Entry],
+  sites: [Site],
+  state: State,
+  contractor: Str,
+  belongs: fn(Point) -> Bool,
+) -> Bool {
+  are_well_formed(entries, state, contractor) and every id: Id {
+    (any entry in entries { entry.borehole == id })
+      == any i, site in sites { i < count and site.id == id and belongs(site.position) }
+  }
+}
+
 // Whether the sites are real, and include each borehole that the contractor may see under
 // `these` boundaries and not under `those`.
 spec fn has_every_difference(
