@@ -6,6 +6,7 @@ import ./borehole { Record, Sighting }
 import ./criteria { any_borehole, Criteria }
 import ./grid { Point }
 import ./id { Id }
+import ./order { are_rising }
 import ./state { Marks, may_see, State }
 import ./tally { Summary }
 
@@ -39,12 +40,6 @@ pub fn look_up(state: State, contractor: Str, wanted: Search, now: Moment) -> Pa
   next: Id? = if ids.size > limit { ids[limit - 1] } else { none }
   ids.truncate(limit)
   Page { ids, next, districts: state.survey.summaries(criteria.shape.bounds()) }
-}
-
-pub spec fn are_rising(ids: [Id]) -> Bool {
-  every j in 0..ids.size {
-    every i in 0..j { ids[i] < ids[j] }
-  }
 }
 
 // Whether the borehole is a match that belongs on this page or a later one.
@@ -86,7 +81,7 @@ fn find(
   }
 
   // The ids rise, so none comes twice, on this page or across pages.
-  claim every i in 1..result.size { result[i - 1] < result[i] }
+  claim are_rising(result)
   claim if after is some(last) {
     every id in result { last < id }
   }

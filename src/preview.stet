@@ -9,10 +9,11 @@ import sha256
 import ./boundaries { Boundaries, Change }
 import ./grid { Point, Rectangle }
 import ./id { Id }
+import ./order { are_rising_by }
 import ./pinning { would_pin }
 import ./pins
 import ./state { may_see, State }
-import ./survey { are_in_order, Site, Survey }
+import ./survey { Site, Survey }
 
 pub data Entry { borehole: Id, downloaded: Bool, located: Bool }
 
@@ -120,6 +121,12 @@ fn impacts(state: State, changed: Boundaries, reach: Rectangle, now: Moment) -> 
     impact_on(contractor, account.name, state, changed, sites, now)
   })
 
+  prove every contractor: Text {
+    if state.contractors.row(contractor) is not none {
+      any impact in all { impact.contractor == contractor }
+    }
+  }
+
   prove are_by_contractor(all)
   proof filter_keeps_order(all)
   all.filter(impact => not impact.is_empty())
@@ -138,7 +145,7 @@ fn impact_on(
   sites: [Site],
   now: Moment,
 ) -> Impact {
-  proved require are_in_order(sites) and every at: Moment {
+  proved require are_rising_by(sites, site => site.id) and every at: Moment {
     has_every_difference(sites, state.survey, changed, state.boundaries, contractor, at)
       and has_every_difference(sites, state.survey, state.boundaries, changed, contractor, at)
   }

@@ -36,18 +36,12 @@ spec fn is_well_formed(listed: [Impact], state: State) -> Bool {
 }
 
 spec fn are_by_contractor(listed: [Impact]) -> Bool {
-  every j in 0..listed.size {
-    every i in 0..j { listed[i].contractor < listed[j].contractor }
-  }
+  are_rising_by(listed, impact => impact.contractor)
 }
 
 // Whether each borehole comes once and in order, and has the contractor's own marks.
 spec fn are_well_formed(entries: [Entry], state: State, contractor: Str) -> Bool {
-  is_in_order = every j in 0..entries.size {
-    every i in 0..j { entries[i].borehole < entries[j].borehole }
-  }
-
-  is_in_order and every entry in entries {
+  are_rising_by(entries, entry => entry.borehole) and every entry in entries {
     entry.downloaded == (state.downloads.row((contractor, entry.borehole)) is not none)
       and entry.located == state.has_located(contractor, entry.borehole)
   }

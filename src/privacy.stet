@@ -1,11 +1,12 @@
 // Proves that what a contractor is sent doesn't depend on where in its district an unlicensed
 // borehole is. Nothing calls this code. README.md says where the proof stops.
 import server/saved_state { Tx }
-import ./access { are_rising, is_match, is_wanted, Search }
+import ./access { is_match, is_wanted, Search }
 import ./borehole { Borehole }
 import ./criteria { Criteria }
 import ./grid { Point }
 import ./id { Id }
+import ./order { are_rising }
 import ./state { may_see, State }
 import ./survey { District }
 

@@ -5,6 +5,7 @@ import server/store
 import ./borehole { Borehole, Record }
 import ./grid { Point, Rectangle }
 import ./id { Id }
+import ./order { are_rising_by }
 import ./polygon { Polygon }
 import ./tally { Summary, Tally }
 
@@ -104,15 +105,9 @@ pub spec fn Survey.differs_only_in_positions(self, other: Survey) -> Bool {
 
 pub data Site { id: Id, district: Id, position: Point }
 
-pub spec fn are_in_order(sites: [Site]) -> Bool {
-  every j in 0..sites.size {
-    every i in 0..j { sites[i].id < sites[j].id }
-  }
-}
-
 // Where each borehole in the rectangle is, in the order of their ids.
 pub fn Survey.sites_in(self, rectangle: Rectangle) -> List<Site> {
-  claim are_in_order(result)
+  claim are_rising_by(result, site => site.id)
   claim every site in result { @place_of(site.id) == some(site.position) }
   claim every site in result { @stored(site.id)?.district == some(site.district) }
   claim every id: Id {
