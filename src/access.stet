@@ -10,8 +10,8 @@ import ./order { are_rising }
 import ./state { Marks, may_see, State }
 import ./tally { Summary }
 
-pub type PageSize = Int where 1 <= it <= 200
-pub data Search { criteria: Criteria, after: Id?, limit: PageSize }
+pub type SearchPageSize = Int where 1 <= it <= 200
+pub data Search { criteria: Criteria, after: Id?, limit: SearchPageSize }
 
 // All of a search's reply, except that it has ids in place of records.
 pub data Page { ids: List<Id>, next: Id?, districts: List<Summary> }

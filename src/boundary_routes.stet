@@ -1,11 +1,12 @@
-// The routes by which stewards change boundaries, and the lists of what has been downloaded.
+// The routes by which stewards change the boundaries, and those that show them as they stand.
 import error
 import json { Json }
 import server/http { Request, Response, SignedIn, Staff }
 import server/verbs { Verbs }
-import ./access
 import ./boundaries { Change }
 import ./id { Id }
+import ./license { Grant }
+import ./polygon { Outline }
 import ./preview { Preview }
 import ./state { database }
 
@@ -17,8 +18,9 @@ pub fn add_routes(edit router: http.Router<Text>) {
     group.write("POST /changes", make_change)
   })
 
-  router.read("GET /contractors/:id/downloads", list_downloads)
-  router.read("GET /me/downloads", list_own_downloads)
+  router.read("GET /me/grants", list_own_grants)
+  router.read("GET /contractors/:id/grants", list_grants)
+  router.read("GET /patches", list_patches)
 }
 
 data Proposal is Json { change: Change }
@@ -42,36 +44,44 @@ fn make_change(steward: Staff<Text>, request: Request, approval: Approval) -> Re
   })
 }
 
-type PageSize = Int where 1 <= it <= 1_000
-data Wanted is http.Query { from: Text = "", limit: PageSize = 1_000 }
+data GrantReply { id: Id, area: Outline, trims: List<Outline>, expires_at: Moment, expired: Bool }
+data GrantList is Json { grants: List<GrantReply> }
 
-data Download { borehole: Id, first_at: Moment, still_licensed: Bool }
-data DownloadList { downloads: List<Download>, next: Text? }
-DownloadList is Json { writes_null = true }
+fn list_own_grants(caller: SignedIn<Text>, request: Request) -> GrantList {
+  now = Clock.now()
+  database.read(request, state => grant_list(state.boundaries.grants_of(caller.id), now))
+}
 
-fn list_downloads(_: Staff<Text>, request: Request, id: Str, wanted: Wanted) -> DownloadList {
+fn list_grants(_: Staff<Text>, request: Request, id: Str) -> GrantList {
   now = Clock.now()
   database.read(request, state => {
     if not state.contractors.has(id) { fail error.not_found() }
-
-    page = access.list_downloads(state, id, wanted.from, wanted.limit, now)
-    downloads = page.items.map(it => {
-      Download { borehole: it.borehole, first_at: it.first_at, still_licensed: it.still_licensed }
-    })
-
-    DownloadList { downloads, next: page.next }
+    grant_list(state.boundaries.grants_of(id), now)
   })
 }
 
-data OwnDownloadList { downloads: List<access.Download>, next: Text? }
-OwnDownloadList is Json { writes_null = true }
+fn grant_list(grants: [(Id, Grant)], now: Moment) -> GrantList {
+  GrantList {
+    grants: grants.map(((id, grant)) => GrantReply {
+      id,
+      area: grant.area.outline(),
+      trims: grant.trims.map(trim => trim.outline()),
+      expires_at: grant.expires_at,
+      expired: not grant.is_live(now),
+    }),
+  }
+}
 
-fn list_own_downloads(caller: SignedIn<Text>, request: Request, wanted: Wanted) -> OwnDownloadList {
-  // The clock is read second, so a grant can't show a correction that was made after it expired.
-  state = database.state()
-  now = Clock.now()
-  request.compute(() => {
-    page = access.list_downloads(state, caller.id, wanted.from, wanted.limit, now)
-    OwnDownloadList { downloads: page.items, next: page.next }
+data PatchReply { id: Id, contractor: Text?, area: Outline }
+data PatchList is Json { patches: List<PatchReply> }
+
+// This is only for stewards, since a patch that's drawn around a borehole shows where it is.
+fn list_patches(_: Staff<Text>, request: Request) -> PatchList {
+  database.read(request, state => {
+    patches = state.boundaries.patches.all().to_list().map(((id, patch)) => {
+      PatchReply { id, contractor: patch.contractor, area: patch.area.outline() }
+    })
+
+    PatchList { patches }
   })
 }

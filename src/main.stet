@@ -13,7 +13,7 @@ import server/members
 import server/saved_state
 import ./accounts
 import ./boundary_routes
-import ./license_routes
+import ./download_list_routes
 import ./pinning_promise
 import ./privacy
 import ./search
@@ -27,7 +27,7 @@ fn add_routes(edit router: http.Router<Text>) {
   accounts.add_routes(edit router)
   survey_routes.add_routes(edit router)
   boundary_routes.add_routes(edit router)
-  license_routes.add_routes(edit router)
+  download_list_routes.add_routes(edit router)
   search.add_routes(edit router)
   router.health("/healthz", () => true)
 }

@@ -7,7 +7,7 @@ import time
 import server/http { Request, SignedIn }
 import server/rules
 import server/verbs { Verbs }
-import ./access { Delivery, Page, PageSize, Search }
+import ./access { Delivery, Page, Search, SearchPageSize }
 import ./borehole { Depth, Record, Sighting, Soil }
 import ./corridor { Corridor, Line }
 import ./criteria { any_borehole, Criteria }
@@ -41,7 +41,7 @@ data SearchBody is Json {
   soils: Soils? = none,
   drilled_since: time.Date? = none,
   after: Id? = none,
-  limit: PageSize = 100,
+  limit: SearchPageSize = 100,
 }
 
 fn SearchBody.to_search(self) -> Search {

@@ -73,15 +73,15 @@ fn review_until_brief(request: Request, id: Id, district: District) -> redraw.Dr
   }
 }
 
-type PageSize = Int where 1 <= it <= 500
-data Wanted is http.Query { from: Text = "", limit: PageSize = 100 }
+type BoreholePageSize = Int where 1 <= it <= 500
+data BoreholeQuery is http.Query { from: Text = "", limit: BoreholePageSize = 100 }
 
 data RecordList { boreholes: List<Record>, next: Text? }
 RecordList is Json { writes_null = true }
 
-fn list_boreholes(_: Staff<Text>, request: Request, wanted: Wanted) -> RecordList {
+fn list_boreholes(_: Staff<Text>, request: Request, query: BoreholeQuery) -> RecordList {
   database.read(request, state => {
-    page = state.survey.page_of_records(wanted.from, wanted.limit)
+    page = state.survey.page_of_records(query.from, query.limit)
     RecordList { boreholes: page.items, next: page.next }
   })
 }
