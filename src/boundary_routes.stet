@@ -13,6 +13,8 @@ import ./state { database }
 pub fn add_routes(edit router: http.Router<Text>) {
   // A change for every contractor in the whole city takes seconds to list, or longer under load.
   // It has millions of entries, which is too many for a request's usual memory limit.
+  // Only `time_limit` is a total. `cpu` limits each stretch of computing that keeps other tasks
+  // from running.
   router.with(http.Options { time_limit: 5m, cpu: 60s, memory: 4 << 30 }, group => {
     group.read("POST /changes/preview", preview_change)
     group.write("POST /changes", make_change)

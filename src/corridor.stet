@@ -1,5 +1,5 @@
 // The ground within some distance of a line. Its ends and bends are round.
-import ./grid { Coordinate, Distance, Edge, Point, Rectangle }
+import ./grid { bounds_of, Coordinate, Distance, Edge, Point, Rectangle }
 
 // A line's points as [x, y] pairs, joined in order. It may repeat points or cross itself.
 pub type Line = List<(Coordinate, Coordinate)>
@@ -29,11 +29,7 @@ pub fn Corridor.new(line: Line, within: Distance) -> Corridor {
 
   points = line.map(((x, y)) => Point { x, y })
   edges = List.filled_by(points.size, i => Edge { start: points[max(i - 1, 0)], end: points[i] })
-
-  var bounds = points[0].bounds()
-  for point in points { bounds = bounds.including(point) }
-
-  Corridor { edges, within, bounds: bounds.widened(within) }
+  Corridor { edges, within, bounds: bounds_of(points).widened(within) }
 }
 
 spec fn joining(start: (Coordinate, Coordinate), end: (Coordinate, Coordinate)) -> Edge {

@@ -62,6 +62,17 @@ pub fn Rectangle.widened(self, margin: Distance) -> Rectangle {
 
 pub fn Point.bounds(self) -> Rectangle { Rectangle { min_x: @x, min_y: @y, max_x: @x, max_y: @y } }
 
+// Returns the smallest rectangle that holds all of the points.
+pub fn bounds_of(points: [Point]) -> Rectangle {
+  require points.size >= 1
+  claim every point in points { result.contains(point) }
+
+  var bounds = points[0].bounds()
+  for point in points { bounds = bounds.including(point) }
+
+  bounds
+}
+
 // The eight points around this one, or fewer at the edge of the grid.
 pub fn Point.neighbors(self) -> List<Point> {
   claim every other: Point {

@@ -1,7 +1,7 @@
 // Polygons on the grid. A polygon includes its boundary.
 import error
 import server/store
-import ./grid { Coordinate, Edge, Point, Rectangle }
+import ./grid { bounds_of, Coordinate, Edge, Point, Rectangle }
 
 const max_corners = 1_000
 
@@ -32,16 +32,6 @@ fn runs_of(ring: [Point]) -> List<Rectangle> {
   List.filled_by((ring.size + run_length - 2) / run_length, n => {
     bounds_of(ring[n * run_length..min((n + 1) * run_length + 1, ring.size)])
   })
-}
-
-fn bounds_of(corners: [Point]) -> Rectangle {
-  require corners.size >= 1
-  claim every corner in corners { result.contains(corner) }
-
-  var bounds = corners[0].bounds()
-  for corner in corners { bounds = bounds.including(corner) }
-
-  bounds
 }
 
 pub Polygon is store.Row {

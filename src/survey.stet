@@ -63,23 +63,23 @@ fn Survey.update_tally(edit self, district: Id, update: fn(edit Tally)) {
   @tallies.put(district, tally)
 }
 
-// Summarizes each district whose bounding rectangle meets the window. A summary is always of the
-// whole district. If it counted only what's in the window, a searcher could shrink the window
-// until it had closed in on a borehole.
-pub fn Survey.summaries(self, window: Rectangle) -> List<Summary> {
-  summarize(@districts, @tallies, window)
+// Summarizes each district whose bounding rectangle meets that of a search's shape. A summary is
+// always of the whole district. If it counted only what's in the shape, a searcher could shrink the
+// shape until it had closed in on a borehole.
+pub fn Survey.summaries(self, shape_bounds: Rectangle) -> List<Summary> {
+  summarize(@districts, @tallies, shape_bounds)
 }
 
 // This isn't given the boreholes, so it can't depend on where they are.
 fn summarize(
   districts: store.Table<Id, District>,
   tallies: store.Table<Id, Tally>,
-  window: Rectangle,
+  shape_bounds: Rectangle,
 ) -> List<Summary> {
   var summaries = List<Summary>()
   for row in districts.all() {
     (name, bounds) = row.read(district => (district.name, district.boundary.bounds))
-    if not window.overlaps(bounds) { continue }
+    if not shape_bounds.overlaps(bounds) { continue }
     summaries.push((tallies.get(row.key()) else Tally {}).summary(row.key(), name))
   }
 

@@ -17,6 +17,8 @@ pub fn add_routes(edit router: http.Router<Text>) {
 
   // Redrawing a whole city tests each borehole against each contractor's grants. A review
   // keeps a copy of them all, and catching up holds several such copies at once.
+  // Only `time_limit` is a total. `cpu` limits each stretch of computing that keeps other tasks
+  // from running.
   router.with(http.Options { time_limit: 5m, cpu: 60s, memory: 1 << 30 }, group => {
     group.write("PUT /districts/:id", put_district)
   })
