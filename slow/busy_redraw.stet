@@ -1,6 +1,5 @@
 // Redraws a whole city while boreholes are added and a contractor searches. The district and every
 // grant are circles of 1,000 corners.
-import exec
 import tasks
 import web
 import ../test/client
@@ -10,14 +9,14 @@ fn main() {
   server = client.start()
   steward = web.Client { ..client.log_in("head"), timeout: 6m }
   grants: List<client.Outline> = [circle(1_000_000)]
-  count = city.found(steward, circle(1_000_000), List.filled(city.contractor_count, grants)).size
+  count = city.build(steward, circle(1_000_000), List.filled(city.contractor_count, grants)).size
 
   contractor = web.Client { ..client.log_in("firm0"), timeout: 6m }
   _ = tasks.all(
     () => Console.print("The redraw took {city.redraw(steward, circle(1_000_005))}."),
     () => {
       _ = tasks.sleep(2s)
-      city.add_batch(steward, count, [client.Point { x: 1, y: 1 }])
+      client.add_batch(steward, city.numbered_from(count, [client.Point { x: 1, y: 1 }]))
     },
     () => for _ in 0..15 {
       _ = city.search(contractor)
@@ -27,5 +26,5 @@ fn main() {
 
   _ = steward.request("/boreholes/{city.id_of(count)}", web.Request {})
   city.redraw_amid_work(steward, circle(1_000_010), count + 1)
-  if exec.stop(server, :term, 10s) is not :exited(0) { panic("the server didn't stop cleanly") }
+  client.stop(server)
 }

@@ -4,7 +4,7 @@ import math { tau }
 import random
 import tasks
 import web
-import ../test/client { Borehole, Change, Outline, Point, Proposal }
+import ../test/client { add_batch, Borehole, Change, make_change, Outline, Point }
 
 pub const contractor_count = 100
 
@@ -27,56 +27,27 @@ pub fn scatter(edit rng: random.Rng, count: Size) -> List<Point> {
 // A borehole's id is its number.
 pub fn id_of(number: Int) -> Text { number.zero_pad(8) }
 
-pub fn add_batch(steward: web.Client, first: Int, positions: [Point]) {
-  boreholes = List.filled_by(positions.size, i => Borehole {
-    id: id_of(first + i),
-    district: "all",
-    position: positions[i],
-    drilled_on: "2026-05-04",
-    layers: [client.Layer { soil: "clay", bottom_cm: 100, description: "stiff" }],
-  })
-
-  _ = steward.post_json<client.Added>("/boreholes", json.encode(client.Batch { boreholes }))
+pub fn numbered_from(first: Int, positions: [Point]) -> List<Borehole> {
+  List.filled_by(positions.size, i => client.borehole(id_of(first + i), positions[i]))
 }
 
-pub data Entry { borehole: Text }
-pub data Impact { name: Text, gains: List<Entry>, losses: List<Entry> }
-pub data Preview is Json { contractors: List<Impact>, fingerprint: Text }
-
-pub fn preview(steward: web.Client, change: Change) -> Preview {
-  body = json.encode(Proposal { change })
-  request = web.Request { method: "POST", body: :json(body), max_body: 1 << 30 }
-  json.decode<Preview>(steward.request("/changes/preview", request).body)
-}
-
-pub fn approve(steward: web.Client, change: Change, listed: Preview) {
-  approval = Proposal { change, fingerprint: listed.fingerprint }
-  _ = steward.post("/changes", :json(json.encode(approval)))
-}
-
-// Makes the city, in which "firm3" is granted `areas[3]`. Returns where each borehole is.
-pub fn found(steward: web.Client, boundary: Outline, areas: [List<Outline>]) -> List<Point> {
+// Builds the city, in which "firm3" is granted `areas[3]`. Returns where each borehole is.
+pub fn build(steward: web.Client, boundary: Outline, areas: [List<Outline>]) -> List<Point> {
   client.draw_city(steward, boundary)
 
   // The grants come first, so that their own previews have nothing to list.
   for i, own in areas {
-    contractor = steward.post_json<client.Account>("/contractors", client.credentials("firm{i}")).id
+    contractor = client.add_contractor(steward, "firm{i}")
     for j, area in own {
-      grant = Change {
-        kind: "grant",
-        id: "g{i}.{j}",
-        area,
-        contractor,
-        expires_at: "9999-01-01T00:00:00Z",
-      }
-
-      approve(steward, grant, preview(steward, grant))
+      _ = make_change(steward, client.grant("g{i}.{j}", contractor, area))
     }
   }
 
   var rng = random.new(1)
   positions = scatter(edit rng, 100_000)
-  for first in 0..positions.size by 200 { add_batch(steward, first, positions[first..first + 200]) }
+  for first in 0..positions.size by 200 {
+    add_batch(steward, numbered_from(first, positions[first..first + 200]))
+  }
 
   positions
 }
@@ -121,13 +92,14 @@ fn keep_editing(steward: web.Client, first: Int) -> Int {
   var rng = random.new(2), added = 0
   while not tasks.is_canceled() {
     size = if rng.below(2) == 0 { 1 } else { 1_000 }
-    tasks.uncanceled(6m, () => add_batch(steward, first + added, scatter(edit rng, size)))
+    batch = numbered_from(first + added, scatter(edit rng, size))
+    tasks.uncanceled(6m, () => add_batch(steward, batch))
     added += size
     if rng.below(8) > 0 { continue }
 
     expires_at = "{9000 + rng.below(999)}-01-01T00:00:00Z"
     change = Change { kind: "set_expiry", grant: "g{rng.below(contractor_count)}.0", expires_at }
-    tasks.uncanceled(6m, () => approve(steward, change, preview(steward, change))) catch e {
+    _ = tasks.uncanceled(6m, () => make_change(steward, change)) catch e {
       // The redraw makes a change stale, if it's saved during that change's check.
       if tasks.sleep(1s) is :woke { fail e }
     }

@@ -1,10 +1,9 @@
 // Previews a city-wide patch, and redraws the city, where each contractor's grants are eight
 // winding routes of 1,000 corners.
-import exec
 import math { tau }
 import random
 import web
-import ../test/client { Change, Outline, Point }
+import ../test/client { Change, Entry, Impact, Outline, Point }
 import ./city
 
 // How far north its middle is, every 3,000 steps from x = -750,000.
@@ -47,27 +46,29 @@ fn main() {
   var rng = random.new(3)
   routes = List.filled_by(city.contractor_count, _ => List.filled_by(8, _ => draw_route(edit rng)))
   areas = routes.map(own => own.map(route => route.outline()))
-  positions = city.found(steward, square(1_000_000), areas)
+  positions = city.build(steward, square(1_000_000), areas)
 
   patch = Change { kind: "withdraw", id: "p", area: square(1_000_000) }
   started = Clock.monotonic()
-  listed = city.preview(steward, patch)
+  listed = client.preview(steward, patch)
   expect_prompt("preview", Clock.monotonic() - started)
+
+  impacts = listed.impacts()
   for i, own in routes {
-    var losses = List<city.Entry>()
+    var losses = List<Entry>()
     for number, position in positions {
       if own.any(route => route.holds(position)) {
-        losses.push(city.Entry { borehole: city.id_of(number) })
+        losses.push(Entry { borehole: city.id_of(number), downloaded: false, located: false })
       }
     }
 
-    if not listed.contractors.has(city.Impact { name: "firm{i}", gains: [], losses }) {
+    if not impacts.has(Impact { name: "firm{i}", gains: [], losses, losses_at_expiry: [] }) {
       panic("a contractor's list is wrong")
     }
   }
 
-  city.approve(steward, patch, listed)
+  client.approve(steward, listed)
   expect_prompt("redraw", city.redraw(steward, square(1_000_005)))
   city.redraw_amid_work(steward, square(1_000_010), positions.size)
-  if exec.stop(server, :term, 10s) is not :exited(0) { panic("the server didn't stop cleanly") }
+  client.stop(server)
 }

@@ -4,13 +4,10 @@ import exec
 import json { Json }
 import web
 import ./client {
-  Account, Added, Batch, Borehole, Change, credentials, draw_city, Layer, log_in, Outline, Point,
-  Proposal, start,
+  Batch, Change, draw_city, Impact, Layer, log_in, make_change, Outline, Point, post_for_long_reply,
+  start,
 }
 
-data Entry { downloaded: Bool, located: Bool }
-data Impact { gains: List<Entry>, losses: List<Entry>, losses_at_expiry: List<Entry> }
-data Preview is Json { contractors: List<Impact>, fingerprint: Text }
 data Record { id: Text }
 data Summary { boreholes: Int }
 data Results is Json { boreholes: List<Record>, districts: List<Summary> }
@@ -20,8 +17,8 @@ data Route is Json { corridor: Corridor }
 data Selection is Json { ids: List<Text> }
 data Delivery is Json { boreholes: List<Record>, unavailable: List<Text> }
 
-data Download { borehole: Text, position: Point? }
-data DownloadList is Json { downloads: List<Download>, next: Text? }
+data OwnDownload { borehole: Text, position: Point? }
+data OwnDownloadList is Json { downloads: List<OwnDownload>, next: Text? }
 
 const city_size = 100_000
 const download_count = 1_200
@@ -34,33 +31,25 @@ fn bowl() -> Outline {
 }
 
 // The boreholes are in a line inside the bowl.
-fn add_boreholes(steward: web.Client, first: Int, count: Size, layers: List<Layer>) {
-  boreholes = List.filled_by(count, i => Borehole {
-    id: (first + i).zero_pad(6),
-    district: "all",
-    position: Point { x: (first + i) * 1_000, y: 200_000_000 },
-    drilled_on: "2026-05-04",
-    layers,
-  })
+fn position_of(number: Int) -> Point { Point { x: number * 1_000, y: 200_000_000 } }
 
-  _ = steward.post_json<Added>("/boreholes", json.encode(Batch { boreholes }))
+fn in_line(first: Int, count: Size, layers: List<Layer>) -> List<client.Borehole> {
+  List.filled_by(
+    count,
+    i => client.borehole((first + i).zero_pad(6), position_of(first + i), layers),
+  )
 }
 
 fn layers_of(count: Size, description: Str) -> List<Layer> {
   List.filled_by(count, i => Layer { soil: "clay", bottom_cm: i + 1, description })
 }
 
-fn make_change(steward: web.Client, change: Change) -> Impact {
-  listed = steward.post_json<Preview>("/changes/preview", json.encode(Proposal { change }))
-  approval = Proposal { change, fingerprint: listed.fingerprint }
-  _ = steward.post("/changes", :json(json.encode(approval)))
-  listed.contractors[0]
-}
+// There's only one contractor.
+fn impact_of(listed: client.Preview) -> Impact { listed.impacts()[0] }
 
 fn largest_page(contractor: web.Client) -> Results {
   search = `{"window":{"min_x":0,"min_y":0,"max_x":1000000000,"max_y":1000000000},"limit":200}`
-  request = web.Request { method: "POST", body: :json(search), max_body: 200 << 20 }
-  json.decode<Results>(contractor.request("/search", request).body)
+  json.decode<Results>(post_for_long_reply(contractor, "/search", search))
 }
 
 // The line crosses the grid again and again, so every borehole is measured against each of its
@@ -75,15 +64,14 @@ fn longest_route_to(contractor: web.Client, verb: Str, number: Int) -> List<Reco
 
 fn largest_selection(contractor: web.Client, first: Int) -> Delivery {
   selection = json.encode(Selection { ids: List.filled_by(200, i => (first + i).zero_pad(6)) })
-  request = web.Request { method: "POST", body: :json(selection), max_body: 200 << 20 }
-  json.decode<Delivery>(contractor.request("/downloads", request).body)
+  json.decode<Delivery>(post_for_long_reply(contractor, "/downloads", selection))
 }
 
 // The contractor has downloaded more than the largest page holds, but less than two.
-fn own_downloads(contractor: web.Client) -> List<Download> {
-  first = contractor.get_json<DownloadList>("/me/downloads?limit=1000")
+fn own_downloads(contractor: web.Client) -> List<OwnDownload> {
+  first = contractor.get_json<OwnDownloadList>("/me/downloads?limit=1000")
   from = first.next else panic("the list ends early")
-  second = contractor.get_json<DownloadList>("/me/downloads?limit=1000&from={from}")
+  second = contractor.get_json<OwnDownloadList>("/me/downloads?limit=1000&from={from}")
   if first.downloads.size != 1_000 or second.next is not none { panic("the pages are wrong") }
   first.downloads + second.downloads
 }
@@ -96,28 +84,22 @@ fn main() {
   // The first page's records are as large as they can be, since JSON needs six bytes for each of
   // these characters.
   largest = layers_of(200, "\u{1}".repeat(500))
-  for first in 0..200 by 5 { add_boreholes(steward, first, 5, largest) }
+  for first in 0..200 by 5 { client.add_batch(steward, in_line(first, 5, largest)) }
   for first in 200..city_size by 1_000 {
-    add_boreholes(steward, first, min(1_000, city_size - first), layers_of(8, "stiff brown clay"))
+    count = min(1_000, city_size - first)
+    client.add_batch(steward, in_line(first, count, layers_of(8, "stiff brown clay")))
   }
 
   listing = steward.request("/boreholes?limit=500", web.Request { max_body: 200 << 20 })
   if json.decode<Batch>(listing.body).boreholes[0].layers != largest { panic("a record changed") }
 
-  contractor = steward.post_json<Account>("/contractors", credentials("acme")).id
+  contractor = client.add_contractor(steward, "acme")
 
   // Every borehole is still hidden from Acme, so each needs an alternative in both outlines.
   draw_city(steward, bowl().reversed())
 
-  grant = Change {
-    kind: "grant",
-    id: "g",
-    area: bowl(),
-    contractor,
-    expires_at: "9999-01-01T00:00:00Z",
-  }
-
-  if make_change(steward, grant).gains.size != city_size { panic("the grant misses a borehole") }
+  gains = impact_of(make_change(steward, client.grant("g", contractor, bowl()))).gains
+  if gains.size != city_size { panic("the grant misses a borehole") }
 
   acme = log_in("acme")
   if largest_page(acme).boreholes.size != 200 { panic("the page isn't full") }
@@ -126,7 +108,7 @@ fn main() {
   }
 
   placed = List.filled_by(download_count, i => {
-    Download { borehole: i.zero_pad(6), position: Point { x: i * 1_000, y: 200_000_000 } }
+    OwnDownload { borehole: i.zero_pad(6), position: position_of(i) }
   })
 
   if own_downloads(acme) != placed { panic("the list of downloads is wrong") }
@@ -138,22 +120,23 @@ fn main() {
   }
 
   shortening = Change { kind: "set_expiry", grant: "g", expires_at: "9998-01-01T00:00:00Z" }
-  cut_short = make_change(steward, shortening).losses_at_expiry
+  cut_short = impact_of(make_change(steward, shortening)).losses_at_expiry
   if cut_short.size != city_size { panic("the shortening misses a borehole") }
 
   // The grant, the downloads and the look are really on the disk.
   _ = exec.stop(server, :kill, 0s)
   server = start()
-  losses = make_change(steward, Change { kind: "withdraw", id: "p", area: bowl() }).losses
+  patch = Change { kind: "withdraw", id: "p", area: bowl() }
+  losses = impact_of(make_change(steward, patch)).losses
   if losses.size != city_size { panic("the patch misses a borehole") }
   if losses.count(entry => entry.downloaded) != download_count { panic("a download was forgotten") }
   if losses.count(entry => entry.located) != download_count + 1 { panic("a look was forgotten") }
 
-  unplaced = placed.map(it => Download { ..it, position: none })
+  unplaced = placed.map(it => OwnDownload { ..it, position: none })
   if own_downloads(acme) != unplaced { panic("a withdrawn borehole was placed") }
 
   left = largest_page(log_in("acme"))
   if not left.boreholes.is_empty() { panic("a withdrawn record was sent") }
   if left.districts != [Summary { boreholes: city_size }] { panic("the summary is wrong") }
-  if exec.stop(server, :term, 10s) is not :exited(0) { panic("the server didn't stop cleanly") }
+  client.stop(server)
 }
