@@ -1,5 +1,5 @@
 // What it means to pin a borehole, for claims. A summary counts hidden boreholes, so it would place
-// one that had nowhere else to be. The checks that refuse that are in src/pins.stet.
+// one that had nowhere else to be. src/pins.stet and src/redraw.stet check for that.
 import ./boundaries { Boundaries, Change }
 import ./grid { Point }
 import ./id { Id }
